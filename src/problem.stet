@@ -1,0 +1,127 @@
+// What the planner supplies: the factories, the molds and the orders.
+import json { Json }
+import time { Date }
+
+// Far above any real order or factory. It keeps every total of pairs within an Int.
+const max_count = 1_000_000
+
+pub type Count = Int where 0 <= it <= max_count
+pub type PositiveCount = Int where 1 <= it <= max_count
+pub type Name = Text where not it.is_blank(), "can't be blank"
+
+// The pairs of each size that go in one carton.
+pub type Assortment = Map<Text, PositiveCount> where it.size > 0, "needs at least one size"
+
+pub data Problem {
+  start: Date,  // The first day that can be planned.
+  factories: List<Factory>,
+  transfer_times: List<TransferTime> = [],  // One for each two factories.
+  pairs_per_day: Map<Text, PositiveCount>,  // What one mold makes in a day, by size.
+  molds: List<Mold>,
+  orders: List<Order>,
+}
+
+// A press runs one mold a day.
+pub data Factory { name: Name, presses: Count, closed: List<Date> = [] }
+
+pub data TransferTime { between: (Text, Text), days: Count }
+
+// `factory` is where the mold is at the start.
+pub data Mold { id: Name, size: Text, factory: Text }
+
+pub data Order {
+  id: Name,
+  customer: Name,
+  factory: Text,
+  priority: Int,  // The lowest number is served first.
+  ship_date: Date,
+  cartons: Count,
+  assortment: Assortment,
+}
+
+pub Problem is Json
+
+pub fn TransferTime.joins(self, a: Str, b: Str) -> Bool {
+  (@between.0 == a and @between.1 == b) or (@between.0 == b and @between.1 == a)
+}
+
+// Why a problem can't be planned.
+pub type Mistake =
+  | repeated_factory(Text)
+  | repeated_mold(Text)
+  | repeated_order(Text)
+  | unknown_factory(place: Text, factory: Text)
+  | unknown_size(place: Text, size: Text)
+  | transfer_to_itself(Text)
+  | missing_transfer_time(Text, Text)
+  | repeated_transfer_time(Text, Text)
+
+pub Mistake is Shown {
+  fn text(self) -> Text {
+    match self {
+      :repeated_factory(name) => "factory {name} is listed twice"
+      :repeated_mold(id) => "mold {id} is listed twice"
+      :repeated_order(id) => "order {id} is listed twice"
+      :unknown_factory(place, factory) => "{place} names factory {factory}, which isn't listed"
+      :unknown_size(place, size) => "{place} has size {size}, which isn't in pairs_per_day"
+      :transfer_to_itself(name) => "there's a transfer time from {name} to itself"
+      :missing_transfer_time(a, b) => "there's no transfer time between {a} and {b}"
+      :repeated_transfer_time(a, b) => "there's more than one transfer time between {a} and {b}"
+    }
+  }
+}
+
+// Checks that each name is listed once, and that whatever is referred to is listed.
+pub fn Problem.validate(self) fails Mistake {
+  if first_repeat(@factories.map(each => each.name)) is some(name) { fail :repeated_factory(name) }
+  if first_repeat(@molds.map(each => each.id)) is some(id) { fail :repeated_mold(id) }
+  if first_repeat(@orders.map(each => each.id)) is some(id) { fail :repeated_order(id) }
+
+  @validate_transfer_times()
+
+  for mold in @molds {
+    @validate_factory("mold {mold.id}", mold.factory)
+    @validate_size("mold {mold.id}", mold.size)
+  }
+
+  for order in @orders {
+    @validate_factory("order {order.id}", order.factory)
+    for size, _ in order.assortment { @validate_size("order {order.id}", size) }
+  }
+}
+
+fn Problem.validate_transfer_times(self) fails Mistake {
+  for transfer_time in @transfer_times {
+    (a, b) = transfer_time.between
+    @validate_factory("a transfer time", a)
+    @validate_factory("a transfer time", b)
+    if a == b { fail :transfer_to_itself(a) }
+  }
+
+  // A forgotten time would silently keep molds from moving, so each one is required.
+  for at, a in @factories {
+    for b in @factories[at + 1..] {
+      listed = @transfer_times.count(each => each.joins(a.name, b.name))
+      if listed == 0 { fail :missing_transfer_time(a.name, b.name) }
+      if listed > 1 { fail :repeated_transfer_time(a.name, b.name) }
+    }
+  }
+}
+
+fn Problem.validate_factory(self, place: Str, name: Str) fails Mistake {
+  if not @factories.any(factory => factory.name == name) { fail :unknown_factory(place, name) }
+}
+
+fn Problem.validate_size(self, place: Str, size: Str) fails Mistake {
+  if not @pairs_per_day.has(size) { fail :unknown_size(place, size) }
+}
+
+fn first_repeat(names: [Name]) -> Text? {
+  var seen = Set<Text>()
+  for name in names {
+    if seen.has(name) { return name }
+    seen.add(name)
+  }
+
+  none
+}
