@@ -1,0 +1,131 @@
+// Checks a finished plan against its problem. It shares no code with the search that makes plans,
+// so it also suits a plan that was changed by hand.
+import time { Date, days_between }
+import ./plan { Outcome, Plan, Run, Transfer }
+import ./problem { Factory, Mold, Order, Problem }
+
+pub table Breach      | message: Str {
+  impossible_transfer | "a transfer doesn't start where its mold is, or takes the wrong time"
+  mold_elsewhere      | "a mold works in transit, or at a factory where it isn't"
+  mold_day_shared     | "a mold has two runs on one day"
+  beyond_output       | "a run makes what its mold can't"
+  beyond_presses      | "a factory runs more molds than it has presses, or runs one while closed"
+  carton_not_full     | "the cartons promised aren't the full cartons that are made in time"
+}
+
+// Returns none if the plan can be carried out, and delivers what it promises.
+pub fn find_breach(problem: Problem, plan: Plan) -> Breach? {
+  if not transfers_are_possible(problem, plan.transfers) { return :impossible_transfer }
+  if not plan.production.all(run => mold_is_there(problem, plan.transfers, run)) {
+    return :mold_elsewhere
+  }
+
+  if not runs_are_apart(plan.production) { return :mold_day_shared }
+  if not plan.production.all(run => is_within_output(problem, run)) { return :beyond_output }
+  if not problem.factories.all(factory => presses_suffice(factory, plan.production)) {
+    return :beyond_presses
+  }
+
+  if not promises_are_kept(problem, plan) { return :carton_not_full }
+  none
+}
+
+fn transfers_are_possible(problem: Problem, transfers: [Transfer]) -> Bool {
+  for at, transfer in transfers {
+    mold = problem.molds.first_where(each => each.id == transfer.mold) else return false
+    listed = problem.transfer_times.first_where(each => each.joins(transfer.from, transfer.to))
+      else return false
+    if transfer.size != mold.size { return false }
+    if days_between(transfer.leaves, transfer.arrives) != listed.days { return false }
+
+    can_leave = match transfers[..at].last_where(each => each.mold == mold.id) {
+      some(previous) => transfer.from == previous.to and transfer.leaves >= previous.arrives
+      none => transfer.from == mold.factory and transfer.leaves >= problem.start
+    }
+
+    if not can_leave { return false }
+  }
+
+  true
+}
+
+fn mold_is_there(problem: Problem, transfers: [Transfer], run: Run) -> Bool {
+  mold = problem.molds.first_where(each => each.id == run.mold) else return false
+  is_undisturbed = transfers.all(transfer => {
+    transfer.mold != run.mold or transfer.arrives <= run.first_day or run.last_day < transfer.leaves
+  })
+
+  is_undisturbed
+    and match transfers.last_where(
+      each => each.mold == run.mold and each.arrives <= run.first_day
+    ) {
+      some(latest) => latest.to == run.factory
+      none => mold.factory == run.factory and problem.start <= run.first_day
+    }
+}
+
+fn runs_are_apart(runs: [Run]) -> Bool {
+  for at, run in runs {
+    if runs[..at].any(other => share_a_mold_day(run, other)) { return false }
+  }
+
+  true
+}
+
+fn share_a_mold_day(a: Run, b: Run) -> Bool {
+  a.first_day <= b.last_day and b.first_day <= a.last_day and a.mold == b.mold
+}
+
+fn is_within_output(problem: Problem, run: Run) -> Bool {
+  pairs_per_day = problem.pairs_per_day.get(run.size) else return false
+  problem.molds.any(mold => mold.id == run.mold and mold.size == run.size)
+    and 1 <= run.pairs <= pairs_per_day * (days_between(run.first_day, run.last_day) + 1)
+}
+
+// The number of presses in use only rises when a run starts, so only those days are counted.
+fn presses_suffice(factory: Factory, runs: [Run]) -> Bool {
+  runs.all(
+    run => run.factory != factory.name
+      or presses_used(factory, runs, run.first_day) <= factory.presses
+  ) and factory.closed.all(day => presses_used(factory, runs, day) == 0)
+}
+
+fn presses_used(factory: Factory, runs: [Run], day: Date) -> Int {
+  runs.count(run => run.first_day <= day <= run.last_day and run.factory == factory.name)
+}
+
+fn promises_are_kept(problem: Problem, plan: Plan) -> Bool {
+  if plan.orders.size != problem.orders.size { return false }
+  for at, order in problem.orders {
+    if not promise_is_kept(order, plan.orders[at], plan.production) { return false }
+  }
+
+  plan.production.all(run => problem.orders.any(order => order.id == run.order))
+}
+
+fn promise_is_kept(order: Order, outcome: Outcome, runs: [Run]) -> Bool {
+  outcome.order == order.id
+    and outcome.customer == order.customer
+    and outcome.ordered == order.cartons
+    and outcome.full_cartons == full_cartons(order, runs)
+}
+
+// The cartons of this order that the runs fill. The scarcest size decides.
+fn full_cartons(order: Order, runs: [Run]) -> Int {
+  var cartons: Int = order.cartons
+  for size, pairs_per_carton in order.assortment {
+    cartons = min(cartons, pairs_in_time(order, size, runs) / pairs_per_carton)
+  }
+
+  cartons
+}
+
+fn pairs_in_time(order: Order, size: Str, runs: [Run]) -> Int {
+  runs.sum(run => {
+    is_usable = run.order == order.id
+      and run.size == size
+      and run.factory == order.factory
+      and run.last_day < order.ship_date
+    if is_usable { run.pairs } else { 0 }
+  })
+}

@@ -1,0 +1,106 @@
+import ./samples { day, order, sample }
+
+// m0 makes size 38 at A on days 0 and 1, travels on days 2 and 3, and works at B on days 4 and 5,
+// beside m1 in size 39.
+fn breach_after(change: fn(edit Problem, edit Plan)) -> Breach? {
+  var problem = sample(
+    [("38", "A"), ("39", "B")],
+    [order(1, "A", 2, 2), order(2, "B", 6, 4, [("38", 5), ("39", 2)])],
+  )
+  var plan = Plan {
+    orders: [
+      Outcome { order: "o1", customer: "Lotus", ordered: 2, full_cartons: 2 },
+      Outcome { order: "o2", customer: "Lotus", ordered: 4, full_cartons: 4 },
+    ],
+    production: [
+      run_of("A", "m0", "38", "o1", 0, 1, 20),
+      run_of("B", "m0", "38", "o2", 4, 5, 20),
+      run_of("B", "m1", "39", "o2", 5, 5, 8),
+    ],
+    transfers: [transfer_of("A", "B", 2, 4)],
+  }
+
+  change(edit problem, edit plan)
+  find_breach(problem, plan)
+}
+
+fn run_of(factory: Str, mold: Str, size: Str, id: Str, first: Int, last: Int, pairs: Int) -> Run {
+  Run { factory, mold, size, order: id, first_day: day(first), last_day: day(last), pairs }
+}
+
+fn transfer_of(from: Str, to: Str, leaves: Int, arrives: Int) -> Transfer {
+  Transfer { mold: "m0", size: "38", from, to, leaves: day(leaves), arrives: day(arrives) }
+}
+
+test "a sound plan passes" {
+  expect breach_after((_, _) => {}) is none
+  expect breach_after((_, plan) => plan.transfers.push(transfer_of("B", "C", 6, 8))) is none
+}
+
+test "a transfer starts where its mold is, and takes the listed time" {
+  first = each(
+    transfer_of("C", "B", 2, 4),
+    transfer_of("A", "B", 2, 3),
+    transfer_of("A", "B", -1, 1),
+    transfer_of("A", "Z", 2, 4),
+    Transfer { ..transfer_of("A", "B", 2, 4), mold: "m9" },
+    Transfer { ..transfer_of("A", "B", 2, 4), size: "39" },
+  )
+  expect breach_after((_, plan) => plan.transfers[0] = first) == :impossible_transfer
+
+  second = each(transfer_of("A", "C", 6, 8), transfer_of("B", "C", 3, 5))
+  expect breach_after((_, plan) => plan.transfers.push(second)) == :impossible_transfer
+}
+
+test "a mold works only where it is" {
+  extra = each(
+    run_of("A", "m0", "38", "o1", 2, 2, 1),    // the day that it leaves
+    run_of("B", "m0", "38", "o2", 3, 3, 1),    // the day before it arrives
+    run_of("A", "m0", "38", "o1", 6, 6, 1),    // after it has gone
+    run_of("A", "m1", "39", "o1", 0, 0, 1),    // where it never was
+    run_of("B", "m1", "39", "o2", -1, -1, 1),  // before the start
+    run_of("B", "m9", "39", "o2", 0, 0, 1),    // a mold that doesn't exist
+  )
+  expect breach_after((_, plan) => plan.production.push(extra)) == :mold_elsewhere
+}
+
+test "a mold day isn't given to two orders" {
+  extra = run_of("B", "m0", "38", "o1", 5, 6, 1)
+  expect breach_after((_, plan) => plan.production.push(extra)) == :mold_day_shared
+}
+
+test "a mold makes only its own size, and no more than its daily output" {
+  wrong = each(
+    run_of("B", "m1", "39", "o2", 5, 5, 11),
+    run_of("B", "m1", "39", "o2", 5, 4, 8),
+    run_of("B", "m1", "39", "o2", 5, 5, 0),
+    run_of("B", "m1", "38", "o2", 5, 5, 8),
+  )
+  expect breach_after((_, plan) => plan.production[2] = wrong) == :beyond_output
+}
+
+test "each working mold needs a press, on a day when the factory is open" {
+  expect breach_after((problem, _) => problem.factories[1].presses = 2) is none
+  expect breach_after((problem, _) => problem.factories[1].presses = 1) == :beyond_presses
+  expect breach_after((problem, _) => problem.factories[0].closed = [day(2)]) is none
+  expect breach_after((problem, _) => problem.factories[0].closed = [day(1)]) == :beyond_presses
+}
+
+test "a carton counts only when every size is there in time" {
+  expect breach_after((_, plan) => plan.production[2].pairs = 7) == :carton_not_full
+  expect breach_after((_, plan) => plan.production.truncate(2)) == :carton_not_full
+  expect breach_after((_, plan) => plan.production[2].order = "o1") == :carton_not_full
+  expect breach_after((problem, _) => problem.orders[1].ship_date = day(5)) == :carton_not_full
+  expect breach_after((problem, _) => problem.orders[1].factory = "C") == :carton_not_full
+}
+
+test "the outcomes are those of the problem's orders" {
+  expect breach_after((_, plan) => plan.orders.truncate(1)) == :carton_not_full
+  expect breach_after((_, plan) => plan.orders[0].order = "o2") == :carton_not_full
+  expect breach_after((_, plan) => plan.orders[0].customer = "Heron") == :carton_not_full
+  expect breach_after((_, plan) => plan.orders[0].ordered = 3) == :carton_not_full
+  expect breach_after((_, plan) => plan.orders[0].full_cartons = 1) == :carton_not_full
+
+  stray = run_of("B", "m1", "39", "o9", 0, 0, 1)
+  expect breach_after((_, plan) => plan.production.push(stray)) == :carton_not_full
+}
