@@ -1,0 +1,42 @@
+// The mold days that it takes to fill the cartons promised so far.
+import ./group { Day, Group, Job, Line }
+
+// Mold days of one size, at one factory, that have to fall before the day `due`.
+pub data Need { due: Day, mold_days: Int }
+
+// Indexed by factory and then by size. Each list is sorted by `due`, with one Need for each day.
+pub type Demand { needs: List<List<List<Need>>> }
+
+pub fn Demand.new(group: Group) -> Demand {
+  Demand { needs: List.filled(group.sites.size, List.filled(group.sizes.size, List<Need>())) }
+}
+
+pub fn Demand.of(self, factory: Int, size: Int) -> [Need] { @needs[factory][size] }
+
+pub fn Demand.add(edit self, group: Group, job: Job, cartons: Int) {
+  for line in job.lines { @add_line(group, job, line, cartons) }
+}
+
+// Adds only one size of the job's cartons.
+pub fn Demand.add_line(edit self, group: Group, job: Job, line: Line, cartons: Int) {
+  mold_days = mold_days_for(cartons * line.pairs_per_carton, group.sizes[line.size].pairs_per_day)
+  if mold_days == 0 { return }
+
+  edit needs = @needs[job.factory][line.size]
+  at = needs.partition_point(need => need.due < job.due)
+  if at < needs.size and needs[at].due == job.due {
+    needs[at].mold_days += mold_days
+  } else {
+    needs.insert(at, Need { due: job.due, mold_days })
+  }
+}
+
+pub fn mold_days_for(pairs: Int, pairs_per_day: Int) -> Int {
+  require pairs >= 0, pairs_per_day >= 1
+
+  // The days are enough to make the pairs, and none of them could be spared.
+  claim result * pairs_per_day >= pairs
+  claim (result - 1) * pairs_per_day < pairs
+
+  pairs.ceil_div(pairs_per_day)
+}

@@ -1,0 +1,99 @@
+// The problem as the search sees it. Factories, sizes and orders are known by their positions in
+// the problem's lists, and days by their distance from the start.
+import time { days_between }
+import /src/problem { Factory, Order, Problem }
+
+pub type Day = Int
+
+// The days from `from` up to, but not including, `until`.
+pub data Span { from: Day, until: Day }
+
+pub fn Span.days(self) -> Int { @until - @from }
+
+pub fn Span.covers(self, other: Span) -> Bool { @from <= other.from and other.until <= @until }
+
+pub data Group { sites: List<Site>, sizes: List<MoldSet>, jobs: List<Job> }
+
+pub data Site {
+  presses: Int,
+  closed: List<Day>,   // Sorted, with no repeats and none before the start.
+  days_to: List<Int>,  // The transfer time to each factory.
+}
+
+// The molds of one size.
+pub data MoldSet { name: Text, pairs_per_day: Int, molds: List<Mold> }
+pub data Mold { id: Text, home: Int }
+
+// An order, whose pairs have to be made before the day `due`.
+pub data Job { factory: Int, due: Day, cartons: Int, lines: List<Line> }
+pub data Line { size: Int, pairs_per_carton: Int }
+
+// The problem has to be valid.
+pub fn Group.new(problem: Problem) -> Group {
+  sizes = problem.pairs_per_day.map((name, pairs_per_day) => {
+    molds = problem.molds
+      .filter(mold => mold.size == name)
+      .map(mold => Mold { id: mold.id, home: factory_named(problem, mold.factory) })
+    MoldSet { name, pairs_per_day, molds }
+  })
+
+  Group {
+    sites: problem.factories.map(factory => site_of(problem, factory)),
+    jobs: problem.orders.map(order => job_of(problem, sizes, order)),
+    sizes,
+  }
+}
+
+fn site_of(problem: Problem, factory: Factory) -> Site {
+  var closed = factory.closed.map(date => days_between(problem.start, date))
+  closed.retain(day => day >= 0)
+  closed.sort()
+  closed.dedup()
+
+  days_to = problem.factories.map(other => transfer_days(problem, factory.name, other.name))
+  Site { presses: factory.presses, closed, days_to }
+}
+
+fn transfer_days(problem: Problem, from: Str, to: Str) -> Int {
+  if from == to { return 0 }
+  listed = problem.transfer_times.first_where(each => each.joins(from, to))
+    else panic("a valid problem has every transfer time")
+  listed.days
+}
+
+fn job_of(problem: Problem, sizes: [MoldSet], order: Order) -> Job {
+  Job {
+    factory: factory_named(problem, order.factory),
+    // An order that's already late has no days left, like one that ships on the first day.
+    due: max(days_between(problem.start, order.ship_date), 0),
+    cartons: order.cartons,
+    lines: order.assortment.map((name, pairs_per_carton) => {
+      size =
+        sizes.find_where(each => each.name == name) else panic("a valid problem lists every size")
+      Line { size, pairs_per_carton }
+    }),
+  }
+}
+
+fn factory_named(problem: Problem, name: Str) -> Int {
+  problem.factories.find_where(factory => factory.name == name)
+    else panic("a valid problem lists every factory")
+}
+
+// How many days the factory is open before `day`.
+pub fn Site.open_days_before(self, day: Day) -> Int {
+  day - @closed.partition_point(closed => closed < day)
+}
+
+// The stretches of days before `day` on which the factory is open, in order.
+pub fn Site.open_spans_before(self, day: Day) -> List<Span> {
+  var spans = List<Span>(), from = 0
+  for closed in @closed {
+    if closed >= day { break }
+    if from < closed { spans.push(Span { from, until: closed }) }
+    from = closed + 1
+  }
+
+  if from < day { spans.push(Span { from, until: day }) }
+  spans
+}
