@@ -1,9 +1,12 @@
 // What the planner supplies: the factories, the molds and the orders.
 import json { Json }
-import time { Date }
+import time { Date, days_between }
 
 // Far above any real order or factory. It keeps every total of pairs within an Int.
 const max_count = 1_000_000
+
+// The search counts mold days in 32 bits. That's a thousand molds for ten thousand years.
+const max_mold_days = 4_000_000_000
 
 pub type Count = Int where 0 <= it <= max_count
 pub type PositiveCount = Int where 1 <= it <= max_count
@@ -55,6 +58,7 @@ pub type Mistake =
   | transfer_to_itself(Text)
   | missing_transfer_time(Text, Text)
   | repeated_transfer_time(Text, Text)
+  | too_many_mold_days(order: Text)
 
 pub Mistake is Shown {
   fn text(self) -> Text {
@@ -67,6 +71,7 @@ pub Mistake is Shown {
       :transfer_to_itself(name) => "there's a transfer time from {name} to itself"
       :missing_transfer_time(a, b) => "there's no transfer time between {a} and {b}"
       :repeated_transfer_time(a, b) => "there's more than one transfer time between {a} and {b}"
+      :too_many_mold_days(id) => "order {id} ships more than 4 billion mold days from the start"
     }
   }
 }
@@ -87,6 +92,10 @@ pub fn Problem.validate(self) fails Mistake {
   for order in @orders {
     @validate_factory("order {order.id}", order.factory)
     for size, _ in order.assortment { @validate_size("order {order.id}", size) }
+
+    if @molds.size * days_between(@start, order.ship_date) > max_mold_days {
+      fail :too_many_mold_days(order.id)
+    }
   }
 }
 

@@ -61,3 +61,10 @@ test "a value is checked as it's read" {
 
   panic("{bad} was accepted")
 }
+
+test "more mold days than the search can count are refused" {
+  var problem = sample(List.filled(2001, ("38", "A")), [order(1, "A", 2_000_000, 1)])
+  expect problem.validate() fails :too_many_mold_days("o1")
+  problem.molds.truncate(2000)
+  problem.validate()
+}

@@ -1,0 +1,47 @@
+// Where a mold is on each day.
+import ./group { Day, Group, Span }
+
+// Later than any date.
+const forever = 1 << 40
+
+pub data Stay { factory: Int, span: Span }
+
+// The first stay starts on day 0, at the mold's home, and is the only one that may be empty. The
+// last never ends. Between two stays the mold is in transit.
+pub type Itinerary { pub readonly stays: List<Stay> } where stays.size > 0
+
+// An itinerary for every mold, indexed like the group's sizes and their molds.
+pub type Fleet = List<List<Itinerary>>
+
+pub fn fleet_at_home(group: Group) -> Fleet {
+  group.sizes.map(size => size.molds.map(mold => Itinerary(mold.home)))
+}
+
+pub fn Itinerary.new(home: Int) -> Itinerary {
+  Itinerary { stays: [Stay { factory: home, span: Span { from: 0, until: forever } }] }
+}
+
+pub fn Itinerary.last_stay(self) -> Stay { @stays[@stays.size - 1] }
+
+// Sends the mold to a factory for good, in place of whatever it was to do from the day `leaves`. If
+// it wouldn't have had a day at its last stop by then, it goes directly from the stop before.
+pub fn Itinerary.send(edit self, group: Group, to: Int, leaves: Day) {
+  require leaves >= 0
+
+  var day = leaves
+  while @stays.size > 1 and @last_stay().span.from >= day {
+    _ = @stays.pop()
+    day = min(day, @last_stay().span.until)
+  }
+
+  from = @last_stay().factory
+  @stays[@stays.size - 1].span.until = if from == to { forever } else { day }
+  if from != to {
+    arrives = day + group.sites[from].days_to[to]
+    @stays.push(Stay { factory: to, span: Span { from: arrives, until: forever } })
+  }
+}
+
+pub fn Itinerary.is_at(self, factory: Int, span: Span) -> Bool {
+  @stays.any(stay => stay.factory == factory and stay.span.covers(span))
+}
