@@ -25,7 +25,7 @@ pub data MoldSet { name: Text, pairs_per_day: Int, molds: List<Mold> }
 pub data Mold { id: Text, home: Int }
 
 // An order, whose pairs have to be made before the day `due`.
-pub data Job { factory: Int, due: Day, cartons: Int, lines: List<Line> }
+pub data Job { priority: Int, factory: Int, due: Day, cartons: Int, lines: List<Line> }
 pub data Line { size: Int, pairs_per_carton: Int }
 
 // The problem has to be valid.
@@ -63,6 +63,7 @@ fn transfer_days(problem: Problem, from: Str, to: Str) -> Int {
 
 fn job_of(problem: Problem, sizes: [MoldSet], order: Order) -> Job {
   Job {
+    priority: order.priority,
     factory: factory_named(problem, order.factory),
     // An order that's already late has no days left, like one that ships on the first day.
     due: max(days_between(problem.start, order.ship_date), 0),
@@ -78,6 +79,11 @@ fn job_of(problem: Problem, sizes: [MoldSet], order: Order) -> Job {
 fn factory_named(problem: Problem, name: Str) -> Int {
   problem.factories.find_where(factory => factory.name == name)
     else panic("a valid problem lists every factory")
+}
+
+// The positions of the jobs, in the order that they're served.
+pub fn Group.serving_order(self) -> List<Int> {
+  List.filled_by(@jobs.size, at => at).sorted_by(at => (@jobs[at].priority, @jobs[at].due, at))
 }
 
 // How many days the factory is open before `day`.

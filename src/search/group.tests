@@ -11,6 +11,7 @@ test "names become positions, and dates become days from the start" {
   expect group.sites.map(site => site.days_to) == [[0, 2, 5], [2, 0, 2], [5, 2, 0]]
   expect group.sizes[1].molds == [Mold { id: "m0", home: 2 }, Mold { id: "m2", home: 1 }]
   expect group.jobs[0] == Job {
+    priority: 1,
     factory: 1,
     due: 7,
     cartons: 5,
@@ -18,6 +19,11 @@ test "names become positions, and dates become days from the start" {
   }
 
   expect group.jobs[1].due == 0
+}
+
+test "a tie in priority goes to the earlier ship date, and then to the first listed" {
+  orders = [order(2, "A", 1, 1), order(1, "A", 9, 1), order(1, "A", 5, 1), order(1, "A", 5, 1)]
+  expect Group(sample([], orders)).serving_order() == [2, 3, 1, 0]
 }
 
 type NearbyDay = Int where -3 <= it <= 12

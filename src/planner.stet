@@ -1,0 +1,33 @@
+// The library's entry point.
+import ./audit { find_breach }
+import ./plan { Outcome, Plan }
+import ./problem { Mistake, Problem }
+import ./search/allocation { allocate }
+import ./search/group { Group }
+import ./search/production { production }
+
+// Shares the molds among the orders. The same problem always gives the same plan.
+pub fn make_plan(problem: Problem) -> Plan fails Mistake {
+  problem.validate()
+  plan = search(problem)
+
+  // The search is only tested, so each of its plans is audited before anyone relies on it.
+  if find_breach(problem, plan) is some(breach) { panic("the search is wrong: {breach.message}") }
+  plan
+}
+
+fn search(problem: Problem) -> Plan {
+  group = Group(problem)
+  allocation = allocate(group)
+  outcomes = List.filled_by(problem.orders.size, at => {
+    order = problem.orders[at]
+    Outcome {
+      order: order.id,
+      customer: order.customer,
+      ordered: order.cartons,
+      full_cartons: allocation.cartons[at],
+    }
+  })
+
+  Plan { orders: outcomes, production: production(problem, group, allocation), transfers: [] }
+}
