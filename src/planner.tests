@@ -1,4 +1,5 @@
 import time { Date }
+import ./model { best_cartons, tiny_problem }
 import ./plan { Run }
 import ./samples { day, order, sample }
 
@@ -78,4 +79,9 @@ test "the largest quantities and the furthest dates are planned exactly" {
 
 test "an inconsistent problem is refused" {
   expect make_plan(sample([("38", "Z")], [])) fails :unknown_factory("mold m0", "Z")
+}
+
+test "with the plan's transfers, no order could have more except from a higher one" (seed: u64) {
+  problem = tiny_problem(seed)
+  expect cartons_of(problem) == best_cartons(problem, make_plan(problem).transfers)
 }
