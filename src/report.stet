@@ -1,0 +1,86 @@
+// Writes a plan for people, or for other programs.
+import format { Flat }
+import json { Json }
+import unicode { Align, format_table }
+import ./plan { CustomerTotal, Plan }
+
+data JsonReport { customers: List<CustomerTotal>, plan: Flat<Plan> }
+
+JsonReport is Json
+
+pub fn as_json(plan: Plan) -> Text {
+  json.pretty(json.encode(JsonReport { customers: plan.customers(), plan: Flat(plan) })) + "\n"
+}
+
+pub fn as_tables(plan: Plan) -> Text {
+  sections = [customers(plan), orders(plan), transfers(plan), production(plan)]
+  sections.join("\n")
+}
+
+fn customers(plan: Plan) -> Text {
+  section(
+    "Customers",
+    [("Customer", :left), ("Ordered", :right), ("Full cartons", :right)],
+    plan.customers().map(total => [total.customer, "{total.ordered}", "{total.full_cartons}"]),
+  )
+}
+
+fn orders(plan: Plan) -> Text {
+  section(
+    "Orders",
+    [("Order", :left), ("Customer", :left), ("Ordered", :right), ("Full cartons", :right)],
+    plan.orders.map(each => [each.order, each.customer, "{each.ordered}", "{each.full_cartons}"]),
+  )
+}
+
+fn transfers(plan: Plan) -> Text {
+  section(
+    "Transfers",
+    [
+      ("Mold", :left),
+      ("Size", :left),
+      ("From", :left),
+      ("To", :left),
+      ("Leaves", :left),
+      ("Arrives", :left),
+    ],
+    plan.transfers.map(each => [
+      each.mold,
+      each.size,
+      each.from,
+      each.to,
+      "{each.leaves}",
+      "{each.arrives}",
+    ]),
+  )
+}
+
+fn production(plan: Plan) -> Text {
+  section(
+    "Production",
+    [
+      ("Factory", :left),
+      ("Mold", :left),
+      ("Size", :left),
+      ("Order", :left),
+      ("First day", :left),
+      ("Last day", :left),
+      ("Pairs", :right),
+    ],
+    plan.production.map(run => [
+      run.factory,
+      run.mold,
+      run.size,
+      run.order,
+      "{run.first_day}",
+      "{run.last_day}",
+      "{run.pairs}",
+    ]),
+  )
+}
+
+fn section(title: Str, columns: [(Text, Align)], take rows: List<List<Text>>) -> Text {
+  if rows.is_empty() { return "{title}: none\n" }
+  rows.insert(0, columns.map(column => column.0))
+  "{title}\n{format_table(rows, columns.map(column => column.1))}"
+}
