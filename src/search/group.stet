@@ -12,6 +12,10 @@ pub fn Span.days(self) -> Int { @until - @from }
 
 pub fn Span.covers(self, other: Span) -> Bool { @from <= other.from and other.until <= @until }
 
+pub fn Span.days_shared(self, other: Span) -> Int {
+  max(min(@until, other.until) - max(@from, other.from), 0)
+}
+
 pub data Group { sites: List<Site>, sizes: List<MoldSet>, jobs: List<Job> }
 
 pub data Site {

@@ -45,3 +45,43 @@ pub fn Itinerary.send(edit self, group: Group, to: Int, leaves: Day) {
 pub fn Itinerary.is_at(self, factory: Int, span: Span) -> Bool {
   @stays.any(stay => stay.factory == factory and stay.span.covers(span))
 }
+
+pub fn Itinerary.days_in_transit(self) -> Int {
+  @last_stay().span.from - @stays[..@stays.size - 1].sum(stay => stay.span.days())
+}
+
+// What becomes of the rest of an itinerary when a visit is added to it.
+pub type Afterward =
+  | remain  // The mold stays where it's visiting.
+  | rejoin  // It goes to where it would have been by then. The days in between are lost.
+  | resume  // It picks up where it left off, so each later stay is as long as before, but later.
+
+// This itinerary, with a visit to `factory` that starts on the day `leaves` and ends on `until`.
+pub fn Itinerary.with_visit(
+  self,
+  group: Group,
+  factory: Int,
+  leaves: Day,
+  until: Day,
+  afterward: Afterward,
+) -> Itinerary {
+  var changed = copy self, next_leaves = until
+  changed.send(group, factory, leaves)
+
+  for stay in @stays {
+    match afterward {
+      :remain => break
+      :rejoin => if stay.span.until > until {
+        changed.send(group, stay.factory, next_leaves)
+        next_leaves = stay.span.until
+      }
+      :resume => if stay.span.until > leaves {
+        changed.send(group, stay.factory, next_leaves)
+        days_owed = stay.span.until - max(stay.span.from, leaves)
+        next_leaves = max(next_leaves, changed.last_stay().span.from) + days_owed
+      }
+    }
+  }
+
+  changed
+}

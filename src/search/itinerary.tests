@@ -28,6 +28,24 @@ test "a stop with no day in it is skipped" {
   expect sent([(1, 3), (2, 1)]).outline() == "A 0..1, C 3.."
 }
 
+test "a visit is followed by nothing, by the same days, or by the same stays" {
+  itinerary = sent([(1, 10), (0, 20)])
+  (afterward, expected) = each(
+    (Afterward.remain, "A 0..4, C 6.."),
+    (Afterward.rejoin, "A 0..4, C 6..9, B 11..20, A 22.."),
+    (Afterward.resume, "A 0..4, C 6..9, A 11..17, B 19..27, A 29.."),
+  )
+  expect itinerary.with_visit(Group(sample([], [])), 2, 4, 9, afterward).outline() == expected
+}
+
+test "a visit next to a stay at the same factory lengthens that stay" {
+  group = Group(sample([], []))
+  itinerary = sent([(1, 10), (0, 20)])
+  expect itinerary.with_visit(group, 1, 7, 12, :rejoin).outline() == "A 0..7, B 9..20, A 22.."
+  expect itinerary.with_visit(group, 0, 10, 13, :resume).outline() == "A 0..13, B 15..23, A 25.."
+  expect itinerary.days_in_transit() == 4
+}
+
 type FactoryNumber = Int where 0 <= it <= 2
 type NearbyDay = Int where 0 <= it <= 12
 

@@ -1,0 +1,39 @@
+import /src/samples { day, order, sample }
+import ./itinerary { fleet_at_home }
+
+test "the lack of molds is measured at the ship date where it's worst" {
+  var problem = sample(
+    [("38", "A")],
+    [order(1, "A", 2, 3), order(2, "A", 5, 4), order(3, "A", 20, 1), order(4, "B", 9, 2)],
+  )
+  problem.factories[0].closed = [day(3)]
+  group = Group(problem)
+  var demand = Demand(group)
+  for job in group.jobs { demand.add(group, job, job.cartons) }
+
+  molds = fleet_at_home(group)[0]
+  expect lack_of_molds(group, molds, demand, 0, 0) == (3, 5)
+  expect total_lack_of_molds(group, molds, demand, 0) == 5
+}
+
+fn shortage_at_b(mold_days: Int) -> Shortage {
+  Shortage {
+    factory: 1,
+    size: 0,
+    mold_days,
+    openings: [Span { from: 0, until: 3 }, Span { from: 4, until: 9 }],
+  }
+}
+
+test "a visit can be as early or as late as the openings allow, and skips the days between them" {
+  visits = shortage_at_b(2).visits_by(Group(sample([], [])), Itinerary(0))
+  stays = visits.map(visit => visit.stays[1].span)
+  expect stays.has(Span { from: 2, until: 5 }) and stays.has(Span { from: 7, until: 9 })
+  expect visits.all(visit => shortage_at_b(2).days_covered_by(visit) > 0)
+}
+
+test "a mold that's already there, or too far away, has no visit to offer" {
+  var problem = sample([], [])
+  problem.transfer_times[0].days = 9
+  expect shortage_at_b(2).visits_by(Group(problem), Itinerary(each(0, 1))).is_empty()
+}
