@@ -28,18 +28,21 @@ test "the plan is printed as tables" with scenarios {
   expected = """
     Customers
     Customer  Ordered  Full cartons
-    Lotus          45            15
+    Lotus          45            31
 
     Orders
     Order  Customer  Ordered  Full cartons
     PO-1   Lotus          15            15
-    PO-2   Lotus          30             0
+    PO-2   Lotus          30            16
 
-    Transfers: none
+    Transfers
+    Mold  Size  From      To       Leaves      Arrives
+    38-a  38    Đồng Nai  Long An  2027-03-03  2027-03-04
 
     Production
     Factory   Mold  Size  Order  First day   Last day    Pairs
     Đồng Nai  38-a  38    PO-1   2027-03-01  2027-03-02    180
+    Long An   38-a  38    PO-2   2027-03-04  2027-03-05    192
 
     """
   with_tool(() => {
@@ -51,16 +54,21 @@ test "the plan is printed as tables" with scenarios {
 test "the plan is printed as JSON" with scenarios {
   expected = `
     {
-      "customers": [{"customer": "Lotus", "ordered": 45, "full_cartons": 15}],
+      "customers": [{"customer": "Lotus", "ordered": 45, "full_cartons": 31}],
       "orders": [
         {"order": "PO-1", "customer": "Lotus", "ordered": 15, "full_cartons": 15},
-        {"order": "PO-2", "customer": "Lotus", "ordered": 30, "full_cartons": 0}
+        {"order": "PO-2", "customer": "Lotus", "ordered": 30, "full_cartons": 16}
       ],
       "production": [
         {"factory": "Đồng Nai", "mold": "38-a", "size": "38", "order": "PO-1",
-         "first_day": "2027-03-01", "last_day": "2027-03-02", "pairs": 180}
+         "first_day": "2027-03-01", "last_day": "2027-03-02", "pairs": 180},
+        {"factory": "Long An", "mold": "38-a", "size": "38", "order": "PO-2",
+         "first_day": "2027-03-04", "last_day": "2027-03-05", "pairs": 192}
       ],
-      "transfers": []
+      "transfers": [
+        {"mold": "38-a", "size": "38", "from": "Đồng Nai", "to": "Long An",
+         "leaves": "2027-03-03", "arrives": "2027-03-04"}
+      ]
     }
     `
   with_tool(() => {

@@ -4,7 +4,7 @@ import ./plan { Outcome, Plan }
 import ./problem { Mistake, Problem }
 import ./search/allocation { allocate }
 import ./search/group { Group }
-import ./search/production { production }
+import ./search/production { production, transfers }
 
 // Shares the molds among the orders. The same problem always gives the same plan.
 pub fn make_plan(problem: Problem) -> Plan fails Mistake {
@@ -29,5 +29,9 @@ fn search(problem: Problem) -> Plan {
     }
   })
 
-  Plan { orders: outcomes, production: production(problem, group, allocation), transfers: [] }
+  Plan {
+    orders: outcomes,
+    production: production(problem, group, allocation),
+    transfers: transfers(problem, group, allocation),
+  }
 }

@@ -1,6 +1,7 @@
-import time { Date }
+import time { Date, days_between }
 import ./model { best_cartons, tiny_problem }
 import ./plan { Run }
+import ./problem { PositiveCount }
 import ./samples { day, order, sample }
 
 fn cartons_of(problem: Problem) -> List<Int> {
@@ -84,4 +85,61 @@ test "an inconsistent problem is refused" {
 test "with the plan's transfers, no order could have more except from a higher one" (seed: u64) {
   problem = tiny_problem(seed)
   expect cartons_of(problem) == best_cartons(problem, make_plan(problem).transfers)
+}
+
+// Each transfer, as in "m0 A>B 3" for one that leaves on day 3.
+fn moves_of(problem: Problem) -> List<Text> {
+  make_plan(problem).transfers.map(each => {
+    "{each.mold} {each.from}>{each.to} {days_between(day(0), each.leaves)}"
+  })
+}
+
+test "a mold moves to an order that lacks it, and makes nothing on the way" {
+  problem = sample([("38", "A")], [order(1, "B", 6, 9)])
+  expect cartons_of(problem) == [4]
+  expect moves_of(problem) == ["m0 A>B 0"]
+}
+
+test "a mold stays if it can't arrive in time, or isn't needed" {
+  expect moves_of(sample([("38", "A")], [order(1, "B", 2, 9)])).is_empty()
+  expect moves_of(sample([("38", "A"), ("38", "B")], [order(1, "B", 9, 9)])).is_empty()
+}
+
+test "a mold stays if its cartons would still lack another size, or a press" {
+  var problem = sample([("38", "A")], [order(1, "B", 9, 1, [("38", 1), ("39", 1)])])
+  expect moves_of(problem).is_empty()
+
+  problem = sample([("38", "A"), ("38", "B")], [order(1, "B", 9, 20)])
+  problem.factories[1].presses = 1
+  expect moves_of(problem).is_empty()
+}
+
+test "several sizes move together, though none would complete a carton alone" {
+  problem = sample([("38", "A"), ("39", "C")], [order(1, "B", 5, 3, [("38", 10), ("39", 10)])])
+  expect cartons_of(problem) == [3]
+  expect moves_of(problem) == ["m0 A>B 0", "m1 C>B 0"]
+}
+
+test "a mold is lent for an urgent order, and comes back in time for a higher one" {
+  problem = sample([("38", "A")], [order(1, "A", 12, 5), order(2, "B", 6, 9)])
+  expect cartons_of(problem) == [5, 3]
+  expect moves_of(problem) == ["m0 A>B 0", "m0 B>A 5"]
+}
+
+test "a higher order gets a transfer even if a lower one loses more" {
+  problem = sample([("38", "A")], [order(1, "B", 3, 1), order(2, "A", 5, 5)])
+  expect cartons_of(problem) == [1, 0]
+}
+
+test "molds that share a press leave one after the other" {
+  both: List<(Text, PositiveCount)> = [("38", 10), ("39", 10)]
+  var problem =
+    sample([("38", "A"), ("39", "A")], [order(1, "A", 8, 2, both), order(2, "B", 8, 9, both)])
+  for edit factory in problem.factories { factory.presses = 1 }
+  expect cartons_of(problem) == [2, 2]
+}
+
+test "transfers never leave the orders worse off, taken by priority" (seed: u64) {
+  problem = tiny_problem(seed)
+  expect cartons_of(problem) >= best_cartons(problem, [])
 }

@@ -2,38 +2,47 @@
 //
 // An order is promised a number of cartons, and not particular days. So a lesser order that ships
 // sooner can still have the early days, as long as every promise before it is kept.
-import ./capacity { Workload }
 import ./demand { Demand }
 import ./group { Group, Job }
 import ./itinerary { Fleet, fleet_at_home }
+import ./transfers { fleet_to_meet }
 
 // With the molds where `fleet` says, every factory can meet `demand`, which fills `cartons`.
 pub data Allocation { fleet: Fleet, demand: Demand, cartons: List<Int> }
 
+// A transfer that's added for one order can happen to help an order that was served before it. So
+// the orders are served again from the new itineraries, until nothing changes. That ends, since a
+// round only changes an itinerary to give an order more without taking from a higher one.
 pub fn allocate(group: Group) -> Allocation {
+  var fleet = fleet_at_home(group)
+  loop {
+    allocation = allocate_from(group, fleet)
+    if allocation.fleet == fleet { return allocation }
+    fleet = allocation.fleet
+  }
+}
+
+fn allocate_from(group: Group, take fleet: Fleet) -> Allocation {
   var allocation = Allocation {
-    fleet: fleet_at_home(group),
+    fleet,
     demand: Demand(group),
     cartons: List.filled(group.jobs.size, 0),
   }
 
-  for at in group.serving_order() {
-    cartons = allocation.most_cartons(group, group.jobs[at])
-    allocation.demand.add(group, group.jobs[at], cartons)
-    allocation.cartons[at] = cartons
-  }
-
+  for at in group.serving_order() { allocation.serve(group, at) }
   allocation
 }
 
-// The most cartons that can be promised to this job without breaking an earlier promise.
-fn Allocation.most_cartons(self, group: Group, job: Job) -> Int {
-  var possible = 0, impossible = job.cartons + 1, cartons = job.cartons
+// Promises a job the most cartons that it can have without breaking an earlier promise.
+fn Allocation.serve(edit self, group: Group, at: Int) {
+  job = group.jobs[at]
+  var possible = 0, impossible = job.cartons + 1, cartons = job.cartons, fleet = copy @fleet
   while possible + 1 < impossible {
     var demand = copy @demand
     demand.add(group, job, cartons)
-    if Workload(group, @fleet, demand, job.factory).shortfall() == 0 {
+    if fleet_to_meet(group, @fleet, demand) is some(moved) {
       possible = cartons
+      fleet = moved
     } else {
       impossible = cartons
     }
@@ -41,5 +50,7 @@ fn Allocation.most_cartons(self, group: Group, job: Job) -> Int {
     cartons = (possible + impossible) / 2
   }
 
-  possible
+  @fleet = fleet
+  @demand.add(group, job, possible)
+  @cartons[at] = possible
 }

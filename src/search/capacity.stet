@@ -10,6 +10,7 @@ import graph { Network }
 import ./demand { Demand }
 import ./group { Day, Group, Span }
 import ./itinerary { Fleet }
+import ./shortage { Shortage }
 
 const source = 0
 const sink = 1
@@ -20,6 +21,7 @@ const unlimited = Int(u32.max_value())
 pub type Workload {
   // Stretches of open days within which no mold comes or goes, and nothing falls due.
   pub readonly periods: List<Span>,
+  factory: Int,
   size_count: Int,
   mold_days_wanted: Int = 0,
   edges: List<(Int, Int)> = [],
@@ -28,7 +30,7 @@ pub type Workload {
 
 pub fn Workload.new(group: Group, fleet: Fleet, demand: Demand, factory: Int) -> Workload {
   periods = periods_of(group, fleet, demand, factory)
-  var workload = Workload { periods, size_count: fleet.size }
+  var workload = Workload { periods, factory, size_count: fleet.size }
 
   for size, molds in fleet {
     var usable_periods = 0
@@ -63,6 +65,32 @@ pub fn Workload.new(group: Group, fleet: Fleet, demand: Demand, factory: Int) ->
 // The mold days that can't be fitted in before they're due.
 pub fn Workload.shortfall(self) -> Int {
   @mold_days_wanted - @network().max_flow(source, sink, @capacities).total
+}
+
+// A factory's shortfall, and a Shortage for each size whose molds might reduce it.
+pub data Overload { mold_days: Int, shortages: List<Shortage> }
+
+// Another mold can only help across the minimum cut: in a period that work left over can reach,
+// but whose presses it can't.
+pub fn Workload.overload(self) -> Overload {
+  flow = @network().max_flow(source, sink, @capacities)
+  mold_days = @mold_days_wanted - flow.total
+
+  var shortages = List<Shortage>()
+  for size in 0..@size_count {
+    var openings = List<Span>()
+    for at, period in @periods {
+      if flow.is_source_side[@size_node(size, at)] and not flow.is_source_side[press_node(at)] {
+        openings.push(period)
+      }
+    }
+
+    if not openings.is_empty() {
+      shortages.push(Shortage { factory: @factory, size, mold_days, openings })
+    }
+  }
+
+  Overload { mold_days, shortages }
 }
 
 // The mold days that each size works in each period, indexed by period and then by size. Work is

@@ -1,6 +1,6 @@
-// Turns an allocation into runs: which mold works for which order on which days.
+// Turns an allocation into runs and transfers, with the problem's names and dates.
 import time { Date }
-import /src/plan { Run }
+import /src/plan { Run, Transfer }
 import /src/problem { Problem }
 import ./allocation { Allocation }
 import ./capacity { Workload }
@@ -29,6 +29,28 @@ pub fn production(problem: Problem, group: Group, allocation: Allocation) -> Lis
   }
 
   runs
+}
+
+// The transfers, by the day that they leave.
+pub fn transfers(problem: Problem, group: Group, allocation: Allocation) -> List<Transfer> {
+  var all = List<Transfer>()
+  for size, mold_set in group.sizes {
+    for mold, itinerary in allocation.fleet[size] {
+      for at in 1..itinerary.stays.size {
+        (before, after) = (itinerary.stays[at - 1], itinerary.stays[at])
+        all.push(Transfer {
+          mold: mold_set.molds[mold].id,
+          size: mold_set.name,
+          from: problem.factories[before.factory].name,
+          to: problem.factories[after.factory].name,
+          leaves: date_of(problem, before.span.until),
+          arrives: date_of(problem, after.span.from),
+        })
+      }
+    }
+  }
+
+  all.sorted_by(transfer => transfer.leaves)
 }
 
 // The bookings of each period in turn.
