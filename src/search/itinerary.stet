@@ -46,6 +46,10 @@ pub fn Itinerary.is_at(self, factory: Int, span: Span) -> Bool {
   @stays.any(stay => stay.factory == factory and stay.span.covers(span))
 }
 
+pub fn Itinerary.stays_at(self, factory: Int) -> List<Stay> {
+  @stays.filter(stay => stay.factory == factory)
+}
+
 pub fn Itinerary.days_in_transit(self) -> Int {
   @last_stay().span.from - @stays[..@stays.size - 1].sum(stay => stay.span.days())
 }

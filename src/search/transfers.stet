@@ -4,7 +4,7 @@
 // enough mold days, which is quick since the sizes don't affect each other. Then it lengthens and
 // shifts the visits until the work fits the presses too. It can miss a way that exists.
 import ./capacity { Overload, Workload }
-import ./demand { Demand }
+import ./demand { Demand, Need }
 import ./group { Group }
 import ./itinerary { Fleet, Itinerary }
 import ./shortage { Shortage, lack_of_molds, total_lack_of_molds }
@@ -14,12 +14,31 @@ data Change { size: Int, mold: Int, itinerary: Itinerary }
 
 // Returns `fleet` unchanged if it already meets the demand.
 pub fn fleet_to_meet(group: Group, fleet: Fleet, demand: Demand) -> Fleet? {
+  if not every factory in 0..group.sites.size { has_enough_press_days(group, demand, factory) } {
+    return none
+  }
+
   var moved = Fleet()
   for size, molds in fleet {
     moved.push(try with_enough_molds(group, molds, demand, size))
   }
 
   with_enough_presses(group, moved, demand)
+}
+
+// No transfer can help a factory whose presses would be too few even with every mold at hand.
+fn has_enough_press_days(group: Group, demand: Demand, factory: Int) -> Bool {
+  var needs = List<Need>(), needed = 0
+  for size in 0..group.sizes.size { needs.extend(demand.of(factory, size)) }
+  needs.sort_by_int(need => need.due)
+
+  site = group.sites[factory]
+  for need in needs {
+    needed += need.mold_days
+    if needed > site.presses * site.open_days_before(need.due) { return false }
+  }
+
+  true
 }
 
 // Itineraries that meet the demand for one size, if presses were no limit.
@@ -64,25 +83,56 @@ fn best_change(group: Group, molds: [Itinerary], demand: Demand, size: Int) -> (
 
 fn with_enough_presses(group: Group, take fleet: Fleet, demand: Demand) -> Fleet? {
   var overloads =
-    List.filled_by(group.sites.size, factory => Workload(group, fleet, demand, factory).overload())
-  while overloads.any(overload => overload.mold_days > 0) {
-    (fleet, overloads) = try relieve(group, fleet, demand, overloads)
+    List.filled_by(group.sites.size, at => Workload(group, fleet, demand, at).overload())
+  while overloads.find_where(overload => overload.mold_days > 0) is some(factory) {
+    (fleet, overloads) = try relieve(group, fleet, demand, overloads, factory)
   }
 
   fleet
 }
 
-// Makes one change that reduces the total shortfall, trying first those with the least transit.
+// Makes the first change that reduces this factory's overload, and the group's total too.
 fn relieve(
   group: Group,
   fleet: Fleet,
   demand: Demand,
   overloads: [Overload],
+  factory: Int,
 ) -> (Fleet, List<Overload>)? {
-  shortfall = overloads.sum(overload => overload.mold_days)
-  overload = try overloads.first_where(each => each.mold_days > 0)
+  var trial = copy fleet
+  for change in changes_for(group, fleet, demand, overloads[factory].shortages) {
+    current = fleet[change.size][change.mold]
+    trial[change.size][change.mold] = change.itinerary
+
+    // A flow is the costly step, so it's only worked out where it can matter.
+    here = Workload(group, trial, demand, factory).overload()
+    if here.mold_days < overloads[factory].mold_days {
+      after = List.filled_by(overloads.size, at => {
+        if at == factory {
+          here
+        } else if change.itinerary.stays_at(at) == current.stays_at(at) {
+          overloads[at]
+        } else {
+          Workload(group, trial, demand, at).overload()
+        }
+      })
+
+      if after.sum(each => each.mold_days) < overloads.sum(each => each.mold_days) {
+        return (trial, after)
+      }
+    }
+
+    trial[change.size][change.mold] = current
+  }
+
+  none
+}
+
+// The changes that might ease these shortages and that leave every factory enough molds. Those with
+// the least transit come first, and then those that help most.
+fn changes_for(group: Group, fleet: Fleet, demand: Demand, shortages: [Shortage]) -> List<Change> {
   var ranked = List<((Int, Int), Change)>()
-  for shortage in overload.shortages {
+  for shortage in shortages {
     size = shortage.size
     var trial = copy fleet[size]
     for mold, current in fleet[size] {
@@ -99,17 +149,5 @@ fn relieve(
     }
   }
 
-  ranked.sort_by(each => each.0)
-  var trial = copy fleet
-  for (_, change) in ranked {
-    trial[change.size][change.mold] = change.itinerary
-    after = List.filled_by(
-      group.sites.size,
-      factory => Workload(group, trial, demand, factory).overload(),
-    )
-    if after.sum(each => each.mold_days) < shortfall { return (trial, after) }
-    trial[change.size][change.mold] = fleet[change.size][change.mold]
-  }
-
-  none
+  ranked.sorted_by(each => each.0).map(each => each.1)
 }
