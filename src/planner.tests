@@ -1,5 +1,5 @@
 import time { Date, days_between }
-import ./model { best_cartons, tiny_problem }
+import ./model { best_cartons, possible_cartons, tiny_problem }
 import ./plan { Run }
 import ./problem { PositiveCount }
 import ./samples { day, order, sample }
@@ -142,4 +142,16 @@ test "molds that share a press leave one after the other" {
 test "transfers never leave the orders worse off, taken by priority" (seed: u64) {
   problem = tiny_problem(seed)
   expect cartons_of(problem) >= best_cartons(problem, [])
+}
+
+test "if a mold stopped short of its last transfers, an order would lose cartons" (seed: u64) {
+  problem = tiny_problem(seed)
+  plan = make_plan(problem)
+  promised = plan.orders.map(outcome => outcome.full_cartons)
+  for at, dropped in plan.transfers {
+    kept = plan.transfers[..at] + plan.transfers[at..].filter(each => each.mold != dropped.mold)
+    for cartons in possible_cartons(problem, kept) {
+      expect any each in 0..cartons.size { cartons[each] < promised[each] }
+    }
+  }
 }

@@ -5,20 +5,23 @@
 import ./demand { Demand }
 import ./group { Group, Job }
 import ./itinerary { Fleet, fleet_at_home }
+import ./pruning { without_needless_transfers }
 import ./transfers { fleet_to_meet }
 
 // With the molds where `fleet` says, every factory can meet `demand`, which fills `cartons`.
 pub data Allocation { fleet: Fleet, demand: Demand, cartons: List<Int> }
 
-// A transfer that's added for one order can happen to help an order that was served before it. So
-// the orders are served again from the new itineraries, until nothing changes. That ends, since a
-// round only changes an itinerary to give an order more without taking from a higher one.
+// A transfer that's added for one order, or dropped, can happen to help an order that was served
+// before. So the orders are served again from the new itineraries, until nothing changes. That
+// ends, since each round either gives an order more without taking from a higher one, or keeps all
+// the cartons with fewer transfers.
 pub fn allocate(group: Group) -> Allocation {
   var fleet = fleet_at_home(group)
   loop {
     allocation = allocate_from(group, fleet)
-    if allocation.fleet == fleet { return allocation }
-    fleet = allocation.fleet
+    pruned = without_needless_transfers(group, allocation.fleet, allocation.demand)
+    if allocation.fleet == fleet and pruned == fleet { return allocation }
+    fleet = pruned
   }
 }
 

@@ -89,3 +89,30 @@ pub fn Itinerary.with_visit(
 
   changed
 }
+
+// This itinerary without its stays from `first` up to `next`. The days that are freed go to the
+// stay before them if `lingers`, and otherwise to the stay after.
+pub fn Itinerary.without_stays(
+  self,
+  group: Group,
+  first: Int,
+  next: Int,
+  lingers: Bool,
+) -> Itinerary {
+  require 1 <= first < next <= @stays.size
+
+  before = @stays[first - 1]
+  var changed = copy self, leaves = before.span.until
+  changed.send(group, before.factory, leaves)
+
+  for at, stay in @stays[next..] {
+    if at == 0 and lingers {
+      leaves = max(leaves, stay.span.from - group.sites[before.factory].days_to[stay.factory])
+    }
+
+    changed.send(group, stay.factory, leaves)
+    leaves = stay.span.until
+  }
+
+  changed
+}

@@ -1,0 +1,34 @@
+import /src/problem { Problem }
+import /src/samples { order, sample }
+import ./itinerary { fleet_at_home }
+
+// Sends the first mold to each (factory, day), and returns the factories that are left after
+// pruning.
+fn stops_kept(problem: Problem, moves: [(Int, Int)]) -> List<Int> {
+  group = Group(problem)
+  var demand = Demand(group), fleet = fleet_at_home(group)
+  for job in group.jobs { demand.add(group, job, job.cartons) }
+  for (to, leaves) in moves { fleet[0][0].send(group, to, leaves) }
+  without_needless_transfers(group, fleet, demand)[0][0].stays.map(stay => stay.factory)
+}
+
+test "only the stays that an order needs are kept" {
+  tour = [(1, 0), (2, 5), (0, 10)]
+  expect stops_kept(sample([("38", "A")], [order(1, "A", 20, 5)]), tour) == [0]
+  expect stops_kept(sample([("38", "A")], [order(1, "C", 20, 3)]), tour) == [0, 2]
+  expect stops_kept(
+    sample([("38", "A")], [order(1, "B", 5, 3), order(2, "C", 10, 3), order(3, "A", 20, 8)]),
+    tour,
+  ) == [0, 1, 2, 0]
+}
+
+test "a mold comes back if it's the presses that can't do without it" {
+  var problem = sample(
+    [("38", "A"), ("39", "A")],
+    [order(1, "A", 2, 2, [("39", 10)]), order(2, "B", 6, 2), order(3, "A", 12, 2)],
+  )
+  tour = [(1, 2), (0, 6)]
+  expect stops_kept(problem, tour) == [0, 1]
+  problem.factories[0].presses = 1
+  expect stops_kept(problem, tour) == [0, 1, 0]
+}
