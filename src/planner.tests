@@ -155,3 +155,11 @@ test "if a mold stopped short of its last transfers, an order would lose cartons
     }
   }
 }
+
+test "a near mold goes to an urgent order, while a far one takes its place" {
+  var problem = sample([("38", "A"), ("38", "C")], [order(1, "A", 12, 12), order(2, "B", 6, 4)])
+  problem.transfer_times[0].days = 1
+  problem.transfer_times[1].days = 6
+  problem.transfer_times[2].days = 6
+  expect cartons_of(problem) == [12, 4]
+}

@@ -9,6 +9,9 @@ import ./group { Group }
 import ./itinerary { Fleet, Itinerary }
 import ./shortage { Shortage, lack_of_molds, total_lack_of_molds }
 
+// On generated problems, trying 40 took five times as long and gained 0.2% more cartons.
+const relays_to_try = 8
+
 // A new itinerary for one mold.
 data Change { size: Int, mold: Int, itinerary: Itinerary }
 
@@ -41,6 +44,9 @@ fn has_enough_press_days(group: Group, demand: Demand, factory: Int) -> Bool {
   true
 }
 
+// Itineraries for the molds of one size, and the mold days that they leave the factories short of.
+data Attempt { molds: List<Itinerary>, lack: Int }
+
 // Itineraries that meet the demand for one size, if presses were no limit.
 pub fn with_enough_molds(
   group: Group,
@@ -48,37 +54,52 @@ pub fn with_enough_molds(
   demand: Demand,
   size: Int,
 ) -> List<Itinerary>? {
-  var moved = copy molds, lack = total_lack_of_molds(group, molds, demand, size)
-  while lack > 0 {
-    (change, lack_after) = try best_change(group, moved, demand, size)
-    if lack_after >= lack { return none }
-    moved[change.mold] = change.itinerary
-    lack = lack_after
-  }
-
-  moved
+  start = Attempt { molds, lack: total_lack_of_molds(group, molds, demand, size) }
+  var best = start.improved(group, demand, size)
+  while best.lack > 0 { best = try best.relayed(group, demand, size) }
+  best.molds
 }
 
-// The change that leaves the least lack, and then the one with the least time in transit.
-fn best_change(group: Group, molds: [Itinerary], demand: Demand, size: Int) -> (Change, Int)? {
-  var ranked = List<((Int, Int), Change)>(), trial = copy molds
-  for factory, site in group.sites {
-    (mold_days, due) = lack_of_molds(group, molds, demand, factory, size)
-    shortage = Shortage { factory, size, mold_days, openings: site.open_spans_before(due) }
-    for mold, current in molds {
-      for itinerary in shortage.visits_by(group, current) {
-        trial[mold] = itinerary
-        lack = total_lack_of_molds(group, trial, demand, size)
-        extra_transit = itinerary.days_in_transit() - current.days_in_transit()
-        ranked.push(((lack, extra_transit), Change { size, mold, itinerary }))
-      }
+// Adds the best visit, for as long as that reduces the lack.
+fn Attempt.improved(take self, group: Group, demand: Demand, size: Int) -> Attempt {
+  while @lack > 0 {
+    best = @next_attempts(group, demand, size).first() else break
+    if best.lack >= @lack { break }
+    self = best
+  }
 
-      trial[mold] = current
+  self
+}
+
+// Tries a visit that's no gain by itself, in case more visits make it one. That's how a near mold
+// goes to an urgent order, while a far one takes its place.
+fn Attempt.relayed(self, group: Group, demand: Demand, size: Int) -> Attempt? {
+  for attempt in @next_attempts(group, demand, size).first_items(relays_to_try) {
+    improved = attempt.improved(group, demand, size)
+    if improved.lack < @lack { return improved }
+  }
+
+  none
+}
+
+// The attempts with one more visit. Those with the least lack come first, and then those with the
+// least time in transit.
+fn Attempt.next_attempts(self, group: Group, demand: Demand, size: Int) -> List<Attempt> {
+  var attempts = List<Attempt>()
+  for factory, site in group.sites {
+    (mold_days, due) = lack_of_molds(group, @molds, demand, factory, size)
+    shortage = Shortage { factory, size, mold_days, openings: site.open_spans_before(due) }
+    for mold, current in @molds {
+      for itinerary in shortage.visits_by(group, current) {
+        var molds = copy @molds
+        molds[mold] = itinerary
+        attempts.push(Attempt { lack: total_lack_of_molds(group, molds, demand, size), molds })
+      }
     }
   }
 
-  (rank, change) = try ranked.min_by(each => each.0)
-  (change, rank.0)
+  attempts.sort_by(each => (each.lack, each.molds.sum(mold => mold.days_in_transit())))
+  attempts
 }
 
 fn with_enough_presses(group: Group, take fleet: Fleet, demand: Demand) -> Fleet? {
