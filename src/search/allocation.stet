@@ -50,7 +50,8 @@ fn Allocation.serve(edit self, group: Group, at: Int) {
       impossible = cartons
     }
 
-    cartons = (possible + impossible) / 2
+    // Most orders get all their cartons or none, so those two cases are settled first.
+    cartons = if possible == 0 { 1 } else { (possible + impossible) / 2 }
   }
 
   @fleet = fleet

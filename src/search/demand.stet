@@ -1,8 +1,9 @@
 // The mold days that it takes to fill the cartons promised so far.
 import ./group { Day, Group, Job, Line }
 
-// Mold days of one size, at one factory, that have to fall before the day `due`.
-pub data Need { due: Day, mold_days: Int }
+// Mold days of one size, at one factory, that have to fall before the day `due`. The factory is
+// open on `open_days` days before then.
+pub data Need { due: Day, open_days: Int, mold_days: Int }
 
 // Indexed by factory and then by size. Each list is sorted by `due`, with one Need for each day.
 pub type Demand { needs: List<List<List<Need>>> }
@@ -27,7 +28,8 @@ pub fn Demand.add_line(edit self, group: Group, job: Job, line: Line, cartons: I
   if at < needs.size and needs[at].due == job.due {
     needs[at].mold_days += mold_days
   } else {
-    needs.insert(at, Need { due: job.due, mold_days })
+    open_days = group.sites[job.factory].open_days_before(job.due)
+    needs.insert(at, Need { due: job.due, open_days, mold_days })
   }
 }
 

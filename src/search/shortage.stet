@@ -15,20 +15,23 @@ pub fn lack_of_molds(
   factory: Int,
   size: Int,
 ) -> (Int, Day) {
+  // This is where the search spends most of its time, so closed days are taken out only once.
   site = group.sites[factory]
+  var open_stays = List<Span>()
+  for mold in molds {
+    for stay in mold.stays {
+      if stay.factory != factory { continue }
+      open_stays.push(Span {
+        from: site.open_days_before(stay.span.from),
+        until: site.open_days_before(stay.span.until),
+      })
+    }
+  }
+
   var needed = 0, worst = 0, worst_due = 0
   for need in demand.of(factory, size) {
     needed += need.mold_days
-    var available = 0
-    for mold in molds {
-      for stay in mold.stays {
-        if stay.span.from >= need.due { break }
-        if stay.factory != factory { continue }
-        available += site.open_days_before(min(stay.span.until, need.due))
-          - site.open_days_before(stay.span.from)
-      }
-    }
-
+    available = open_stays.sum(stay => stay.days_shared(Span { from: 0, until: need.open_days }))
     if needed - available > worst {
       worst = needed - available
       worst_due = need.due

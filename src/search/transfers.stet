@@ -35,10 +35,9 @@ fn has_enough_press_days(group: Group, demand: Demand, factory: Int) -> Bool {
   for size in 0..group.sizes.size { needs.extend(demand.of(factory, size)) }
   needs.sort_by_int(need => need.due)
 
-  site = group.sites[factory]
   for need in needs {
     needed += need.mold_days
-    if needed > site.presses * site.open_days_before(need.due) { return false }
+    if needed > group.sites[factory].presses * need.open_days { return false }
   }
 
   true
