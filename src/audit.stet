@@ -11,6 +11,7 @@ pub table Breach      | message: Str {
   beyond_output       | "a run makes what its mold can't"
   beyond_presses      | "a factory runs more molds than it has presses, or runs one while closed"
   carton_not_full     | "the cartons promised aren't the full cartons that are made in time"
+  wrong_limit         | "a short order names none of its sizes as its limit, or a full one has a limit"
 }
 
 // Returns none if the plan can be carried out, and delivers what it promises.
@@ -27,6 +28,10 @@ pub fn find_breach(problem: Problem, plan: Plan) -> Breach? {
   }
 
   if not promises_are_kept(problem, plan) { return :carton_not_full }
+  for at, order in problem.orders {
+    if not limit_fits(order, plan.orders[at]) { return :wrong_limit }
+  }
+
   none
 }
 
@@ -128,4 +133,12 @@ fn pairs_in_time(order: Order, size: Str, runs: [Run]) -> Int {
       and run.last_day < order.ship_date
     if is_usable { run.pairs } else { 0 }
   })
+}
+
+// Whether the right size is named takes a search to tell, so that isn't checked here.
+fn limit_fits(order: Order, outcome: Outcome) -> Bool {
+  limit = outcome.limit else return outcome.full_cartons == order.cartons
+  outcome.full_cartons < order.cartons
+    and not limit.sizes.is_empty()
+    and limit.sizes.all(size => order.assortment.has(size))
 }

@@ -1,3 +1,5 @@
+import ./plan { Limit }
+import ./problem { Count }
 import ./samples { day, order, sample }
 
 // m0 makes size 38 at A on days 0 and 1, travels on days 2 and 3, and works at B on days 4 and 5,
@@ -103,4 +105,20 @@ test "the outcomes are those of the problem's orders" {
 
   stray = run_of("B", "m1", "39", "o9", 0, 0, 1)
   expect breach_after((_, plan) => plan.production.push(stray)) == :carton_not_full
+}
+
+fn breach_with_limit(ordered: Count, sizes: List<Text>?) -> Breach? {
+  breach_after((problem, plan) => {
+    problem.orders[0].cartons = ordered
+    plan.orders[0].ordered = ordered
+    plan.orders[0].limit = sizes.map(named => Limit { cause: :molds, sizes: named })
+  })
+}
+
+test "a short order, and no other, names some of its own sizes as its limit" {
+  expect breach_with_limit(3, ["38"]) is none
+  expect breach_with_limit(3, none) == :wrong_limit
+  expect breach_with_limit(3, []) == :wrong_limit
+  expect breach_with_limit(3, ["39"]) == :wrong_limit
+  expect breach_with_limit(2, ["38"]) == :wrong_limit
 }

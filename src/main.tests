@@ -31,9 +31,9 @@ test "the plan is printed as tables" with scenarios {
     Lotus          45            31
 
     Orders
-    Order  Customer  Ordered  Full cartons
-    PO-1   Lotus          15            15
-    PO-2   Lotus          30            16
+    Order  Customer  Ordered  Full cartons  Limited by
+    PO-1   Lotus          15            15  -
+    PO-2   Lotus          30            16  molds in size 38
 
     Transfers
     Mold  Size  From      To       Leaves      Arrives
@@ -57,7 +57,8 @@ test "the plan is printed as JSON" with scenarios {
       "customers": [{"customer": "Lotus", "ordered": 45, "full_cartons": 31}],
       "orders": [
         {"order": "PO-1", "customer": "Lotus", "ordered": 15, "full_cartons": 15},
-        {"order": "PO-2", "customer": "Lotus", "ordered": 30, "full_cartons": 16}
+        {"order": "PO-2", "customer": "Lotus", "ordered": 30, "full_cartons": 16,
+         "limit": {"cause": "molds", "sizes": ["38"]}}
       ],
       "production": [
         {"factory": "Đồng Nai", "mold": "38-a", "size": "38", "order": "PO-1",

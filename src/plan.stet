@@ -8,7 +8,21 @@ pub data Plan {
   transfers: List<Transfer>,  // Each mold's are in the order that it makes them.
 }
 
-pub data Outcome { order: Text, customer: Text, ordered: Int, full_cartons: Int }
+pub data Outcome {
+  order: Text,
+  customer: Text,
+  ordered: Int,
+  full_cartons: Int,
+  limit: Limit? = none,  // It's none if the order gets all its cartons.
+}
+
+// What keeps an order from its next carton, once the orders before it have been served.
+pub data Limit { cause: Cause, sizes: List<Text> }
+
+pub type Cause =
+  | molds  // These sizes have no more mold days to give, even with a press for every mold.
+  | presses  // These sizes need more mold days and have the molds, but there aren't the presses.
+  | working_days  // The factory isn't open on any day before the ship date. It holds up every size.
 
 // One mold working for one order, on every day from the first to the last.
 pub data Run {

@@ -4,6 +4,7 @@ import ./plan { Outcome, Plan }
 import ./problem { Mistake, Problem }
 import ./search/allocation { allocate }
 import ./search/group { Group }
+import ./search/limits { limits }
 import ./search/production { production, transfers }
 
 // Shares the molds among the orders. The same problem always gives the same plan.
@@ -19,6 +20,7 @@ pub fn make_plan(problem: Problem) -> Plan fails Mistake {
 fn search(problem: Problem) -> Plan {
   group = Group(problem)
   allocation = allocate(group)
+  order_limits = limits(group, allocation)
   outcomes = List.filled_by(problem.orders.size, at => {
     order = problem.orders[at]
     Outcome {
@@ -26,6 +28,7 @@ fn search(problem: Problem) -> Plan {
       customer: order.customer,
       ordered: order.cartons,
       full_cartons: allocation.cartons[at],
+      limit: order_limits[at],
     }
   })
 

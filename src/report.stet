@@ -2,7 +2,7 @@
 import format { Flat }
 import json { Json }
 import unicode { Align, format_table }
-import ./plan { CustomerTotal, Plan }
+import ./plan { CustomerTotal, Limit, Plan }
 
 data JsonReport { customers: List<CustomerTotal>, plan: Flat<Plan> }
 
@@ -28,10 +28,34 @@ fn customers(plan: Plan) -> Text {
 fn orders(plan: Plan) -> Text {
   section(
     "Orders",
-    [("Order", :left), ("Customer", :left), ("Ordered", :right), ("Full cartons", :right)],
-    plan.orders.map(each => [each.order, each.customer, "{each.ordered}", "{each.full_cartons}"]),
+    [
+      ("Order", :left),
+      ("Customer", :left),
+      ("Ordered", :right),
+      ("Full cartons", :right),
+      ("Limited by", :left),
+    ],
+    plan.orders.map(each => [
+      each.order,
+      each.customer,
+      "{each.ordered}",
+      "{each.full_cartons}",
+      limit_text(each.limit),
+    ]),
   )
 }
+
+fn limit_text(limit: Limit?) -> Text {
+  Limit { cause, sizes } = limit else return "-"
+  named = "{if sizes.size == 1 { "size" } else { "sizes" }} {sizes.join(", ")}"
+  match cause {
+    :molds => "molds in {named}"
+    :presses => "presses for {named}"
+    :working_days => "no working day before the ship date"
+  }
+}
+
+expect limit_text(Limit { cause: :presses, sizes: ["38", "39"] }) == "presses for sizes 38, 39"
 
 fn transfers(plan: Plan) -> Text {
   section(

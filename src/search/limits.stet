@@ -1,0 +1,52 @@
+// Finds what keeps each short order from its next carton.
+import /src/plan { Limit }
+import ./allocation { Allocation }
+import ./demand { Demand, mold_days_for }
+import ./group { Group, Job, Line }
+import ./itinerary { Fleet }
+import ./transfers { with_enough_molds }
+
+// One for each job, which is none if it gets all its cartons.
+pub fn limits(group: Group, allocation: Allocation) -> List<Limit?> {
+  var found = List<Limit?>.filled(group.jobs.size, none), promised_before = Demand(group)
+  for at in group.serving_order() {
+    (job, cartons) = (group.jobs[at], allocation.cartons[at])
+    if cartons < job.cartons {
+      found[at] = limit_of(group, allocation.fleet, promised_before, job, cartons + 1)
+    }
+
+    promised_before.add(group, job, cartons)
+  }
+
+  found
+}
+
+// Each size is tried by itself, with transfers allowed. Otherwise a size whose mold was never
+// fetched, since another size held the order up, would look as scarce as that one.
+fn limit_of(group: Group, fleet: Fleet, promised_before: Demand, job: Job, next: Int) -> Limit {
+  if group.sites[job.factory].open_days_before(job.due) == 0 {
+    return Limit { cause: :working_days, sizes: size_names(group, job.lines) }
+  }
+
+  scarce = job.lines.filter(line => {
+    var demand = copy promised_before
+    demand.add_line(group, job, line, next)
+    with_enough_molds(group, fleet[line.size], demand, line.size) is none
+  })
+
+  if not scarce.is_empty() {
+    return Limit { cause: :molds, sizes: size_names(group, scarce) }
+  }
+
+  waiting = job.lines.filter(line => {
+    pairs_per_day = group.sizes[line.size].pairs_per_day
+    mold_days_for(next * line.pairs_per_carton, pairs_per_day)
+      > mold_days_for((next - 1) * line.pairs_per_carton, pairs_per_day)
+  })
+
+  Limit { cause: :presses, sizes: size_names(group, waiting) }
+}
+
+fn size_names(group: Group, lines: [Line]) -> List<Text> {
+  lines.map(line => group.sizes[line.size].name)
+}

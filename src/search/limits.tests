@@ -1,0 +1,77 @@
+import /src/model { possible_cartons, tiny_problem }
+import /src/plan { Plan }
+import /src/planner { make_plan }
+import /src/problem { Order, Problem }
+import /src/samples { day, order, sample }
+
+fn limits_in(problem: Problem) -> List<Limit?> { make_plan(problem).orders.map(each => each.limit) }
+
+test "the size that runs out first is the limit" {
+  problem = sample([("38", "A"), ("39", "A")], [order(1, "A", 3, 99, [("38", 1), ("39", 3)])])
+  expect limits_in(problem) == [Limit { cause: :molds, sizes: ["39"] }]
+}
+
+test "sizes that run out together are all named" {
+  problem = sample([("38", "A"), ("39", "A")], [order(1, "A", 3, 99, [("38", 2), ("39", 2)])])
+  expect limits_in(problem) == [Limit { cause: :molds, sizes: ["38", "39"] }]
+}
+
+test "a size that a higher order has used up is the limit, though it's the rarest in the carton" {
+  problem = sample(
+    [("38", "A"), ("39", "A")],
+    [order(1, "A", 5, 4), order(2, "A", 5, 99, [("38", 1), ("39", 4)])],
+  )
+  expect limits_in(problem) == [none, Limit { cause: :molds, sizes: ["38"] }]
+}
+
+test "a size that could have been fetched isn't blamed" {
+  problem = sample([("38", "B")], [order(1, "A", 9, 5, [("38", 1), ("40", 1)])])
+  expect limits_in(problem) == [Limit { cause: :molds, sizes: ["40"] }]
+}
+
+test "presses are the limit when the molds are there" {
+  var problem = sample([("38", "A"), ("39", "A")], [order(1, "A", 4, 9, [("38", 10), ("39", 1)])])
+  problem.factories[0].presses = 1
+  expect limits_in(problem) == [Limit { cause: :presses, sizes: ["38"] }]
+}
+
+test "an order with no working day says so" {
+  var problem = sample([("38", "A")], [order(1, "A", each(-3, 0, 1), 5)])
+  problem.factories[0].closed = [day(0)]
+  expect limits_in(problem) == [Limit { cause: :working_days, sizes: ["38"] }]
+}
+
+// Whether the model can make one size for an order's next carton, and for all that's promised to
+// the orders before it, with presses to spare.
+fn has_molds_for_next(problem: Problem, plan: Plan, at: Int, size: Str, may_move: Bool) -> Bool {
+  var alone = Problem {
+    ..problem,
+    molds: problem.molds.filter(mold => mold.size == size),
+    orders: [],
+  }
+
+  for edit factory in alone.factories { factory.presses = 9 }
+  for earlier, each in problem.orders[..at + 1] {
+    pairs = each.assortment.get(size) else continue
+    cartons = plan.orders[earlier].full_cartons + Int(earlier == at)
+    alone.orders.push(Order { ..each, cartons, assortment: Map.of_pairs([(size, pairs)]) })
+  }
+
+  possible_cartons(alone, if may_move { none } else { plan.transfers })
+    .has(alone.orders.map(each => Int(each.cartons)))
+}
+
+test "a size that's named lacks molds in this plan, and any other could have had them" (seed: u64) {
+  problem = tiny_problem(seed)
+  plan = make_plan(problem)
+  for at, outcome in plan.orders {
+    limit = outcome.limit else continue
+    for size, _ in problem.orders[at].assortment {
+      if limit.cause != :presses and limit.sizes.has(size) {
+        expect not has_molds_for_next(problem, plan, at, size, false)
+      } else {
+        expect has_molds_for_next(problem, plan, at, size, true)
+      }
+    }
+  }
+}
