@@ -1,8 +1,9 @@
-// Checks a finished plan against its problem. It shares no code with the search that makes plans,
-// so it also suits a plan that was changed by hand.
+// Checks a finished plan against its problem. It uses none of the search's code, so it
+// also suits a plan that was changed by hand.
 import time { Date, days_between }
 import ./plan { Outcome, Plan, Run, Transfer }
 import ./problem { Factory, Mold, Order, Problem }
+import ./rules
 
 pub table Breach      | message: Str {
   impossible_transfer | "a transfer doesn't start where its mold is, or takes the wrong time"
@@ -16,6 +17,8 @@ pub table Breach      | message: Str {
 
 // Returns none if the plan can be carried out, and delivers what it promises.
 pub fn find_breach(problem: Problem, plan: Plan) -> Breach? {
+  claim if result is none { rules.keeps_the_rules(problem, plan) }
+
   if not transfers_are_possible(problem, plan.transfers) { return :impossible_transfer }
   if not plan.production.all(run => mold_is_there(problem, plan.transfers, run)) {
     return :mold_elsewhere
@@ -36,6 +39,14 @@ pub fn find_breach(problem: Problem, plan: Plan) -> Breach? {
 }
 
 fn transfers_are_possible(problem: Problem, transfers: [Transfer]) -> Bool {
+  claim if result {
+    every at, transfer in transfers { rules.can_be_made(problem, transfers[..at], transfer) }
+  }
+
+  claim if result {
+    every transfer in transfers { transfer.leaves <= transfer.arrives }
+  }
+
   for at, transfer in transfers {
     mold = problem.molds.first_where(each => each.id == transfer.mold) else return false
     listed = problem.transfer_times.first_where(each => each.joins(transfer.from, transfer.to))
@@ -55,6 +66,9 @@ fn transfers_are_possible(problem: Problem, transfers: [Transfer]) -> Bool {
 }
 
 fn mold_is_there(problem: Problem, transfers: [Transfer], run: Run) -> Bool {
+  proved require every transfer in transfers { transfer.leaves <= transfer.arrives }
+  claim if result { rules.works_where_it_is(problem, transfers, run) }
+
   mold = problem.molds.first_where(each => each.id == run.mold) else return false
   is_undisturbed = transfers.all(transfer => {
     transfer.mold != run.mold or transfer.arrives <= run.first_day or run.last_day < transfer.leaves
@@ -70,6 +84,8 @@ fn mold_is_there(problem: Problem, transfers: [Transfer], run: Run) -> Bool {
 }
 
 fn runs_are_apart(runs: [Run]) -> Bool {
+  claim if result { rules.no_mold_day_is_used_twice(runs) }
+
   for at, run in runs {
     if runs[..at].any(other => share_a_mold_day(run, other)) { return false }
   }
@@ -82,6 +98,8 @@ fn share_a_mold_day(a: Run, b: Run) -> Bool {
 }
 
 fn is_within_output(problem: Problem, run: Run) -> Bool {
+  claim if result { rules.its_mold_can_make(problem, run) }
+
   pairs_per_day = problem.pairs_per_day.get(run.size) else return false
   problem.molds.any(mold => mold.id == run.mold and mold.size == run.size)
     and 1 <= run.pairs <= pairs_per_day * (days_between(run.first_day, run.last_day) + 1)
@@ -89,10 +107,43 @@ fn is_within_output(problem: Problem, run: Run) -> Bool {
 
 // The number of presses in use only rises when a run starts, so only those days are counted.
 fn presses_suffice(factory: Factory, runs: [Run]) -> Bool {
+  claim if result { rules.fits_the_presses(factory, runs) }
+
+  prove every day: Date {
+    rules.molds_at_work(runs, factory.name, day) == 0 or any run in runs {
+      run.factory == factory.name
+        and rules.molds_at_work(runs, factory.name, day)
+          <= rules.molds_at_work(runs, factory.name, run.first_day)
+    }
+  } by {
+    some_start_is_as_busy(runs, factory.name, day)
+  }
+
   runs.all(
     run => run.factory != factory.name
       or presses_used(factory, runs, run.first_day) <= factory.presses
   ) and factory.closed.all(day => presses_used(factory, runs, day) == 0)
+}
+
+// Every run that's under way on a day was already under way when the latest of them started.
+proof fn some_start_is_as_busy(runs: [Run], factory: Str, day: Date) {
+  claim rules.molds_at_work(runs, factory, day) == 0 or any run in runs {
+    run.factory == factory
+      and rules.molds_at_work(runs, factory, day)
+        <= rules.molds_at_work(runs, factory, run.first_day)
+  }
+
+  under_way = runs.filter(run => rules.works_on(run, day) and run.factory == factory)
+  if under_way.max_by(run => run.first_day.day_number()) is some(latest) {
+    prove every run in runs {
+      if rules.works_on(run, day) and run.factory == factory {
+        rules.works_on(run, latest.first_day)
+      }
+    }
+
+    prove rules.molds_at_work(runs, factory, day)
+      <= rules.molds_at_work(runs, factory, latest.first_day)
+  }
 }
 
 fn presses_used(factory: Factory, runs: [Run], day: Date) -> Int {
@@ -100,6 +151,8 @@ fn presses_used(factory: Factory, runs: [Run], day: Date) -> Int {
 }
 
 fn promises_are_kept(problem: Problem, plan: Plan) -> Bool {
+  claim if result { rules.promises_just_the_full_cartons(problem, plan) }
+
   if plan.orders.size != problem.orders.size { return false }
   for at, order in problem.orders {
     if not promise_is_kept(order, plan.orders[at], plan.production) { return false }
@@ -117,15 +170,20 @@ fn promise_is_kept(order: Order, outcome: Outcome, runs: [Run]) -> Bool {
 
 // The cartons of this order that the runs fill. The scarcest size decides.
 fn full_cartons(order: Order, runs: [Run]) -> Int {
+  claim rules.can_fill(order, result, runs)
+  claim not rules.can_fill(order, result + 1, runs)
+
   var cartons: Int = order.cartons
   for size, pairs_per_carton in order.assortment {
-    cartons = min(cartons, pairs_in_time(order, size, runs) / pairs_per_carton)
+    cartons = min(cartons, pairs_in_time(order, size, runs).floor_div(pairs_per_carton))
   }
 
   cartons
 }
 
 fn pairs_in_time(order: Order, size: Str, runs: [Run]) -> Int {
+  claim result == rules.pairs_ready(order, size, runs)
+
   runs.sum(run => {
     is_usable = run.order == order.id
       and run.size == size

@@ -2,6 +2,7 @@
 import ./audit { find_breach }
 import ./plan { Outcome, Plan }
 import ./problem { Mistake, Problem }
+import ./rules { keeps_the_rules }
 import ./search/allocation { allocate }
 import ./search/group { Group }
 import ./search/limits { limits }
@@ -9,6 +10,8 @@ import ./search/production { production, transfers }
 
 // Shares the molds among the orders. The same problem always gives the same plan.
 pub fn make_plan(problem: Problem) -> Plan fails Mistake {
+  claim if succeeds { keeps_the_rules(problem, result) }
+
   problem.validate()
   plan = search(problem)
 

@@ -1,0 +1,114 @@
+// The rules that every plan keeps, stated a day at a time. Only claims use them.
+import time { Date, days_between }
+import ./plan { Plan, Run, Transfer }
+import ./problem { Factory, Order, Problem }
+
+pub spec fn works_on(run: Run, day: Date) -> Bool { run.first_day <= day <= run.last_day }
+
+pub spec fn travels_on(transfer: Transfer, day: Date) -> Bool {
+  transfer.leaves <= day < transfer.arrives
+}
+
+pub spec fn makes_nothing_in_transit(plan: Plan) -> Bool {
+  every run in plan.production {
+    every transfer in plan.transfers {
+      every day: Date {
+        not (transfer.mold == run.mold and works_on(run, day) and travels_on(transfer, day))
+      }
+    }
+  }
+}
+
+// On each day that a mold works, it's where its latest transfer took it, or still at home.
+pub spec fn works_where_it_is(problem: Problem, transfers: [Transfer], run: Run) -> Bool {
+  every day: Date {
+    if works_on(run, day) {
+      match transfers.last_where(each => each.mold == run.mold and each.arrives <= day) {
+        some(latest) => latest.to == run.factory
+        none => problem.molds.any(mold => mold.id == run.mold and mold.factory == run.factory)
+      }
+    }
+  }
+}
+
+// A transfer leaves from where the mold is, once it's there, and takes the listed time.
+pub spec fn can_be_made(problem: Problem, earlier: [Transfer], transfer: Transfer) -> Bool {
+  takes_its_time = problem.transfer_times.any(listed => {
+    (a, b) = listed.between
+    ((a == transfer.from and b == transfer.to) or (b == transfer.from and a == transfer.to))
+      and listed.days == days_between(transfer.leaves, transfer.arrives)
+  })
+
+  takes_its_time and match earlier.last_where(each => each.mold == transfer.mold) {
+    some(previous) => previous.to == transfer.from and previous.arrives <= transfer.leaves
+    none => problem.molds.any(mold => mold.id == transfer.mold and mold.factory == transfer.from)
+  }
+}
+
+// A run is for one order, so no day's pairs can go to two.
+pub spec fn no_mold_day_is_used_twice(runs: [Run]) -> Bool {
+  every i in 0..runs.size {
+    every j in 0..i {
+      every day: Date {
+        not (runs[i].mold == runs[j].mold and works_on(runs[i], day) and works_on(runs[j], day))
+      }
+    }
+  }
+}
+
+pub spec fn its_mold_can_make(problem: Problem, run: Run) -> Bool {
+  problem.molds.any(mold => mold.id == run.mold and mold.size == run.size)
+    and problem.pairs_per_day.get(run.size) is some(output)
+    and run.pairs <= output * (days_between(run.first_day, run.last_day) + 1)
+}
+
+pub spec fn molds_at_work(runs: [Run], factory: Str, day: Date) -> Int {
+  runs.count(run => works_on(run, day) and run.factory == factory)
+}
+
+pub spec fn fits_the_presses(factory: Factory, runs: [Run]) -> Bool {
+  every day: Date {
+    molds_at_work(runs, factory.name, day)
+      <= if factory.closed.has(day) { 0 } else { factory.presses }
+  }
+}
+
+pub spec fn pairs_ready(order: Order, size: Str, runs: [Run]) -> Int {
+  runs.sum(run => {
+    if run.order == order.id
+        and run.size == size
+        and run.factory == order.factory
+        and run.last_day < order.ship_date {
+      run.pairs
+    } else {
+      0
+    }
+  })
+}
+
+pub spec fn can_fill(order: Order, cartons: Int, runs: [Run]) -> Bool {
+  cartons <= order.cartons and every size, pairs_per_carton in order.assortment {
+    cartons * pairs_per_carton <= pairs_ready(order, size, runs)
+  }
+}
+
+// Each order is promised all the cartons that its pairs fill in every size, and no more.
+pub spec fn promises_just_the_full_cartons(problem: Problem, plan: Plan) -> Bool {
+  plan.orders.size == problem.orders.size and every at, order in problem.orders {
+    plan.orders[at].order == order.id
+      and can_fill(order, plan.orders[at].full_cartons, plan.production)
+      and not can_fill(order, plan.orders[at].full_cartons + 1, plan.production)
+  }
+}
+
+pub spec fn keeps_the_rules(problem: Problem, plan: Plan) -> Bool {
+  makes_nothing_in_transit(plan)
+    and every run in plan.production { works_where_it_is(problem, plan.transfers, run) }
+    and every at, transfer in plan.transfers {
+      can_be_made(problem, plan.transfers[..at], transfer)
+    }
+    and no_mold_day_is_used_twice(plan.production)
+    and every run in plan.production { its_mold_can_make(problem, run) }
+    and every factory in problem.factories { fits_the_presses(factory, plan.production) }
+    and promises_just_the_full_cartons(problem, plan)
+}
