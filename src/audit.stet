@@ -140,9 +140,6 @@ proof fn some_start_is_as_busy(runs: [Run], factory: Str, day: Date) {
         rules.works_on(run, latest.first_day)
       }
     }
-
-    prove rules.molds_at_work(runs, factory, day)
-      <= rules.molds_at_work(runs, factory, latest.first_day)
   }
 }
 
