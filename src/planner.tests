@@ -2,7 +2,7 @@ import time { Date, days_between }
 import ./model { best_cartons, possible_cartons, tiny_problem }
 import ./plan { Run }
 import ./problem { PositiveCount }
-import ./samples { day, order, sample }
+import ./samples { busy_problem, day, order, sample }
 
 fn cartons_of(problem: Problem) -> List<Int> {
   make_plan(problem).orders.map(outcome => outcome.full_cartons)
@@ -162,4 +162,27 @@ test "a near mold goes to an urgent order, while a far one takes its place" {
   problem.transfer_times[1].days = 6
   problem.transfer_times[2].days = 6
   expect cartons_of(problem) == [12, 4]
+}
+
+test "adding orders of lower priority never leaves the higher ones worse off" (seed: u64) {
+  var problem = busy_problem(seed)
+  with_all = cartons_of(problem)
+  problem.orders.truncate(problem.orders.size / 2)
+  expect with_all[..problem.orders.size] >= cartons_of(problem)
+}
+
+test "the order in which orders are listed makes no difference to them" (seed: u64) {
+  var problem = busy_problem(seed)
+  outcomes = make_plan(problem).orders
+  problem.orders.reverse()
+  expect make_plan(problem).orders.reversed() == outcomes
+}
+
+test "no pair is made that doesn't go in a full carton" (seed: u64) {
+  problem = busy_problem(seed)
+  plan = make_plan(problem)
+  for at, each in problem.orders {
+    made = plan.production.filter(run => run.order == each.id).sum(run => run.pairs)
+    expect made == plan.orders[at].full_cartons * each.assortment.values().sum()
+  }
 }

@@ -1,4 +1,5 @@
 // Short ways for tests to write a problem. Days are counted from the start, which is day 0.
+import random
 import time { Date }
 import ./problem { Count, Factory, Mold, Order, PositiveCount, Problem, TransferTime }
 
@@ -42,4 +43,29 @@ pub fn order(
     cartons,
     assortment: Map.of_pairs(assortment),
   }
+}
+
+// A problem that's too large for the model, with the orders listed by priority. Its molds and
+// presses are scarce enough that most plans have several transfers and some short orders.
+pub fn busy_problem(seed: u64) -> Problem {
+  var rng = random.new(seed)
+  (factories, sizes) = (["A", "B", "C"], ["38", "39", "40"])
+  var problem =
+    sample(List.filled_by(rng.between(3, 7), at => (sizes[at % 3], factories[rng.below(3)])), [])
+
+  for priority in 1..=rng.between(2, 10) {
+    var assortment = List<(Text, PositiveCount)>()
+    for size in rng.sample(sizes, rng.between(1, 3)) { assortment.push((size, rng.between(1, 6))) }
+    problem.orders.push(
+      order(priority, factories[rng.below(3)], rng.between(-1, 40), rng.below(40), assortment)
+    )
+  }
+
+  for edit listed in problem.transfer_times { listed.days = rng.below(6) }
+  for edit factory in problem.factories {
+    factory.presses = rng.below(5)
+    factory.closed = List.filled_by(rng.below(8), _ => day(rng.between(-2, 40)))
+  }
+
+  problem
 }

@@ -11,29 +11,37 @@ import ./transfers { fleet_to_meet }
 // With the molds where `fleet` says, every factory can meet `demand`, which fills `cartons`.
 pub data Allocation { fleet: Fleet, demand: Demand, cartons: List<Int> }
 
-// A transfer that's added for one order, or dropped, can happen to help an order that was served
-// before. So the orders are served again from the new itineraries, until nothing changes. That
-// ends, since each round either gives an order more without taking from a higher one, or keeps all
-// the cartons with fewer transfers.
+// The orders served so far are settled before the next is looked at, so what they get can't suffer
+// from the orders after them.
 pub fn allocate(group: Group) -> Allocation {
-  var fleet = fleet_at_home(group)
-  loop {
-    allocation = allocate_from(group, fleet)
-    pruned = without_needless_transfers(group, allocation.fleet, allocation.demand)
-    if allocation.fleet == fleet and pruned == fleet { return allocation }
-    fleet = pruned
+  queue = group.serving_order()
+  var allocation = Allocation(group, fleet_at_home(group))
+  for position, at in queue {
+    fleet_before = copy allocation.fleet
+    allocation.serve(group, at)
+    if allocation.fleet != fleet_before { allocation.settle(group, queue[..position + 1]) }
   }
+
+  allocation
 }
 
-fn allocate_from(group: Group, take fleet: Fleet) -> Allocation {
-  var allocation = Allocation {
-    fleet,
-    demand: Demand(group),
-    cartons: List.filled(group.jobs.size, 0),
-  }
+fn Allocation.new(group: Group, take fleet: Fleet) -> Allocation {
+  Allocation { fleet, demand: Demand(group), cartons: List.filled(group.jobs.size, 0) }
+}
 
-  for at in group.serving_order() { allocation.serve(group, at) }
-  allocation
+// A transfer that's added for one order can make another transfer needless, or happen to help an
+// order that was served before. So these jobs are served again from the new itineraries, until
+// nothing changes. That ends, since each round either gives an order more without taking from a
+// higher one, or keeps all the cartons with fewer transfers.
+fn Allocation.settle(edit self, group: Group, served: [Int]) {
+  var fleet = without_needless_transfers(group, @fleet, @demand)
+  loop {
+    self = Allocation(group, fleet)
+    for at in served { @serve(group, at) }
+    pruned = without_needless_transfers(group, @fleet, @demand)
+    if @fleet == fleet and pruned == fleet { return }
+    fleet = pruned
+  }
 }
 
 // Promises a job the most cartons that it can have without breaking an earlier promise.
