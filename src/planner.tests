@@ -186,3 +186,15 @@ test "no pair is made that doesn't go in a full carton" (seed: u64) {
     expect made == plan.orders[at].full_cartons * each.assortment.values().sum()
   }
 }
+
+// The search isn't exact, so this holds of these problems and not of all. It leaves out those where
+// it's quicker to go by way of the third factory, which the model does and the search doesn't.
+test "a sample of tiny problems get the best plan that any transfers allow" {
+  set_time_limit(120s)
+  for seed in 0..80 {
+    problem = tiny_problem(u64(seed))
+    times = problem.transfer_times.map(listed => Int(listed.days))
+    if times.any(days => days > times.sum() - days) { continue }
+    expect cartons_of(problem) == best_cartons(problem, none)
+  }
+}

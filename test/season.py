@@ -1,0 +1,109 @@
+#!/usr/bin/env python3
+"""Plans a busy half year with the built program, and replays the plan a day at a time."""
+import json
+import os
+import random
+import subprocess
+from collections import Counter
+from datetime import date, timedelta
+
+START, DAYS, ORDERS = date(2027, 3, 1), 180, 200
+FACTORIES = ["Bình Dương", "Đồng Nai", "Hải Phòng"]
+SIZES = [str(size) for size in range(35, 47)]
+
+
+def day(number):
+    return str(START + timedelta(number))
+
+
+def make_problem():
+    rng = random.Random(1)
+    orders = []
+    for number in range(ORDERS):
+        smallest = rng.randrange(7)
+        orders.append({
+            "id": f"PO-{number}",
+            "customer": f"Customer {number % 7}",
+            "factory": rng.choice(FACTORIES),
+            "priority": rng.randint(1, 9),
+            "ship_date": day(rng.randint(10, DAYS)),
+            "cartons": rng.randint(100, 700),
+            "assortment": {size: rng.randint(1, 3) for size in SIZES[smallest:smallest + 6]},
+        })
+    sundays = [day(number) for number in range(6, DAYS, 7)]
+    return {
+        "start": day(0),
+        "factories": [
+            {"name": name, "presses": presses, "closed": sundays}
+            for name, presses in zip(FACTORIES, [14, 12, 8])
+        ],
+        "transfer_times": [
+            {"between": [FACTORIES[a], FACTORIES[b]], "days": days}
+            for a, b, days in [(0, 1, 1), (0, 2, 4), (1, 2, 4)]
+        ],
+        "pairs_per_day": {size: 240 - 5 * at for at, size in enumerate(SIZES)},
+        "molds": [
+            {"id": f"{size}-{letter}", "size": size, "factory": rng.choice(FACTORIES)}
+            for size in SIZES
+            for letter in ("abcd" if "38" <= size <= "43" else "ab")
+        ],
+        "orders": orders,
+    }
+
+
+def replay(problem, plan):
+    """Returns the pairs that are made of each (order, size)."""
+    orders = {order["id"]: order for order in problem["orders"]}
+    sizes = {mold["id"]: mold["size"] for mold in problem["molds"]}
+    places = {mold["id"]: (mold["factory"], day(0)) for mold in problem["molds"]}
+    transit = {frozenset(time["between"]): time["days"] for time in problem["transfer_times"]}
+    to_make = [run["pairs"] for run in plan["production"]]
+    made = Counter()
+
+    for number in range(DAYS):
+        today = day(number)
+        for transfer in plan["transfers"]:
+            if transfer["leaves"] == today:
+                factory, arrived = places[transfer["mold"]]
+                assert factory == transfer["from"] and arrived <= today, transfer
+                arrives = day(number + transit[frozenset([factory, transfer["to"]])])
+                places[transfer["mold"]] = (transfer["to"], arrives)
+
+        busy = {}
+        for at, run in enumerate(plan["production"]):
+            if run["first_day"] <= today <= run["last_day"]:
+                factory, arrived = places[run["mold"]]
+                order, size = orders[run["order"]], sizes[run["mold"]]
+                assert factory == order["factory"] and arrived <= today < order["ship_date"], run
+                assert run["mold"] not in busy, run
+                busy[run["mold"]] = factory
+                pairs = min(to_make[at], problem["pairs_per_day"][size])
+                to_make[at] -= pairs
+                made[order["id"], size] += pairs
+
+        for factory in problem["factories"]:
+            presses = 0 if today in factory["closed"] else factory["presses"]
+            assert list(busy.values()).count(factory["name"]) <= presses, (factory["name"], today)
+
+    return made
+
+
+problem = make_problem()
+output = subprocess.run(
+    [os.environ["PROGRAM"], "--json"],
+    input=json.dumps(problem).encode(), stdout=subprocess.PIPE, check=True,
+).stdout
+plan = json.loads(output)
+made = replay(problem, plan)
+
+expected = Counter()
+for order, outcome in zip(problem["orders"], plan["orders"]):
+    cartons = min(made[order["id"], size] // pairs for size, pairs in order["assortment"].items())
+    assert outcome["full_cartons"] == cartons, outcome
+    expected[order["customer"]] += cartons
+assert {total["customer"]: total["full_cartons"] for total in plan["customers"]} == expected
+
+# A plan that made nothing would pass all of the above.
+full = sum(outcome["full_cartons"] == outcome["ordered"] for outcome in plan["orders"])
+print(f"{full} of {ORDERS} orders are full, with {len(plan['transfers'])} transfers")
+assert full >= ORDERS // 2
