@@ -149,10 +149,14 @@ fn presses_used(factory: Factory, runs: [Run], day: Date) -> Int {
 
 fn promises_are_kept(problem: Problem, plan: Plan) -> Bool {
   claim if result { rules.promises_just_the_full_cartons(problem, plan) }
+  claim if result { rules.no_run_counts_for_two(problem.orders, plan.production) }
 
   if plan.orders.size != problem.orders.size { return false }
   for at, order in problem.orders {
     if not promise_is_kept(order, plan.orders[at], plan.production) { return false }
+
+    // Two orders with one id would both count the same runs.
+    if problem.orders[..at].any(earlier => earlier.id == order.id) { return false }
   }
 
   plan.production.all(run => problem.orders.any(order => order.id == run.order))

@@ -71,6 +71,15 @@ test "a mold day isn't given to two orders" {
   expect breach_after((_, plan) => plan.production.push(extra)) == :mold_day_shared
 }
 
+test "two orders can't count the same run" {
+  breach = breach_after((problem, plan) => {
+    problem.orders.push(problem.orders[0])
+    plan.orders.push(plan.orders[0])
+  })
+
+  expect breach == :carton_not_full
+}
+
 test "a mold makes only its own size, and no more than its daily output" {
   wrong = each(
     run_of("B", "m1", "39", "o2", 5, 5, 11),

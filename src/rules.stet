@@ -45,12 +45,21 @@ pub spec fn can_be_made(problem: Problem, earlier: [Transfer], transfer: Transfe
   }
 }
 
-// A run is for one order, so no day's pairs can go to two.
 pub spec fn no_mold_day_is_used_twice(runs: [Run]) -> Bool {
   every i in 0..runs.size {
     every j in 0..i {
       every day: Date {
         not (runs[i].mold == runs[j].mold and works_on(runs[i], day) and works_on(runs[j], day))
+      }
+    }
+  }
+}
+
+pub spec fn no_run_counts_for_two(orders: [Order], runs: [Run]) -> Bool {
+  every i in 0..orders.size {
+    every j in 0..i {
+      every run in runs {
+        not (run.order == orders[i].id and run.order == orders[j].id)
       }
     }
   }
@@ -108,6 +117,7 @@ pub spec fn keeps_the_rules(problem: Problem, plan: Plan) -> Bool {
       can_be_made(problem, plan.transfers[..at], transfer)
     }
     and no_mold_day_is_used_twice(plan.production)
+    and no_run_counts_for_two(problem.orders, plan.production)
     and every run in plan.production { its_mold_can_make(problem, run) }
     and every factory in problem.factories { fits_the_presses(factory, plan.production) }
     and promises_just_the_full_cartons(problem, plan)
