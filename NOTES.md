@@ -20,7 +20,8 @@
 4. No mold makes more than its daily output, and no factory runs more molds than it has presses, or
    any on a day when it's closed.
 5. An order never goes short because mold days went to an order of lower priority.
-6. A mold is moved only when that completes more cartons.
+6. A mold is moved only when that completes more cartons for an order, and takes none from a higher
+   one.
 7. An order that goes short is told what limits it.
 
 ## Other rules
@@ -31,4 +32,7 @@
   takes as long in each direction. A transfer of 0 days happens overnight.
 - A mold stays where it last worked. It isn't sent home at the end.
 - Changing the mold in a press, or the order on a mold, takes no time.
+- Work is put early rather than just in time. A mold may change presses from one day to the next.
+- A field that isn't known is refused, since it may be a misspelling.
+- A problem is refused if its molds times its days come to more than 4 billion.
 - Names and sizes are compared exactly as they're written, so "8" and "8.0" are two sizes.

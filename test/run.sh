@@ -22,6 +22,7 @@ expect_text() {
 
 expect_exit 0 "$PROGRAM" "$example"
 expect_text out 'Northtrail      300           300'
+expect_text out '240  molds in size 42'
 
 head -c 200 "$example" > cut.json
 expect_exit 1 "$PROGRAM" cut.json
