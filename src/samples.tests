@@ -69,3 +69,28 @@ pub fn busy_problem(seed: u64) -> Problem {
 
   problem
 }
+
+// A problem whose orders each need several sizes, at factories with fewer presses than molds. So
+// molds wait for presses, and the search for transfers is at its weakest.
+pub fn crowded_problem(seed: u64) -> Problem {
+  var rng = random.new(seed)
+  (factories, sizes) = (["A", "B", "C"], ["38", "39", "40"])
+  var problem =
+    sample(List.filled_by(rng.between(3, 5), at => (sizes[at % 3], factories[rng.below(3)])), [])
+
+  for priority in 1..=rng.between(3, 6) {
+    var assortment = List<(Text, PositiveCount)>()
+    for size in rng.sample(sizes, rng.between(2, 3)) { assortment.push((size, rng.between(1, 6))) }
+    problem.orders.push(
+      order(priority, factories[priority % 3], rng.between(8, 24), rng.between(5, 30), assortment)
+    )
+  }
+
+  for edit listed in problem.transfer_times { listed.days = rng.below(3) }
+  for edit factory in problem.factories {
+    factory.presses = rng.between(1, 2)
+    factory.closed = List.filled_by(rng.below(5), _ => day(rng.below(24)))
+  }
+
+  problem
+}

@@ -1,7 +1,10 @@
 // No order goes short while the molds and presses for its next carton stand idle.
+import time { Date, days_between }
+import ./model { tiny_problem }
+import ./plan { Run }
 import ./planner { make_plan }
-import ./problem { Count, PositiveCount, Problem }
-import ./samples { day, order, sample }
+import ./problem { Count, Mold, Order, PositiveCount, Problem }
+import ./samples { busy_problem, crowded_problem, day, order, sample }
 
 fn cartons_of(problem: Problem) -> List<Int> {
   make_plan(problem).orders.map(outcome => outcome.full_cartons)
@@ -100,4 +103,78 @@ test "a mold is lent for the day that its factory is closed" {
     sample([("40", "A")], [order(1, "B", 4, 3, [("40", 6)]), order(2, "A", 4, 1, [("40", 6)])])
   problem.factories[1].closed = [day(2)]
   expect cartons_of(equipped(problem, [1, 1, 1], [0, 1, 1], 6)) == [3, 1]
+}
+
+// What follows reads a finished plan a day at a time, and calls nothing of the search's.
+
+fn days_to_go(problem: Problem, from: Str, to: Str) -> Int {
+  problem.transfer_times.filter(listed => listed.joins(from, to)).sum(listed => Int(listed.days))
+}
+
+// Whether the mold has no run today, and has time to come from its run before and go to its next.
+fn could_be_at(problem: Problem, runs: [Run], mold: Mold, factory: Str, today: Date) -> Bool {
+  own = runs.filter(run => run.mold == mold.id).sorted_by(run => run.first_day)
+  can_come = match own.last_where(run => run.first_day <= today) {
+    some(run) => days_between(run.last_day, today) > days_to_go(problem, run.factory, factory)
+    none => days_between(problem.start, today) >= days_to_go(problem, mold.factory, factory)
+  }
+
+  next = own.first_where(run => run.first_day > today) else return can_come
+  can_come and days_between(today, next.first_day) > days_to_go(problem, factory, next.factory)
+}
+
+// A day before an order ships on which its factory is open. `molds` has the size of each idle mold
+// that could be there.
+data OpenDay { free_presses: Int, molds: List<Text> }
+
+fn open_days(problem: Problem, runs: [Run], short: Order) -> List<OpenDay> {
+  factory = problem.factories.first_where(each => each.name == short.factory) else panic("listed")
+  var days = List<OpenDay>()
+  for number in 0..days_between(day(0), short.ship_date) {
+    today = day(number)
+    if factory.closed.has(today) { continue }
+    busy = runs.count(run => run.factory == factory.name and run.first_day <= today <= run.last_day)
+    idle = problem.molds.filter(mold => could_be_at(problem, runs, mold, factory.name, today))
+    days.push(OpenDay { free_presses: factory.presses - busy, molds: idle.map(mold => mold.size) })
+  }
+
+  days
+}
+
+// The further mold days that it takes to fill `cartons` in one size. The order may first use what's
+// left of the days that it has.
+fn days_lacking(problem: Problem, runs: [Run], short: Order, size: Str, cartons: Int) -> Int {
+  pairs = cartons * (short.assortment.get(size) else panic("listed"))
+  pairs.ceil_div(problem.pairs_per_day.get(size) else panic("listed"))
+    - runs
+      .filter(run => run.order == short.id and run.size == size)
+      .sum(run => days_between(run.first_day, run.last_day) + 1)
+}
+
+// The sizes compete for the free presses. By Hall's theorem they can all be served unless some set
+// of them lacks more days than its molds could work between them.
+fn spare_days_fill(problem: Problem, runs: [Run], short: Order, cartons: Int) -> Bool {
+  var size_sets: List<List<Text>> = [[]]
+  for size, _ in short.assortment { size_sets += size_sets.map(sizes => sizes + [size]) }
+
+  days = open_days(problem, runs, short)
+  size_sets.all(sizes => {
+    sizes.sum(size => days_lacking(problem, runs, short, size, cartons))
+      <= days.sum(open => min(open.free_presses, open.molds.count(size => sizes.has(size))))
+  })
+}
+
+fn expect_no_carton_missed(problem: Problem) {
+  plan = make_plan(problem)
+  for at, short in problem.orders {
+    next = plan.orders[at].full_cartons + 1
+    if next > short.cartons { continue }
+    expect not spare_days_fill(problem, plan.production, short, next)
+  }
+}
+
+test "no short order could get another carton from spare mold days" (seed: u64) {
+  for problem in [tiny_problem(seed), busy_problem(seed), crowded_problem(seed)] {
+    expect_no_carton_missed(problem)
+  }
 }
