@@ -5,6 +5,7 @@
 import ./demand { Demand }
 import ./group { Group, Job }
 import ./itinerary { Fleet, fleet_at_home }
+import ./loans { fleet_with_loans }
 import ./pruning { without_needless_transfers }
 import ./transfers { fleet_to_meet }
 
@@ -17,9 +18,19 @@ pub fn allocate(group: Group) -> Allocation {
   queue = group.serving_order()
   var allocation = Allocation(group, fleet_at_home(group))
   for position, at in queue {
+    served = queue[..position + 1]
     fleet_before = copy allocation.fleet
     allocation.serve(group, at)
-    if allocation.fleet != fleet_before { allocation.settle(group, queue[..position + 1]) }
+    if allocation.fleet != fleet_before {
+      pruned = without_needless_transfers(group, allocation.fleet, allocation.demand)
+      allocation.settle(group, served, pruned)
+    }
+
+    // Settling moves runs, which can leave other days spare, so this has the last word. It ends,
+    // since each round gives an order more without taking from a higher one.
+    while fleet_with_loans(group, allocation, served) is some(lent) {
+      allocation.settle(group, served, lent)
+    }
   }
 
   allocation
@@ -33,8 +44,7 @@ fn Allocation.new(group: Group, take fleet: Fleet) -> Allocation {
 // order that was served before. So these jobs are served again from the new itineraries, until
 // nothing changes. That ends, since each round either gives an order more without taking from a
 // higher one, or keeps all the cartons with fewer transfers.
-fn Allocation.settle(edit self, group: Group, served: [Int]) {
-  var fleet = without_needless_transfers(group, @fleet, @demand)
+fn Allocation.settle(edit self, group: Group, served: [Int], take fleet: Fleet) {
   loop {
     self = Allocation(group, fleet)
     for at in served { @serve(group, at) }

@@ -30,7 +30,7 @@ pub fn fleet_to_meet(group: Group, fleet: Fleet, demand: Demand) -> Fleet? {
 }
 
 // No transfer can help a factory whose presses would be too few even with every mold at hand.
-fn has_enough_press_days(group: Group, demand: Demand, factory: Int) -> Bool {
+pub fn has_enough_press_days(group: Group, demand: Demand, factory: Int) -> Bool {
   var needs = List<Need>(), needed = 0
   for size in 0..group.sizes.size { needs.extend(demand.of(factory, size)) }
   needs.sort_by_int(need => need.due)

@@ -1,0 +1,82 @@
+// Lends molds to short orders for the days between their runs.
+//
+// The search for transfers tries only some visits, one at a time, so it can leave molds idle. This
+// misses no spare day. It sends the molds to the order's factory for all of theirs at once, and the
+// maximum flow there then says exactly whether they fill another carton.
+import ./allocation { Allocation }
+import ./capacity { Workload }
+import ./demand { Demand }
+import ./group { Day, Group, Job }
+import ./itinerary { Fleet, Itinerary }
+import ./schedule { Batch, schedule }
+import ./shortage { lack_of_molds }
+import ./transfers { has_enough_press_days }
+
+// Itineraries with which one of the jobs served can have another carton, and every job keeps its
+// own. It's the highest job that spare days can help, and the result is none if there isn't one.
+pub fn fleet_with_loans(group: Group, allocation: Allocation, served: [Int]) -> Fleet? {
+  short = served.filter(at => allocation.cartons[at] < group.jobs[at].cartons)
+  if short.is_empty() { return none }
+
+  batches = schedule(group, allocation).sorted_by(batch => batch.span.from)
+  for at in short {
+    var demand = Demand(group)
+    for each in served {
+      demand.add(group, group.jobs[each], allocation.cartons[each] + Int(each == at))
+    }
+
+    if loans_to_meet(group, allocation.fleet, batches, group.jobs[at], demand) is some(fleet) {
+      return fleet
+    }
+  }
+
+  none
+}
+
+// The fleet with the loans that let the job's factory meet the demand, if any do. Every mold can
+// still make its `kept` batches, so the other factories needn't be asked.
+fn loans_to_meet(group: Group, fleet: Fleet, kept: [Batch], job: Job, demand: Demand) -> Fleet? {
+  // Most jobs are ruled out by counting, which costs much less than a flow.
+  if not has_enough_press_days(group, demand, job.factory) { return none }
+  var lent = copy fleet
+  for line in job.lines {
+    lent[line.size] = all_lent(group, fleet, kept, job, line.size)
+    if lack_of_molds(group, lent[line.size], demand, job.factory, line.size).0 > 0 { return none }
+  }
+
+  if Workload(group, lent, demand, job.factory).shortfall() > 0 { return none }
+
+  // The molds that the factory can do without are left as they were.
+  for line in job.lines {
+    for mold, current in fleet[line.size] {
+      loan = replace(edit lent[line.size][mold], current)
+      if Workload(group, lent, demand, job.factory).shortfall() > 0 { lent[line.size][mold] = loan }
+    }
+  }
+
+  lent
+}
+
+// Itineraries that put the molds of one size at the job's factory on every day that their `kept`
+// batches leave time for. Those have to be sorted by their first day.
+fn all_lent(group: Group, fleet: Fleet, kept: [Batch], job: Job, size: Int) -> List<Itinerary> {
+  days_to = group.sites[job.factory].days_to
+  var molds = copy fleet[size]
+  for mold in 0..molds.size {
+    var leaves = 0, arrives = days_to[group.sizes[size].molds[mold].home]
+    for next in kept {
+      if next.size != size or next.mold != mold { continue }
+      until = min(next.span.from - days_to[next.factory], job.due)
+      if arrives < until {
+        molds[mold] = molds[mold].with_visit(group, job.factory, leaves, until, :rejoin)
+      }
+
+      leaves = next.span.until
+      arrives = leaves + days_to[next.factory]
+    }
+
+    if arrives < job.due { molds[mold].send(group, job.factory, leaves) }
+  }
+
+  molds
+}
