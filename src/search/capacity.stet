@@ -68,7 +68,10 @@ pub fn Workload.shortfall(self) -> Int {
 }
 
 // A factory's shortfall, and a Shortage for each size whose molds might reduce it.
-pub data Overload { mold_days: Int, shortages: List<Shortage> }
+pub data Overload { mold_days: Int, shortages: List<Shortage>, bottleneck: Bottleneck }
+
+// Work that competes for the same molds and presses: for each size, all that's due by this day.
+pub type Bottleneck = List<Day>
 
 // Another mold can only help across the minimum cut: in a period that work left over can reach,
 // but whose presses it can't.
@@ -76,13 +79,13 @@ pub fn Workload.overload(self) -> Overload {
   flow = @network().max_flow(source, sink, @capacities)
   mold_days = @mold_days_wanted - flow.total
 
-  var shortages = List<Shortage>()
+  var shortages = List<Shortage>(), bottleneck = List.filled(@size_count, 0)
   for size in 0..@size_count {
     var openings = List<Span>()
     for at, period in @periods {
-      if flow.is_source_side[@size_node(size, at)] and not flow.is_source_side[press_node(at)] {
-        openings.push(period)
-      }
+      if not flow.is_source_side[@size_node(size, at)] { continue }
+      bottleneck[size] = period.until
+      if not flow.is_source_side[press_node(at)] { openings.push(period) }
     }
 
     if not openings.is_empty() {
@@ -90,7 +93,27 @@ pub fn Workload.overload(self) -> Overload {
     }
   }
 
-  Overload { mold_days, shortages }
+  Overload { mold_days, shortages, bottleneck }
+}
+
+// How far a bottleneck's work exceeds the mold days that it could have. The shortfall is at least
+// this, whichever fleet the bottleneck was found with, and this takes no flow to work out.
+pub fn Workload.excess(self, bottleneck: Bottleneck) -> Int {
+  var is_inside = List.filled(@size_node(@size_count, 0), false)
+  for size, due in bottleneck {
+    for at, period in @periods { is_inside[@size_node(size, at)] = period.until <= due }
+  }
+
+  // The edges to the sink come last, so by then each period's molds have all been counted.
+  var excess = 0, offered = List.filled(is_inside.size, 0)
+  for edge, (from, to) in @edges {
+    mold_days = Int(@capacities[edge])
+    if from == source and is_inside[to] { excess += mold_days }
+    if is_inside[from] { offered[to] += mold_days }
+    if to == sink { excess -= min(offered[from], mold_days) }
+  }
+
+  max(excess, 0)
 }
 
 // The mold days that each size works in each period, indexed by period and then by size. Work is

@@ -1,5 +1,5 @@
 import /src/problem { Problem }
-import /src/samples { day, order, sample }
+import /src/samples { crowded_problem, day, order, sample }
 import ./itinerary { fleet_at_home }
 
 // The work at factory A, if every order is to be made in full.
@@ -44,4 +44,23 @@ test "the press goes first to a mold that's about to leave" {
 test "a mold helps only once it has arrived" {
   problem = sample([("38", "B")], [order(1, "A", 6, 6)])
   expect workload_of(problem, (fleet, group) => fleet[0][0].send(group, 0, 1)).shortfall() == 3
+}
+
+type NearbyDay = Int where 0 <= it <= 24
+
+test "a bottleneck gives its own fleet's shortfall, and never overstates another's" (
+  seed: u64,
+  moves: [(Bool, NearbyDay); 3],
+) {
+  problem = crowded_problem(seed)
+  at_home = workload_of(problem, (_, _) => {})
+  moved = workload_of(problem, (fleet, group) => {
+    for size, (comes, leaves) in moves { fleet[size][0].send(group, Int(not comes), leaves) }
+  })
+
+  for (own, other) in [(at_home, moved), (moved, at_home)] {
+    bottleneck = own.overload().bottleneck
+    expect own.excess(bottleneck) == own.shortfall()
+    expect other.excess(bottleneck) <= other.shortfall()
+  }
 }

@@ -3,7 +3,7 @@
 // It adds one visit at a time, each of which makes a shortage smaller. It first gives each size
 // enough mold days, which is quick since the sizes don't affect each other. Then it lengthens and
 // shifts the visits until the work fits the presses too. It can miss a way that exists.
-import ./capacity { Overload, Workload }
+import ./capacity { Bottleneck, Overload, Workload }
 import ./demand { Demand, Need }
 import ./group { Group }
 import ./itinerary { Fleet, Itinerary }
@@ -104,48 +104,55 @@ fn Attempt.next_attempts(self, group: Group, demand: Demand, size: Int) -> List<
 fn with_enough_presses(group: Group, take fleet: Fleet, demand: Demand) -> Fleet? {
   var overloads =
     List.filled_by(group.sites.size, at => Workload(group, fleet, demand, at).overload())
+  var bottlenecks: List<List<Bottleneck>> = overloads.map(each => [each.bottleneck])
   while overloads.find_where(overload => overload.mold_days > 0) is some(factory) {
-    (fleet, overloads) = try relieve(group, fleet, demand, overloads, factory)
+    (fleet, overloads) = try relieve(group, fleet, demand, overloads, factory, edit bottlenecks)
   }
 
   fleet
 }
 
 // Makes the first change that reduces this factory's overload, and the group's total too.
+// `bottlenecks` has those that the search has met so far at each factory.
 fn relieve(
   group: Group,
   fleet: Fleet,
   demand: Demand,
   overloads: [Overload],
   factory: Int,
+  edit bottlenecks: List<List<Bottleneck>>,
 ) -> (Fleet, List<Overload>)? {
-  var trial = copy fleet
   for change in changes_for(group, fleet, demand, overloads[factory].shortages) {
-    current = fleet[change.size][change.mold]
-    trial[change.size][change.mold] = change.itinerary
+    var trial = copy fleet
+    current = replace(edit trial[change.size][change.mold], change.itinerary)
+    workloads = List.filled_by(overloads.size, at => Workload(group, trial, demand, at))
 
-    // A flow is the costly step, so it's only worked out where it can matter.
-    here = Workload(group, trial, demand, factory).overload()
-    if here.mold_days < overloads[factory].mold_days {
-      after = List.filled_by(overloads.size, at => {
-        if at == factory {
-          here
-        } else if change.itinerary.stays_at(at) == current.stays_at(at) {
-          overloads[at]
-        } else {
-          Workload(group, trial, demand, at).overload()
-        }
-      })
-
-      if after.sum(each => each.mold_days) < overloads.sum(each => each.mold_days) {
-        return (trial, after)
-      }
+    // A flow is the costly step, and most changes fail at a bottleneck that an earlier one met. So
+    // the shortfalls start as lower bounds, and are only made exact while there's hope.
+    var shortfalls = List.filled(overloads.size, 0), after = copy overloads
+    for at, workload in workloads {
+      for known in bottlenecks[at] { shortfalls[at] = max(shortfalls[at], workload.excess(known)) }
     }
 
-    trial[change.size][change.mold] = current
+    for at, workload in workloads {
+      if not is_relief(overloads, shortfalls, factory) { break }
+      if change.itinerary.stays_at(at) != current.stays_at(at) {
+        after[at] = workload.overload()
+        bottlenecks[at].push_unique(after[at].bottleneck)
+      }
+
+      shortfalls[at] = after[at].mold_days
+    }
+
+    if is_relief(overloads, shortfalls, factory) { return (trial, after) }
   }
 
   none
+}
+
+fn is_relief(before: [Overload], shortfalls: [Int], factory: Int) -> Bool {
+  shortfalls[factory] < before[factory].mold_days
+    and shortfalls.sum() < before.sum(each => each.mold_days)
 }
 
 // The changes that might ease these shortages and that leave every factory enough molds. Those with
