@@ -1,7 +1,7 @@
 // No order goes short while the molds and presses for its next carton stand idle.
 import time { Date, days_between }
 import ./model { tiny_problem }
-import ./plan { Run }
+import ./plan { Limit, Run }
 import ./planner { make_plan }
 import ./problem { Count, Mold, Order, PositiveCount, Problem }
 import ./samples { busy_problem, crowded_problem, day, order, sample }
@@ -103,6 +103,36 @@ test "a mold is lent for the day that its factory is closed" {
     sample([("40", "A")], [order(1, "B", 4, 3, [("40", 6)]), order(2, "A", 4, 1, [("40", 6)])])
   problem.factories[1].closed = [day(2)]
   expect cartons_of(equipped(problem, [1, 1, 1], [0, 1, 1], 6)) == [3, 1]
+}
+
+test "a lower order doesn't keep the days that a higher one could use" {
+  two_sizes: List<(Text, PositiveCount)> = [("38", 6), ("40", 6)]
+  var problem = sample(
+    [("38", "B"), ("40", "A")],
+    [
+      order(1, "A", 5, 3, two_sizes),
+      order(2, "C", 14, 6, two_sizes),
+      order(3, "B", 14, 5, two_sizes),
+      order(4, "B", 3, 7, [("38", 6)]),
+    ],
+  )
+  problem.factories[2].closed = [day(3)]
+  expect cartons_of(equipped(problem, [2, 2, 1], [2, 0, 0], 6))[..3] == [3, 6, 5]
+}
+
+test "molds aren't blamed when one has a spare day, and only lacks a press" {
+  var problem = sample(
+    [("38", "B"), ("39", "C")],
+    [
+      order(1, "B", 3, 1, both_sizes),
+      order(2, "C", 5, 4, both_sizes),
+      order(3, "B", 9, 6, [("39", 6)]),
+    ],
+  )
+  problem.factories[2].closed = [day(0), day(2)]
+  last = make_plan(equipped(problem, [1, 1, 2], [3, 3, 0], 6)).orders[2]
+  expect last.full_cartons == 4
+  expect last.limit == Limit { cause: :presses, sizes: ["39"] }
 }
 
 // What follows reads a finished plan a day at a time, and calls nothing of the search's.
