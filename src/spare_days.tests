@@ -194,17 +194,34 @@ fn spare_days_fill(problem: Problem, runs: [Run], short: Order, cartons: Int) ->
   })
 }
 
-fn expect_no_carton_missed(problem: Problem) {
+// The problem has to list its orders by priority.
+fn expect_no_spare_day_overlooked(problem: Problem) {
   plan = make_plan(problem)
   for at, short in problem.orders {
+    limit = plan.orders[at].limit else continue
     next = plan.orders[at].full_cartons + 1
-    if next > short.cartons { continue }
-    expect not spare_days_fill(problem, plan.production, short, next)
+    lower = problem.orders[at + 1..].map(each => each.id)
+    for runs in [plan.production, plan.production.filter(run => not lower.has(run.order))] {
+      expect not spare_days_fill(problem, runs, short, next)
+
+      if limit.cause != :molds { continue }
+      days = open_days(problem, runs, short)
+      for size in limit.sizes {
+        expect days.sum(open => open.molds.count(each => each == size))
+          < days_lacking(problem, runs, short, size, next)
+      }
+    }
   }
 }
 
-test "no short order could get another carton from spare mold days" (seed: u64) {
+// That's with every run left as it is, and also with the lower orders' runs taken away.
+test "spare days can't fill another carton, or make up a size whose molds are blamed" (seed: u64) {
   for problem in [tiny_problem(seed), busy_problem(seed), crowded_problem(seed)] {
-    expect_no_carton_missed(problem)
+    expect_no_spare_day_overlooked(problem)
   }
+}
+
+// Few problems depend on a lower order's days, or have a spare mold that lacks only a press.
+test "no spare day is overlooked in the rarer kinds of problem" {
+  expect_no_spare_day_overlooked(crowded_problem(u64(each(0, 107, 110, 199, 228, 296, 349))))
 }
