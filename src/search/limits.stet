@@ -4,15 +4,20 @@ import ./allocation { Allocation }
 import ./demand { Demand, mold_days_for }
 import ./group { Group, Job, Line }
 import ./itinerary { Fleet }
+import ./loans { all_lent, jobs_to_keep }
+import ./schedule { Batch, batches_for, schedule }
+import ./shortage { lack_of_molds }
 import ./transfers { with_enough_molds }
 
 // One for each job, which is none if it gets all its cartons.
 pub fn limits(group: Group, allocation: Allocation) -> List<Limit?> {
   var found = List<Limit?>.filled(group.jobs.size, none), promised_before = Demand(group)
-  for at in group.serving_order() {
+  (queue, batches) = (group.serving_order(), schedule(group, allocation))
+  for position, at in queue {
     (job, cartons) = (group.jobs[at], allocation.cartons[at])
     if cartons < job.cartons {
-      found[at] = limit_of(group, allocation.fleet, promised_before, job, cartons + 1)
+      schedules = jobs_to_keep(queue, position).map(jobs => batches_for(batches, jobs))
+      found[at] = limit_of(group, allocation.fleet, schedules, promised_before, job, cartons + 1)
     }
 
     promised_before.add(group, job, cartons)
@@ -22,8 +27,16 @@ pub fn limits(group: Group, allocation: Allocation) -> List<Limit?> {
 }
 
 // Each size is tried by itself, with transfers allowed. Otherwise a size whose mold was never
-// fetched, since another size held the order up, would look as scarce as that one.
-fn limit_of(group: Group, fleet: Fleet, promised_before: Demand, job: Job, next: Int) -> Limit {
+// fetched, since another size held the order up, would look as scarce as that one. Nor is a size
+// scarce if one of the `schedules` leaves its molds enough spare days.
+fn limit_of(
+  group: Group,
+  fleet: Fleet,
+  schedules: [List<Batch>],
+  promised_before: Demand,
+  job: Job,
+  next: Int,
+) -> Limit {
   if group.sites[job.factory].open_days_before(job.due) == 0 {
     return Limit { cause: :working_days, sizes: size_names(group, job.lines) }
   }
@@ -32,6 +45,10 @@ fn limit_of(group: Group, fleet: Fleet, promised_before: Demand, job: Job, next:
     var demand = copy promised_before
     demand.add_line(group, job, line, next)
     with_enough_molds(group, fleet[line.size], demand, line.size) is none
+      and schedules.all(kept => {
+        lent = all_lent(group, fleet, kept, job, line.size)
+        lack_of_molds(group, lent, demand, job.factory, line.size).0 > 0
+      })
   })
 
   if not scarce.is_empty() {

@@ -8,29 +8,39 @@ import ./capacity { Workload }
 import ./demand { Demand }
 import ./group { Day, Group, Job }
 import ./itinerary { Fleet, Itinerary }
-import ./schedule { Batch, schedule }
+import ./schedule { Batch, batches_for, schedule }
 import ./shortage { lack_of_molds }
 import ./transfers { has_enough_press_days }
 
-// Itineraries with which one of the jobs served can have another carton, and every job keeps its
-// own. It's the highest job that spare days can help, and the result is none if there isn't one.
+// Itineraries with which one of the jobs served can have another carton, at no cost to a higher
+// one. It's the highest job that spare days can help, and the result is none if there isn't one.
 pub fn fleet_with_loans(group: Group, allocation: Allocation, served: [Int]) -> Fleet? {
-  short = served.filter(at => allocation.cartons[at] < group.jobs[at].cartons)
-  if short.is_empty() { return none }
+  if served.all(at => allocation.cartons[at] == group.jobs[at].cartons) { return none }
 
-  batches = schedule(group, allocation).sorted_by(batch => batch.span.from)
-  for at in short {
-    var demand = Demand(group)
-    for each in served {
-      demand.add(group, group.jobs[each], allocation.cartons[each] + Int(each == at))
-    }
+  batches = schedule(group, allocation)
+  for position, at in served {
+    job = group.jobs[at]
+    if allocation.cartons[at] == job.cartons { continue }
 
-    if loans_to_meet(group, allocation.fleet, batches, group.jobs[at], demand) is some(fleet) {
-      return fleet
+    for jobs in jobs_to_keep(served, position) {
+      var demand = Demand(group)
+      for each in jobs {
+        demand.add(group, group.jobs[each], allocation.cartons[each] + Int(each == at))
+      }
+
+      kept = batches_for(batches, jobs)
+      if loans_to_meet(group, allocation.fleet, kept, job, demand) is some(fleet) { return fleet }
     }
   }
 
   none
+}
+
+// The jobs whose runs a loan to `served[position]` works around. First it's all of them, which
+// costs nobody a carton, and then the lower jobs give way. The second doesn't cover the first,
+// since a mold may have come sooner by way of a lower job's factory than it could directly.
+pub fn jobs_to_keep(served: [Int], position: Int) -> List<List<Int>> {
+  [served, served[..position + 1]]
 }
 
 // The fleet with the loans that let the job's factory meet the demand, if any do. Every mold can
@@ -59,7 +69,7 @@ fn loans_to_meet(group: Group, fleet: Fleet, kept: [Batch], job: Job, demand: De
 
 // Itineraries that put the molds of one size at the job's factory on every day that their `kept`
 // batches leave time for. Those have to be sorted by their first day.
-fn all_lent(group: Group, fleet: Fleet, kept: [Batch], job: Job, size: Int) -> List<Itinerary> {
+pub fn all_lent(group: Group, fleet: Fleet, kept: [Batch], job: Job, size: Int) -> List<Itinerary> {
   days_to = group.sites[job.factory].days_to
   var molds = copy fleet[size]
   for mold in 0..molds.size {

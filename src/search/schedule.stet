@@ -10,7 +10,7 @@ data Booking { size: Int, mold: Int, span: Span }
 // The part of a booking that goes to one job.
 pub data Batch { job: Int, factory: Int, size: Int, mold: Int, span: Span, pairs: Int }
 
-// The batches that fill the allocation's cartons.
+// The batches that fill the allocation's cartons, by their first day.
 pub fn schedule(group: Group, allocation: Allocation) -> List<Batch> {
   var batches = List<Batch>()
   for factory in 0..group.sites.size {
@@ -25,7 +25,12 @@ pub fn schedule(group: Group, allocation: Allocation) -> List<Batch> {
     }
   }
 
-  batches
+  batches.sorted_by(batch => batch.span.from)
+}
+
+pub fn batches_for(batches: [Batch], jobs: [Int]) -> List<Batch> {
+  wanted = Set.of(jobs)
+  batches.filter(batch => wanted.has(batch.job))
 }
 
 // The bookings of each period in turn.
