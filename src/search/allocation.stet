@@ -5,7 +5,7 @@
 import ./demand { Demand }
 import ./group { Group, Job }
 import ./itinerary { Fleet, fleet_at_home }
-import ./loans { fleet_with_loans }
+import ./loans { improved_by_loans }
 import ./pruning { without_needless_transfers }
 import ./transfers { fleet_to_meet }
 
@@ -22,35 +22,53 @@ pub fn allocate(group: Group) -> Allocation {
     fleet_before = copy allocation.fleet
     allocation.serve(group, at)
     if allocation.fleet != fleet_before {
-      pruned = without_needless_transfers(group, allocation.fleet, allocation.demand)
-      allocation.settle(group, served, pruned)
+      allocation.fleet = without_needless_transfers(group, allocation.fleet, allocation.demand)
+      allocation.settle(group, served)
     }
 
     // Settling moves runs, which can leave other days spare, so this has the last word. It ends,
     // since each round gives an order more without taking from a higher one.
-    while fleet_with_loans(group, allocation, served) is some(lent) {
-      allocation.settle(group, served, lent)
+    while improved_by_loans(group, allocation, served) is some(improved) {
+      allocation = improved
+      allocation.settle(group, served)
     }
   }
 
   allocation
 }
 
-fn Allocation.new(group: Group, take fleet: Fleet) -> Allocation {
+pub fn Allocation.new(group: Group, take fleet: Fleet) -> Allocation {
   Allocation { fleet, demand: Demand(group), cartons: List.filled(group.jobs.size, 0) }
+}
+
+pub fn Allocation.promise(edit self, group: Group, at: Int, cartons: Int) {
+  @demand.add(group, group.jobs[at], cartons)
+  @cartons[at] = cartons
 }
 
 // A transfer that's added for one order can make another transfer needless, or happen to help an
 // order that was served before. So these jobs are served again from the new itineraries, until
 // nothing changes. That ends, since each round either gives an order more without taking from a
 // higher one, or keeps all the cartons with fewer transfers.
-fn Allocation.settle(edit self, group: Group, served: [Int], take fleet: Fleet) {
+fn Allocation.settle(edit self, group: Group, served: [Int]) {
   loop {
-    self = Allocation(group, fleet)
-    for at in served { @serve(group, at) }
+    before = copy self
+    self = Allocation(group, before.fleet)
+
+    // Until some job's cartons change, no mold moves, so a job that was full is known to fit.
+    var is_as_before = true
+    for at in served {
+      if is_as_before and before.cartons[at] == group.jobs[at].cartons {
+        @promise(group, at, before.cartons[at])
+      } else {
+        @serve(group, at)
+        if @cartons[at] != before.cartons[at] { is_as_before = false }
+      }
+    }
+
     pruned = without_needless_transfers(group, @fleet, @demand)
-    if @fleet == fleet and pruned == fleet { return }
-    fleet = pruned
+    if @fleet == before.fleet and pruned == before.fleet { return }
+    @fleet = pruned
   }
 }
 
@@ -73,6 +91,5 @@ fn Allocation.serve(edit self, group: Group, at: Int) {
   }
 
   @fleet = fleet
-  @demand.add(group, job, possible)
-  @cartons[at] = possible
+  @promise(group, at, possible)
 }

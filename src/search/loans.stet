@@ -12,9 +12,9 @@ import ./schedule { Batch, batches_for, schedule }
 import ./shortage { lack_of_molds }
 import ./transfers { has_enough_press_days }
 
-// Itineraries with which one of the jobs served can have another carton, at no cost to a higher
-// one. It's the highest job that spare days can help, and the result is none if there isn't one.
-pub fn fleet_with_loans(group: Group, allocation: Allocation, served: [Int]) -> Fleet? {
+// An allocation in which one of the jobs served has another carton, at no cost to a higher one.
+// It's the highest job that spare days can help, and the result is none if there isn't one.
+pub fn improved_by_loans(group: Group, allocation: Allocation, served: [Int]) -> Allocation? {
   if served.all(at => allocation.cartons[at] == group.jobs[at].cartons) { return none }
 
   batches = schedule(group, allocation)
@@ -23,13 +23,15 @@ pub fn fleet_with_loans(group: Group, allocation: Allocation, served: [Int]) -> 
     if allocation.cartons[at] == job.cartons { continue }
 
     for jobs in jobs_to_keep(served, position) {
-      var demand = Demand(group)
+      var improved = Allocation(group, allocation.fleet)
       for each in jobs {
-        demand.add(group, group.jobs[each], allocation.cartons[each] + Int(each == at))
+        improved.promise(group, each, allocation.cartons[each] + Int(each == at))
       }
 
       kept = batches_for(batches, jobs)
-      if loans_to_meet(group, allocation.fleet, kept, job, demand) is some(fleet) { return fleet }
+      improved.fleet =
+        loans_to_meet(group, allocation.fleet, kept, job, improved.demand) else continue
+      return improved
     }
   }
 

@@ -29,7 +29,8 @@ fn shortcut(group: Group, fleet: Fleet, demand: Demand, size: Int, mold: Int) ->
         trial[size][mold] = current.without_stays(group, first, last + 1, lingers)
         if total_lack_of_molds(group, trial[size], demand, size) == 0
             and every factory in 0..group.sites.size {
-              Workload(group, trial, demand, factory).shortfall() == 0
+              trial[size][mold].stays_at(factory) == current.stays_at(factory)
+                or Workload(group, trial, demand, factory).shortfall() == 0
             } {
           return trial[size][mold]
         }
