@@ -225,3 +225,29 @@ test "spare days can't fill another carton, or make up a size whose molds are bl
 test "no spare day is overlooked in the rarer kinds of problem" {
   expect_no_spare_day_overlooked(crowded_problem(u64(each(0, 107, 110, 199, 228, 296, 349))))
 }
+
+test "spare days are sought afresh when an order moves molds, and then loses its cartons" {
+  var problem = sample(
+    [("38", "A"), ("39", "C")],
+    [
+      order(1, "A", 2, 4, both_sizes),
+      order(2, "A", 17, 5, both_sizes),
+      order(3, "A", 7, 6, [("38", 6)]),
+      order(4, "B", 11, 2, both_sizes),
+      order(5, "C", 7, 3, [("38", 6)]),
+    ],
+  )
+  problem.factories[0].closed = [day(11), day(13)]
+  expect_no_spare_day_overlooked(equipped(problem, [1, 1, 1], [1, 1, 1], 6))
+
+  problem = sample([("38", "B"), ("38", "C")], [order(1, "A", 4, 6), order(2, "C", 2, 6)])
+  for at, closed in [0, 2, 0] { problem.factories[at].closed = [day(closed)] }
+  expect_no_spare_day_overlooked(equipped(problem, [2, 2, 1], [3, 0, 0], 10))
+}
+
+test "a day is spare if a lower order's run has brought the mold within reach" {
+  var problem = sample([("38", "A")], [order(1, "B", 5, 4), order(2, "C", 6, 6)])
+  problem.factories[1].closed = [day(3)]
+  problem.factories[2].closed = [day(1), day(3)]
+  expect_no_spare_day_overlooked(equipped(problem, [1, 2, 1], [3, 0, 0], 10))
+}

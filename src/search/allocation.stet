@@ -5,7 +5,7 @@
 import ./demand { Demand }
 import ./group { Group, Job }
 import ./itinerary { Fleet, fleet_at_home }
-import ./loans { improved_by_loans }
+import ./loans { LoanSearch }
 import ./pruning { without_needless_transfers }
 import ./transfers { fleet_to_meet }
 
@@ -16,11 +16,14 @@ pub data Allocation { fleet: Fleet, demand: Demand, cartons: List<Int> }
 // from the orders after them.
 pub fn allocate(group: Group) -> Allocation {
   queue = group.serving_order()
-  var allocation = Allocation(group, fleet_at_home(group))
+  var allocation = Allocation(group, fleet_at_home(group)), loans = LoanSearch()
   for position, at in queue {
     served = queue[..position + 1]
     fleet_before = copy allocation.fleet
     allocation.serve(group, at)
+
+    // An order that gets nothing changes nothing for those before it.
+    if allocation.cartons[at] > 0 { loans = LoanSearch() }
     if allocation.fleet != fleet_before {
       allocation.fleet = without_needless_transfers(group, allocation.fleet, allocation.demand)
       allocation.settle(group, served)
@@ -28,9 +31,10 @@ pub fn allocate(group: Group) -> Allocation {
 
     // Settling moves runs, which can leave other days spare, so this has the last word. It ends,
     // since each round gives an order more without taking from a higher one.
-    while improved_by_loans(group, allocation, served) is some(improved) {
+    while loans.improve(group, allocation, served) is some(improved) {
       allocation = improved
       allocation.settle(group, served)
+      loans = LoanSearch()
     }
   }
 

@@ -6,22 +6,32 @@
 import ./allocation { Allocation }
 import ./capacity { Workload }
 import ./demand { Demand }
-import ./group { Day, Group, Job }
+import ./group { Group, Job, Span }
 import ./itinerary { Fleet, Itinerary }
 import ./schedule { Batch, batches_for, schedule }
 import ./shortage { lack_of_molds }
 import ./transfers { has_enough_press_days }
 
+// What's known of one allocation: how many jobs have been tried, and its schedule, which is costly
+// and so is only worked out when a job needs it. Start a new search when the allocation changes.
+pub type LoanSearch { jobs_tried: Int = 0, batches: List<Batch>? = none }
+
+pub fn LoanSearch.new() -> LoanSearch { LoanSearch {} }
+
 // An allocation in which one of the jobs served has another carton, at no cost to a higher one.
 // It's the highest job that spare days can help, and the result is none if there isn't one.
-pub fn improved_by_loans(group: Group, allocation: Allocation, served: [Int]) -> Allocation? {
-  if served.all(at => allocation.cartons[at] == group.jobs[at].cartons) { return none }
+pub fn LoanSearch.improve(
+  edit self,
+  group: Group,
+  allocation: Allocation,
+  served: [Int],
+) -> Allocation? {
+  for position in @jobs_tried..served.size {
+    at = served[position]
+    if not could_use_a_loan(group, allocation, at) { continue }
 
-  batches = schedule(group, allocation)
-  for position, at in served {
-    job = group.jobs[at]
-    if allocation.cartons[at] == job.cartons { continue }
-
+    batches = @batches else schedule(group, allocation)
+    @batches = batches
     for jobs in jobs_to_keep(served, position) {
       var improved = Allocation(group, allocation.fleet)
       for each in jobs {
@@ -30,12 +40,22 @@ pub fn improved_by_loans(group: Group, allocation: Allocation, served: [Int]) ->
 
       kept = batches_for(batches, jobs)
       improved.fleet =
-        loans_to_meet(group, allocation.fleet, kept, job, improved.demand) else continue
+        loans_to_meet(group, allocation.fleet, kept, group.jobs[at], improved.demand) else continue
       return improved
     }
   }
 
+  @jobs_tried = served.size
   none
+}
+
+// Whether a job is short, and a mold of one of its sizes is away on some day before it's due.
+fn could_use_a_loan(group: Group, allocation: Allocation, at: Int) -> Bool {
+  job = group.jobs[at]
+  in_time = Span { from: 0, until: job.due }
+  allocation.cartons[at] < job.cartons and job.lines.any(line => {
+    allocation.fleet[line.size].any(mold => not mold.is_at(job.factory, in_time))
+  })
 }
 
 // The jobs whose runs a loan to `served[position]` works around. First it's all of them, which
