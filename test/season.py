@@ -1,11 +1,12 @@
 #!/usr/bin/env python3
-"""Plans a busy half year with the built program, and replays the plan a day at a time."""
+"""Plans two busy half years with the built program, and replays the plans a day at a time."""
 import json
 import os
 import random
 import subprocess
 from collections import Counter
 from datetime import date, timedelta
+from itertools import combinations
 
 START, DAYS, ORDERS = date(2027, 3, 1), 180, 200
 FACTORIES = ["Bình Dương", "Đồng Nai", "Hải Phòng"]
@@ -16,7 +17,7 @@ def day(number):
     return str(START + timedelta(number))
 
 
-def make_problem():
+def make_problem(press_counts):
     rng = random.Random(1)
     orders = []
     for number in range(ORDERS):
@@ -35,7 +36,7 @@ def make_problem():
         "start": day(0),
         "factories": [
             {"name": name, "presses": presses, "closed": sundays}
-            for name, presses in zip(FACTORIES, [14, 12, 8])
+            for name, presses in zip(FACTORIES, press_counts)
         ],
         "transfer_times": [
             {"between": [FACTORIES[a], FACTORIES[b]], "days": days}
@@ -88,22 +89,68 @@ def replay(problem, plan):
     return made
 
 
-problem = make_problem()
-output = subprocess.run(
-    [os.environ["PROGRAM"], "--json"],
-    input=json.dumps(problem).encode(), stdout=subprocess.PIPE, check=True,
-).stdout
-plan = json.loads(output)
-made = replay(problem, plan)
+def spare_days(problem, plan, factory):
+    """Yields each open day, with the free presses and the spare molds of each size."""
+    here = factory["name"]
+    transit = {name: time["days"] for time in problem["transfer_times"]
+               if here in time["between"] for name in time["between"]}
+    transit[here] = 0
 
-expected = Counter()
-for order, outcome in zip(problem["orders"], plan["orders"]):
-    cartons = min(made[order["id"], size] // pairs for size, pairs in order["assortment"].items())
-    assert outcome["full_cartons"] == cartons, outcome
-    expected[order["customer"]] += cartons
-assert {total["customer"]: total["full_cartons"] for total in plan["customers"]} == expected
+    for number in range(DAYS):
+        today = day(number)
+        if today in factory["closed"]:
+            continue
 
-# A plan that made nothing would pass all of the above.
-full = sum(outcome["full_cartons"] == outcome["ordered"] for outcome in plan["orders"])
-print(f"{full} of {ORDERS} orders are full, with {len(plan['transfers'])} transfers")
-assert full >= ORDERS // 2
+        # No detour beats a direct transfer here, so any run that's too near in time holds its mold.
+        near = {name: (day(number - days), day(number + days)) for name, days in transit.items()}
+        runs = [run for run in plan["production"]
+                if near[run["factory"]][0] <= run["last_day"]
+                and run["first_day"] <= near[run["factory"]][1]]
+        held = {run["mold"] for run in runs}
+        molds = Counter(mold["size"] for mold in problem["molds"]
+                        if mold["id"] not in held and transit[mold["factory"]] <= number)
+        yield today, factory["presses"] - sum(run["factory"] == here for run in runs), molds
+
+
+def could_have_another_carton(problem, order, cartons, days):
+    """It could unless some set of its sizes lacks more days than their spare molds can work."""
+    def mold_days(count, size):
+        return -(-count * order["assortment"][size] // problem["pairs_per_day"][size])
+
+    return all(
+        sum(mold_days(cartons + 1, size) - mold_days(cartons, size) for size in sizes)
+        <= sum(min(presses, sum(molds[size] for size in sizes))
+               for today, presses, molds in days if today < order["ship_date"])
+        for count in range(1, len(order["assortment"]) + 1)
+        for sizes in combinations(order["assortment"], count)
+    )
+
+
+def check(problem):
+    output = subprocess.run(
+        [os.environ["PROGRAM"], "--json"],
+        input=json.dumps(problem).encode(), stdout=subprocess.PIPE, check=True,
+    ).stdout
+    plan = json.loads(output)
+    made = replay(problem, plan)
+    spare = {each["name"]: list(spare_days(problem, plan, each)) for each in problem["factories"]}
+
+    expected = Counter()
+    for order, outcome in zip(problem["orders"], plan["orders"]):
+        assortment = order["assortment"]
+        cartons = min(made[order["id"], size] // pairs for size, pairs in assortment.items())
+        assert outcome["full_cartons"] == cartons, outcome
+        if cartons < order["cartons"]:
+            days = spare[order["factory"]]
+            assert not could_have_another_carton(problem, order, cartons, days), outcome
+        expected[order["customer"]] += cartons
+    assert {total["customer"]: total["full_cartons"] for total in plan["customers"]} == expected
+
+    # A plan that made nothing would pass the replay.
+    full = sum(outcome["full_cartons"] == outcome["ordered"] for outcome in plan["orders"])
+    print(f"{full} of {ORDERS} orders are full, with {len(plan['transfers'])} transfers")
+    assert full >= ORDERS // 2
+
+
+check(make_problem([14, 12, 8]))
+check(make_problem([10, 8, 6]))  # Molds wait for presses in this one.
