@@ -1,16 +1,7 @@
 # Notes
 
 ## Open questions about the spec
-1. **Whose cartons does a transfer have to increase?** The spec gives mold days by priority, and
-   also moves molds "when that completes more cartons". The two conflict when a move helps an
-   important order and costs lesser orders more cartons than it gains. Priority wins here, since
-   otherwise the most important order could get nothing for being at the wrong factory. So a
-   transfer can lower the group's total.
-2. **Is an order made at one factory?** Here it is, and the planner names it. Soles don't travel.
-3. **Can two orders share a mold day?** Not here: the spec gives "mold days to orders", and orders
-   differ in color and compound. What's left of an order's last mold day in a size goes unused.
-4. **Is the ship date a working day for its order?** Not here, which is the safer promise. Pairs
-   have to be made by the day before.
+None.
 
 ## Rules that must always hold
 1. A mold is in one place at a time, and makes nothing in transit.
@@ -23,8 +14,14 @@
 6. A mold is moved only when that completes more cartons for an order, and takes none from a higher
    one.
 7. An order that goes short is told what limits it.
+8. No short order could get another full carton from spare mold days alone, with every planned run
+   left as it is. README.md says when a mold is spare.
 
 ## Other rules
+- Priority outranks the group's total, so a transfer for a high order can lower that total.
+- An order is made at the one factory that the planner names. Soles don't travel.
+- A mold day goes to one order. What's left of an order's last mold day in a size goes unused.
+- An order isn't worked on its ship date.
 - Between orders of equal priority, the earlier ship date goes first, and then the one listed first.
 - An order may ship in part. It gets only the pairs that go into its full cartons.
 - An order whose ship date is on or before the start gets no cartons. It isn't an error.

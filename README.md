@@ -26,7 +26,8 @@ makes on which days. Part of it:
     38-a  38    Bình Dương  Đồng Nai   2027-03-09  2027-03-10
 
 The command exits with 1 for a mistake in the problem, 2 for a wrong option or a file that can't be
-read, and 3 if output was lost. 200 orders over 180 days, with 36 molds, take about 10 seconds.
+read, and 3 if output was lost. 200 orders over 180 days, with 36 molds, take about 10 seconds, and
+can take several times that if presses are scarce or transfers are quick.
 
 ## The problem
 [examples/march.json](examples/march.json) has every field. Counts go up to a million.
@@ -70,10 +71,29 @@ fn print_promises(problem_json: Str) {
 
 ## How good a plan is
 Priority is strict: one more carton for an order outweighs any number for the orders below it. Given
-where the molds are, a maximum flow finds the most that each order can have. The transfers come from
-a search that **can miss a better plan**, and a limit is only as exact as that search. Of 817 tiny
-problems in which no detour beats a direct transfer, it found the best possible plan for all but
-four. How close it comes on large ones isn't known.
+where the molds are, a maximum flow finds the most that each order can have.
+
+**No short order could get another full carton from spare mold days,** in one size or in several at
+once, with every planned run left as it is. Nor could it if the lower orders' runs were taken away.
+A mold is spare for an order on a day when:
+- it has no run that day;
+- the order's factory is open and has a free press, and the day is before the ship date; and
+- it has time to get there directly from its run before (or from where it starts), and on directly
+  to its next run, if any.
+
+Beyond that, the transfers come from a search that **can miss a better plan**:
+- It can miss cartons that need both new transfers and a change to the runs of that order or a
+  higher one, such as a run on other days or on another mold.
+- It doesn't look for a route by way of the third factory, even where that's quicker.
+- **Adding a mold or a press can give a worse plan,** in which the first order that differs gets
+  fewer cartons, since the search then takes another path. In 100 generated seasons of 40 orders,
+  one more mold did that in 17, and one more press in 11. The earlier plan is still possible then,
+  so keep the better of the two.
+- A limit is only as exact as the search. It can name molds or presses that such a better plan would
+  have found enough.
+
+Of 526 tiny problems in which no detour beats a direct transfer, it found the best possible plan for
+all but three. How close it comes on large ones isn't known.
 
 ## What's proved, and what's tested
 **Checked on every call.** `make_plan` audits its plan, and panics rather than return one that fails.
@@ -93,5 +113,7 @@ plan:
 - Taken by priority, orders are never worse off for transfers, or for lower orders being added.
 - If any mold stopped short of its last transfers, some order would lose cartons.
 - The right sizes are named as an order's limit.
+- Spare mold days can't fill another carton, with or without the lower orders' runs. And molds
+  aren't named as the limit if their idle days would be enough, were presses free.
 
 NOTES.md has the choices that were made where the spec is silent.
