@@ -44,7 +44,7 @@ fn transfers_are_possible(problem: Problem, transfers: [Transfer]) -> Bool {
   }
 
   claim if result {
-    every transfer in transfers { transfer.leaves <= transfer.arrives }
+    every transfer in transfers { problem.start <= transfer.leaves <= transfer.arrives }
   }
 
   for at, transfer in transfers {
@@ -66,8 +66,12 @@ fn transfers_are_possible(problem: Problem, transfers: [Transfer]) -> Bool {
 }
 
 fn mold_is_there(problem: Problem, transfers: [Transfer], run: Run) -> Bool {
-  proved require every transfer in transfers { transfer.leaves <= transfer.arrives }
+  proved require every transfer in transfers {
+    problem.start <= transfer.leaves <= transfer.arrives
+  }
+
   claim if result { rules.works_where_it_is(problem, transfers, run) }
+  claim if result { problem.start <= run.first_day }
 
   mold = problem.molds.first_where(each => each.id == run.mold) else return false
   is_undisturbed = transfers.all(transfer => {
@@ -98,7 +102,9 @@ fn share_a_mold_day(a: Run, b: Run) -> Bool {
 }
 
 fn is_within_output(problem: Problem, run: Run) -> Bool {
-  claim if result { rules.its_mold_can_make(problem, run) }
+  claim if result {
+    rules.its_mold_can_make(problem, run) and run.first_day <= run.last_day
+  }
 
   pairs_per_day = problem.pairs_per_day.get(run.size) else return false
   problem.molds.any(mold => mold.id == run.mold and mold.size == run.size)
@@ -148,8 +154,10 @@ fn presses_used(factory: Factory, runs: [Run], day: Date) -> Int {
 }
 
 fn promises_are_kept(problem: Problem, plan: Plan) -> Bool {
+  proved require every run in plan.production { run.pairs >= 1 }
   claim if result { rules.promises_just_the_full_cartons(problem, plan) }
   claim if result { rules.no_run_counts_for_two(problem.orders, plan.production) }
+  claim if result { rules.each_run_has_an_order(problem.orders, plan.production) }
 
   if plan.orders.size != problem.orders.size { return false }
   for at, order in problem.orders {
@@ -196,6 +204,8 @@ fn pairs_in_time(order: Order, size: Str, runs: [Run]) -> Int {
 
 // Whether the right size is named takes a search to tell, so that isn't checked here.
 fn limit_fits(order: Order, outcome: Outcome) -> Bool {
+  claim result == rules.is_told_its_limit(order, outcome)
+
   limit = outcome.limit else return outcome.full_cartons == order.cartons
   outcome.full_cartons < order.cartons
     and not limit.sizes.is_empty()

@@ -1,12 +1,21 @@
 // The rules that every plan keeps, stated a day at a time. Only claims use them.
 import time { Date, days_between }
-import ./plan { Plan, Run, Transfer }
+import ./plan { Outcome, Plan, Run, Transfer }
 import ./problem { Factory, Order, Problem }
 
 pub spec fn works_on(run: Run, day: Date) -> Bool { run.first_day <= day <= run.last_day }
 
 pub spec fn travels_on(transfer: Transfer, day: Date) -> Bool {
   transfer.leaves <= day < transfer.arrives
+}
+
+pub spec fn nothing_precedes_the_start(problem: Problem, plan: Plan) -> Bool {
+  every run in plan.production { problem.start <= run.first_day <= run.last_day }
+    and every transfer in plan.transfers { problem.start <= transfer.leaves <= transfer.arrives }
+}
+
+pub spec fn has_mold(problem: Problem, id: Str, size: Str) -> Bool {
+  problem.molds.any(mold => mold.id == id and mold.size == size)
 }
 
 pub spec fn makes_nothing_in_transit(plan: Plan) -> Bool {
@@ -39,10 +48,12 @@ pub spec fn can_be_made(problem: Problem, earlier: [Transfer], transfer: Transfe
       and listed.days == days_between(transfer.leaves, transfer.arrives)
   })
 
-  takes_its_time and match earlier.last_where(each => each.mold == transfer.mold) {
+  is_there = match earlier.last_where(each => each.mold == transfer.mold) {
     some(previous) => previous.to == transfer.from and previous.arrives <= transfer.leaves
     none => problem.molds.any(mold => mold.id == transfer.mold and mold.factory == transfer.from)
   }
+
+  has_mold(problem, transfer.mold, transfer.size) and is_there and takes_its_time
 }
 
 pub spec fn no_mold_day_is_used_twice(runs: [Run]) -> Bool {
@@ -65,10 +76,14 @@ pub spec fn no_run_counts_for_two(orders: [Order], runs: [Run]) -> Bool {
   }
 }
 
+pub spec fn each_run_has_an_order(orders: [Order], runs: [Run]) -> Bool {
+  every run in runs { orders.any(order => order.id == run.order) }
+}
+
 pub spec fn its_mold_can_make(problem: Problem, run: Run) -> Bool {
-  problem.molds.any(mold => mold.id == run.mold and mold.size == run.size)
+  has_mold(problem, run.mold, run.size)
     and problem.pairs_per_day.get(run.size) is some(output)
-    and run.pairs <= output * (days_between(run.first_day, run.last_day) + 1)
+    and 1 <= run.pairs <= output * (days_between(run.first_day, run.last_day) + 1)
 }
 
 pub spec fn molds_at_work(runs: [Run], factory: Str, day: Date) -> Int {
@@ -101,24 +116,44 @@ pub spec fn can_fill(order: Order, cartons: Int, runs: [Run]) -> Bool {
   }
 }
 
+pub spec fn is_outcome_of(order: Order, outcome: Outcome) -> Bool {
+  outcome.order == order.id
+    and outcome.customer == order.customer
+    and outcome.ordered == order.cartons
+}
+
 // Each order is promised all the cartons that its pairs fill in every size, and no more.
 pub spec fn promises_just_the_full_cartons(problem: Problem, plan: Plan) -> Bool {
   plan.orders.size == problem.orders.size and every at, order in problem.orders {
-    plan.orders[at].order == order.id
+    is_outcome_of(order, plan.orders[at])
+      and plan.orders[at].full_cartons >= 0
       and can_fill(order, plan.orders[at].full_cartons, plan.production)
       and not can_fill(order, plan.orders[at].full_cartons + 1, plan.production)
   }
 }
 
+// An order has a limit just when it's short, and the limit names some of the order's own sizes.
+pub spec fn is_told_its_limit(order: Order, outcome: Outcome) -> Bool {
+  match outcome.limit {
+    none => outcome.full_cartons == order.cartons
+    some(limit) => outcome.full_cartons < order.cartons
+      and limit.sizes.size > 0
+      and every size in limit.sizes { order.assortment.has(size) }
+  }
+}
+
 pub spec fn keeps_the_rules(problem: Problem, plan: Plan) -> Bool {
-  makes_nothing_in_transit(plan)
+  nothing_precedes_the_start(problem, plan)
+    and makes_nothing_in_transit(plan)
     and every run in plan.production { works_where_it_is(problem, plan.transfers, run) }
     and every at, transfer in plan.transfers {
       can_be_made(problem, plan.transfers[..at], transfer)
     }
     and no_mold_day_is_used_twice(plan.production)
     and no_run_counts_for_two(problem.orders, plan.production)
+    and each_run_has_an_order(problem.orders, plan.production)
     and every run in plan.production { its_mold_can_make(problem, run) }
     and every factory in problem.factories { fits_the_presses(factory, plan.production) }
     and promises_just_the_full_cartons(problem, plan)
+    and every at, order in problem.orders { is_told_its_limit(order, plan.orders[at]) }
 }
