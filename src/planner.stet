@@ -1,5 +1,6 @@
 // The library's entry point.
 import ./audit { find_breach }
+import ./consistency { is_consistent }
 import ./plan { Outcome, Plan }
 import ./problem { Mistake, Problem }
 import ./rules { keeps_the_rules }
@@ -10,6 +11,7 @@ import ./search/production { production, transfers }
 
 // Shares the molds among the orders. The same problem always gives the same plan.
 pub fn make_plan(problem: Problem) -> Plan fails Mistake {
+  claim succeeds == is_consistent(problem)
   claim if succeeds { keeps_the_rules(problem, result) }
 
   problem.validate()

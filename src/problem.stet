@@ -1,6 +1,7 @@
 // What the planner supplies: the factories, the molds and the orders.
 import json { Json }
 import time { Date, days_between }
+import ./consistency { has_its_transfer_times, is_consistent }
 
 // Far above any real order or factory. It keeps every total of pairs within an Int.
 const max_count = 1_000_000
@@ -78,6 +79,8 @@ pub Mistake is Shown {
 
 // Checks that each name is listed once, and that whatever is referred to is listed.
 pub fn Problem.validate(self) fails Mistake {
+  claim succeeds == is_consistent(self)
+
   if first_repeat(@factories.map(each => each.name)) is some(name) { fail :repeated_factory(name) }
   if first_repeat(@molds.map(each => each.id)) is some(id) { fail :repeated_mold(id) }
   if first_repeat(@orders.map(each => each.id)) is some(id) { fail :repeated_order(id) }
@@ -100,6 +103,8 @@ pub fn Problem.validate(self) fails Mistake {
 }
 
 fn Problem.validate_transfer_times(self) fails Mistake {
+  claim succeeds == has_its_transfer_times(self)
+
   for transfer_time in @transfer_times {
     (a, b) = transfer_time.between
     @validate_factory("a transfer time", a)
@@ -126,8 +131,16 @@ fn Problem.validate_size(self, place: Str, size: Str) fails Mistake {
 }
 
 fn first_repeat(names: [Name]) -> Text? {
+  claim (result is none) == every i in 0..names.size {
+    every j in 0..i { names[i] != names[j] }
+  }
+
   var seen = Set<Text>()
-  for name in names {
+  for at, name in names {
+    invariant every each in seen {
+      any i in 0..at { names[i] == each }
+    }
+
     if seen.has(name) { return name }
     seen.add(name)
   }

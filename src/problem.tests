@@ -65,6 +65,8 @@ test "a value is checked as it's read" {
 test "more mold days than the search can count are refused" {
   var problem = sample(List.filled(2001, ("38", "A")), [order(1, "A", 2_000_000, 1)])
   expect problem.validate() fails :too_many_mold_days("o1")
+  expect mistake_after(p => p = copy problem)
+    == "order o1 ships more than 4 billion mold days from the start"
   problem.molds.truncate(2000)
   problem.validate()
 }
