@@ -42,10 +42,38 @@ pub Plan is Json
 
 pub data CustomerTotal { customer: Text, ordered: Int, full_cartons: Int }
 
+pub spec fn adds_up(total: CustomerTotal, outcomes: [Outcome]) -> Bool {
+  total.ordered
+      == outcomes.sum(each => if each.customer == total.customer { each.ordered } else { 0 })
+    and total.full_cartons
+      == outcomes.sum(each => if each.customer == total.customer { each.full_cartons } else { 0 })
+}
+
 // The full cartons that each customer can expect, in the order that the customers first appear.
 pub fn Plan.customers(self) -> List<CustomerTotal> {
+  // Each customer who has an order is listed once, and nobody else is.
+  claim every outcome in @orders { result.any(total => total.customer == outcome.customer) }
+  claim every total in result { @orders.any(outcome => outcome.customer == total.customer) }
+  claim every i in 0..result.size {
+    every j in 0..i { result[i].customer != result[j].customer }
+  }
+
+  claim every total in result { adds_up(total, @orders) }
+
+  // No carton is lost, or promised to two customers.
+  claim result.sum(total => total.full_cartons) == @orders.sum(outcome => outcome.full_cartons)
+
   var totals = Map<Text, CustomerTotal>()
-  for outcome in @orders {
+  for at, outcome in @orders {
+    invariant every customer, total in totals {
+      total.customer == customer and adds_up(total, @orders[..at])
+    }
+
+    invariant every each in @orders[..at] { totals.has(each.customer) }
+    invariant every customer, _ in totals { @orders[..at].any(each => each.customer == customer) }
+    invariant totals.values().sum(total => total.full_cartons)
+      == @orders[..at].sum(each => each.full_cartons)
+
     nothing_yet = CustomerTotal { customer: outcome.customer, ordered: 0, full_cartons: 0 }
     edit total = totals.get_or_insert(outcome.customer, nothing_yet)
     total.ordered += outcome.ordered
