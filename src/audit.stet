@@ -1,6 +1,7 @@
 // Checks a finished plan against its problem. It uses none of the search's code, so it
 // also suits a plan that was changed by hand.
 import time { Date, days_between }
+import ./consistency { is_consistent }
 import ./plan { Outcome, Plan, Run, Transfer }
 import ./problem { Factory, Mold, Order, Problem }
 import ./rules
@@ -18,6 +19,9 @@ pub table Breach      | message: Str {
 // Returns none if the plan can be carried out, and delivers what it promises.
 pub fn find_breach(problem: Problem, plan: Plan) -> Breach? {
   claim if result is none { rules.keeps_the_rules(problem, plan) }
+
+  // No sound plan is refused. So a check that's added here has to be added to the rules too.
+  claim if is_consistent(problem) and rules.keeps_the_rules(problem, plan) { result is none }
 
   if not transfers_are_possible(problem, plan.transfers) { return :impossible_transfer }
   if not plan.production.all(run => mold_is_there(problem, plan.transfers, run)) {
@@ -47,6 +51,14 @@ fn transfers_are_possible(problem: Problem, transfers: [Transfer]) -> Bool {
     every transfer in transfers { problem.start <= transfer.leaves <= transfer.arrives }
   }
 
+  claim if is_consistent(problem)
+      and every transfer in transfers { problem.start <= transfer.leaves }
+      and every at, transfer in transfers {
+        rules.can_be_made(problem, transfers[..at], transfer)
+      } {
+    result
+  }
+
   for at, transfer in transfers {
     mold = problem.molds.first_where(each => each.id == transfer.mold) else return false
     listed = problem.transfer_times.first_where(each => each.joins(transfer.from, transfer.to))
@@ -72,6 +84,17 @@ fn mold_is_there(problem: Problem, transfers: [Transfer], run: Run) -> Bool {
 
   claim if result { rules.works_where_it_is(problem, transfers, run) }
   claim if result { problem.start <= run.first_day }
+  claim if is_consistent(problem)
+      and problem.start <= run.first_day <= run.last_day
+      and rules.has_mold(problem, run.mold, run.size)
+      and rules.works_where_it_is(problem, transfers, run)
+      and every transfer in transfers {
+        transfer.mold != run.mold
+          or not (run.first_day < transfer.leaves <= run.last_day
+            or rules.travels_on(transfer, run.first_day))
+      } {
+    result
+  }
 
   mold = problem.molds.first_where(each => each.id == run.mold) else return false
   is_undisturbed = transfers.all(transfer => {
@@ -89,6 +112,10 @@ fn mold_is_there(problem: Problem, transfers: [Transfer], run: Run) -> Bool {
 
 fn runs_are_apart(runs: [Run]) -> Bool {
   claim if result { rules.no_mold_day_is_used_twice(runs) }
+  claim if rules.no_mold_day_is_used_twice(runs)
+      and every run in runs { run.first_day <= run.last_day } {
+    result
+  }
 
   for at, run in runs {
     if runs[..at].any(other => share_a_mold_day(run, other)) { return false }
@@ -113,7 +140,7 @@ fn is_within_output(problem: Problem, run: Run) -> Bool {
 
 // The number of presses in use only rises when a run starts, so only those days are counted.
 fn presses_suffice(factory: Factory, runs: [Run]) -> Bool {
-  claim if result { rules.fits_the_presses(factory, runs) }
+  claim result == rules.fits_the_presses(factory, runs)
 
   prove every day: Date {
     rules.molds_at_work(runs, factory.name, day) == 0 or any run in runs {
@@ -158,6 +185,11 @@ fn promises_are_kept(problem: Problem, plan: Plan) -> Bool {
   claim if result { rules.promises_just_the_full_cartons(problem, plan) }
   claim if result { rules.no_run_counts_for_two(problem.orders, plan.production) }
   claim if result { rules.each_run_has_an_order(problem.orders, plan.production) }
+  claim if is_consistent(problem)
+      and rules.promises_just_the_full_cartons(problem, plan)
+      and rules.each_run_has_an_order(problem.orders, plan.production) {
+    result
+  }
 
   if plan.orders.size != problem.orders.size { return false }
   for at, order in problem.orders {

@@ -66,6 +66,16 @@ test "a mold works only where it is" {
   expect breach_after((_, plan) => plan.production.push(extra)) == :mold_elsewhere
 }
 
+test "a mold doesn't leave during a run, even if it's back by morning" {
+  breach = breach_after((problem, plan) => {
+    problem.transfer_times[1].days = 0
+    plan.transfers.insert(0, transfer_of("A", "C", 1, 1))
+    plan.transfers.insert(1, transfer_of("C", "A", 1, 1))
+  })
+
+  expect breach == :mold_elsewhere
+}
+
 test "a mold day isn't given to two orders" {
   extra = run_of("B", "m0", "38", "o1", 5, 6, 1)
   expect breach_after((_, plan) => plan.production.push(extra)) == :mold_day_shared

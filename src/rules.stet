@@ -28,6 +28,15 @@ pub spec fn makes_nothing_in_transit(plan: Plan) -> Bool {
   }
 }
 
+// This rules out even a round trip that takes no days.
+pub spec fn no_mold_leaves_during_a_run(plan: Plan) -> Bool {
+  every run in plan.production {
+    every transfer in plan.transfers {
+      not (transfer.mold == run.mold and run.first_day < transfer.leaves <= run.last_day)
+    }
+  }
+}
+
 // On each day that a mold works, it's where its latest transfer took it, or still at home.
 pub spec fn works_where_it_is(problem: Problem, transfers: [Transfer], run: Run) -> Bool {
   every day: Date {
@@ -145,6 +154,7 @@ pub spec fn is_told_its_limit(order: Order, outcome: Outcome) -> Bool {
 pub spec fn keeps_the_rules(problem: Problem, plan: Plan) -> Bool {
   nothing_precedes_the_start(problem, plan)
     and makes_nothing_in_transit(plan)
+    and no_mold_leaves_during_a_run(plan)
     and every run in plan.production { works_where_it_is(problem, plan.transfers, run) }
     and every at, transfer in plan.transfers {
       can_be_made(problem, plan.transfers[..at], transfer)
