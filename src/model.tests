@@ -4,7 +4,7 @@ import random
 import time { days_between }
 import ./plan { Transfer }
 import ./problem { PositiveCount, Problem }
-import ./samples { day, order, sample }
+import ./samples { day, order, sample, varied }
 
 // A mold is at `factory` from the day `arrives`, and in transit before that.
 data Place { factory: Text, arrives: Int }
@@ -123,7 +123,10 @@ fn cartons_in(problem: Problem, state: State) -> List<Int> {
 }
 
 // A problem with up to three molds in two sizes, three orders and seven days.
-pub fn tiny_problem(seed: u64) -> Problem {
+pub fn tiny_problem(seed: u64) -> Problem { varied(plain_tiny_problem(seed), seed) }
+
+// Tests name particular seeds of this, so what it draws mustn't change.
+pub fn plain_tiny_problem(seed: u64) -> Problem {
   var rng = random.new(seed)
   names = ["A", "B", "C"]
   factory_count = rng.between(2, 3)

@@ -1,5 +1,5 @@
 import time { Date, days_between }
-import ./model { best_cartons, possible_cartons, tiny_problem }
+import ./model { best_cartons, plain_tiny_problem, possible_cartons, tiny_problem }
 import ./plan { Run }
 import ./problem { PositiveCount }
 import ./samples { busy_problem, day, order, sample }
@@ -34,6 +34,14 @@ test "a shortage in one size holds up every carton that contains it" {
 
 test "scarce mold days go to the order of higher priority" {
   expect cartons_of(sample([("38", "A")], [order(2, "A", 5, 4), order(1, "A", 5, 4)])) == [1, 4]
+}
+
+test "at equal priority, the earlier ship date goes first, and then the first listed" {
+  var problem = sample([("38", "A")], [order(1, "A", 5, 4), order(2, "A", 4, 4)])
+  problem.orders[1].priority = 1
+  expect cartons_of(problem) == [1, 4]
+  problem.orders[1].ship_date = day(5)
+  expect cartons_of(problem) == [4, 1]
 }
 
 test "an order that ships later makes way for a lesser one, if that costs it nothing" {
@@ -171,11 +179,13 @@ test "adding orders of lower priority never leaves the higher ones worse off" (s
   expect with_all[..problem.orders.size] >= cartons_of(problem)
 }
 
-test "the order in which orders are listed makes no difference to them" (seed: u64) {
+test "the order in which orders are listed only matters to those that tie" (seed: u64) {
   var problem = busy_problem(seed)
-  outcomes = make_plan(problem).orders
-  problem.orders.reverse()
-  expect make_plan(problem).orders.reversed() == outcomes
+  outcomes = make_plan(problem).orders.sorted_by(outcome => outcome.order)
+
+  // This reverses the list, apart from the orders that share both a priority and a ship date.
+  problem.orders.sort_by(each => (-each.priority, days_between(each.ship_date, day(0))))
+  expect make_plan(problem).orders.sorted_by(outcome => outcome.order) == outcomes
 }
 
 test "no pair is made that doesn't go in a full carton" (seed: u64) {
@@ -192,7 +202,7 @@ test "no pair is made that doesn't go in a full carton" (seed: u64) {
 test "a sample of tiny problems get the best plan that any transfers allow" {
   set_time_limit(120s)
   for seed in 0..80 {
-    problem = tiny_problem(u64(seed))
+    problem = plain_tiny_problem(u64(seed))
     times = problem.transfer_times.map(listed => Int(listed.days))
     if times.any(days => days > times.sum() - days) { continue }
     expect cartons_of(problem) == best_cartons(problem, none)

@@ -45,8 +45,28 @@ pub fn order(
   }
 }
 
-// A problem that's too large for the model, with the orders listed by priority. Its molds and
-// presses are scarce enough that most plans have several transfers and some short orders.
+// Usually gives each size its own output, and has some orders share a priority, or a ship date too.
+// The orders are then listed as NOTES.md says that they're served, which tests can rely on.
+pub fn varied(take problem: Problem, seed: u64) -> Problem {
+  var rng = random.stream(seed, 1)
+  if rng.chance(0.75) {
+    for size in problem.pairs_per_day.keys() { problem.pairs_per_day[size] = rng.between(4, 16) }
+  }
+
+  for at in 1..problem.orders.size {
+    if not rng.chance(0.4) { continue }
+    problem.orders[at].priority = problem.orders[at - 1].priority
+    if rng.chance(0.3) {
+      problem.orders[at].ship_date = problem.orders[at - 1].ship_date
+    }
+  }
+
+  problem.orders.sort_by(each => (each.priority, each.ship_date))
+  problem
+}
+
+// A problem that's too large for the model. Its molds and presses are scarce enough that most plans
+// have several transfers and some short orders.
 pub fn busy_problem(seed: u64) -> Problem {
   var rng = random.new(seed)
   (factories, sizes) = (["A", "B", "C"], ["38", "39", "40"])
@@ -67,12 +87,15 @@ pub fn busy_problem(seed: u64) -> Problem {
     factory.closed = List.filled_by(rng.below(8), _ => day(rng.between(-2, 40)))
   }
 
-  problem
+  varied(problem, seed)
 }
 
 // A problem whose orders each need several sizes, at factories with fewer presses than molds. So
 // molds wait for presses, and the search for transfers is at its weakest.
-pub fn crowded_problem(seed: u64) -> Problem {
+pub fn crowded_problem(seed: u64) -> Problem { varied(plain_crowded_problem(seed), seed) }
+
+// Tests name particular seeds of this, so what it draws mustn't change.
+pub fn plain_crowded_problem(seed: u64) -> Problem {
   var rng = random.new(seed)
   (factories, sizes) = (["A", "B", "C"], ["38", "39", "40"])
   var problem =

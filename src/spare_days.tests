@@ -4,7 +4,7 @@ import ./model { tiny_problem }
 import ./plan { Limit, Run }
 import ./planner { make_plan }
 import ./problem { Count, Mold, Order, PositiveCount, Problem }
-import ./samples { busy_problem, crowded_problem, day, order, sample }
+import ./samples { busy_problem, crowded_problem, day, order, plain_crowded_problem, sample }
 
 fn cartons_of(problem: Problem) -> List<Int> {
   make_plan(problem).orders.map(outcome => outcome.full_cartons)
@@ -223,7 +223,7 @@ test "spare days can't fill another carton, or make up a size whose molds are bl
 
 // Few problems depend on a lower order's days, or have a spare mold that lacks only a press.
 test "no spare day is overlooked in the rarer kinds of problem" {
-  expect_no_spare_day_overlooked(crowded_problem(u64(each(0, 107, 110, 199, 228, 296, 349))))
+  expect_no_spare_day_overlooked(plain_crowded_problem(u64(each(0, 107, 110, 199, 228, 296, 349))))
 }
 
 test "spare days are sought afresh when an order moves molds, and then loses its cartons" {
