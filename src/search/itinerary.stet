@@ -90,28 +90,24 @@ pub fn Itinerary.with_visit(
   changed
 }
 
-// This itinerary without its stays from `first` up to `next`. The days that are freed go to the
-// stay before them if `lingers`, and otherwise to the stay after.
+// This itinerary without its stays from `first` up to `next`. If that takes a direct transfer from
+// the stay before them to the stay after, it's made on the day `leaves`.
 pub fn Itinerary.without_stays(
   self,
   group: Group,
   first: Int,
   next: Int,
-  lingers: Bool,
+  leaves: Day,
 ) -> Itinerary {
   require 1 <= first < next <= @stays.size
 
   before = @stays[first - 1]
-  var changed = copy self, leaves = before.span.until
-  changed.send(group, before.factory, leaves)
+  var changed = copy self, next_leaves = leaves
+  changed.send(group, before.factory, before.span.until)
 
-  for at, stay in @stays[next..] {
-    if at == 0 and lingers {
-      leaves = max(leaves, stay.span.from - group.sites[before.factory].days_to[stay.factory])
-    }
-
-    changed.send(group, stay.factory, leaves)
-    leaves = stay.span.until
+  for stay in @stays[next..] {
+    changed.send(group, stay.factory, next_leaves)
+    next_leaves = stay.span.until
   }
 
   changed

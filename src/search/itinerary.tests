@@ -46,14 +46,14 @@ test "a visit next to a stay at the same factory lengthens that stay" {
   expect itinerary.days_in_transit() == 4
 }
 
-test "the days of a stay that's dropped go to a stay beside it" {
+test "the days of a stay that's dropped go to the stays beside it" {
   group = Group(sample([], []))
   itinerary = sent([(1, 3), (2, 9), (0, 15)])
-  expect itinerary.without_stays(group, 1, 2, false).outline() == "A 0..3, C 5..15, A 17.."
-  expect itinerary.without_stays(group, 1, 2, true).outline() == "A 0..9, C 11..15, A 17.."
-  expect itinerary.without_stays(group, 1, 3, each(false, true)).outline() == "A 0.."
-  expect itinerary.without_stays(group, 3, 4, each(false, true)).outline()
-    == "A 0..3, B 5..9, C 11.."
+  expect itinerary.without_stays(group, 1, 2, 3).outline() == "A 0..3, C 5..15, A 17.."
+  expect itinerary.without_stays(group, 1, 2, 6).outline() == "A 0..6, C 8..15, A 17.."
+  expect itinerary.without_stays(group, 1, 2, 9).outline() == "A 0..9, C 11..15, A 17.."
+  expect itinerary.without_stays(group, 1, 3, each(3, 9)).outline() == "A 0.."
+  expect itinerary.without_stays(group, 3, 4, each(13, 15)).outline() == "A 0..3, B 5..9, C 11.."
 }
 
 type FactoryNumber = Int where 0 <= it <= 2

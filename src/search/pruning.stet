@@ -2,9 +2,9 @@
 // once other molds have moved.
 import ./capacity { Workload }
 import ./demand { Demand }
-import ./group { Group }
+import ./group { Day, Group }
 import ./itinerary { Fleet, Itinerary }
-import ./shortage { total_lack_of_molds }
+import ./shortage { lack_of_molds }
 
 // The fleet has to meet the demand, and the result does too.
 pub fn without_needless_transfers(group: Group, take fleet: Fleet, demand: Demand) -> Fleet {
@@ -24,19 +24,77 @@ fn shortcut(group: Group, fleet: Fleet, demand: Demand, size: Int, mold: Int) ->
   current = fleet[size][mold]
   var trial = copy fleet
   for first in 1..current.stays.size {
-    for last in reverse first..current.stays.size {
-      for lingers in [false, true] {
-        trial[size][mold] = current.without_stays(group, first, last + 1, lingers)
-        if total_lack_of_molds(group, trial[size], demand, size) == 0
-            and every factory in 0..group.sites.size {
-              trial[size][mold].stays_at(factory) == current.stays_at(factory)
-                or Workload(group, trial, demand, factory).shortfall() == 0
-            } {
-          return trial[size][mold]
-        }
+    for next in reverse first + 1..current.stays.size + 1 {
+      var departure = Departure(group, current, first, next)
+      while departure.day_to_try() is some(leaves) {
+        trial[size][mold] = current.without_stays(group, first, next, leaves)
+        short =
+          short_factory(group, trial, demand, size, mold, current) else return trial[size][mold]
+        departure.rule_out(leaves, short)
       }
     }
   }
 
   none
+}
+
+// A factory that can't meet its demand, now that one mold no longer follows `previous`.
+fn short_factory(
+  group: Group,
+  fleet: Fleet,
+  demand: Demand,
+  size: Int,
+  mold: Int,
+  previous: Itinerary,
+) -> Int? {
+  // Counting costs much less than a flow, and usually settles it.
+  for factory in 0..group.sites.size {
+    if lack_of_molds(group, fleet[size], demand, factory, size).0 > 0 { return factory }
+  }
+
+  for factory in 0..group.sites.size {
+    if fleet[size][mold].stays_at(factory) != previous.stays_at(factory)
+        and Workload(group, fleet, demand, factory).shortfall() > 0 {
+      return factory
+    }
+  }
+
+  none
+}
+
+// The days on which a mold might still go directly from one stay to a later one. Leaving later can
+// only help the factory `from`, and only harm `to`, so a binary search misses no day that would do.
+type Departure { from: Int, to: Int, earliest: Day, latest: Day, preferred: [Day; 2] }
+
+// This is for skipping the stays from `first` up to `next`.
+fn Departure.new(group: Group, itinerary: Itinerary, first: Int, next: Int) -> Departure {
+  before = itinerary.stays[first - 1]
+  (from, leaves) = (before.factory, before.span.until)
+  if itinerary.stays.get(next) is some(stay) and stay.factory != from {
+    transit = group.sites[from].days_to[stay.factory]
+    last_due = group.jobs.map(job => job.due).max() else 0
+    return Departure {
+      from,
+      to: stay.factory,
+      // Only the stay at home may be left empty.
+      earliest: if first == 1 { 0 } else { before.span.from + 1 },
+      latest: min(stay.span.until, last_due) - transit - 1,
+      // It's best to leave, or else to arrive, on the same day as before.
+      preferred: [leaves, stay.span.from - transit],
+    }
+  }
+
+  // The mold remains where it is, so there's only one thing to try.
+  Departure { from, to: from, earliest: leaves, latest: leaves, preferred: [leaves, leaves] }
+}
+
+fn Departure.day_to_try(self) -> Day? {
+  if @earliest > @latest { return none }
+  @preferred.first_where(day => @earliest <= day <= @latest) else (@earliest + @latest) / 2
+}
+
+// Takes account of a day that left the factory `short` unable to meet its demand.
+fn Departure.rule_out(edit self, day: Day, short: Int) {
+  if short != @to or @from == @to { @earliest = day + 1 }
+  if short != @from { @latest = day - 1 }
 }

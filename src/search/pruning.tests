@@ -32,3 +32,9 @@ test "a mold comes back if it's the presses that can't do without it" {
   problem.factories[0].presses = 1
   expect stops_kept(problem, tour) == [0, 1, 0]
 }
+
+test "a round trip is dropped if any day for a single transfer would do" {
+  // The tour gives A four days and B four, and so does leaving A on any day from 4 to 8.
+  problem = sample([("38", "A")], [order(1, "A", 10, 4), order(2, "B", 14, 4)])
+  expect stops_kept(problem, [(1, 2), (0, 6), (1, 10)]) == [0, 1]
+}

@@ -1,0 +1,93 @@
+// A mold is moved only when that completes more cartons. This calls nothing of the search's.
+import time { Date, days_between }
+import ./model { tiny_problem }
+import ./plan { Transfer }
+import ./planner { make_plan }
+import ./problem { Problem }
+import ./samples { busy_problem, crowded_problem, day, order, sample }
+import ./supply { can_make }
+
+// Every route that's like this one, which is one mold's, but skips one or more stays in a row.
+fn shorter_routes(problem: Problem, route: [Transfer]) -> List<List<Transfer>> {
+  var routes = List<List<Transfer>>()
+  for first, leaving in route {
+    routes.push(route[..first])
+    for last in first + 1..route.size {
+      (before, after) = (route[..first], route[last + 1..])
+      if leaving.from == route[last].to {
+        routes.push(before + after)
+        continue
+      }
+
+      earliest = before.last()?.arrives else day(0)
+      latest = after.first()?.leaves else last_ship_date(problem)
+      for direct in direct_transfers(problem, leaving, route[last].to, earliest, latest) {
+        routes.push(before + [direct] + after)
+      }
+    }
+  }
+
+  routes
+}
+
+fn last_ship_date(problem: Problem) -> Date {
+  problem.orders.map(each => each.ship_date).max() else day(0)
+}
+
+// One that goes to `to` in place of `leaving`, for each day that keeps it between the two dates.
+fn direct_transfers(
+  problem: Problem,
+  leaving: Transfer,
+  to: Str,
+  earliest: Date,
+  latest: Date,
+) -> List<Transfer> {
+  listed =
+    problem.transfer_times.first_where(each => each.joins(leaving.from, to)) else panic("listed")
+  var transfers = List<Transfer>()
+  for number in days_between(day(0), earliest)..=days_between(day(0), latest) - listed.days {
+    transfers.push(Transfer {
+      ..leaving,
+      to,
+      leaves: day(number),
+      arrives: day(number + listed.days),
+    })
+  }
+
+  transfers
+}
+
+fn expect_no_needless_stay(problem: Problem) {
+  plan = make_plan(problem)
+  promised = plan.orders.map(outcome => outcome.full_cartons)
+  for mold in problem.molds {
+    others = plan.transfers.filter(each => each.mold != mold.id)
+    for route in shorter_routes(problem, plan.transfers.filter(each => each.mold == mold.id)) {
+      expect not can_make(problem, others + route, promised)
+    }
+  }
+}
+
+test "if a mold skipped any of its stays, an order would lose cartons" (seed: u64) {
+  for problem in [tiny_problem(seed), busy_problem(seed), crowded_problem(seed)] {
+    expect_no_needless_stay(problem)
+  }
+}
+
+test "a mold makes one visit where one is enough" {
+  var problem = sample(
+    [("38", "A"), ("39", "A")],
+    [
+      order(1, "B", 5, 4, [("39", 5)]),
+      order(2, "A", 6, 2, [("38", 11), ("39", 10)]),
+      order(3, "A", 5, 4, [("39", 11)]),
+    ],
+  )
+  problem.pairs_per_day["38"] = 8
+  problem.pairs_per_day["39"] = 13
+  problem.factories[1].closed = [day(2)]
+  for at, days in [0, 0, 2] { problem.transfer_times[at].days = days }
+
+  expect make_plan(problem).transfers.map(each => each.to) == ["B", "A"]
+  expect_no_needless_stay(problem)
+}
