@@ -4,9 +4,8 @@ import ./allocation { Allocation }
 import ./demand { Demand, mold_days_for }
 import ./group { Group, Job, Line }
 import ./itinerary { Fleet }
-import ./loans { all_lent, jobs_to_keep }
+import ./loans { enough_lent, jobs_to_keep }
 import ./schedule { Batch, batches_for, schedule }
-import ./shortage { lack_of_molds }
 import ./transfers { with_enough_molds }
 
 // One for each job, which is none if it gets all its cartons.
@@ -45,10 +44,7 @@ fn limit_of(
     var demand = copy promised_before
     demand.add_line(group, job, line, next)
     with_enough_molds(group, fleet[line.size], demand, line.size) is none
-      and schedules.all(kept => {
-        lent = all_lent(group, fleet, kept, job, line.size)
-        lack_of_molds(group, lent, demand, job.factory, line.size).0 > 0
-      })
+      and enough_lent(group, fleet, schedules, job, demand, line.size) is none
   })
 
   if not scarce.is_empty() {

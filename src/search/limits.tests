@@ -1,8 +1,8 @@
 import /src/model { possible_cartons, tiny_problem }
 import /src/plan { Plan }
 import /src/planner { make_plan }
-import /src/problem { Order, Problem }
-import /src/samples { day, order, sample }
+import /src/problem { Order, PositiveCount, Problem }
+import /src/samples { busy_problem, crowded_problem, day, order, sample }
 
 fn limits_in(problem: Problem) -> List<Limit?> { make_plan(problem).orders.map(each => each.limit) }
 
@@ -74,4 +74,25 @@ test "a size that's named lacks molds in this plan, and any other could have had
       }
     }
   }
+}
+
+test "presses are never blamed when every factory has one for every mold" (seed: u64) {
+  var problem = each(tiny_problem(seed), busy_problem(seed), crowded_problem(seed))
+  for edit factory in problem.factories { factory.presses = problem.molds.size }
+  expect limits_in(problem).all(limit => limit?.cause != :presses)
+}
+
+test "an order gets a carton that takes a loan in one size, and a new route in another" {
+  both: List<(Text, PositiveCount)> = [("38", 10), ("39", 10)]
+  var problem = sample(
+    [("38", "C"), ("39", "C")],
+    [order(1, "A", 3, 5), order(2, "B", 12, 6, both), order(3, "C", 10, 6, both)],
+  )
+  problem.factories[0].closed = [day(4)]
+  problem.factories[2].closed = [day(1)]
+  for at, days in [1, 0, 2] { problem.transfer_times[at].days = days }
+
+  last = make_plan(problem).orders[2]
+  expect last.full_cartons == 1
+  expect last.limit == Limit { cause: :molds, sizes: ["38"] }
 }

@@ -6,11 +6,11 @@
 import ./allocation { Allocation }
 import ./capacity { Workload }
 import ./demand { Demand }
-import ./group { Group, Job, Span }
+import ./group { Group, Job, Line, Span }
 import ./itinerary { Fleet, Itinerary }
 import ./schedule { Batch, batches_for, schedule }
 import ./shortage { lack_of_molds }
-import ./transfers { has_enough_press_days }
+import ./transfers { has_enough_press_days, with_enough_molds }
 
 // What's known of one allocation: how many jobs have been tried, and its schedule, which is costly
 // and so is only worked out when a job needs it. Start a new search when the allocation changes.
@@ -32,21 +32,42 @@ pub fn LoanSearch.improve(
 
     batches = @batches else schedule(group, allocation)
     @batches = batches
+    var schedules = List<List<Batch>>()
     for jobs in jobs_to_keep(served, position) {
-      var improved = Allocation(group, allocation.fleet)
-      for each in jobs {
-        improved.promise(group, each, allocation.cartons[each] + Int(each == at))
+      var improved = with_another_carton(group, allocation, jobs, at)
+      kept = batches_for(batches, jobs)
+      if loans_to_meet(group, allocation.fleet, kept, group.jobs[at], improved.demand)
+          is some(lent) {
+        improved.fleet = lent
+        return improved
       }
 
-      kept = batches_for(batches, jobs)
-      improved.fleet =
-        loans_to_meet(group, allocation.fleet, kept, group.jobs[at], improved.demand) else continue
-      return improved
+      schedules.push(kept)
     }
+
+    var improved = with_another_carton(group, allocation, served[..position + 1], at)
+    improved.fleet = size_by_size(
+      group,
+      allocation.fleet,
+      schedules,
+      group.jobs[at],
+      improved.demand,
+    ) else continue
+    return improved
   }
 
   @jobs_tried = served.size
   none
+}
+
+// What's promised to `jobs`, with one more carton for the job `at`. No mold has moved for it yet.
+fn with_another_carton(group: Group, allocation: Allocation, jobs: [Int], at: Int) -> Allocation {
+  var wanted = Allocation(group, allocation.fleet)
+  for each in jobs {
+    wanted.promise(group, each, allocation.cartons[each] + Int(each == at))
+  }
+
+  wanted
 }
 
 // Whether a job is short, and a mold of one of its sizes is away on some day before it's due.
@@ -89,9 +110,58 @@ fn loans_to_meet(group: Group, fleet: Fleet, kept: [Batch], job: Job, demand: De
   lent
 }
 
+// A fleet that meets the demand with loans in some sizes, and the search's transfers in the others.
+// Without it, a job could go short though no size lacked molds, and presses would get the blame.
+fn size_by_size(
+  group: Group,
+  fleet: Fleet,
+  schedules: [List<Batch>],
+  job: Job,
+  demand: Demand,
+) -> Fleet? {
+  if not has_enough_press_days(group, demand, job.factory) { return none }
+  var moved = copy fleet, sizes_left = List<Int>()
+  for Line { size, .. } in job.lines {
+    if lack_of_molds(group, fleet[size], demand, job.factory, size).0 == 0 { continue }
+    match enough_lent(group, fleet, schedules, job, demand, size) {
+      some(lent) => moved[size] = lent
+      none => sizes_left.push(size)
+    }
+  }
+
+  // If no loan helps, the search has tried all this already.
+  if moved == fleet { return none }
+  for size in sizes_left {
+    moved[size] = try with_enough_molds(group, fleet[size], demand, size)
+  }
+
+  for factory in 0..group.sites.size {
+    if Workload(group, moved, demand, factory).shortfall() > 0 { return none }
+  }
+
+  moved
+}
+
+// Loans that give the job's factory enough molds of one size, if any of the schedules allows that.
+pub fn enough_lent(
+  group: Group,
+  fleet: Fleet,
+  schedules: [List<Batch>],
+  job: Job,
+  demand: Demand,
+  size: Int,
+) -> List<Itinerary>? {
+  for kept in schedules {
+    lent = all_lent(group, fleet, kept, job, size)
+    if lack_of_molds(group, lent, demand, job.factory, size).0 == 0 { return lent }
+  }
+
+  none
+}
+
 // Itineraries that put the molds of one size at the job's factory on every day that their `kept`
 // batches leave time for. Those have to be sorted by their first day.
-pub fn all_lent(group: Group, fleet: Fleet, kept: [Batch], job: Job, size: Int) -> List<Itinerary> {
+fn all_lent(group: Group, fleet: Fleet, kept: [Batch], job: Job, size: Int) -> List<Itinerary> {
   days_to = group.sites[job.factory].days_to
   var molds = copy fleet[size]
   for mold in 0..molds.size {
