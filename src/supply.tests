@@ -7,7 +7,7 @@ import ./planner { make_plan }
 import ./problem { Factory, Mold, Order, Problem }
 import ./samples { busy_problem, crowded_problem, day }
 
-pub fn mold_days_for(problem: Problem, wanted: Order, size: Str, cartons: Int) -> Int {
+pub fn mold_days_wanted(problem: Problem, wanted: Order, size: Str, cartons: Int) -> Int {
   pairs = cartons * (wanted.assortment.get(size) else return 0)
   pairs.ceil_div(problem.pairs_per_day.get(size) else panic("listed"))
 }
@@ -64,7 +64,7 @@ fn backlogs(
   var needs = List<(Date, Int)>()
   for at, count in cartons {
     wanted = problem.orders[at]
-    mold_days = mold_days_for(problem, wanted, size, count)
+    mold_days = mold_days_wanted(problem, wanted, size, count)
     if wanted.factory == factory and mold_days > 0 { needs.push((wanted.ship_date, mold_days)) }
   }
 

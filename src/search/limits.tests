@@ -1,8 +1,10 @@
+import time { days_between }
 import /src/model { possible_cartons, tiny_problem }
 import /src/plan { Plan }
 import /src/planner { make_plan }
 import /src/problem { Order, PositiveCount, Problem }
 import /src/samples { busy_problem, crowded_problem, day, order, sample }
+import /src/supply { can_make, mold_days_wanted }
 
 fn limits_in(problem: Problem) -> List<Limit?> { make_plan(problem).orders.map(each => each.limit) }
 
@@ -41,9 +43,9 @@ test "an order with no working day says so" {
   expect limits_in(problem) == [Limit { cause: :working_days, sizes: ["38"] }]
 }
 
-// Whether the model can make one size for an order's next carton, and for all that's promised to
-// the orders before it, with presses to spare.
-fn has_molds_for_next(problem: Problem, plan: Plan, at: Int, size: Str, may_move: Bool) -> Bool {
+// One size of an order's next carton, and of all that's promised to the orders before it, with
+// presses to spare.
+fn next_in_one_size(problem: Problem, plan: Plan, at: Int, size: Str) -> Problem {
   var alone = Problem {
     ..problem,
     molds: problem.molds.filter(mold => mold.size == size),
@@ -57,6 +59,11 @@ fn has_molds_for_next(problem: Problem, plan: Plan, at: Int, size: Str, may_move
     alone.orders.push(Order { ..each, cartons, assortment: Map.of_pairs([(size, pairs)]) })
   }
 
+  alone
+}
+
+fn has_molds_for_next(problem: Problem, plan: Plan, at: Int, size: Str, may_move: Bool) -> Bool {
+  alone = next_in_one_size(problem, plan, at, size)
   possible_cartons(alone, if may_move { none } else { plan.transfers })
     .has(alone.orders.map(each => Int(each.cartons)))
 }
@@ -71,6 +78,39 @@ test "a size that's named lacks molds in this plan, and any other could have had
         expect not has_molds_for_next(problem, plan, at, size, false)
       } else {
         expect has_molds_for_next(problem, plan, at, size, true)
+      }
+    }
+  }
+}
+
+// The sizes in which the days that an order has wouldn't make its next carton, even at full output.
+fn sizes_needing_a_day(problem: Problem, plan: Plan, at: Int) -> List<Text> {
+  (short, next) = (problem.orders[at], plan.orders[at].full_cartons + 1)
+  short.assortment.keys().filter(size => {
+    mold_days_wanted(problem, short, size, next)
+      > plan.production
+        .filter(run => run.order == short.id and run.size == size)
+        .sum(run => days_between(run.first_day, run.last_day) + 1)
+  })
+}
+
+fn has_a_working_day(problem: Problem, short: Order) -> Bool {
+  factory = problem.factories.first_where(each => each.name == short.factory) else panic("listed")
+  any number in 0..days_between(day(0), short.ship_date) { not factory.closed.has(day(number)) }
+}
+
+test "each cause names the sizes that it holds up" (seed: u64) {
+  problem = each(tiny_problem(seed), busy_problem(seed), crowded_problem(seed))
+  plan = make_plan(problem)
+  for at, short in problem.orders {
+    Limit { cause, sizes } = plan.orders[at].limit else continue
+    expect (cause == :working_days) == not has_a_working_day(problem, short)
+    match cause {
+      :working_days => expect sizes == short.assortment.keys()
+      :presses => expect sizes == sizes_needing_a_day(problem, plan, at)
+      :molds => for size in sizes {
+        alone = next_in_one_size(problem, plan, at, size)
+        expect not can_make(alone, plan.transfers, alone.orders.map(each => Int(each.cartons)))
       }
     }
   }
