@@ -2,7 +2,7 @@ import time { Date, days_between }
 import ./model { best_cartons, plain_tiny_problem, possible_cartons, tiny_problem }
 import ./plan { Run }
 import ./problem { PositiveCount }
-import ./samples { busy_problem, day, order, sample }
+import ./samples { busy_problem, day, odd_problem, order, sample }
 
 fn cartons_of(problem: Problem) -> List<Int> {
   make_plan(problem).orders.map(outcome => outcome.full_cartons)
@@ -84,6 +84,11 @@ test "the largest quantities and the furthest dates are planned exactly" {
   expect cartons_of(problem) == [29]
   problem.pairs_per_day["38"] = 1_000_000
   expect cartons_of(problem) == [1_000_000]
+}
+
+// The claims on make_plan say nothing of a call that panics.
+test "the search passes the audit at the edges of what's allowed" (seed: u64) {
+  expect make_plan(odd_problem(seed)) succeeds
 }
 
 test "an inconsistent problem is refused" {
@@ -189,7 +194,7 @@ test "the order in which orders are listed only matters to those that tie" (seed
 }
 
 test "no pair is made that doesn't go in a full carton" (seed: u64) {
-  problem = busy_problem(seed)
+  problem = each(busy_problem(seed), odd_problem(seed))
   plan = make_plan(problem)
   for at, each in problem.orders {
     made = plan.production.filter(run => run.order == each.id).sum(run => run.pairs)

@@ -117,3 +117,64 @@ pub fn plain_crowded_problem(seed: u64) -> Problem {
 
   problem
 }
+
+// Usually a small number, and otherwise one of any magnitude up to `most`, or `most` itself.
+fn odd_number(edit rng: random.Rng, least: Int, most: Int) -> Int {
+  match rng.below(6) {
+    0 => most
+    1 | 2 => rng.between(least, min(10.pow(rng.between(1, 6)), most))
+    else => rng.between(least, least + 4)
+  }
+}
+
+// A consistent problem at the edges of what's allowed. It has one to five factories, any counts and
+// priorities, and dates up to the end of the calendar.
+pub fn odd_problem(seed: u64) -> Problem {
+  var rng = random.new(seed)
+  var problem = sample([], [])
+  days = odd_number(edit rng, 0, 3_000_000)
+  problem.start = days_from_the_end(days)
+  for size in problem.pairs_per_day.keys() {
+    problem.pairs_per_day[size] = odd_number(edit rng, 1, 1_000_000)
+  }
+
+  (factories, sizes) = (List.filled_by(rng.between(1, 5), at => "F{at}"), ["38", "39", "40"])
+  problem.factories.clear()
+  problem.transfer_times.clear()
+  for at, name in factories {
+    closed = List.filled_by(rng.below(4), _ => days_from_the_end(rng.below(days + 2)))
+    problem.factories.push(Factory { name, presses: odd_number(edit rng, 0, 1_000_000), closed })
+    for other in factories[..at] {
+      transit = odd_number(edit rng, 0, 1_000_000)
+      problem.transfer_times.push(TransferTime { between: (name, other), days: transit })
+    }
+  }
+
+  for at in 0..rng.below(7) {
+    factory = factories[rng.below(factories.size)]
+    problem.molds.push(Mold { id: "m{at}", size: sizes[rng.below(3)], factory })
+  }
+
+  for at in 0..rng.below(6) {
+    var assortment = List<(Text, PositiveCount)>()
+    for size in rng.sample(sizes, rng.between(1, 3)) {
+      assortment.push((size, odd_number(edit rng, 1, 1_000_000)))
+    }
+
+    problem.orders.push(Order {
+      id: "o{at}",
+      customer: ["Lotus", "Heron"][rng.below(2)],
+      factory: factories[rng.below(factories.size)],
+      priority: [Int.min_value(), -1, 0, 1, Int.max_value()][rng.below(5)],
+      ship_date: days_from_the_end(if rng.chance(0.3) { 0 } else { rng.below(days + 2) }),
+      cartons: odd_number(edit rng, 0, 1_000_000),
+      assortment: Map.of_pairs(assortment),
+    })
+  }
+
+  problem
+}
+
+fn days_from_the_end(days: Int) -> Date {
+  Date { year: 9999, month: 12, day: 31 }.plus_days(-days) else panic("that's after the year 1")
+}
