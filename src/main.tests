@@ -51,6 +51,28 @@ test "the plan is printed as tables" with scenarios {
   })
 }
 
+test "a plan that makes nothing says why" with scenarios {
+  expected = """
+    Customers
+    Customer  Ordered  Full cartons
+    Lotus          45             0
+
+    Orders
+    Order  Customer  Ordered  Full cartons  Limited by
+    PO-1   Lotus          15             0  no working day before the ship date
+    PO-2   Lotus          30             0  no working day before the ship date
+
+    Transfers: none
+
+    Production: none
+
+    """
+  with_tool(() => {
+    expect run_command("", input: small.replace("2027-03-01", "2027-03-06"))
+      == CommandResult { stdout: expected }
+  })
+}
+
 test "the plan is printed as JSON" with scenarios {
   expected = `
     {

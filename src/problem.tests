@@ -28,6 +28,8 @@ test "whatever is referred to has to be listed" {
     == "a transfer time names factory Z, which isn't listed"
   expect mistake_after(p => p.molds[0].size = "50")
     == "mold m0 has size 50, which isn't in pairs_per_day"
+  expect mistake_after(p => p.molds[0].size = "38.0")
+    == "mold m0 has size 38.0, which isn't in pairs_per_day"
   expect mistake_after(p => p.orders[0].assortment["50"] = 1)
     == "order o1 has size 50, which isn't in pairs_per_day"
 }
