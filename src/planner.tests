@@ -202,14 +202,21 @@ test "no pair is made that doesn't go in a full carton" (seed: u64) {
   }
 }
 
-// The search isn't exact, so this holds of these problems and not of all. It leaves out those where
-// it's quicker to go by way of the third factory, which the model does and the search doesn't.
+// The search isn't exact, so this holds of the problems below and not of all. It leaves out those
+// where it's quicker to go by way of the third factory, which the model does and the search
+// doesn't.
+fn expect_the_best_plan(problem: Problem) {
+  times = problem.transfer_times.map(listed => Int(listed.days))
+  if times.any(days => days > times.sum() - days) { return }
+  expect cartons_of(problem) == best_cartons(problem, none)
+}
+
 test "a sample of tiny problems get the best plan that any transfers allow" {
   set_time_limit(120s)
-  for seed in 0..80 {
-    problem = plain_tiny_problem(u64(seed))
-    times = problem.transfer_times.map(listed => Int(listed.days))
-    if times.any(days => days > times.sum() - days) { continue }
-    expect cartons_of(problem) == best_cartons(problem, none)
-  }
+  for seed in 0..80 { expect_the_best_plan(plain_tiny_problem(u64(seed))) }
+}
+
+test "a sample with unequal outputs and tied priorities get the best plan too" {
+  set_time_limit(120s)
+  for seed in 80..120 { expect_the_best_plan(tiny_problem(u64(seed))) }
 }
