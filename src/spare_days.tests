@@ -251,3 +251,27 @@ test "a day is spare if a lower order's run has brought the mold within reach" {
   problem.factories[2].closed = [day(1), day(3)]
   expect_no_spare_day_overlooked(equipped(problem, [1, 2, 1], [3, 0, 0], 10))
 }
+
+test "molds aren't blamed if their days are spare only with, or only without, the lower runs" {
+  var problem = sample(
+    [("38", "C"), ("39", "A")],
+    [order(1, "B", 5, 3, both_sizes), order(2, "C", 9, 5, both_sizes)],
+  )
+  problem.factories[1].closed = [day(2)]
+  problem.factories[2].closed = [day(1), day(7)]
+  expect_no_spare_day_overlooked(equipped(problem, [1, 2, 2], [2, 0, 0], 6))
+
+  problem = sample(
+    [("38", "C"), ("39", "C")],
+    [
+      order(1, "B", 4, 5, both_sizes),
+      order(2, "C", 10, 2, both_sizes),
+      order(3, "A", 9, 4, both_sizes),
+      order(4, "B", 10, 3, both_sizes),
+    ],
+  )
+  problem.factories[0].closed = [day(7)]
+  problem.factories[1].closed = [day(0), day(1)]
+  problem.factories[2].closed = [day(7)]
+  expect_no_spare_day_overlooked(equipped(problem, [1, 2, 1], [1, 3, 3], 6))
+}
