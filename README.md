@@ -46,9 +46,9 @@ An order has one assortment, so enter a purchase order that has several as sever
 An order that goes short has a limit, which says what keeps it from its next carton:
 - `molds`: the sizes named have no more mold days to give, even if presses were free. Sizes that run
   out together are all named.
-- `presses`: the sizes named have the molds, but the presses are full, at this factory or at one
-  that would have to lend a mold.
-- `working_days`: the factory isn't open on any day before the ship date.
+- `presses`: the sizes named need another mold day and have the molds, but the presses are full, at
+  this factory or at one that would have to lend a mold.
+- `working_days`: the factory isn't open on any day before the ship date. Every size is named.
 
 ## The library
 `make_plan` in src/planner.stet takes a `Problem` (src/problem.stet), and returns a `Plan`
@@ -87,33 +87,56 @@ Beyond that, the transfers come from a search that **can miss a better plan**:
 - It doesn't look for a route by way of the third factory, even where that's quicker.
 - **Adding a mold or a press can give a worse plan,** in which the first order that differs gets
   fewer cartons, since the search then takes another path. In 100 generated seasons of 40 orders,
-  one more mold did that in 17, and one more press in 11. The earlier plan is still possible then,
+  one more mold did that in 6, and one more press in 1. The earlier plan is still possible then,
   so keep the better of the two.
+- No mold makes a stay that it could simply skip. But there may be a plan with fewer transfers in
+  which it goes by another route, or several molds change theirs.
 - A limit is only as exact as the search. It can name molds or presses that such a better plan would
   have found enough.
 
 Of 526 tiny problems in which no detour beats a direct transfer, it found the best possible plan for
-all but three. How close it comes on large ones isn't known.
+all but one. How close it comes on large ones isn't known.
 
 ## What's proved, and what's tested
-**Checked on every call.** `make_plan` audits its plan, and panics rather than return one that fails.
-It's proved that a plan which passes keeps these rules (src/rules.stet):
+**Proved.** These are about calls that return. That a call doesn't panic, and ends, is only tested.
+- `make_plan` refuses a problem just when it's inconsistent (src/consistency.stet): a name is listed
+  twice, a factory or size isn't listed, the transfer times aren't one for each two factories, or
+  there are more than 4 billion mold days. Which mistake it reports is only tested.
+- `Plan.customers` lists each customer once, with the cartons ordered and the full cartons of just
+  that customer's orders, so none is lost or counted twice. The list's order is only tested.
+- `find_breach` passes a plan only if it keeps the rules below (src/rules.stet). If the problem is
+  consistent, it passes every plan that does.
+
+**Checked on every call.** Nothing is proved of the search's plans. `make_plan` gives each to
+`find_breach`, and panics rather than return one that breaks these rules:
+- No run or transfer begins before the start.
 - A mold works only where it is, and never in transit. Each transfer leaves from where the mold is,
   and takes the listed time.
-- No mold has two runs on one day, and no run counts for two orders, so no pair is promised twice.
-- No run makes more than its mold's daily output allows. No factory runs more molds on any day than
-  it has presses, or any on a closed day.
-- Each order is promised exactly the cartons that its pairs fill in every size, up to what it
-  ordered. Only pairs that are made at its factory before its ship date count.
+- No mold has two runs on one day, and each run is for exactly one listed order, so no pair is
+  promised twice.
+- A run makes at least one pair, in its mold's size, and no more than the daily output allows. No
+  factory runs more molds on any day than it has presses, or any on a closed day.
+- Each order is reported with its own customer and the cartons that it ordered. It's promised
+  exactly the cartons that its pairs fill in every size, up to that number. Only pairs that are made
+  at its factory before its ship date count.
+- An order has a limit just when it's short, and the limit names one or more of its own sizes.
 
-**Only tested.** That the search passes the audit, the checks on the input, the customers' totals
-and the printing. So are these, on generated problems, most of them against a model that tries every
-plan:
+**Only tested.** A plan that made nothing could keep those rules, so all that makes a plan good is
+only tested. The tests generate problems, with unequal outputs and tied priorities. They check tiny
+ones against a model that tries every plan, and ones of up to ten orders by counting day by day.
 - With the plan's transfers, no order could have more except by taking from a higher one.
-- Taken by priority, orders are never worse off for transfers, or for lower orders being added.
-- If any mold stopped short of its last transfers, some order would lose cartons.
-- The right sizes are named as an order's limit.
-- Spare mold days can't fill another carton, with or without the lower orders' runs. And molds
-  aren't named as the limit if their idle days would be enough, were presses free.
+- Taken by priority, orders are never worse off for lower orders being added, or (in tiny problems)
+  for transfers.
+- If any one mold skipped some of its stays in a row, whichever day it then left, some order would
+  lose cartons.
+- Spare mold days can't fill another carton, with or without the lower orders' runs.
+- A limit has the right cause and sizes. Molds aren't named if their idle days would be enough, were
+  presses free, and presses aren't if every factory has one for every mold. That no scarce size is
+  left out is tested only in tiny problems.
+- No pair is made that doesn't go in a full carton.
+- The search passes the audit, even with the largest counts and the furthest dates.
+
+Reading the JSON and printing the plan are tested on examples. test/season.py replays two plans of
+200 orders, and checks their cartons and spare days.
 
 NOTES.md has the choices that were made where the spec is silent.
