@@ -1,0 +1,38 @@
+#!/bin/sh
+# Adds the library to another project, as README.md says to, and uses it there. It runs in an empty
+# folder.
+set -eu
+
+library=$(cd "$(dirname "$0")/.." && pwd)
+
+stet new caller tool empty
+cd caller
+stet add "$library" group/molds
+
+cat > src/main.stet <<'END'
+import io
+import json
+import group/molds { Breach, Mistake, Mold, Problem, find_breach, make_plan }
+
+fn main() {
+  reader = io.reader_or_stdin(none)
+  var problem = json.decode_strict<Problem>(reader.read_all())
+  var plan = make_plan(problem)
+  for total in plan.customers() { Console.print("{total.customer} {total.full_cartons}") }
+
+  plan.orders[2].full_cartons += 1
+  Console.print("{find_breach(problem, plan) == Breach.carton_not_full}")
+
+  problem.molds.push(Mold { id: "42-a", size: "42", factory: "Hải Phòng" })
+  _ = make_plan(problem) catch Mistake(mistake) { Console.print("{mistake}") }
+}
+END
+
+stet run src/main.stet < "$library/examples/march.json" > printed
+diff - printed <<'END'
+Northtrail 300
+Kestrel 560
+Marlow 250
+true
+mold 42-a is listed twice
+END
