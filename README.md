@@ -51,13 +51,13 @@ An order that goes short has a limit, which says what keeps it from its next car
 - `working_days`: the factory isn't open on any day before the ship date. Every size is named.
 
 ## The library
-`make_plan` in src/planner.stet takes a `Problem` (src/problem.stet), and returns a `Plan`
+In your own project, run `stet add DIR group/molds`, where DIR is this folder. molds.stet lists all
+that you can then use. `make_plan` takes a `Problem` (src/problem.stet), and returns a `Plan`
 (src/plan.stet) or fails with a `Mistake`. It uses no files, clock or randomness.
 
 ```stet
 import json
-import /src/planner { make_plan }
-import /src/problem { Problem }
+import group/molds { Problem, make_plan }
 
 fn print_promises(problem_json: Str) {
   plan = make_plan(json.decode_strict<Problem>(problem_json))
@@ -67,7 +67,7 @@ fn print_promises(problem_json: Str) {
 }
 ```
 
-`find_breach` in src/audit.stet checks a plan, such as one that was changed by hand.
+`find_breach` checks a plan, such as one that was changed by hand.
 
 ## How good a plan is
 Priority is strict: one more carton for an order outweighs any number for the orders below it. Given

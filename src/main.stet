@@ -3,8 +3,7 @@ import cli
 import io
 import json
 import system
-import ./planner { make_plan }
-import ./problem { Problem }
+import ../molds { Problem, make_plan }
 import ./report
 
 // Shares sole molds among shoe orders. It reads the problem from FILE, or from standard input.

@@ -1,4 +1,4 @@
-// The library's entry point.
+// Checks a problem, searches for its plan, and audits the plan.
 import ./audit { find_breach }
 import ./consistency { is_consistent }
 import ./plan { Outcome, Plan }

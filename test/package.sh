@@ -9,14 +9,15 @@ stet new caller tool empty
 cd caller
 stet add "$library" group/molds
 
+cp "$library/examples/march.json" src/
 cat > src/main.stet <<'END'
-import io
 import json
 import group/molds { Breach, Mistake, Mold, Problem, find_breach, make_plan }
 
+const march: [u8] = embed "march.json"
+
 fn main() {
-  reader = io.reader_or_stdin(none)
-  var problem = json.decode_strict<Problem>(reader.read_all())
+  var problem = json.decode_strict<Problem>(march)
   var plan = make_plan(problem)
   for total in plan.customers() { Console.print("{total.customer} {total.full_cartons}") }
 
@@ -28,7 +29,7 @@ fn main() {
 }
 END
 
-stet run src/main.stet < "$library/examples/march.json" > printed
+stet run src/main.stet > printed
 diff - printed <<'END'
 Northtrail 300
 Kestrel 560

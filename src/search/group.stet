@@ -1,7 +1,7 @@
 // The problem as the search sees it. Factories, sizes and orders are known by their positions in
 // the problem's lists, and days by their distance from the start.
 import time { days_between }
-import /src/problem { Factory, Order, Problem }
+import ../problem { Factory, Order, Problem }
 
 pub type Day = Int
 

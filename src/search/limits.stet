@@ -1,5 +1,5 @@
 // Finds what keeps each short order from its next carton.
-import /src/plan { Limit }
+import ../plan { Limit }
 import ./allocation { Allocation }
 import ./demand { Demand, mold_days_for }
 import ./group { Group, Job, Line }

@@ -1,7 +1,7 @@
 // Turns an allocation into runs and transfers, with the problem's names and dates.
 import time { Date }
-import /src/plan { Run, Transfer }
-import /src/problem { Problem }
+import ../plan { Run, Transfer }
+import ../problem { Problem }
 import ./allocation { Allocation }
 import ./group { Day, Group }
 import ./schedule { Batch, schedule }

@@ -1,0 +1,51 @@
+// Shares a factory group's sole molds among shoe orders. This is all that other programs can use.
+
+pub module
+
+import ./src/audit
+import ./src/consistency { is_consistent }
+import ./src/plan as plans
+import ./src/planner
+import ./src/problem as problems
+import ./src/rules { keeps_the_rules }
+
+// What the planner supplies.
+pub type Problem = problems.Problem
+pub type Factory = problems.Factory
+pub type TransferTime = problems.TransferTime
+pub type Mold = problems.Mold
+pub type Order = problems.Order
+pub type Assortment = problems.Assortment
+pub type Name = problems.Name
+pub type Count = problems.Count
+pub type PositiveCount = problems.PositiveCount
+
+// What the planner gets back.
+pub type Plan = plans.Plan
+pub type Outcome = plans.Outcome
+pub type Limit = plans.Limit
+pub type Cause = plans.Cause
+pub type Run = plans.Run
+pub type Transfer = plans.Transfer
+pub type CustomerTotal = plans.CustomerTotal
+
+// What can be wrong with a problem, or with a plan.
+pub type Mistake = problems.Mistake
+pub type Breach = audit.Breach
+
+// Shares the molds among the orders. The same problem always gives the same plan.
+pub fn make_plan(problem: Problem) -> Plan fails Mistake {
+  claim succeeds == is_consistent(problem)
+  claim if succeeds { keeps_the_rules(problem, result) }
+
+  planner.make_plan(problem)
+}
+
+// Checks a plan, such as one that was changed by hand. Returns none if it can be carried out, and
+// delivers what it promises.
+pub fn find_breach(problem: Problem, plan: Plan) -> Breach? {
+  claim if result is none { keeps_the_rules(problem, plan) }
+  claim if is_consistent(problem) and keeps_the_rules(problem, plan) { result is none }
+
+  audit.find_breach(problem, plan)
+}
