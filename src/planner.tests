@@ -184,6 +184,21 @@ test "adding orders of lower priority never leaves the higher ones worse off" (s
   expect with_all[..problem.orders.size] >= cartons_of(problem)
 }
 
+test "a lower order's ship date costs a higher order nothing" {
+  var problem = sample(
+    [("38", "B")],
+    [order(1, "A", 72, 13), order(2, "B", 83, 42), order(3, "A", 30, 5), order(4, "C", 19, 9)],
+  )
+  for at, days in [1, 3, 4] { problem.transfer_times[at].days = days }
+  problem.factories[0].closed = [30, 62, 64].map(day)
+  problem.factories[1].closed = [27, 28, 29, 30, 36, 40, 51, 54, 62].map(day)
+  problem.factories[2].closed = [8, 14].map(day)
+  before = cartons_of(problem)
+
+  problem.orders.push(order(5, "A", 120, each(0, 1)))
+  expect cartons_of(problem)[..4] >= before
+}
+
 test "the order in which orders are listed only matters to those that tie" (seed: u64) {
   var problem = busy_problem(seed)
   outcomes = make_plan(problem).orders.sorted_by(outcome => outcome.order)
