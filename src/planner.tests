@@ -2,7 +2,7 @@ import time { Date, days_between }
 import ./model { best_cartons, plain_tiny_problem, possible_cartons, tiny_problem }
 import ./plan { Run }
 import ./problem { PositiveCount }
-import ./samples { busy_problem, day, odd_problem, order, sample }
+import ./samples { busy_problem, crowded_problem, day, odd_problem, order, sample, touring_problem }
 
 fn cartons_of(problem: Problem) -> List<Int> {
   make_plan(problem).orders.map(outcome => outcome.full_cartons)
@@ -197,6 +197,18 @@ test "a lower order's ship date costs a higher order nothing" {
 
   problem.orders.push(order(5, "A", 120, each(0, 1)))
   expect cartons_of(problem)[..4] >= before
+}
+
+test "a lowest order that can get nothing leaves the rest of the plan as it was" (seed: u64) {
+  var problem = each(busy_problem(seed), crowded_problem(seed), touring_problem(seed))
+  before = make_plan(problem)
+
+  problem.pairs_per_day["50"] = 10  // It has no molds.
+  problem.orders.push(order(98, "A", 500, 0))
+  problem.orders.push(order(99, "B", 7, 5, [("38", 1), ("50", 1)]))
+  var after = make_plan(problem)
+  after.orders.truncate(before.orders.size)
+  expect after == before
 }
 
 test "the order in which orders are listed only matters to those that tie" (seed: u64) {

@@ -118,6 +118,27 @@ pub fn plain_crowded_problem(seed: u64) -> Problem {
   problem
 }
 
+// A problem in which all the factories want the same few molds, of one size, over a longer time. So
+// the molds go back and forth, and the search has many transfers to prune.
+pub fn touring_problem(seed: u64) -> Problem {
+  var rng = random.new(seed)
+  factories = ["A", "B", "C"]
+  var problem = sample(List.filled_by(rng.between(2, 4), _ => ("38", factories[rng.below(3)])), [])
+
+  for priority in 1..=rng.between(6, 12) {
+    cartons = rng.between(1, 6 * problem.molds.size)
+    problem.orders.push(order(priority, factories[rng.below(3)], rng.between(1, 40), cartons))
+  }
+
+  for edit listed in problem.transfer_times { listed.days = rng.below(3) }
+  for edit factory in problem.factories {
+    factory.presses = rng.between(1, 4)
+    factory.closed = List.filled_by(rng.below(10), _ => day(rng.below(40)))
+  }
+
+  problem
+}
+
 // Usually a small number, and otherwise one of any magnitude up to `most`, or `most` itself.
 fn odd_number(edit rng: random.Rng, least: Int, most: Int) -> Int {
   match rng.below(6) {

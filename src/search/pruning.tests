@@ -1,6 +1,8 @@
 import /src/problem { Problem }
-import /src/samples { order, sample }
+import /src/samples { crowded_problem, order, sample, touring_problem }
+import ./allocation { allocate }
 import ./itinerary { fleet_at_home }
+import ./transfers { fleet_to_meet }
 
 // Sends the first mold to each (factory, day), and returns the factories that are left after
 // pruning.
@@ -37,4 +39,18 @@ test "a round trip is dropped if any day for a single transfer would do" {
   // The tour gives A four days and B four, and so does leaving A on any day from 4 to 8.
   problem = sample([("38", "A")], [order(1, "A", 10, 4), order(2, "B", 14, 4)])
   expect stops_kept(problem, [(1, 2), (0, 6), (1, 10)]) == [0, 1]
+}
+
+// Otherwise an order could steer the molds before its turn, at the cost of a higher one.
+test "transfers are added and dropped by what's promised, whatever is ordered" (seed: u64) {
+  group = Group(each(crowded_problem(seed), touring_problem(seed)))
+  without_orders = Group { ..group, jobs: [] }
+  allocation = allocate(group)
+  var demand = Demand(group)
+  for at in 0..group.jobs.size / 2 { demand.add(group, group.jobs[at], allocation.cartons[at]) }
+
+  expect fleet_to_meet(group, fleet_at_home(group), demand)
+    == fleet_to_meet(without_orders, fleet_at_home(group), demand)
+  expect without_needless_transfers(group, allocation.fleet, demand)
+    == without_needless_transfers(without_orders, allocation.fleet, demand)
 }
