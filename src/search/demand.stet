@@ -14,6 +14,18 @@ pub fn Demand.new(group: Group) -> Demand {
 
 pub fn Demand.of(self, factory: Int, size: Int) -> [Need] { @needs[factory][size] }
 
+// The day by which everything is due, or 0 if nothing is.
+pub fn Demand.last_due(self) -> Day {
+  var last = 0
+  for by_size in @needs {
+    for needs in by_size {
+      if needs.last() is some(need) { last = max(last, need.due) }
+    }
+  }
+
+  last
+}
+
 pub fn Demand.add(edit self, group: Group, job: Job, cartons: Int) {
   for line in job.lines { @add_line(group, job, line, cartons) }
 }

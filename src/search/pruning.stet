@@ -25,7 +25,7 @@ fn shortcut(group: Group, fleet: Fleet, demand: Demand, size: Int, mold: Int) ->
   var trial = copy fleet
   for first in 1..current.stays.size {
     for next in reverse first + 1..current.stays.size + 1 {
-      var departure = Departure(group, current, first, next)
+      var departure = Departure(group, demand, current, first, next)
       while departure.day_to_try() is some(leaves) {
         trial[size][mold] = current.without_stays(group, first, next, leaves)
         short =
@@ -67,18 +67,23 @@ fn short_factory(
 type Departure { from: Int, to: Int, earliest: Day, latest: Day, preferred: [Day; 2] }
 
 // This is for skipping the stays from `first` up to `next`.
-fn Departure.new(group: Group, itinerary: Itinerary, first: Int, next: Int) -> Departure {
+fn Departure.new(
+  group: Group,
+  demand: Demand,
+  itinerary: Itinerary,
+  first: Int,
+  next: Int,
+) -> Departure {
   before = itinerary.stays[first - 1]
   (from, leaves) = (before.factory, before.span.until)
   if itinerary.stays.get(next) is some(stay) and stay.factory != from {
     transit = group.sites[from].days_to[stay.factory]
-    last_due = group.jobs.map(job => job.due).max() else 0
     return Departure {
       from,
       to: stay.factory,
       // Only the stay at home may be left empty.
       earliest: if first == 1 { 0 } else { before.span.from + 1 },
-      latest: min(stay.span.until, last_due) - transit - 1,
+      latest: min(stay.span.until, demand.last_due()) - transit - 1,
       // It's best to leave, or else to arrive, on the same day as before.
       preferred: [leaves, stay.span.from - transit],
     }
