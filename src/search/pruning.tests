@@ -54,3 +54,23 @@ test "transfers are added and dropped by what's promised, whatever is ordered" (
   expect without_needless_transfers(group, allocation.fleet, demand)
     == without_needless_transfers(without_orders, allocation.fleet, demand)
 }
+
+test "a stay is skipped if only the first day to leave would do, or only the last" {
+  // The mold has to leave home at once.
+  var problem = sample([("38", "A")], [order(1, "C", 20, 18)])
+  problem.transfer_times[0].days = 0
+  problem.transfer_times[2].days = 1
+  expect stops_kept(problem, [(1, 0), (2, 1)]) == [0, 2]
+
+  // It has to leave B after one day there.
+  problem = sample([("38", "A")], [order(1, "B", 1, 1), order(2, "C", 20, 17)])
+  problem.transfer_times[0].days = 0
+  problem.transfer_times[1].days = 1
+  expect stops_kept(problem, [(1, 0), (0, 1), (2, 2)]) == [0, 1, 2]
+
+  // It can't reach C until the last day before the last ship date.
+  problem = sample([("38", "A")], [order(1, "A", 5, 5), order(2, "C", 8, 1)])
+  problem.transfer_times[0].days = 0
+  problem.transfer_times[2].days = 1
+  expect stops_kept(problem, [(1, 5), (2, 6)]) == [0, 2]
+}
