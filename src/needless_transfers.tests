@@ -91,3 +91,25 @@ test "a mold makes one visit where one is enough" {
   expect make_plan(problem).transfers.map(each => each.to) == ["B", "A"]
   expect_no_needless_stay(problem)
 }
+
+fn expect_cartons_and_transfers(problem: Problem, cartons: [Int], transfer_count: Int) {
+  plan = make_plan(problem)
+  expect plan.orders.map(outcome => outcome.full_cartons) == cartons
+  expect plan.transfers.size == transfer_count
+}
+
+test "two molds of one size don't trade places" {
+  problem = sample(
+    [("38", "B"), ("38", "C")],
+    [order(1, "A", 6, 1), order(2, "B", 7, 5), order(3, "C", 3, 1)],
+  )
+  expect_cartons_and_transfers(problem, [1, 5, 1], 1)
+}
+
+test "a mold isn't sent to replace one that could have stayed" {
+  problem = sample(
+    [("38", "A"), ("38", "A"), ("38", "B")],
+    [order(1, "C", 5, 4), order(2, "A", 1, 1), order(3, "A", 5, 2)],
+  )
+  expect_cartons_and_transfers(problem, [4, 1, 2], 2)
+}
