@@ -4,8 +4,8 @@ import ./model { tiny_problem }
 import ./plan { Transfer }
 import ./planner { make_plan }
 import ./problem { Problem }
-import ./samples { busy_problem, crowded_problem, day, order, sample }
-import ./supply { can_make }
+import ./samples { busy_problem, crowded_problem, day, order, sample, touring_problem }
+import ./supply { can_make, molds_at }
 
 // Every route that's like this one, which is one mold's, but skips one or more stays in a row.
 fn shorter_routes(problem: Problem, route: [Transfer]) -> List<List<Transfer>> {
@@ -90,6 +90,52 @@ test "a mold makes one visit where one is enough" {
 
   expect make_plan(problem).transfers.map(each => each.to) == ["B", "A"]
   expect_no_needless_stay(problem)
+}
+
+// The transfers without one of them, or without one into a factory and one out of it in the same
+// size. A direct transfer, on any day, then takes the place of the two, unless they cancel out.
+fn fewer_transfers(problem: Problem, transfers: [Transfer]) -> List<List<Transfer>> {
+  var choices = List<List<Transfer>>()
+  for at, inbound in transfers {
+    others = transfers[..at] + transfers[at + 1..]
+    choices.push(others)
+    for other, outbound in others {
+      if outbound.size != inbound.size or outbound.from != inbound.to { continue }
+      rest = others[..other] + others[other + 1..]
+      if outbound.to == inbound.from {
+        choices.push(rest)
+        continue
+      }
+
+      latest = last_ship_date(problem)
+      for direct in direct_transfers(problem, inbound, outbound.to, day(0), latest) {
+        choices.push(rest + [direct])
+      }
+    }
+  }
+
+  choices
+}
+
+// Whether each transfer has some mold of its size to take, which was there on the day before.
+fn each_has_a_mold(problem: Problem, transfers: [Transfer]) -> Bool {
+  transfers.all(transfer => {
+    Transfer { size, from, leaves, .. } = transfer
+    eve = leaves.plus_days(-1) else panic("tests use nearby days")
+    transfers.count(each => each.size == size and each.from == from and each.leaves == leaves)
+      <= molds_at(problem, transfers, size, from, eve)
+  })
+}
+
+test "no transfer could be saved by having other molds of its size make the rest" (seed: u64) {
+  for problem in [busy_problem(seed), crowded_problem(seed), touring_problem(seed)] {
+    plan = make_plan(problem)
+    promised = plan.orders.map(outcome => outcome.full_cartons)
+    expect each_has_a_mold(problem, plan.transfers) and can_make(problem, plan.transfers, promised)
+    for fewer in fewer_transfers(problem, plan.transfers) {
+      expect not (each_has_a_mold(problem, fewer) and can_make(problem, fewer, promised))
+    }
+  }
 }
 
 fn expect_cartons_and_transfers(problem: Problem, cartons: [Int], transfer_count: Int) {

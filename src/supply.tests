@@ -4,7 +4,7 @@ import time { Date, days_between }
 import ./model { possible_cartons, tiny_problem }
 import ./plan { Transfer }
 import ./planner { make_plan }
-import ./problem { Factory, Mold, Order, Problem }
+import ./problem { Factory, Order, Problem }
 import ./samples { busy_problem, crowded_problem, day }
 
 pub fn mold_days_wanted(problem: Problem, wanted: Order, size: Str, cartons: Int) -> Int {
@@ -71,17 +71,22 @@ fn backlogs(
   needs.map(((due, _)) => Backlog {
     mold_days: needs.filter(need => need.0 <= due).sum(need => need.1),
     molds: List.filled_by(max(days_between(day(0), due), 0), number => {
-      problem.molds.count(
-        mold => mold.size == size and is_at(transfers, mold, factory, day(number))
-      )
+      molds_at(problem, transfers, size, factory, day(number))
     }),
   })
 }
 
-fn is_at(transfers: [Transfer], mold: Mold, factory: Str, today: Date) -> Bool {
-  latest = transfers.last_where(each => each.mold == mold.id and each.leaves <= today)
-    else return mold.factory == factory
-  latest.to == factory and latest.arrives <= today
+// It doesn't matter which mold of the size makes each transfer.
+pub fn molds_at(
+  problem: Problem,
+  transfers: [Transfer],
+  size: Str,
+  factory: Str,
+  today: Date,
+) -> Int {
+  problem.molds.count(mold => mold.size == size and mold.factory == factory)
+    + transfers.count(each => each.size == size and each.to == factory and each.arrives <= today)
+    - transfers.count(each => each.size == size and each.from == factory and each.leaves <= today)
 }
 
 test "counting days agrees with the model that tries every plan" (seed: u64) {
