@@ -12,7 +12,8 @@ None.
    any on a day when it's closed.
 5. An order never goes short because mold days went to an order of lower priority.
 6. A mold is moved only when that completes more cartons for an order, and takes none from a higher
-   one. So it makes no stay that it could skip, by leaving on any day, at no cost in cartons.
+   one. So it makes no stay that it could skip, by leaving on any day, at no cost in cartons. Nor
+   do two molds of one size trade places, or make two transfers where one would do.
 7. An order that goes short is told what limits it. That's never presses if every factory has one
    for every mold.
 8. No short order could get another full carton from spare mold days alone, with every planned run

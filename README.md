@@ -87,10 +87,11 @@ Beyond that, the transfers come from a search that **can miss a better plan**:
 - It doesn't look for a route by way of the third factory, even where that's quicker.
 - **Adding a mold or a press can give a worse plan,** in which the first order that differs gets
   fewer cartons, since the search then takes another path. In 100 generated seasons of 40 orders,
-  one more mold did that in 6, and one more press in 1. The earlier plan is still possible then,
+  one more mold did that in 2, and one more press in 1. The earlier plan is still possible then,
   so keep the better of the two.
-- No mold makes a stay that it could simply skip. But there may be a plan with fewer transfers in
-  which it goes by another route, or several molds change theirs.
+- No mold makes a stay that it could simply skip. Nor does one come to a factory and another of its
+  size leave, where a single transfer or none would do. But there may be a plan with fewer transfers
+  in which others change their routes or days.
 - A limit is only as exact as the search. It can name molds or presses that such a better plan would
   have found enough.
 
@@ -129,6 +130,8 @@ ones against a model that tries every plan, and ones of up to ten orders by coun
   for transfers.
 - If any one mold skipped some of its stays in a row, whichever day it then left, some order would
   lose cartons.
+- So would one if a transfer were dropped, or if one into a factory and one out of it were made a
+  single transfer, whichever molds of that size made the rest.
 - Spare mold days can't fill another carton, with or without the lower orders' runs.
 - A limit has the right cause and sizes. Molds aren't named if their idle days would be enough, were
   presses free, and presses aren't if every factory has one for every mold. That no scarce size is

@@ -112,3 +112,32 @@ pub fn Itinerary.without_stays(
 
   changed
 }
+
+// A transfer, without saying which mold makes it.
+pub data Move { from: Int, to: Int, leaves: Day }
+
+pub fn Itinerary.moves(self) -> List<Move> {
+  List.filled_by(@stays.size - 1, at => {
+    Move { from: @stays[at].factory, to: @stays[at + 1].factory, leaves: @stays[at].span.until }
+  })
+}
+
+pub data NoMoldToSend { factory: Int }
+
+// Itineraries in which the molds of one size make these moves between them.
+pub fn itineraries_for(group: Group, size: Int, moves: [Move]) -> List<Itinerary>
+    fails NoMoldToSend {
+  var molds = group.sizes[size].molds.map(mold => Itinerary(mold.home))
+  for Move { from, to, leaves } in moves.sorted_by(move => move.leaves) {
+    at = molds.find_where(mold => mold.can_leave(from, leaves))
+      else fail NoMoldToSend { factory: from }
+    molds[at].send(group, to, leaves)
+  }
+
+  molds
+}
+
+// Only the stay at home may be left empty.
+fn Itinerary.can_leave(self, factory: Int, day: Day) -> Bool {
+  @last_stay().factory == factory and (@stays.size == 1 or @last_stay().span.from < day)
+}

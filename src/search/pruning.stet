@@ -3,7 +3,7 @@
 import ./capacity { Workload }
 import ./demand { Demand }
 import ./group { Day, Group }
-import ./itinerary { Fleet, Itinerary }
+import ./itinerary { Fleet, Itinerary, Move, itineraries_for }
 import ./shortage { lack_of_molds }
 
 // The fleet has to meet the demand, and the result does too.
@@ -14,6 +14,8 @@ pub fn without_needless_transfers(group: Group, take fleet: Fleet, demand: Deman
         fleet[size][mold] = shorter
       }
     }
+
+    while shared_shortcut(group, fleet, demand, size) is some(fewer) { fleet[size] = fewer }
   }
 
   fleet
@@ -28,8 +30,7 @@ fn shortcut(group: Group, fleet: Fleet, demand: Demand, size: Int, mold: Int) ->
       var departure = Departure(group, demand, current, first, next)
       while departure.day_to_try() is some(leaves) {
         trial[size][mold] = current.without_stays(group, first, next, leaves)
-        short =
-          short_factory(group, trial, demand, size, mold, current) else return trial[size][mold]
+        short = short_factory(group, trial, demand, size, fleet[size]) else return trial[size][mold]
         departure.rule_out(leaves, short)
       }
     }
@@ -38,14 +39,57 @@ fn shortcut(group: Group, fleet: Fleet, demand: Demand, size: Int, mold: Int) ->
   none
 }
 
-// A factory that can't meet its demand, now that one mold no longer follows `previous`.
+// Molds of one size can stand in for each other. So a move may be needless though its own mold's
+// later moves depend on it, and a move into a factory may cancel another mold's move out of it.
+// This gives the size's itineraries with fewer moves, if they still let the demand be met.
+fn shared_shortcut(group: Group, fleet: Fleet, demand: Demand, size: Int) -> List<Itinerary>? {
+  moves = fleet[size].flat_map(mold => mold.moves())
+  var trial = copy fleet
+  for at, inbound in moves {
+    others = moves[..at] + moves[at + 1..]
+    if try_moves(group, edit trial, demand, size, fleet[size], others) is none {
+      return trial[size]
+    }
+
+    for other, outbound in others {
+      if outbound.from != inbound.to { continue }
+      var departure = Departure.in_place_of(group, demand, inbound, outbound)
+      while departure.day_to_try() is some(leaves) {
+        var fewer = others[..other] + others[other + 1..]
+        if inbound.from != outbound.to {
+          fewer.push(Move { from: inbound.from, to: outbound.to, leaves })
+        }
+
+        short =
+          try_moves(group, edit trial, demand, size, fleet[size], fewer) else return trial[size]
+        departure.rule_out(leaves, short)
+      }
+    }
+  }
+
+  none
+}
+
+// Has one size's molds make these moves, and returns a factory that's then short, if any is.
+fn try_moves(
+  group: Group,
+  edit fleet: Fleet,
+  demand: Demand,
+  size: Int,
+  previous: [Itinerary],
+  moves: [Move],
+) -> Int? {
+  fleet[size] = itineraries_for(group, size, moves) catch lack { return lack.factory }
+  short_factory(group, fleet, demand, size, previous)
+}
+
+// A factory that can't meet its demand, now that one size's molds no longer follow `previous`.
 fn short_factory(
   group: Group,
   fleet: Fleet,
   demand: Demand,
   size: Int,
-  mold: Int,
-  previous: Itinerary,
+  previous: [Itinerary],
 ) -> Int? {
   // Counting costs much less than a flow, and usually settles it.
   for factory in 0..group.sites.size {
@@ -53,7 +97,8 @@ fn short_factory(
   }
 
   for factory in 0..group.sites.size {
-    if fleet[size][mold].stays_at(factory) != previous.stays_at(factory)
+    if fleet[size].flat_map(mold => mold.stays_at(factory))
+          != previous.flat_map(mold => mold.stays_at(factory))
         and Workload(group, fleet, demand, factory).shortfall() > 0 {
       return factory
     }
@@ -89,8 +134,28 @@ fn Departure.new(
     }
   }
 
-  // The mold remains where it is, so there's only one thing to try.
-  Departure { from, to: from, earliest: leaves, latest: leaves, preferred: [leaves, leaves] }
+  Departure.staying(from, leaves)
+}
+
+// This is for a direct move in place of one into a factory and one out of it.
+fn Departure.in_place_of(group: Group, demand: Demand, inbound: Move, outbound: Move) -> Departure {
+  (from, to) = (inbound.from, outbound.to)
+  if from == to { return Departure.staying(from, inbound.leaves) }
+
+  transit = group.sites[from].days_to[to]
+  arrives = outbound.leaves + group.sites[outbound.from].days_to[to]
+  Departure {
+    from,
+    to,
+    earliest: 0,
+    latest: demand.last_due() - transit - 1,
+    preferred: [inbound.leaves, arrives - transit],
+  }
+}
+
+// The mold remains where it is, so there's only one thing to try.
+fn Departure.staying(factory: Int, day: Day) -> Departure {
+  Departure { from: factory, to: factory, earliest: day, latest: day, preferred: [day, day] }
 }
 
 fn Departure.day_to_try(self) -> Day? {
