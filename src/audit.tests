@@ -115,6 +115,24 @@ test "a carton counts only when every size is there in time" {
   expect breach_after((problem, _) => problem.orders[1].factory = "C") == :carton_not_full
 }
 
+test "an order is worked only at its own factory, and before its ship date" {
+  extra = each(
+    run_of("B", "m1", "39", "o1", 0, 0, 1),  // at another factory
+    run_of("B", "m1", "39", "o2", 6, 6, 1),  // on the ship date
+  )
+  expect breach_after((_, plan) => plan.production.push(extra)) is not none
+}
+
+test "a run that goes on past the ship date doesn't excuse promising nothing" {
+  breach = breach_after((_, plan) => {
+    plan.production[1] = run_of("B", "m0", "38", "o2", 4, 6, 30)
+    plan.orders[1].full_cartons = 0
+    plan.orders[1].limit = Limit { cause: :molds, sizes: ["38"] }
+  })
+
+  expect breach is not none
+}
+
 test "the outcomes are those of the problem's orders" {
   expect breach_after((_, plan) => plan.orders.truncate(1)) == :carton_not_full
   expect breach_after((_, plan) => plan.orders[0].order = "o2") == :carton_not_full
