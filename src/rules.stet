@@ -89,6 +89,15 @@ pub spec fn each_run_has_an_order(orders: [Order], runs: [Run]) -> Bool {
   every run in runs { orders.any(order => order.id == run.order) }
 }
 
+// An order is worked only at its own factory, and only before its ship date.
+pub spec fn no_run_is_misplaced(orders: [Order], runs: [Run]) -> Bool {
+  every run in runs {
+    every order in orders {
+      if run.order == order.id { run.factory == order.factory and run.last_day < order.ship_date }
+    }
+  }
+}
+
 pub spec fn its_mold_can_make(problem: Problem, run: Run) -> Bool {
   has_mold(problem, run.mold, run.size)
     and problem.pairs_per_day.get(run.size) is some(output)
@@ -162,6 +171,7 @@ pub spec fn keeps_the_rules(problem: Problem, plan: Plan) -> Bool {
     and no_mold_day_is_used_twice(plan.production)
     and no_run_counts_for_two(problem.orders, plan.production)
     and each_run_has_an_order(problem.orders, plan.production)
+    and no_run_is_misplaced(problem.orders, plan.production)
     and every run in plan.production { its_mold_can_make(problem, run) }
     and every factory in problem.factories { fits_the_presses(factory, plan.production) }
     and promises_just_the_full_cartons(problem, plan)
