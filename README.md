@@ -117,9 +117,9 @@ all but one. How close it comes on large ones isn't known.
   promised twice.
 - A run makes at least one pair, in its mold's size, and no more than the daily output allows. No
   factory runs more molds on any day than it has presses, or any on a closed day.
+- An order is worked only at its own factory, and before its ship date.
 - Each order is reported with its own customer and the cartons that it ordered. It's promised
-  exactly the cartons that its pairs fill in every size, up to that number. Only pairs that are made
-  at its factory before its ship date count.
+  exactly the cartons that its pairs fill in every size, up to that number.
 - An order has a limit just when it's short, and the limit names one or more of its own sizes.
 
 **Only tested.** A plan that made nothing could keep those rules, so all that makes a plan good is

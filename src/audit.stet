@@ -13,6 +13,7 @@ pub table Breach      | message: Str {
   beyond_output       | "a run makes what its mold can't"
   beyond_presses      | "a factory runs more molds than it has presses, or runs one while closed"
   carton_not_full     | "the cartons promised aren't the full cartons that are made in time"
+  misplaced_run       | "a run isn't at its order's factory, or doesn't end before the ship date"
   wrong_limit         | "a short order names none of its sizes as its limit, or a full one has a limit"
 }
 
@@ -35,6 +36,7 @@ pub fn find_breach(problem: Problem, plan: Plan) -> Breach? {
   }
 
   if not promises_are_kept(problem, plan) { return :carton_not_full }
+  if not runs_suit_their_orders(problem.orders, plan.production) { return :misplaced_run }
   for at, order in problem.orders {
     if not limit_fits(order, plan.orders[at]) { return :wrong_limit }
   }
@@ -226,12 +228,19 @@ fn pairs_in_time(order: Order, size: Str, runs: [Run]) -> Int {
   claim result == rules.pairs_ready(order, size, runs)
 
   runs.sum(run => {
-    is_usable = run.order == order.id
-      and run.size == size
-      and run.factory == order.factory
-      and run.last_day < order.ship_date
+    is_usable = run.order == order.id and run.size == size and can_ship_with(run, order)
     if is_usable { run.pairs } else { 0 }
   })
+}
+
+fn runs_suit_their_orders(orders: [Order], runs: [Run]) -> Bool {
+  claim result == rules.no_run_is_misplaced(orders, runs)
+
+  runs.all(run => orders.all(order => run.order != order.id or can_ship_with(run, order)))
+}
+
+fn can_ship_with(run: Run, order: Order) -> Bool {
+  run.factory == order.factory and run.last_day < order.ship_date
 }
 
 // Whether the right size is named takes a search to tell, so that isn't checked here.

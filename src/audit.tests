@@ -120,7 +120,7 @@ test "an order is worked only at its own factory, and before its ship date" {
     run_of("B", "m1", "39", "o1", 0, 0, 1),  // at another factory
     run_of("B", "m1", "39", "o2", 6, 6, 1),  // on the ship date
   )
-  expect breach_after((_, plan) => plan.production.push(extra)) is not none
+  expect breach_after((_, plan) => plan.production.push(extra)) == :misplaced_run
 }
 
 test "a run that goes on past the ship date doesn't excuse promising nothing" {
@@ -130,7 +130,7 @@ test "a run that goes on past the ship date doesn't excuse promising nothing" {
     plan.orders[1].limit = Limit { cause: :molds, sizes: ["38"] }
   })
 
-  expect breach is not none
+  expect breach == :misplaced_run
 }
 
 test "the outcomes are those of the problem's orders" {

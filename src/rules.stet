@@ -93,7 +93,9 @@ pub spec fn each_run_has_an_order(orders: [Order], runs: [Run]) -> Bool {
 pub spec fn no_run_is_misplaced(orders: [Order], runs: [Run]) -> Bool {
   every run in runs {
     every order in orders {
-      if run.order == order.id { run.factory == order.factory and run.last_day < order.ship_date }
+      if run.order == order.id {
+        run.factory == order.factory and run.last_day < order.ship_date
+      }
     }
   }
 }
