@@ -139,7 +139,8 @@ ones against a model that tries every plan, and ones of up to ten orders by coun
 - No pair is made that doesn't go in a full carton.
 - The search passes the audit, even with the largest counts and the furthest dates.
 
-Reading the JSON and printing the plan are tested on examples. test/season.py replays two plans of
-200 orders, and checks their cartons and spare days.
+Reading the JSON and printing the plan are tested on examples. test/package.sh uses the library from
+another project. test/season.py replays a plan of 200 orders, and checks its cartons and spare days.
+slow/scarce_presses.sh does the same with fewer presses, and has to be run by hand.
 
 NOTES.md has the choices that were made where the spec is silent.

@@ -1,9 +1,13 @@
 #!/usr/bin/env python3
-"""Plans two busy half years with the built program, and replays the plans a day at a time."""
+"""Plans a busy half year with the built program, and replays the plan a day at a time.
+
+Any arguments are the three factories' presses.
+"""
 import json
 import os
 import random
 import subprocess
+import sys
 from collections import Counter
 from datetime import date, timedelta
 from itertools import combinations
@@ -152,5 +156,4 @@ def check(problem):
     assert full >= ORDERS // 2
 
 
-check(make_problem([14, 12, 8]))
-check(make_problem([10, 8, 6]))  # Molds wait for presses in this one.
+check(make_problem([int(count) for count in sys.argv[1:]] or [14, 12, 8]))
