@@ -1,7 +1,16 @@
 # Notes
 
 ## Open questions about the spec
-None.
+1. **Should an idle mold be sent as soon as it's free?** Today it may wait, and arrive just in time.
+   If PO-103 in examples/march.json ships on June 30, mold 42-a stands idle from March 7 to June 11,
+   and finishes on June 29, so a day's delay would cost cartons. Sending it early would leave room
+   for delays, and take some from the factory that it leaves.
+2. **May a mold go by way of the third factory where that's quicker?** Today it isn't sent that way.
+   If A–B and B–C take a day and A–C takes nine, an order at C that ships in eight days gets nothing
+   from a mold at A, and molds are blamed. Listing A–C as two days gets it six days' work.
+3. **Is a minute and a half too long for 200 orders?** The slowest season tried takes that on a slow
+   machine. Rechecking each short order for just one more carton nearly halves the usual time, but
+   by priority it made 7 of 100 plans worse and 2 better, so it isn't done.
 
 ## Rules that must always hold
 1. A mold is in one place at a time, and makes nothing in transit.
@@ -31,7 +40,7 @@ None.
   takes as long in each direction. A transfer of 0 days happens overnight.
 - A mold stays where it last worked. It isn't sent home at the end.
 - Changing the mold in a press, or the order on a mold, takes no time.
-- Work is put early rather than just in time. A mold may change presses from one day to the next.
+- Work is put as early as the transfers allow. A mold may change presses from one day to the next.
 - A field that isn't known is refused, since it may be a misspelling.
 - A problem is refused if its molds times its days come to more than 4 billion.
 - Names and sizes are compared exactly as they're written, so "8" and "8.0" are two sizes.

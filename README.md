@@ -26,8 +26,8 @@ makes on which days. Part of it:
     38-a  38    Bình Dương  Đồng Nai   2027-03-09  2027-03-10
 
 The command exits with 1 for a mistake in the problem, 2 for a wrong option or a file that can't be
-read, and 3 if output was lost. 200 orders over 180 days, with 36 molds, take about 10 seconds, and
-can take several times that if presses are scarce or transfers are quick.
+read, and 3 if output was lost. 200 orders over 180 days, with 36 molds, usually take 10 to 40
+seconds on a slow machine. The slowest that was tried took about 90.
 
 ## The problem
 [examples/march.json](examples/march.json) has every field. Counts go up to a million.
@@ -67,7 +67,8 @@ fn print_promises(problem_json: Str) {
 }
 ```
 
-`find_breach` checks a plan, such as one that was changed by hand.
+`find_breach` checks a plan, such as one that was changed by hand. It doesn't check the problem, so
+if that has changed too, call `problem.validate()` first.
 
 ## How good a plan is
 Priority is strict: one more carton for an order outweighs any number for the orders below it. Given
@@ -89,6 +90,9 @@ Beyond that, the transfers come from a search that **can miss a better plan**:
   fewer cartons, since the search then takes another path. In 100 generated seasons of 40 orders,
   one more mold did that in 2, and one more press in 1. The earlier plan is still possible then,
   so keep the better of the two.
+- **Adding lower orders can change what higher ones get.** A new transfer may let one of them have
+  more, at the cost of those below it. Adding the last 10 orders of those seasons cut a higher
+  order's cartons that way in 3 of the 100.
 - No mold makes a stay that it could simply skip. Nor does one come to a factory and another of its
   size leave, where a single transfer or none would do. But there may be a plan with fewer transfers
   in which others change their routes or days.
