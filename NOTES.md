@@ -1,16 +1,7 @@
 # Notes
 
 ## Open questions about the spec
-1. **Should an idle mold be sent as soon as it's free?** Today it may wait, and arrive just in time.
-   If PO-103 in examples/march.json ships on June 30, mold 42-a stands idle from March 7 to June 11,
-   and finishes on June 29, so a day's delay would cost cartons. Sending it early would leave room
-   for delays, and take some from the factory that it leaves.
-2. **May a mold go by way of the third factory where that's quicker?** Today it isn't sent that way.
-   If A–B and B–C take a day and A–C takes nine, an order at C that ships in eight days gets nothing
-   from a mold at A, and molds are blamed. Listing A–C as two days gets it six days' work.
-3. **Is a minute and a half too long for 200 orders?** The slowest season tried takes that on a slow
-   machine. Rechecking each short order for just one more carton nearly halves the usual time, but
-   by priority it made 7 of 100 plans worse and 2 better, so it isn't done.
+None.
 
 ## Rules that must always hold
 1. A mold is in one place at a time, and makes nothing in transit.
@@ -27,6 +18,9 @@
    for every mold.
 8. No short order could get another full carton from spare mold days alone, with every planned run
    left as it is. README.md says when a mold is spare.
+9. A mold that's to be transferred leaves on the day after its last run of that stay. With no run,
+   it leaves its first stay on the start date, and a later one by the day after it arrives. That
+   holds even if either factory is closed, or the mold then has to wait for a press.
 
 ## Other rules
 - Priority outranks the group's total, so a transfer for a high order can lower that total.
@@ -38,9 +32,17 @@
 - An order whose ship date is on or before the start gets no cartons. It isn't an error.
 - A transfer takes calendar days, including days when a factory is closed. It goes directly, and
   takes as long in each direction. A transfer of 0 days happens overnight.
+- No route by way of the third factory is looked for. The planner lists the quickest time.
+- A mold isn't free while it has work to do where it is, even for a lower order. Nobody gives up a
+  carton just so that another order finishes sooner.
+- Sending molds on early can change the promises, but only for the better: taking orders by
+  priority, the first whose cartons differ gets more.
+- `find_breach` passes a plan in which a planner has held a mold back by hand.
 - A mold stays where it last worked. It isn't sent home at the end.
 - Changing the mold in a press, or the order on a mold, takes no time.
-- Work is put as early as the transfers allow. A mold may change presses from one day to the next.
+- Work is put as early as the transfers allow, so when a mold arrives sooner, its runs and its later
+  transfers move up. A mold may change presses from one day to the next.
+- Better plans outrank speed. A minute and a half is acceptable for the hardest season of 200 orders.
 - A field that isn't known is refused, since it may be a misspelling.
 - A problem is refused if its molds times its days come to more than 4 billion.
 - Names and sizes are compared exactly as they're written, so "8" and "8.0" are two sizes.

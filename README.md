@@ -41,6 +41,9 @@ seconds on a slow machine. The slowest that was tried took about 90.
 | `molds` | Each one's `id`, `size`, and `factory` at the start |
 | `orders` | Each one's `id`, `customer`, `factory`, `priority` (lowest first), `ship_date`, `cartons`, and `assortment`, which is the pairs of each size in a carton |
 
+In `transfer_times`, list the quickest time from door to door, even if that road passes the third
+factory. The search doesn't look for such a route by itself.
+
 An order has one assortment, so enter a purchase order that has several as several orders.
 
 An order that goes short has a limit, which says what keeps it from its next carton:
