@@ -148,6 +148,7 @@ ones against a model that tries every plan, and ones of up to ten orders by coun
 
 Reading the JSON and printing the plan are tested on examples. test/package.sh uses the library from
 another project. test/season.py replays a plan of 200 orders, and checks its cartons and spare days.
-slow/scarce_presses.sh does the same with fewer presses, and has to be run by hand.
+test/scarce_presses.sh does the same for 100 orders whose molds wait for presses.
+slow/scarce_presses.sh has 200 such orders, and has to be run by hand.
 
 NOTES.md has the choices that were made where the spec is silent.

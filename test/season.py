@@ -1,18 +1,24 @@
 #!/usr/bin/env python3
 """Plans a busy half year with the built program, and replays the plan a day at a time.
 
-Any arguments are the three factories' presses.
+Its options give a season of another size, or one in which molds wait for presses.
 """
+import argparse
 import json
 import os
 import random
 import subprocess
-import sys
 from collections import Counter
 from datetime import date, timedelta
 from itertools import combinations
 
-START, DAYS, ORDERS = date(2027, 3, 1), 180, 200
+parser = argparse.ArgumentParser()
+parser.add_argument("--days", type=int, default=180)
+parser.add_argument("--orders", type=int, default=200)
+parser.add_argument("--scarce-presses", action="store_true")
+OPTIONS = parser.parse_args()
+
+START, DAYS, ORDERS = date(2027, 3, 1), OPTIONS.days, OPTIONS.orders
 FACTORIES = ["Bình Dương", "Đồng Nai", "Hải Phòng"]
 SIZES = [str(size) for size in range(35, 47)]
 
@@ -155,5 +161,10 @@ def check(problem):
     print(f"{full} of {ORDERS} orders are full, with {len(plan['transfers'])} transfers")
     assert full >= ORDERS // 2
 
+    if OPTIONS.scarce_presses:
+        causes = Counter(each["limit"]["cause"] for each in plan["orders"] if "limit" in each)
+        print(f"{causes['presses']} are limited by presses")
+        assert causes["presses"] >= ORDERS // 10
 
-check(make_problem([int(count) for count in sys.argv[1:]] or [14, 12, 8]))
+
+check(make_problem([10, 8, 6] if OPTIONS.scarce_presses else [14, 12, 8]))
