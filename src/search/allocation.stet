@@ -59,15 +59,11 @@ fn Allocation.settle(edit self, group: Group, served: [Int]) {
     before = copy self
     self = Allocation(group, before.fleet)
 
-    // Until some job's cartons change, no mold moves, so a job that was full is known to fit.
+    // Until some job's cartons change, no mold moves, so what a job had is known to fit.
     var is_as_before = true
     for at in served {
-      if is_as_before and before.cartons[at] == group.jobs[at].cartons {
-        @promise(group, at, before.cartons[at])
-      } else {
-        @serve(group, at)
-        if @cartons[at] != before.cartons[at] { is_as_before = false }
-      }
+      @serve(group, at, known_to_fit: if is_as_before { before.cartons[at] } else { 0 })
+      if @cartons[at] != before.cartons[at] { is_as_before = false }
     }
 
     pruned = without_needless_transfers(group, @fleet, @demand)
@@ -77,13 +73,13 @@ fn Allocation.settle(edit self, group: Group, served: [Int]) {
 }
 
 // Promises a job the most cartons that it can have without breaking an earlier promise.
-fn Allocation.serve(edit self, group: Group, at: Int) {
+fn Allocation.serve(edit self, group: Group, at: Int, known_to_fit: Int = 0) {
   job = group.jobs[at]
   var possible = 0, impossible = job.cartons + 1, cartons = job.cartons, fleet = copy @fleet
   while possible + 1 < impossible {
-    var demand = copy @demand
-    demand.add(group, job, cartons)
-    if fleet_to_meet(group, @fleet, demand) is some(moved) {
+    if cartons <= known_to_fit {
+      possible = cartons
+    } else if @fleet_to_add(group, job, cartons) is some(moved) {
       possible = cartons
       fleet = moved
     } else {
@@ -96,4 +92,11 @@ fn Allocation.serve(edit self, group: Group, at: Int) {
 
   @fleet = fleet
   @promise(group, at, possible)
+}
+
+// A fleet that fills these cartons as well as those promised, if the search finds one.
+fn Allocation.fleet_to_add(self, group: Group, job: Job, cartons: Int) -> Fleet? {
+  var demand = copy @demand
+  demand.add(group, job, cartons)
+  fleet_to_meet(group, @fleet, demand)
 }
