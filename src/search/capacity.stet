@@ -63,8 +63,33 @@ pub fn Workload.new(group: Group, fleet: Fleet, demand: Demand, factory: Int) ->
 }
 
 // The mold days that can't be fitted in before they're due.
-pub fn Workload.shortfall(self) -> Int {
-  @mold_days_wanted - @network().max_flow(source, sink, @capacities).total
+pub fn Workload.shortfall(self) -> Int { @mold_days_wanted - @minimum_cut().mold_days }
+
+// The most mold days that fit, and the nodes that the work left over can reach.
+data Cut { mold_days: Int, is_source_side: List<Bool> }
+
+// A size's node in a period when nothing is due only passes on the next period's work, so the two
+// are joined. The cut is the same, and the flow is much quicker for having shorter paths.
+fn Workload.minimum_cut(self) -> Cut {
+  var joined_to = List.filled_by(@node_count(), node => node)
+  var is_due = List.filled(@node_count(), false)
+  for (from, to) in @edges {
+    if from == source { is_due[to] = true }
+  }
+
+  for (from, to) in reverse @edges {
+    if to >= @size_node(0, 0) and not is_due[to] { joined_to[to] = joined_to[from] }
+  }
+
+  var edges = List<(Int, Int)>(), capacities = List<u32>()
+  for edge, (from, to) in @edges {
+    if joined_to[to] != to { continue }
+    edges.push((joined_to[from], to))
+    capacities.push(@capacities[edge])
+  }
+
+  flow = @network(edges).max_flow(source, sink, capacities)
+  Cut { mold_days: flow.total, is_source_side: joined_to.map(node => flow.is_source_side[node]) }
 }
 
 // A factory's shortfall, and a Shortage for each size whose molds might reduce it.
@@ -76,16 +101,16 @@ pub type Bottleneck = List<Day>
 // Another mold can only help across the minimum cut: in a period that work left over can reach,
 // but whose presses it can't.
 pub fn Workload.overload(self) -> Overload {
-  flow = @network().max_flow(source, sink, @capacities)
-  mold_days = @mold_days_wanted - flow.total
+  cut = @minimum_cut()
+  mold_days = @mold_days_wanted - cut.mold_days
 
   var shortages = List<Shortage>(), bottleneck = List.filled(@size_count, 0)
   for size in 0..@size_count {
     var openings = List<Span>()
     for at, period in @periods {
-      if not flow.is_source_side[@size_node(size, at)] { continue }
+      if not cut.is_source_side[@size_node(size, at)] { continue }
       bottleneck[size] = period.until
-      if not flow.is_source_side[press_node(at)] { openings.push(period) }
+      if not cut.is_source_side[press_node(at)] { openings.push(period) }
     }
 
     if not openings.is_empty() {
@@ -99,7 +124,7 @@ pub fn Workload.overload(self) -> Overload {
 // How far a bottleneck's work exceeds the mold days that it could have. The shortfall is at least
 // this, whichever fleet the bottleneck was found with, and this takes no flow to work out.
 pub fn Workload.excess(self, bottleneck: Bottleneck) -> Int {
-  var is_inside = List.filled(@size_node(@size_count, 0), false)
+  var is_inside = List.filled(@node_count(), false)
   for size, due in bottleneck {
     for at, period in @periods { is_inside[@size_node(size, at)] = period.until <= due }
   }
@@ -120,7 +145,7 @@ pub fn Workload.excess(self, bottleneck: Bottleneck) -> Int {
 // put in the earliest periods that can take it, which leaves room for delays.
 pub fn Workload.earliest_schedule(self) -> List<List<Int>> {
   costs = @edges.map(((from, to)) => if to == sink { u32(from - press_node(0)) } else { 0 })
-  flow = @network().min_cost_flow(source, sink, @capacities, costs, @mold_days_wanted)
+  flow = @network(@edges).min_cost_flow(source, sink, @capacities, costs, @mold_days_wanted)
 
   var schedule = List.filled(@periods.size, List.filled(@size_count, 0))
   for edge, (from, to) in @edges {
@@ -140,13 +165,15 @@ fn Workload.size_node(self, size: Int, period: Int) -> Int {
   press_node(@periods.size) + size * @periods.size + period
 }
 
+fn Workload.node_count(self) -> Int { @size_node(@size_count, 0) }
+
 fn Workload.connect(edit self, from: Int, to: Int, mold_days: Int) {
   @edges.push((from, to))
   @capacities.push(u32(min(mold_days, unlimited)))
 }
 
-fn Workload.network(self) -> Network {
-  Network.from_edges(@size_node(@size_count, 0), @edges) else panic("every edge joins two nodes")
+fn Workload.network(self, edges: [(Int, Int)]) -> Network {
+  Network.from_edges(@node_count(), edges) else panic("every edge joins two nodes")
 }
 
 fn periods_of(group: Group, fleet: Fleet, demand: Demand, factory: Int) -> List<Span> {
