@@ -1,5 +1,5 @@
 // What a factory lacks, and the visits that could make up for it.
-import ./demand { Demand }
+import ./demand { Demand, Need }
 import ./group { Day, Group, Span }
 import ./itinerary { Afterward, Itinerary, Stay }
 
@@ -15,6 +15,12 @@ pub fn lack_of_molds(
   factory: Int,
   size: Int,
 ) -> (Int, Day) {
+  unmet = unmet_needs(group, molds, factory, demand.of(factory, size))
+  (unmet.sum(need => need.mold_days), unmet.last()?.due else 0)
+}
+
+// The part of a factory's needs that these molds leave for others to meet.
+pub fn unmet_needs(group: Group, molds: [Itinerary], factory: Int, needs: [Need]) -> List<Need> {
   // This is where the search spends most of its time, so closed days are taken out only once.
   site = group.sites[factory]
   var open_stays = List<Span>()
@@ -28,17 +34,17 @@ pub fn lack_of_molds(
     }
   }
 
-  var needed = 0, worst = 0, worst_due = 0
-  for need in demand.of(factory, size) {
+  var needed = 0, worst = 0, unmet = List<Need>()
+  for need in needs {
     needed += need.mold_days
     available = open_stays.sum(stay => stay.days_shared(Span { from: 0, until: need.open_days }))
     if needed - available > worst {
+      unmet.push(Need { ..need, mold_days: needed - available - worst })
       worst = needed - available
-      worst_due = need.due
     }
   }
 
-  (worst, worst_due)
+  unmet
 }
 
 // The same, added up over all the factories.

@@ -1,4 +1,4 @@
-import /src/samples { day, order, sample }
+import /src/samples { day, order, sample, touring_problem }
 import ./itinerary { fleet_at_home }
 
 test "the lack of molds is measured at the ship date where it's worst" {
@@ -14,6 +14,21 @@ test "the lack of molds is measured at the ship date where it's worst" {
   molds = fleet_at_home(group)[0]
   expect lack_of_molds(group, molds, demand, 0, 0) == (3, 5)
   expect total_lack_of_molds(group, molds, demand, 0) == 5
+}
+
+type NearbyDay = Int where 0 <= it <= 40
+
+test "molds leave the same needs unmet, together or in turn" (seed: u64, leaves: [NearbyDay; 2]) {
+  group = Group(touring_problem(seed))
+  var demand = Demand(group), molds = copy fleet_at_home(group)[0]
+  for job in group.jobs { demand.add(group, job, job.cartons) }
+  for at, number in leaves { molds[at].send(group, at, number) }
+
+  for factory in 0..group.sites.size {
+    needs = demand.of(factory, 0)
+    expect unmet_needs(group, molds[..1], factory, unmet_needs(group, molds[1..], factory, needs))
+      == unmet_needs(group, molds, factory, needs)
+  }
 }
 
 fn shortage_at_b(mold_days: Int) -> Shortage {

@@ -7,7 +7,7 @@ import ./capacity { Bottleneck, Overload, Workload }
 import ./demand { Demand, Need }
 import ./group { Group }
 import ./itinerary { Fleet, Itinerary }
-import ./shortage { Shortage, lack_of_molds, total_lack_of_molds }
+import ./shortage { Shortage, lack_of_molds, total_lack_of_molds, unmet_needs }
 
 // On generated problems, trying 40 took five times as long and gained 0.2% more cartons.
 const relays_to_try = 8
@@ -62,7 +62,7 @@ pub fn with_enough_molds(
 // Adds the best visit, for as long as that reduces the lack.
 fn Attempt.improved(take self, group: Group, demand: Demand, size: Int) -> Attempt {
   while @lack > 0 {
-    best = @next_attempts(group, demand, size).first() else break
+    best = @next_attempts(group, demand, size, 1).first() else break
     if best.lack >= @lack { break }
     self = best
   }
@@ -73,7 +73,7 @@ fn Attempt.improved(take self, group: Group, demand: Demand, size: Int) -> Attem
 // Tries a visit that's no gain by itself, in case more visits make it one. That's how a near mold
 // goes to an urgent order, while a far one takes its place.
 fn Attempt.relayed(self, group: Group, demand: Demand, size: Int) -> Attempt? {
-  for attempt in @next_attempts(group, demand, size).first_items(relays_to_try) {
+  for attempt in @next_attempts(group, demand, size, relays_to_try) {
     improved = attempt.improved(group, demand, size)
     if improved.lack < @lack { return improved }
   }
@@ -81,24 +81,43 @@ fn Attempt.relayed(self, group: Group, demand: Demand, size: Int) -> Attempt? {
   none
 }
 
-// The attempts with one more visit. Those with the least lack come first, and then those with the
-// least time in transit.
-fn Attempt.next_attempts(self, group: Group, demand: Demand, size: Int) -> List<Attempt> {
-  var attempts = List<Attempt>()
+// The best few attempts with one more visit. Those with the least lack come first, and then those
+// with the least time in transit.
+fn Attempt.next_attempts(
+  self,
+  group: Group,
+  demand: Demand,
+  size: Int,
+  count: Int,
+) -> List<Attempt> {
+  var ranked = List<((Int, Int), Change)>()
   for factory, site in group.sites {
     (mold_days, due) = lack_of_molds(group, @molds, demand, factory, size)
+    if mold_days == 0 { continue }
     shortage = Shortage { factory, size, mold_days, openings: site.open_spans_before(due) }
     for mold, current in @molds {
+      // The other molds' days are the same for every visit, so they're counted only once.
+      others = @molds[..mold] + @molds[mold + 1..]
+      needs_left =
+        List.filled_by(group.sites.size, at => unmet_needs(group, others, at, demand.of(at, size)))
       for itinerary in shortage.visits_by(group, current) {
-        var molds = copy @molds
-        molds[mold] = itinerary
-        attempts.push(Attempt { lack: total_lack_of_molds(group, molds, demand, size), molds })
+        var lack = 0
+        for at, needs in needs_left {
+          lack += unmet_needs(group, [itinerary], at, needs).sum(need => need.mold_days)
+        }
+
+        extra_transit = itinerary.days_in_transit() - current.days_in_transit()
+        ranked.push(((lack, extra_transit), Change { size, mold, itinerary }))
       }
     }
   }
 
-  attempts.sort_by(each => (each.lack, each.molds.sum(mold => mold.days_in_transit())))
-  attempts
+  ranked.sort_by(each => each.0)
+  ranked.first_items(count).map((((lack, _), change)) => {
+    var molds = copy @molds
+    molds[change.mold] = change.itinerary
+    Attempt { molds, lack }
+  })
 }
 
 fn with_enough_presses(group: Group, take fleet: Fleet, demand: Demand) -> Fleet? {
