@@ -4,7 +4,7 @@ import ./consistency { is_consistent }
 import ./plan { Outcome, Plan }
 import ./problem { Mistake, Problem }
 import ./rules { keeps_the_rules }
-import ./search/allocation { allocate }
+import ./search/draft { allocate }
 import ./search/group { Group }
 import ./search/limits { limits }
 import ./search/production { production, transfers }

@@ -4,42 +4,12 @@
 // sooner can still have the early days, as long as every promise before it is kept.
 import ./demand { Demand }
 import ./group { Group, Job }
-import ./itinerary { Fleet, fleet_at_home }
-import ./loans { LoanSearch }
+import ./itinerary { Fleet }
 import ./pruning { without_needless_transfers }
 import ./transfers { fleet_to_meet }
 
 // With the molds where `fleet` says, every factory can meet `demand`, which fills `cartons`.
 pub data Allocation { fleet: Fleet, demand: Demand, cartons: List<Int> }
-
-// The orders served so far are settled before the next is looked at, so what they get can't suffer
-// from the orders after them.
-pub fn allocate(group: Group) -> Allocation {
-  queue = group.serving_order()
-  var allocation = Allocation(group, fleet_at_home(group)), loans = LoanSearch()
-  for position, at in queue {
-    served = queue[..position + 1]
-    fleet_before = copy allocation.fleet
-    allocation.serve(group, at)
-
-    // An order that gets nothing changes nothing for those before it.
-    if allocation.cartons[at] > 0 { loans = LoanSearch() }
-    if allocation.fleet != fleet_before {
-      allocation.fleet = without_needless_transfers(group, allocation.fleet, allocation.demand)
-      allocation.settle(group, served)
-    }
-
-    // Settling moves runs, which can leave other days spare, so this has the last word. It ends,
-    // since each round gives an order more without taking from a higher one.
-    while loans.improve(group, allocation, served) is some(improved) {
-      allocation = improved
-      allocation.settle(group, served)
-      loans = LoanSearch()
-    }
-  }
-
-  allocation
-}
 
 pub fn Allocation.new(group: Group, take fleet: Fleet) -> Allocation {
   Allocation { fleet, demand: Demand(group), cartons: List.filled(group.jobs.size, 0) }
@@ -54,7 +24,7 @@ pub fn Allocation.promise(edit self, group: Group, at: Int, cartons: Int) {
 // order that was served before. So these jobs are served again from the new itineraries, until
 // nothing changes. That ends, since each round either gives an order more without taking from a
 // higher one, or keeps all the cartons with fewer transfers.
-fn Allocation.settle(edit self, group: Group, served: [Int]) {
+pub fn Allocation.settle(edit self, group: Group, served: [Int]) {
   loop {
     before = copy self
     self = Allocation(group, before.fleet)
@@ -73,7 +43,7 @@ fn Allocation.settle(edit self, group: Group, served: [Int]) {
 }
 
 // Promises a job the most cartons that it can have without breaking an earlier promise.
-fn Allocation.serve(edit self, group: Group, at: Int, known_to_fit: Int = 0) {
+pub fn Allocation.serve(edit self, group: Group, at: Int, known_to_fit: Int = 0) {
   job = group.jobs[at]
   var possible = 0, impossible = job.cartons + 1, cartons = job.cartons, fleet = copy @fleet
   while possible + 1 < impossible {

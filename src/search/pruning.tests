@@ -1,6 +1,6 @@
 import /src/problem { Problem }
 import /src/samples { crowded_problem, order, sample, touring_problem }
-import ./allocation { allocate }
+import ./draft { allocate }
 import ./itinerary { fleet_at_home }
 import ./transfers { fleet_to_meet }
 
