@@ -1,0 +1,122 @@
+// A mold is sent on as soon as it's free. This calls nothing of the search's.
+import json
+import time { Date }
+import ./audit { find_breach }
+import ./plan { Limit, Plan }
+import ./planner { make_plan }
+import ./problem { Count, Mold, Problem }
+import ./samples { day, order, sample }
+
+const march_json: [u8] = embed "../examples/march.json"
+
+fn march(number: Int) -> Date { day(number - 1) }
+
+// What a mold does, as in "works 3/1-3/3, leaves 3/4, arrives 3/5".
+fn diary(plan: Plan, mold: Str) -> Text {
+  var entries = List<(Date, Text)>()
+  for each in plan.transfers.filter(transfer => transfer.mold == mold) {
+    entries.push((each.leaves, "leaves {brief(each.leaves)}, arrives {brief(each.arrives)}"))
+  }
+
+  for each in plan.production.filter(run => run.mold == mold) {
+    entries.push((each.first_day, "works {brief(each.first_day)}-{brief(each.last_day)}"))
+  }
+
+  entries.sorted_by(entry => entry.0).map(entry => entry.1).join(", ")
+}
+
+fn brief(date: Date) -> Text { "{date.month}/{date.day}" }
+
+fn cartons_in(plan: Plan) -> List<Int> { plan.orders.map(outcome => outcome.full_cartons) }
+
+fn lacks_size_42(plan: Plan, at: Int) -> Bool {
+  plan.orders[at].limit == Limit { cause: :molds, sizes: ["42"] }
+}
+
+test "a mold doesn't wait for an order that has months to spare" {
+  var problem = json.decode_strict<Problem>(march_json)
+  problem.orders[2].ship_date = Date { year: 2027, month: 6, day: 30 }
+  plan = make_plan(problem)
+  expect cartons_in(plan) == [300, 320, 400, 250]
+  expect diary(plan, "38-a").ends_with("leaves 3/6, arrives 3/7, works 3/8-3/13, works 3/15-3/15")
+  expect diary(plan, "42-a").ends_with("leaves 3/7, arrives 3/11, works 3/11-3/13, works 3/15-3/25")
+}
+
+test "the example keeps its cartons when its molds leave at once" {
+  plan = make_plan(json.decode_strict<Problem>(march_json))
+  expect cartons_in(plan) == [300, 320, 240, 250] and lacks_size_42(plan, 2)
+  expect plan.transfers.map(each => "{each.mold} {each.leaves} {each.arrives}")
+    == ["38-a 2027-03-06 2027-03-07", "42-a 2027-03-07 2027-03-11"]
+}
+
+// One mold of size 42 is at A, and fills ten cartons a day. The orders are given by priority, as
+// (factory, month, day, cartons).
+fn with_one_mold(orders: [(Str, Int, Int, Count)]) -> Problem {
+  var problem = sample([("42", "A")], [])
+  problem.pairs_per_day = Map.of_pairs([("41", 120), ("42", 120)])
+  for edit factory in problem.factories { factory.presses = 2 }
+  for at, days in [1, 4, 4] { problem.transfer_times[at].days = days }
+  for at, (factory, month, number, cartons) in orders {
+    problem.orders.push(order(at + 1, factory, 0, cartons, [("42", 12)]))
+    problem.orders[at].ship_date = Date { year: 2027, month, day: number }
+  }
+
+  problem
+}
+
+test "when a mold's runs move up, so does its next transfer" {
+  plan = make_plan(with_one_mold([("A", 3, 10, 30), ("B", 4, 10, 20), ("C", 5, 10, 40)]))
+  expect cartons_in(plan) == [30, 20, 40]
+  expect diary(plan, "m0")
+    == "works 3/1-3/3, leaves 3/4, arrives 3/5, works 3/5-3/6, "
+      + "leaves 3/7, arrives 3/11, works 3/11-3/14"
+}
+
+test "a mold leaves and arrives on days when the factories are closed" {
+  var problem = with_one_mold([("A", 3, 10, 30), ("C", 5, 10, 40)])
+  problem.factories[0].closed = [march(4)]
+  problem.factories[2].closed = [march(8), march(9)]
+  plan = make_plan(problem)
+  expect cartons_in(plan) == [30, 40]
+  expect diary(plan, "m0") == "works 3/1-3/3, leaves 3/4, arrives 3/8, works 3/10-3/13"
+}
+
+test "a mold leaves though it then has to wait for a press" {
+  var problem = with_one_mold([("A", 3, 4, 30), ("B", 3, 11, 100), ("B", 4, 30, 20)])
+  problem.orders[1].assortment = Map.of_pairs([("41", 12)])
+  problem.molds.push(Mold { id: "m1", size: "41", factory: "B" })
+  for edit factory in problem.factories { factory.presses = 1 }
+  plan = make_plan(problem)
+  expect cartons_in(plan) == [30, 100, 20]
+  expect diary(plan, "m1") == "works 3/1-3/10"
+  expect diary(plan, "m0") == "works 3/1-3/3, leaves 3/4, arrives 3/5, works 3/11-3/12"
+}
+
+test "a mold isn't free while it has work for a lower order" {
+  plan = make_plan(with_one_mold([("C", 4, 30, 30), ("A", 3, 11, 150)]))
+  expect cartons_in(plan) == [30, 100] and lacks_size_42(plan, 1)
+  expect diary(plan, "m0") == "works 3/1-3/10, leaves 3/11, arrives 3/15, works 3/15-3/17"
+}
+
+test "a mold goes by way of the third factory only if that time is listed" {
+  var problem = with_one_mold([("C", 3, 9, 100)])
+  for at, days in [1, 9, 1] { problem.transfer_times[at].days = days }
+  var plan = make_plan(problem)
+  expect cartons_in(plan) == [0] and lacks_size_42(plan, 0)
+  expect plan.transfers.is_empty()
+
+  problem.transfer_times[1].days = 2
+  plan = make_plan(problem)
+  expect cartons_in(plan) == [60] and lacks_size_42(plan, 0)
+  expect diary(plan, "m0") == "leaves 3/1, arrives 3/3, works 3/3-3/8"
+}
+
+test "the audit passes a plan in which a mold is held back by hand" {
+  problem = with_one_mold([("A", 3, 10, 30), ("B", 4, 10, 20)])
+  var plan = make_plan(problem)
+  plan.transfers[0].leaves = march(20)
+  plan.transfers[0].arrives = march(21)
+  plan.production[1].first_day = march(21)
+  plan.production[1].last_day = march(22)
+  expect find_breach(problem, plan) is none
+}
