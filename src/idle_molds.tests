@@ -1,11 +1,14 @@
 // A mold is sent on as soon as it's free. This calls nothing of the search's.
 import json
-import time { Date }
+import time { Date, days_between }
 import ./audit { find_breach }
+import ./model { tiny_problem }
 import ./plan { Limit, Plan }
 import ./planner { make_plan }
 import ./problem { Count, Mold, Problem }
-import ./samples { day, order, sample }
+import ./samples {
+  busy_problem, crowded_problem, day, odd_problem, order, relaxed, sample, touring_problem,
+}
 
 const march_json: [u8] = embed "../examples/march.json"
 
@@ -119,4 +122,37 @@ test "the audit passes a plan in which a mold is held back by hand" {
   plan.production[1].first_day = march(21)
   plan.production[1].last_day = march(22)
   expect find_breach(problem, plan) is none
+}
+
+fn expect_no_mold_waits_to_leave(problem: Problem) {
+  plan = make_plan(problem)
+  for at, transfer in plan.transfers {
+    arrived = plan.transfers[..at].last_where(each => each.mold == transfer.mold)?.arrives
+    days_worked = plan.production
+      .filter(run => run.mold == transfer.mold)
+      .map(run => run.last_day)
+      .filter(date => (arrived else problem.start) <= date < transfer.leaves)
+
+    if days_worked.max() is some(last) {
+      expect days_between(last, transfer.leaves) == 1
+    } else if arrived is some(date) {
+      expect days_between(date, transfer.leaves) <= 1
+    } else {
+      expect transfer.leaves == problem.start
+    }
+  }
+}
+
+test "no mold stands idle at a factory that it has finished with" (seed: u64) {
+  for problem in [
+    tiny_problem(seed),
+    busy_problem(seed),
+    crowded_problem(seed),
+    touring_problem(seed),
+  ] {
+    expect_no_mold_waits_to_leave(problem)
+    expect_no_mold_waits_to_leave(relaxed(problem))
+  }
+
+  expect_no_mold_waits_to_leave(odd_problem(seed))
 }

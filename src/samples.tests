@@ -1,6 +1,6 @@
 // Short ways for tests to write a problem. Days are counted from the start, which is day 0.
 import random
-import time { Date }
+import time { Date, days_between }
 import ./problem { Count, Factory, Mold, Order, PositiveCount, Problem, TransferTime }
 
 pub fn day(number: Int) -> Date {
@@ -61,6 +61,17 @@ pub fn varied(take problem: Problem, seed: u64) -> Problem {
     }
   }
 
+  problem.orders.sort_by(each => (each.priority, each.ship_date))
+  problem
+}
+
+// The problem with time to spare: every other order has five times as long, and no factory closes.
+pub fn relaxed(take problem: Problem) -> Problem {
+  for at in 0..problem.orders.size by 2 {
+    problem.orders[at].ship_date = day(5 * days_between(day(0), problem.orders[at].ship_date))
+  }
+
+  for edit factory in problem.factories { factory.closed.clear() }
   problem.orders.sort_by(each => (each.priority, each.ship_date))
   problem
 }

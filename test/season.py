@@ -70,6 +70,7 @@ def replay(problem, plan):
     transit = {frozenset(time["between"]): time["days"] for time in problem["transfer_times"]}
     to_make = [run["pairs"] for run in plan["production"]]
     made = Counter()
+    leaves_by = {mold["id"]: 0 for mold in problem["molds"]}
 
     for number in range(DAYS):
         today = day(number)
@@ -77,8 +78,10 @@ def replay(problem, plan):
             if transfer["leaves"] == today:
                 factory, arrived = places[transfer["mold"]]
                 assert factory == transfer["from"] and arrived <= today, transfer
-                arrives = day(number + transit[frozenset([factory, transfer["to"]])])
-                places[transfer["mold"]] = (transfer["to"], arrives)
+                assert number <= leaves_by[transfer["mold"]], ("stood idle", transfer)
+                arrives = number + transit[frozenset([factory, transfer["to"]])]
+                places[transfer["mold"]] = (transfer["to"], day(arrives))
+                leaves_by[transfer["mold"]] = arrives + 1
 
         busy = {}
         for at, run in enumerate(plan["production"]):
@@ -88,6 +91,7 @@ def replay(problem, plan):
                 assert factory == order["factory"] and arrived <= today < order["ship_date"], run
                 assert run["mold"] not in busy, run
                 busy[run["mold"]] = factory
+                leaves_by[run["mold"]] = number + 1
                 pairs = min(to_make[at], problem["pairs_per_day"][size])
                 to_make[at] -= pairs
                 made[order["id"], size] += pairs
