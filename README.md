@@ -22,8 +22,8 @@ makes on which days. Part of it:
 
     Transfers
     Mold  Size  From        To         Leaves      Arrives
+    38-a  38    Bình Dương  Đồng Nai   2027-03-06  2027-03-07
     42-a  42    Đồng Nai    Hải Phòng  2027-03-07  2027-03-11
-    38-a  38    Bình Dương  Đồng Nai   2027-03-09  2027-03-10
 
 The command exits with 1 for a mistake in the problem, 2 for a wrong option or a file that can't be
 read, and 3 if output was lost. 200 orders over 180 days, with 36 molds, usually take 10 to 40

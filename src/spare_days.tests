@@ -135,6 +135,19 @@ test "molds aren't blamed when one has a spare day, and only lacks a press" {
   expect last.limit == Limit { cause: :presses, sizes: ["39"] }
 }
 
+// Until the molds are sent on early, the second order has 5 cartons.
+fn with_days_to_free() -> Problem {
+  problem = sample(
+    [("38", "B"), ("39", "A")],
+    [order(1, "B", 11, 3, both_sizes), order(2, "C", 16, 6, both_sizes)],
+  )
+  equipped(problem, [2, 2, 1], [0, 1, 3], 6)
+}
+
+test "the days that are freed by sending molds on early fill another carton" {
+  expect cartons_of(with_days_to_free()) == [3, 6]
+}
+
 // What follows reads a finished plan a day at a time, and calls nothing of the search's.
 
 fn days_to_go(problem: Problem, from: Str, to: Str) -> Int {

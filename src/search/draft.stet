@@ -1,9 +1,11 @@
 // Builds up an allocation, one order at a time.
 import ./allocation { Allocation }
+import ./dispatch { sent_when_free }
 import ./group { Group }
 import ./itinerary { fleet_at_home }
-import ./loans { LoanSearch }
+import ./loans { LoanSearch, with_another_carton }
 import ./pruning { without_needless_transfers }
+import ./transfers { fleet_to_meet }
 
 // The orders served so far are settled before the next is looked at, so what they get can't suffer
 // from the orders after them.
@@ -11,6 +13,7 @@ pub fn allocate(group: Group) -> Allocation {
   queue = group.serving_order()
   var draft = Draft(group)
   for position in 0..queue.size { draft.add_last(group, queue[..position + 1]) }
+  draft.hasten(group, queue)
   draft.allocation
 }
 
@@ -41,4 +44,39 @@ fn Draft.add_last(edit self, group: Group, served: [Int]) {
     @allocation.settle(group, served)
     @loans = LoanSearch()
   }
+}
+
+// Sends every mold on when it's free. Runs then move up, which frees other molds, and may leave
+// days for more cartons. It ends, since each round gives an order more without taking from a higher
+// one, or else keeps all the cartons with fewer transfers or earlier ones.
+fn Draft.hasten(edit self, group: Group, served: [Int]) {
+  loop {
+    var fleet = sent_when_free(group, @allocation.fleet, @loans.schedule(group, @allocation))
+    if fleet == @allocation.fleet and @loans.jobs_tried == 0 {
+      fleet = without_needless_transfers(group, fleet, @allocation.demand)
+    }
+
+    if fleet != @allocation.fleet {
+      @allocation.fleet = fleet
+    } else {
+      @allocation = @improved(group, served) else return
+      @allocation.settle(group, served)
+    }
+
+    @loans = LoanSearch()
+  }
+}
+
+// An allocation in which transfers or loans give a job another carton, at no cost to a higher one.
+// There seldom is one, and asking costs much less than settling.
+fn Draft.improved(edit self, group: Group, served: [Int]) -> Allocation? {
+  for position in @loans.jobs_tried..served.size {
+    at = served[position]
+    if @allocation.cartons[at] == group.jobs[at].cartons { continue }
+    var wanted = with_another_carton(group, @allocation, served[..position + 1], at)
+    wanted.fleet = fleet_to_meet(group, wanted.fleet, wanted.demand) else continue
+    return wanted
+  }
+
+  @loans.improve(group, @allocation, served)
 }

@@ -14,9 +14,15 @@ import ./transfers { has_enough_press_days, with_enough_molds }
 
 // What's known of one allocation: how many jobs have been tried, and its schedule, which is costly
 // and so is only worked out when a job needs it. Start a new search when the allocation changes.
-pub type LoanSearch { jobs_tried: Int = 0, batches: List<Batch>? = none }
+pub type LoanSearch { pub readonly jobs_tried: Int = 0, batches: List<Batch>? = none }
 
 pub fn LoanSearch.new() -> LoanSearch { LoanSearch {} }
+
+pub fn LoanSearch.schedule(edit self, group: Group, allocation: Allocation) -> List<Batch> {
+  batches = @batches else schedule(group, allocation)
+  @batches = batches
+  batches
+}
 
 // An allocation in which one of the jobs served has another carton, at no cost to a higher one.
 // It's the highest job that spare days can help, and the result is none if there isn't one.
@@ -30,8 +36,7 @@ pub fn LoanSearch.improve(
     at = served[position]
     if not could_use_a_loan(group, allocation, at) { continue }
 
-    batches = @batches else schedule(group, allocation)
-    @batches = batches
+    batches = @schedule(group, allocation)
     var schedules = List<List<Batch>>()
     for jobs in jobs_to_keep(served, position) {
       var improved = with_another_carton(group, allocation, jobs, at)
@@ -61,7 +66,12 @@ pub fn LoanSearch.improve(
 }
 
 // What's promised to `jobs`, with one more carton for the job `at`. No mold has moved for it yet.
-fn with_another_carton(group: Group, allocation: Allocation, jobs: [Int], at: Int) -> Allocation {
+pub fn with_another_carton(
+  group: Group,
+  allocation: Allocation,
+  jobs: [Int],
+  at: Int,
+) -> Allocation {
   var wanted = Allocation(group, allocation.fleet)
   for each in jobs {
     wanted.promise(group, each, allocation.cartons[each] + Int(each == at))
