@@ -148,6 +148,12 @@ test "the days that are freed by sending molds on early fill another carton" {
   expect cartons_of(with_days_to_free()) == [3, 6]
 }
 
+test "a lower order doesn't take the days that would have been freed for a higher one" {
+  var problem = with_days_to_free()
+  problem.orders.push(order(3, "B", 8, 2, [("39", 6)]))
+  expect cartons_of(problem)[..2] == [3, 6]
+}
+
 // What follows reads a finished plan a day at a time, and calls nothing of the search's.
 
 fn days_to_go(problem: Problem, from: Str, to: Str) -> Int {
