@@ -177,11 +177,23 @@ test "a near mold goes to an urgent order, while a far one takes its place" {
   expect cartons_of(problem) == [12, 4]
 }
 
+fn expect_no_harm_from_lower_orders(take problem: Problem) {
+  var with_lower = cartons_of(problem)
+  while problem.orders.pop() is not none {
+    without = cartons_of(problem)
+    expect with_lower[..without.size] >= without
+    with_lower = without
+  }
+}
+
 test "adding orders of lower priority never leaves the higher ones worse off" (seed: u64) {
-  var problem = busy_problem(seed)
-  with_all = cartons_of(problem)
-  problem.orders.truncate(problem.orders.size / 2)
-  expect with_all[..problem.orders.size] >= cartons_of(problem)
+  expect_no_harm_from_lower_orders(
+    each(busy_problem(seed), crowded_problem(seed), touring_problem(seed))
+  )
+}
+
+test "added orders do no harm in a rare problem where sending molds on early gains cartons" {
+  expect_no_harm_from_lower_orders(crowded_problem(393_226))
 }
 
 test "a lower order's ship date costs a higher order nothing" {
