@@ -9,12 +9,30 @@ import ./transfers { fleet_to_meet }
 
 // The orders served so far are settled before the next is looked at, so what they get can't suffer
 // from the orders after them.
+//
+// That takes two drafts. Sending molds on early can gain cartons, which have to be promised before
+// a lower order takes their days. But a search that carries on from there takes another path, which
+// can end worse. So the patient draft lets its molds wait, and the prompt one takes it over
+// whenever it's ahead.
 pub fn allocate(group: Group) -> Allocation {
   queue = group.serving_order()
-  var draft = Draft(group)
-  for position in 0..queue.size { draft.add_last(group, queue[..position + 1]) }
-  draft.hasten(group, queue)
-  draft.allocation
+  var patient = Draft(group), prompt = Draft(group)
+  for position, at in queue {
+    served = queue[..position + 1]
+    patient.add_last(group, served)
+    if patient.cartons_of(served) > prompt.cartons_of(served) {
+      prompt = copy patient
+    } else {
+      prompt.serve(group, at)
+    }
+
+    // While every order is full there's no carton to gain, so the molds can be sent on later.
+    if served.size == queue.size or served.any(each => prompt.is_short(group, each)) {
+      prompt.hasten(group, served)
+    }
+  }
+
+  prompt.allocation
 }
 
 // An allocation for the jobs served so far, and what's known of its spare days.
@@ -24,14 +42,24 @@ fn Draft.new(group: Group) -> Draft {
   Draft { allocation: Allocation(group, fleet_at_home(group)), loans: LoanSearch() }
 }
 
-// Serves the last of these jobs, and settles them all.
-fn Draft.add_last(edit self, group: Group, served: [Int]) {
-  at = served[served.size - 1]
-  fleet_before = copy @allocation.fleet
+fn Draft.cartons_of(self, jobs: [Int]) -> List<Int> { jobs.map(at => @allocation.cartons[at]) }
+
+fn Draft.is_short(self, group: Group, at: Int) -> Bool {
+  @allocation.cartons[at] < group.jobs[at].cartons
+}
+
+fn Draft.serve(edit self, group: Group, at: Int) {
   @allocation.serve(group, at)
 
   // An order that gets nothing changes nothing for those before it.
   if @allocation.cartons[at] > 0 { @loans = LoanSearch() }
+}
+
+// Serves the last of these jobs, and settles them all.
+fn Draft.add_last(edit self, group: Group, served: [Int]) {
+  at = served[served.size - 1]
+  fleet_before = copy @allocation.fleet
+  @serve(group, at)
   if @allocation.fleet != fleet_before {
     @allocation.fleet = without_needless_transfers(group, @allocation.fleet, @allocation.demand)
     @allocation.settle(group, served)
@@ -72,7 +100,7 @@ fn Draft.hasten(edit self, group: Group, served: [Int]) {
 fn Draft.improved(edit self, group: Group, served: [Int]) -> Allocation? {
   for position in @loans.jobs_tried..served.size {
     at = served[position]
-    if @allocation.cartons[at] == group.jobs[at].cartons { continue }
+    if not @is_short(group, at) { continue }
     var wanted = with_another_carton(group, @allocation, served[..position + 1], at)
     wanted.fleet = fleet_to_meet(group, wanted.fleet, wanted.demand) else continue
     return wanted
