@@ -95,6 +95,15 @@ test "a mold leaves though it then has to wait for a press" {
   expect diary(plan, "m0") == "works 3/1-3/3, leaves 3/4, arrives 3/5, works 3/11-3/12"
 }
 
+test "a mold that's due to leave takes the first press that comes free" {
+  var problem = sample(
+    [("38", "A"), ("39", "A"), ("40", "A")],
+    [order(1, "A", 60, 10, [("38", 2), ("39", 20), ("40", 3)]), order(2, "B", 90, 2, [("40", 10)])],
+  )
+  problem.factories[0].presses = 2
+  expect diary(make_plan(problem), "m2") == "works 3/3-3/5, leaves 3/6, arrives 3/8, works 3/8-3/9"
+}
+
 test "a mold isn't free while it has work for a lower order" {
   plan = make_plan(with_one_mold([("C", 4, 30, 30), ("A", 3, 11, 150)]))
   expect cartons_in(plan) == [30, 100] and lacks_size_42(plan, 1)
