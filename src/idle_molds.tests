@@ -165,3 +165,37 @@ test "no mold stands idle at a factory that it has finished with" (seed: u64) {
 
   expect_no_mold_waits_to_leave(odd_problem(seed))
 }
+
+fn expect_no_run_could_move_up(problem: Problem) {
+  plan = make_plan(problem)
+  for run in plan.production {
+    factory = problem.factories.first_where(each => each.name == run.factory) else panic("listed")
+    came =
+      plan.transfers.last_where(each => each.mold == run.mold and each.arrives <= run.first_day)
+    arrived = came?.arrives else day(0)
+    for number in days_between(day(0), arrived)..days_between(day(0), run.first_day) {
+      working = plan.production.filter(each => {
+        each.factory == run.factory and each.first_day <= day(number) <= each.last_day
+      })
+
+      expect factory.closed.has(day(number))
+        or working.size == factory.presses
+        or working.any(each => each.mold == run.mold)
+    }
+  }
+}
+
+// Every order is made at A, on two presses.
+fn queued_at_one_factory(take problem: Problem) -> Problem {
+  problem.factories[0].presses = 2
+  for edit each in problem.orders { each.factory = "A" }
+  problem
+}
+
+test "no mold with work to do stands idle while a press is free" (seed: u64) {
+  for problem in [busy_problem(seed), crowded_problem(seed), touring_problem(seed)] {
+    expect_no_run_could_move_up(problem)
+    expect_no_run_could_move_up(relaxed(problem))
+    expect_no_run_could_move_up(queued_at_one_factory(relaxed(problem)))
+  }
+}
