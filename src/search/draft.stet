@@ -2,7 +2,7 @@
 import ./allocation { Allocation }
 import ./dispatch { sent_when_free }
 import ./group { Group }
-import ./itinerary { fleet_at_home }
+import ./itinerary { Fleet, fleet_at_home }
 import ./loans { LoanSearch, with_another_carton }
 import ./pruning { without_needless_transfers }
 import ./transfers { fleet_to_meet }
@@ -12,8 +12,9 @@ import ./transfers { fleet_to_meet }
 //
 // That takes two drafts. Sending molds on early can gain cartons, which have to be promised before
 // a lower order takes their days. But a search that carries on from there takes another path, which
-// can end worse. So the patient draft lets its molds wait, and the prompt one takes it over
-// whenever it's ahead.
+// can end worse. So the patient draft lets its molds wait, and packs its presses loosely. The
+// prompt one becomes the plan, and starts again from the patient one whenever that has more by
+// priority.
 pub fn allocate(group: Group) -> Allocation {
   queue = group.serving_order()
   var patient = Draft(group), prompt = Draft(group)
@@ -39,7 +40,7 @@ pub fn allocate(group: Group) -> Allocation {
 type Draft { allocation: Allocation, loans: LoanSearch }
 
 fn Draft.new(group: Group) -> Draft {
-  Draft { allocation: Allocation(group, fleet_at_home(group)), loans: LoanSearch() }
+  Draft { allocation: Allocation(group, fleet_at_home(group)), loans: LoanSearch(:loose) }
 }
 
 fn Draft.cartons_of(self, jobs: [Int]) -> List<Int> { jobs.map(at => @allocation.cartons[at]) }
@@ -52,7 +53,7 @@ fn Draft.serve(edit self, group: Group, at: Int) {
   @allocation.serve(group, at)
 
   // An order that gets nothing changes nothing for those before it.
-  if @allocation.cartons[at] > 0 { @loans = LoanSearch() }
+  if @allocation.cartons[at] > 0 { @loans = LoanSearch(@loans.packing) }
 }
 
 // Serves the last of these jobs, and settles them all.
@@ -70,7 +71,7 @@ fn Draft.add_last(edit self, group: Group, served: [Int]) {
   while @loans.improve(group, @allocation, served) is some(improved) {
     @allocation = improved
     @allocation.settle(group, served)
-    @loans = LoanSearch()
+    @loans = LoanSearch(:loose)
   }
 }
 
@@ -78,8 +79,16 @@ fn Draft.add_last(edit self, group: Group, served: [Int]) {
 // days for more cartons. It ends, since each round gives an order more without taking from a higher
 // one, or else keeps all the cartons with fewer transfers or earlier ones.
 fn Draft.hasten(edit self, group: Group, served: [Int]) {
+  // The patient draft's schedule has usually been worked out already, so using it saves a round.
+  if @loans.packing is :loose {
+    @allocation.fleet = @fleet_sent_when_free(group)
+    @loans = LoanSearch(:tight)
+  }
+
   loop {
-    var fleet = sent_when_free(group, @allocation.fleet, @loans.schedule(group, @allocation))
+    // Pruning is costly, so it waits until no mold can leave sooner. If jobs have been tried for
+    // loans, this fleet has been pruned before.
+    var fleet = @fleet_sent_when_free(group)
     if fleet == @allocation.fleet and @loans.jobs_tried == 0 {
       fleet = without_needless_transfers(group, fleet, @allocation.demand)
     }
@@ -91,8 +100,12 @@ fn Draft.hasten(edit self, group: Group, served: [Int]) {
       @allocation.settle(group, served)
     }
 
-    @loans = LoanSearch()
+    @loans = LoanSearch(:tight)
   }
+}
+
+fn Draft.fleet_sent_when_free(edit self, group: Group) -> Fleet {
+  sent_when_free(group, @allocation.fleet, @loans.schedule(group, @allocation))
 }
 
 // An allocation in which transfers or loans give a job another carton, at no cost to a higher one.

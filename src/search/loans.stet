@@ -8,18 +8,22 @@ import ./capacity { Workload }
 import ./demand { Demand }
 import ./group { Group, Job, Line, Span }
 import ./itinerary { Fleet, Itinerary }
-import ./schedule { Batch, batches_for, schedule }
+import ./schedule { Batch, Packing, batches_for, schedule }
 import ./shortage { lack_of_molds }
 import ./transfers { has_enough_press_days, with_enough_molds }
 
 // What's known of one allocation: how many jobs have been tried, and its schedule, which is costly
 // and so is only worked out when a job needs it. Start a new search when the allocation changes.
-pub type LoanSearch { pub readonly jobs_tried: Int = 0, batches: List<Batch>? = none }
+pub type LoanSearch {
+  pub readonly packing: Packing,
+  pub readonly jobs_tried: Int = 0,
+  batches: List<Batch>? = none,
+}
 
-pub fn LoanSearch.new() -> LoanSearch { LoanSearch {} }
+pub fn LoanSearch.new(packing: Packing) -> LoanSearch { LoanSearch { packing } }
 
 pub fn LoanSearch.schedule(edit self, group: Group, allocation: Allocation) -> List<Batch> {
-  batches = @batches else schedule(group, allocation)
+  batches = @batches else schedule(group, allocation, @packing)
   @batches = batches
   batches
 }

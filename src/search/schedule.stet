@@ -10,11 +10,14 @@ data Booking { size: Int, mold: Int, span: Span }
 // The part of a booking that goes to one job.
 pub data Batch { job: Int, factory: Int, size: Int, mold: Int, span: Span, pairs: Int }
 
+// With loose packing, a mold may wait for one press while another is free. A plan's is tight.
+pub type Packing = loose | tight
+
 // The batches that fill the allocation's cartons, by their first day.
-pub fn schedule(group: Group, allocation: Allocation) -> List<Batch> {
+pub fn schedule(group: Group, allocation: Allocation, packing: Packing = :tight) -> List<Batch> {
   var batches = List<Batch>()
   for factory in 0..group.sites.size {
-    bookings = book_presses(group, allocation, factory)
+    bookings = book_presses(group, allocation, factory, packing)
     for size in 0..group.sizes.size {
       var free = Deque<Booking>()
       for booking in bookings {
@@ -34,7 +37,12 @@ pub fn batches_for(batches: [Batch], jobs: [Int]) -> List<Batch> {
 }
 
 // The bookings of each period in turn.
-fn book_presses(group: Group, allocation: Allocation, factory: Int) -> List<Booking> {
+fn book_presses(
+  group: Group,
+  allocation: Allocation,
+  factory: Int,
+  packing: Packing,
+) -> List<Booking> {
   workload = Workload(group, allocation.fleet, allocation.demand, factory)
   var bookings = List<Booking>()
   for at, mold_days_by_size in workload.earliest_schedule() {
@@ -45,6 +53,7 @@ fn book_presses(group: Group, allocation: Allocation, factory: Int) -> List<Book
       spare_days: group.sites[factory].presses * period.days() - mold_days_by_size.sum(),
     }
 
+    first = bookings.size
     for size, mold_days in mold_days_by_size {
       var left = mold_days
       for mold, itinerary in allocation.fleet[size] {
@@ -54,9 +63,30 @@ fn book_presses(group: Group, allocation: Allocation, factory: Int) -> List<Book
         left -= days
       }
     }
+
+    if packing is :tight {
+      move_up(edit bookings[first..], period, group.sites[factory].presses)
+    }
   }
 
   bookings
+}
+
+// Gives each of a period's bookings the first press that's free once its mold is. They're taken in
+// the order that they start, so none ends later than it did.
+fn move_up(edit bookings: [Booking], period: Span, presses: Int) {
+  var press_free = List.filled(min(presses, bookings.size), period.from)
+  var mold_free = Map<(Int, Int), Day>()
+  for at in List
+      .filled_by(bookings.size, each => each)
+      .sorted_by(each => bookings[each].span.from) {
+    edit booking = bookings[at]
+    ready = mold_free.get((booking.size, booking.mold)) else period.from
+    press = press_free.find_min_by(day => (day < ready, day)) else panic("a booking has a press")
+    booking.span = Span { from: press_free[press], until: press_free[press] + booking.span.days() }
+    press_free[press] = booking.span.until
+    mold_free[(booking.size, booking.mold)] = booking.span.until
+  }
 }
 
 // Fills a factory's presses for one period, one press after another.
