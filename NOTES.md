@@ -37,12 +37,11 @@ None.
   carton just so that another order finishes sooner.
 - Sending molds on early can change the promises, but only for the better: taking orders by
   priority, the first whose cartons differ gets more.
-- `find_breach` passes a plan in which a planner has held a mold back by hand.
 - A mold stays where it last worked. It isn't sent home at the end.
 - Changing the mold in a press, or the order on a mold, takes no time.
 - Work is put as early as the transfers allow, so when a mold arrives sooner, its runs and its later
   transfers move up. A mold may change presses from one day to the next.
-- Better plans outrank speed. A minute and a half is acceptable for the hardest season of 200 orders.
+- Better plans outrank speed. The hardest season of 200 orders may take a minute and a half.
 - A field that isn't known is refused, since it may be a misspelling.
 - A problem is refused if its molds times its days come to more than 4 billion.
 - Names and sizes are compared exactly as they're written, so "8" and "8.0" are two sizes.

@@ -70,8 +70,8 @@ fn print_promises(problem_json: Str) {
 }
 ```
 
-`find_breach` checks a plan, such as one that was changed by hand. It doesn't check the problem, so
-if that has changed too, call `problem.validate()` first.
+`find_breach` checks a plan, such as one that was changed by hand. Holding a mold back isn't a
+breach. It doesn't check the problem, so if that has changed too, call `problem.validate()` first.
 
 ## How good a plan is
 Priority is strict: one more carton for an order outweighs any number for the orders below it. Given
@@ -85,17 +85,23 @@ A mold is spare for an order on a day when:
 - it has time to get there directly from its run before (or from where it starts), and on directly
   to its next run, if any.
 
+**A mold is sent on as soon as it's free,** which is the day after its last run at that factory. With
+no run there, it leaves on the start date, or the day after it arrives. Its runs at the next factory
+move up, and so do the transfers after them. No mold waits for a run where it is while the factory
+is open and has a free press. But work isn't always split between two molds of one size, so one may
+stand idle while the other does it all.
+
 Beyond that, the transfers come from a search that **can miss a better plan**:
 - It can miss cartons that need both new transfers and a change to the runs of that order or a
   higher one, such as a run on other days or on another mold.
 - It doesn't look for a route by way of the third factory, even where that's quicker.
 - **Adding a mold or a press can give a worse plan,** in which the first order that differs gets
-  fewer cartons, since the search then takes another path. In 100 generated seasons of 40 orders,
-  one more mold did that in 2, and one more press in 1. The earlier plan is still possible then,
-  so keep the better of the two.
+  fewer cartons, since the search then takes another path. In generated seasons of 40 orders, one
+  more mold or press did that in at most 2 of 100. The earlier plan is still possible then, so keep
+  the better of the two.
 - **Adding lower orders can change what higher ones get.** A new transfer may let one of them have
-  more, at the cost of those below it. Adding the last 10 orders of those seasons cut a higher
-  order's cartons that way in 3 of the 100.
+  more, at the cost of those below it. Adding the last 10 orders of such seasons cut a higher
+  order's cartons that way in 3 or 4 of 100.
 - No mold makes a stay that it could simply skip. Nor does one come to a factory and another of its
   size leave, where a single transfer or none would do. But there may be a plan with fewer transfers
   in which others change their routes or days.
@@ -139,6 +145,8 @@ ones against a model that tries every plan, and ones of up to ten orders by coun
   lose cartons.
 - So would one if a transfer were dropped, or if one into a factory and one out of it were made a
   single transfer, whichever molds of that size made the rest.
+- Every mold leaves as soon as it's free, and no run could start sooner on a free press. Taken by
+  priority, orders are never worse off than if molds were left to wait.
 - Spare mold days can't fill another carton, with or without the lower orders' runs.
 - A limit has the right cause and sizes. Molds aren't named if their idle days would be enough, were
   presses free, and presses aren't if every factory has one for every mold. That no scarce size is
@@ -147,8 +155,8 @@ ones against a model that tries every plan, and ones of up to ten orders by coun
 - The search passes the audit, even with the largest counts and the furthest dates.
 
 Reading the JSON and printing the plan are tested on examples. test/package.sh uses the library from
-another project. test/season.py replays a plan of 200 orders, and checks its cartons and spare days.
-test/scarce_presses.sh does the same for 100 orders whose molds wait for presses.
+another project. test/season.py replays a plan of 200 orders, and checks its cartons, its spare days
+and when its molds leave. test/scarce_presses.sh does that for 100 orders with too few presses.
 slow/scarce_presses.sh has 200 such orders, and has to be run by hand.
 
 NOTES.md has the choices that were made where the spec is silent.
