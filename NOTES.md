@@ -5,9 +5,9 @@ None.
 
 ## Rules that must always hold
 1. A mold is in one place at a time, and makes nothing in transit.
-2. A carton counts only when every size in its assortment is there in whole pairs, made at the
-   order's factory before the ship date.
-3. No pair is promised to two orders.
+2. A carton counts only when every size in its assortment is there in whole pairs. Those are the
+   order's `made` pairs, and those planned at its factory before the ship date.
+3. Every pair, made or planned, counts once, for one order.
 4. No mold makes more than its daily output, and no factory runs more molds than it has presses, or
    any on a day when it's closed.
 5. An order never goes short because mold days went to an order of lower priority.
@@ -15,12 +15,18 @@ None.
    one. So it makes no stay that it could skip, by leaving on any day, at no cost in cartons. Nor
    do two molds of one size trade places, or make two transfers where one would do.
 7. An order that goes short is told what limits it. That's never presses if every factory has one
-   for every mold.
+   for every mold, and never a size whose made pairs cover the next carton.
 8. No short order could get another full carton from spare mold days alone, with every planned run
    left as it is. README.md says when a mold is spare.
 9. A mold that's to be transferred leaves on the day after its last run of that stay. With no run,
-   it leaves its first stay on the start date, and a later one by the day after it arrives. That
-   holds even if either factory is closed, or the mold then has to wait for a press.
+   it leaves its first stay on the start date or once it's ready, and a later one by the day after
+   it arrives. That holds even if either factory is closed, or the mold then has to wait for a press.
+10. No mold works or leaves before it's ready.
+11. By priority, a plan is no worse than the best that exactly its planned transfers allow, nor than
+    the plan without them. Its transfers still keep all the rules above.
+12. Advancing to any date and planning again, with nothing edited, never gives a worse plan by
+    priority.
+13. What advancing prints is always accepted as a problem.
 
 ## Other rules
 - Priority outranks the group's total, so a transfer for a high order can lower that total.
@@ -28,11 +34,13 @@ None.
 - A mold day goes to one order. What's left of an order's last mold day in a size goes unused.
 - An order isn't worked on its ship date.
 - Between orders of equal priority, the earlier ship date goes first, and then the one listed first.
-- An order may ship in part. It gets only the pairs that go into its full cartons.
-- An order whose ship date is on or before the start gets no cartons. It isn't an error.
+- An order may ship in part. The plan makes only the pairs that its full cartons still lack.
+- An order whose ship date is on or before the start gets just the cartons that its made pairs fill.
+  It isn't an error.
 - A transfer takes calendar days, including days when a factory is closed. It goes directly, and
   takes as long in each direction. A transfer of 0 days happens overnight.
-- No route by way of the third factory is looked for. The planner lists the quickest time.
+- No route by way of the third factory is looked for. The planner lists the quickest time, or plans
+  both transfers.
 - A mold isn't free while it has work to do where it is, even for a lower order. Nobody gives up a
   carton just so that another order finishes sooner.
 - Sending molds on early can change the promises, but only for the better: taking orders by
