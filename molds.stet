@@ -19,6 +19,7 @@ pub type Assortment = problems.Assortment
 pub type Name = problems.Name
 pub type Count = problems.Count
 pub type PositiveCount = problems.PositiveCount
+pub type Pairs = problems.Pairs
 
 // What the planner gets back.
 pub type Plan = plans.Plan

@@ -14,7 +14,7 @@ pub table Breach      | message: Str {
   beyond_presses      | "a factory runs more molds than it has presses, or runs one while closed"
   carton_not_full     | "the cartons promised aren't the full cartons that are made in time"
   misplaced_run       | "a run isn't at its order's factory, or doesn't end before the ship date"
-  wrong_limit         | "a short order names none of its sizes as its limit, or a full one has a limit"
+  wrong_limit         | "a short order's limit isn't in sizes that it lacks, or a full one has a limit"
 }
 
 // Returns none if the plan can be carried out, and delivers what it promises.
@@ -211,14 +211,18 @@ fn promise_is_kept(order: Order, outcome: Outcome, runs: [Run]) -> Bool {
     and outcome.full_cartons == full_cartons(order, runs)
 }
 
-// The cartons of this order that the runs fill. The scarcest size decides.
+// The cartons of this order that its made pairs and the runs fill. The scarcest size decides.
 fn full_cartons(order: Order, runs: [Run]) -> Int {
   claim rules.can_fill(order, result, runs)
   claim not rules.can_fill(order, result + 1, runs)
 
   var cartons: Int = order.cartons
   for size, pairs_per_carton in order.assortment {
-    cartons = min(cartons, pairs_in_time(order, size, runs).floor_div(pairs_per_carton))
+    // A surplus may be as large as an Int, so the two are added up only if they fall short.
+    (made, planned) = (order.pairs_made(size), pairs_in_time(order, size, runs))
+    if made < cartons * pairs_per_carton - planned {
+      cartons = (made + planned).floor_div(pairs_per_carton)
+    }
   }
 
   cartons
@@ -248,7 +252,8 @@ fn limit_fits(order: Order, outcome: Outcome) -> Bool {
   claim result == rules.is_told_its_limit(order, outcome)
 
   limit = outcome.limit else return outcome.full_cartons == order.cartons
-  outcome.full_cartons < order.cartons
-    and not limit.sizes.is_empty()
-    and limit.sizes.all(size => order.assortment.has(size))
+  outcome.full_cartons < order.cartons and not limit.sizes.is_empty() and limit.sizes.all(size => {
+    order.assortment.get(size) is some(pairs_per_carton)
+      and order.pairs_made(size) / pairs_per_carton <= outcome.full_cartons
+  })
 }

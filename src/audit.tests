@@ -159,3 +159,30 @@ test "a short order, and no other, names some of its own sizes as its limit" {
   expect breach_with_limit(3, ["39"]) == :wrong_limit
   expect breach_with_limit(2, ["38"]) == :wrong_limit
 }
+
+test "made pairs count, and only for their own order" {
+  (owner, made, expected) = each<(Int, Int, Breach?)>(
+    (1, 3, none),
+    (1, Int.max_value(), none),
+    (1, 2, :carton_not_full),
+    (0, 3, :carton_not_full),
+  )
+  breach = breach_after((problem, plan) => {
+    plan.production[1].pairs = 17
+    problem.orders[owner].made["38"] = made
+  })
+
+  expect breach == expected
+}
+
+test "a limit doesn't name a size whose made pairs cover the next carton" {
+  (made, expected) = each<(Int, Breach?)>((9, none), (10, :wrong_limit))
+  breach = breach_after((problem, plan) => {
+    problem.orders[1].cartons = 5
+    problem.orders[1].made["39"] = made
+    plan.orders[1].ordered = 5
+    plan.orders[1].limit = Limit { cause: :molds, sizes: ["38", "39"] }
+  })
+
+  expect breach == expected
+}

@@ -48,6 +48,7 @@ pub spec fn is_consistent(problem: Problem) -> Bool {
     and every order in problem.orders {
       lists_factory(problem, order.factory)
         and every size, _ in order.assortment { problem.pairs_per_day.has(size) }
+        and every size, _ in order.made { order.assortment.has(size) }
         and problem.molds.size * days_between(problem.start, order.ship_date) <= 4_000_000_000
     }
 }

@@ -2,38 +2,12 @@
 import json
 import time { Date, days_between }
 import ./audit { find_breach }
+import ./cases { cartons_in, diary, lacks_size_42, march, march_json, with_one_mold }
 import ./model { tiny_problem }
-import ./plan { Limit, Plan }
 import ./planner { make_plan }
-import ./problem { Count, Mold, Problem }
+import ./problem { Mold, Problem }
 import ./samples {
   busy_problem, crowded_problem, day, odd_problem, order, relaxed, sample, touring_problem,
-}
-
-const march_json: [u8] = embed "../examples/march.json"
-
-fn march(number: Int) -> Date { day(number - 1) }
-
-// What a mold does, as in "works 3/1-3/3, leaves 3/4, arrives 3/5".
-fn diary(plan: Plan, mold: Str) -> Text {
-  var entries = List<(Date, Text)>()
-  for each in plan.transfers.filter(transfer => transfer.mold == mold) {
-    entries.push((each.leaves, "leaves {brief(each.leaves)}, arrives {brief(each.arrives)}"))
-  }
-
-  for each in plan.production.filter(run => run.mold == mold) {
-    entries.push((each.first_day, "works {brief(each.first_day)}-{brief(each.last_day)}"))
-  }
-
-  entries.sorted_by(entry => entry.0).map(entry => entry.1).join(", ")
-}
-
-fn brief(date: Date) -> Text { "{date.month}/{date.day}" }
-
-fn cartons_in(plan: Plan) -> List<Int> { plan.orders.map(outcome => outcome.full_cartons) }
-
-fn lacks_size_42(plan: Plan, at: Int) -> Bool {
-  plan.orders[at].limit == Limit { cause: :molds, sizes: ["42"] }
 }
 
 test "a mold doesn't wait for an order that has months to spare" {
@@ -50,21 +24,6 @@ test "the example keeps its cartons when its molds leave at once" {
   expect cartons_in(plan) == [300, 320, 240, 250] and lacks_size_42(plan, 2)
   expect plan.transfers.map(each => "{each.mold} {each.leaves} {each.arrives}")
     == ["38-a 2027-03-06 2027-03-07", "42-a 2027-03-07 2027-03-11"]
-}
-
-// One mold of size 42 is at A, and fills ten cartons a day. The orders are given by priority, as
-// (factory, month, day, cartons).
-fn with_one_mold(orders: [(Str, Int, Int, Count)]) -> Problem {
-  var problem = sample([("42", "A")], [])
-  problem.pairs_per_day = Map.of_pairs([("41", 120), ("42", 120)])
-  for edit factory in problem.factories { factory.presses = 2 }
-  for at, days in [1, 4, 4] { problem.transfer_times[at].days = days }
-  for at, (factory, month, number, cartons) in orders {
-    problem.orders.push(order(at + 1, factory, 0, cartons, [("42", 12)]))
-    problem.orders[at].ship_date = Date { year: 2027, month, day: number }
-  }
-
-  problem
 }
 
 test "when a mold's runs move up, so does its next transfer" {

@@ -19,7 +19,11 @@ pub fn possible_cartons(problem: Problem, transfers: List<Transfer>?) -> Set<Lis
   var states = Set<State>()
   states.add(State {
     places: problem.molds.map(mold => Place { factory: mold.factory, arrives: 0 }),
-    pairs: problem.orders.map(each => List.filled(each.assortment.size, 0)),
+    pairs: problem.orders.map(each => {
+      each.assortment.map(
+        (size, pairs) => min(Int(each.made.get(size) else 0), each.cartons * pairs)
+      )
+    }),
     working: [],
   })
 

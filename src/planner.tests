@@ -2,7 +2,10 @@ import time { Date, days_between }
 import ./model { best_cartons, plain_tiny_problem, possible_cartons, tiny_problem }
 import ./plan { Run }
 import ./problem { PositiveCount }
-import ./samples { busy_problem, crowded_problem, day, odd_problem, order, sample, touring_problem }
+import ./samples {
+  busy_problem, crowded_problem, day, odd_problem, order, problems_under_way, sample,
+  touring_problem, under_way,
+}
 
 fn cartons_of(problem: Problem) -> List<Int> {
   make_plan(problem).orders.map(outcome => outcome.full_cartons)
@@ -89,6 +92,7 @@ test "the largest quantities and the furthest dates are planned exactly" {
 // The claims on make_plan say nothing of a call that panics.
 test "the search passes the audit at the edges of what's allowed" (seed: u64) {
   expect make_plan(odd_problem(seed)) succeeds
+  expect make_plan(under_way(odd_problem(seed), seed)) succeeds
 }
 
 test "an inconsistent problem is refused" {
@@ -96,7 +100,7 @@ test "an inconsistent problem is refused" {
 }
 
 test "with the plan's transfers, no order could have more except from a higher one" (seed: u64) {
-  problem = tiny_problem(seed)
+  problem = each(tiny_problem(seed), under_way(tiny_problem(seed), seed))
   expect cartons_of(problem) == best_cartons(problem, make_plan(problem).transfers)
 }
 
@@ -190,6 +194,10 @@ test "adding orders of lower priority never leaves the higher ones worse off" (s
   expect_no_harm_from_lower_orders(
     each(busy_problem(seed), crowded_problem(seed), touring_problem(seed))
   )
+}
+
+test "added orders do no harm in mid-season" (seed: u64) {
+  expect_no_harm_from_lower_orders(each(problems_under_way(seed)))
 }
 
 test "added orders do no harm in a rare problem where sending molds on early gains cartons" {

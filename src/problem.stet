@@ -3,7 +3,7 @@ import json { Json }
 import time { Date, days_between }
 import ./consistency { has_its_transfer_times, is_consistent }
 
-// Far above any real order or factory. It keeps every total of pairs within an Int.
+// Far above any real order or factory. It keeps every total of planned pairs within an Int.
 const max_count = 1_000_000
 
 // The search counts mold days in 32 bits. That's a thousand molds for ten thousand years.
@@ -11,6 +11,7 @@ const max_mold_days = 4_000_000_000
 
 pub type Count = Int where 0 <= it <= max_count
 pub type PositiveCount = Int where 1 <= it <= max_count
+pub type Pairs = Int where it >= 0
 pub type Name = Text where not it.is_blank(), "can't be blank"
 
 // The pairs of each size that go in one carton.
@@ -41,9 +42,12 @@ pub data Order {
   ship_date: Date,
   cartons: Count,
   assortment: Assortment,
+  made: Map<Text, Pairs> = Map(),  // What was made before the start, by size.
 }
 
 pub Problem is Json
+
+pub fn Order.pairs_made(self, size: Str) -> Pairs { @made.get(size) else 0 }
 
 pub fn TransferTime.joins(self, a: Str, b: Str) -> Bool {
   (@between.0 == a and @between.1 == b) or (@between.0 == b and @between.1 == a)
@@ -56,6 +60,7 @@ pub type Mistake =
   | repeated_order(Text)
   | unknown_factory(place: Text, factory: Text)
   | unknown_size(place: Text, size: Text)
+  | made_outside_assortment(order: Text, size: Text)
   | transfer_to_itself(Text)
   | missing_transfer_time(Text, Text)
   | repeated_transfer_time(Text, Text)
@@ -69,6 +74,8 @@ pub Mistake is Shown {
       :repeated_order(id) => "order {id} is listed twice"
       :unknown_factory(place, factory) => "{place} names factory {factory}, which isn't listed"
       :unknown_size(place, size) => "{place} has size {size}, which isn't in pairs_per_day"
+      :made_outside_assortment(id, size) =>
+        "order {id} has made size {size}, which isn't in its assortment"
       :transfer_to_itself(name) => "there's a transfer time from {name} to itself"
       :missing_transfer_time(a, b) => "there's no transfer time between {a} and {b}"
       :repeated_transfer_time(a, b) => "there's more than one transfer time between {a} and {b}"
@@ -95,6 +102,9 @@ pub fn Problem.validate(self) fails Mistake {
   for order in @orders {
     @validate_factory("order {order.id}", order.factory)
     for size, _ in order.assortment { @validate_size("order {order.id}", size) }
+    for size, _ in order.made {
+      if not order.assortment.has(size) { fail :made_outside_assortment(order.id, size) }
+    }
 
     if @molds.size * days_between(@start, order.ship_date) > max_mold_days {
       fail :too_many_mold_days(order.id)

@@ -34,6 +34,11 @@ test "whatever is referred to has to be listed" {
     == "order o1 has size 50, which isn't in pairs_per_day"
 }
 
+test "made pairs have to be of the order's own sizes" {
+  expect mistake_after(p => p.orders[0].made["39"] = each(0, 1))
+    == "order o1 has made size 39, which isn't in its assortment"
+}
+
 test "each two factories have exactly one transfer time" {
   expect mistake_after(p => p.transfer_times.truncate(2))
     == "there's no transfer time between B and C"
@@ -52,6 +57,7 @@ test "a value is checked as it's read" {
     (`"cartons":3`, `"cartons":1000001`, "orders[0].cartons"),
     (`"assortment":{"38":10}`, `"assortment":{}`, "orders[0].assortment"),
     (`"assortment":{"38":10}`, `"assortment":{"38":1.5}`, "orders[0].assortment.38"),
+    (`"made":{}`, `"made":{"38":-1}`, "orders[0].made.38"),
     (`"39":10`, `"39":0`, "pairs_per_day.39"),
     (`"Lotus"`, `" "`, "orders[0].customer"),
     (`"2027-03-06"`, `"2027-02-30"`, "orders[0].ship_date"),

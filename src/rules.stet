@@ -117,6 +117,8 @@ pub spec fn fits_the_presses(factory: Factory, runs: [Run]) -> Bool {
   }
 }
 
+pub spec fn already_made(order: Order, size: Str) -> Int { order.made.get(size) else 0 }
+
 pub spec fn pairs_ready(order: Order, size: Str, runs: [Run]) -> Int {
   runs.sum(run => {
     if run.order == order.id
@@ -132,7 +134,7 @@ pub spec fn pairs_ready(order: Order, size: Str, runs: [Run]) -> Int {
 
 pub spec fn can_fill(order: Order, cartons: Int, runs: [Run]) -> Bool {
   cartons <= order.cartons and every size, pairs_per_carton in order.assortment {
-    cartons * pairs_per_carton <= pairs_ready(order, size, runs)
+    cartons * pairs_per_carton <= already_made(order, size) + pairs_ready(order, size, runs)
   }
 }
 
@@ -153,12 +155,16 @@ pub spec fn promises_just_the_full_cartons(problem: Problem, plan: Plan) -> Bool
 }
 
 // An order has a limit just when it's short, and the limit names some of the order's own sizes.
+// It names none whose made pairs cover the next carton.
 pub spec fn is_told_its_limit(order: Order, outcome: Outcome) -> Bool {
   match outcome.limit {
     none => outcome.full_cartons == order.cartons
     some(limit) => outcome.full_cartons < order.cartons
       and limit.sizes.size > 0
-      and every size in limit.sizes { order.assortment.has(size) }
+      and every size in limit.sizes {
+        order.assortment.get(size) is some(pairs_per_carton)
+          and already_made(order, size) < (outcome.full_cartons + 1) * pairs_per_carton
+      }
   }
 }
 

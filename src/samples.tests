@@ -76,6 +76,25 @@ pub fn relaxed(take problem: Problem) -> Problem {
   problem
 }
 
+// The problem as it might stand in mid-season. Some orders have made pairs, perhaps too many.
+pub fn under_way(take problem: Problem, seed: u64) -> Problem {
+  var rng = random.stream(seed, 2)
+  for edit each in problem.orders {
+    for size, pairs in each.assortment {
+      if rng.chance(0.4) { each.made[size] = rng.below((each.cartons + 2) * pairs) }
+    }
+  }
+
+  problem
+}
+
+// One of each kind that's too large for the model, in mid-season.
+pub fn problems_under_way(seed: u64) -> List<Problem> {
+  [busy_problem(seed), crowded_problem(seed), touring_problem(seed)].map(
+    each => under_way(each, seed)
+  )
+}
+
 // A problem that's too large for the model. Its molds and presses are scarce enough that most plans
 // have several transfers and some short orders.
 pub fn busy_problem(seed: u64) -> Problem {

@@ -4,7 +4,10 @@ import ./model { tiny_problem }
 import ./plan { Limit, Run }
 import ./planner { make_plan }
 import ./problem { Count, Mold, Order, PositiveCount, Problem }
-import ./samples { busy_problem, crowded_problem, day, order, plain_crowded_problem, sample }
+import ./samples {
+  busy_problem, crowded_problem, day, order, plain_crowded_problem, problems_under_way, sample,
+}
+import ./supply { mold_days_wanted }
 
 fn cartons_of(problem: Problem) -> List<Int> {
   make_plan(problem).orders.map(outcome => outcome.full_cartons)
@@ -193,8 +196,7 @@ fn open_days(problem: Problem, runs: [Run], short: Order) -> List<OpenDay> {
 // The further mold days that it takes to fill `cartons` in one size. The order may first use what's
 // left of the days that it has.
 fn days_lacking(problem: Problem, runs: [Run], short: Order, size: Str, cartons: Int) -> Int {
-  pairs = cartons * (short.assortment.get(size) else panic("listed"))
-  pairs.ceil_div(problem.pairs_per_day.get(size) else panic("listed"))
+  mold_days_wanted(problem, short, size, cartons)
     - runs
       .filter(run => run.order == short.id and run.size == size)
       .sum(run => days_between(run.first_day, run.last_day) + 1)
@@ -238,6 +240,10 @@ test "spare days can't fill another carton, or make up a size whose molds are bl
   for problem in [tiny_problem(seed), busy_problem(seed), crowded_problem(seed)] {
     expect_no_spare_day_overlooked(problem)
   }
+}
+
+test "no spare day is overlooked in mid-season" (seed: u64) {
+  for problem in problems_under_way(seed) { expect_no_spare_day_overlooked(problem) }
 }
 
 // Few problems depend on a lower order's days, or have a spare mold that lacks only a press.

@@ -5,11 +5,11 @@ import ./model { possible_cartons, tiny_problem }
 import ./plan { Transfer }
 import ./planner { make_plan }
 import ./problem { Factory, Order, Problem }
-import ./samples { busy_problem, crowded_problem, day }
+import ./samples { busy_problem, crowded_problem, day, problems_under_way, under_way }
 
 pub fn mold_days_wanted(problem: Problem, wanted: Order, size: Str, cartons: Int) -> Int {
-  pairs = cartons * (wanted.assortment.get(size) else return 0)
-  pairs.ceil_div(problem.pairs_per_day.get(size) else panic("listed"))
+  pairs = cartons * (wanted.assortment.get(size) else return 0) - (wanted.made.get(size) else 0)
+  max(pairs, 0).ceil_div(problem.pairs_per_day.get(size) else panic("listed"))
 }
 
 // `cartons` is for the first orders, and the rest get none.
@@ -90,7 +90,7 @@ pub fn molds_at(
 }
 
 test "counting days agrees with the model that tries every plan" (seed: u64) {
-  problem = tiny_problem(seed)
+  problem = each(tiny_problem(seed), under_way(tiny_problem(seed), seed))
   transfers = make_plan(problem).transfers
   possible = possible_cartons(problem, transfers)
 
@@ -106,7 +106,7 @@ test "counting days agrees with the model that tries every plan" (seed: u64) {
 }
 
 test "in a busy plan, no order could have another carton except from a higher one" (seed: u64) {
-  for problem in [busy_problem(seed), crowded_problem(seed)] {
+  for problem in [busy_problem(seed), crowded_problem(seed)] + problems_under_way(seed) {
     plan = make_plan(problem)
     promised = plan.orders.map(outcome => outcome.full_cartons)
     expect can_make(problem, plan.transfers, promised)

@@ -32,7 +32,7 @@ pub fn Demand.add(edit self, group: Group, job: Job, cartons: Int) {
 
 // Adds only one size of the job's cartons.
 pub fn Demand.add_line(edit self, group: Group, job: Job, line: Line, cartons: Int) {
-  mold_days = mold_days_for(cartons * line.pairs_per_carton, group.sizes[line.size].pairs_per_day)
+  mold_days = mold_days_for(line.pairs_lacking(cartons), group.sizes[line.size].pairs_per_day)
   if mold_days == 0 { return }
 
   edit needs = @needs[job.factory][line.size]

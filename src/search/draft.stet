@@ -52,8 +52,10 @@ fn Draft.is_short(self, group: Group, at: Int) -> Bool {
 fn Draft.serve(edit self, group: Group, at: Int) {
   @allocation.serve(group, at)
 
-  // An order that gets nothing changes nothing for those before it.
-  if @allocation.cartons[at] > 0 { @loans = LoanSearch(@loans.packing) }
+  // An order that gets no mold days changes nothing for those before it.
+  if group.jobs[at].lines.any(line => line.pairs_lacking(@allocation.cartons[at]) > 0) {
+    @loans = LoanSearch(@loans.packing)
+  }
 }
 
 // Serves the last of these jobs, and settles them all.

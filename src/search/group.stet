@@ -30,7 +30,10 @@ pub data Mold { id: Text, home: Int }
 
 // An order, whose pairs have to be made before the day `due`.
 pub data Job { priority: Int, factory: Int, due: Day, cartons: Int, lines: List<Line> }
-pub data Line { size: Int, pairs_per_carton: Int }
+pub data Line { size: Int, pairs_per_carton: Int, made: Int = 0 }
+
+// The pairs of this size that are still to be made, to fill so many cartons.
+pub fn Line.pairs_lacking(self, cartons: Int) -> Int { max(cartons * @pairs_per_carton - @made, 0) }
 
 // The problem has to be valid.
 pub fn Group.new(problem: Problem) -> Group {
@@ -75,7 +78,7 @@ fn job_of(problem: Problem, sizes: [MoldSet], order: Order) -> Job {
     lines: order.assortment.map((name, pairs_per_carton) => {
       size =
         sizes.find_where(each => each.name == name) else panic("a valid problem lists every size")
-      Line { size, pairs_per_carton }
+      Line { size, pairs_per_carton, made: order.pairs_made(name) }
     }),
   }
 }

@@ -36,11 +36,12 @@ fn limit_of(
   job: Job,
   next: Int,
 ) -> Limit {
+  lacking = job.lines.filter(line => line.pairs_lacking(next) > 0)
   if group.sites[job.factory].open_days_before(job.due) == 0 {
-    return Limit { cause: :working_days, sizes: size_names(group, job.lines) }
+    return Limit { cause: :working_days, sizes: size_names(group, lacking) }
   }
 
-  scarce = job.lines.filter(line => {
+  scarce = lacking.filter(line => {
     var demand = copy promised_before
     demand.add_line(group, job, line, next)
     with_enough_molds(group, fleet[line.size], demand, line.size) is none
@@ -51,10 +52,10 @@ fn limit_of(
     return Limit { cause: :molds, sizes: size_names(group, scarce) }
   }
 
-  waiting = job.lines.filter(line => {
+  waiting = lacking.filter(line => {
     pairs_per_day = group.sizes[line.size].pairs_per_day
-    mold_days_for(next * line.pairs_per_carton, pairs_per_day)
-      > mold_days_for((next - 1) * line.pairs_per_carton, pairs_per_day)
+    mold_days_for(line.pairs_lacking(next), pairs_per_day)
+      > mold_days_for(line.pairs_lacking(next - 1), pairs_per_day)
   })
 
   Limit { cause: :presses, sizes: size_names(group, waiting) }

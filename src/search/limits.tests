@@ -2,8 +2,8 @@ import time { days_between }
 import /src/model { possible_cartons, tiny_problem }
 import /src/plan { Plan }
 import /src/planner { make_plan }
-import /src/problem { Order, PositiveCount, Problem }
-import /src/samples { busy_problem, crowded_problem, day, order, sample }
+import /src/problem { Order, Pairs, PositiveCount, Problem }
+import /src/samples { busy_problem, crowded_problem, day, order, sample, under_way }
 import /src/supply { can_make, mold_days_wanted }
 
 fn limits_in(problem: Problem) -> List<Limit?> { make_plan(problem).orders.map(each => each.limit) }
@@ -56,7 +56,8 @@ fn next_in_one_size(problem: Problem, plan: Plan, at: Int, size: Str) -> Problem
   for earlier, each in problem.orders[..at + 1] {
     pairs = each.assortment.get(size) else continue
     cartons = plan.orders[earlier].full_cartons + Int(earlier == at)
-    alone.orders.push(Order { ..each, cartons, assortment: Map.of_pairs([(size, pairs)]) })
+    made: Map<Text, Pairs> = Map.of_pairs([(size, each.pairs_made(size))])
+    alone.orders.push(Order { ..each, cartons, assortment: Map.of_pairs([(size, pairs)]), made })
   }
 
   alone
@@ -69,7 +70,7 @@ fn has_molds_for_next(problem: Problem, plan: Plan, at: Int, size: Str, may_move
 }
 
 test "a size that's named lacks molds in this plan, and any other could have had them" (seed: u64) {
-  problem = tiny_problem(seed)
+  problem = each(tiny_problem(seed), under_way(tiny_problem(seed), seed))
   plan = make_plan(problem)
   for at, outcome in plan.orders {
     limit = outcome.limit else continue
@@ -100,13 +101,16 @@ fn has_a_working_day(problem: Problem, short: Order) -> Bool {
 }
 
 test "each cause names the sizes that it holds up" (seed: u64) {
-  problem = each(tiny_problem(seed), busy_problem(seed), crowded_problem(seed))
+  fresh = each(tiny_problem(seed), busy_problem(seed), crowded_problem(seed))
+  problem = each(fresh, under_way(fresh, seed))
   plan = make_plan(problem)
   for at, short in problem.orders {
     Limit { cause, sizes } = plan.orders[at].limit else continue
     expect (cause == :working_days) == not has_a_working_day(problem, short)
     match cause {
-      :working_days => expect sizes == short.assortment.keys()
+      :working_days => expect sizes == short.assortment.keys().filter(size => {
+        mold_days_wanted(problem, short, size, plan.orders[at].full_cartons + 1) > 0
+      })
       :presses => expect sizes == sizes_needing_a_day(problem, plan, at)
       :molds => for size in sizes {
         alone = next_in_one_size(problem, plan, at, size)
@@ -117,7 +121,8 @@ test "each cause names the sizes that it holds up" (seed: u64) {
 }
 
 test "presses are never blamed when every factory has one for every mold" (seed: u64) {
-  var problem = each(tiny_problem(seed), busy_problem(seed), crowded_problem(seed))
+  fresh = each(tiny_problem(seed), busy_problem(seed), crowded_problem(seed))
+  var problem = each(fresh, under_way(fresh, seed))
   for edit factory in problem.factories { factory.presses = problem.molds.size }
   expect limits_in(problem).all(limit => limit?.cause != :presses)
 }

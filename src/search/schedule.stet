@@ -126,7 +126,7 @@ fn share_out(
     if group.jobs[at].factory != factory { continue }
     line = group.jobs[at].lines.first_where(each => each.size == size) else continue
 
-    var pairs_left = cartons[at] * line.pairs_per_carton
+    var pairs_left = line.pairs_lacking(cartons[at])
     while pairs_left > 0 {
       booking = free.pop_front() else panic("the presses are booked for the whole demand")
       Span { from, until } = booking.span

@@ -1,0 +1,46 @@
+// Short ways to write the owner's cases, and to read their plans.
+import time { Date }
+import ./plan { Limit, Plan }
+import ./problem { Count, Problem }
+import ./samples { day, order, sample }
+
+pub const march_json: [u8] = embed "../examples/march.json"
+
+pub fn march(number: Int) -> Date { day(number - 1) }
+
+// What a mold does, as in "works 3/1-3/3, leaves 3/4, arrives 3/5".
+pub fn diary(plan: Plan, mold: Str) -> Text {
+  var entries = List<(Date, Text)>()
+  for each in plan.transfers.filter(transfer => transfer.mold == mold) {
+    entries.push((each.leaves, "leaves {brief(each.leaves)}, arrives {brief(each.arrives)}"))
+  }
+
+  for each in plan.production.filter(run => run.mold == mold) {
+    entries.push((each.first_day, "works {brief(each.first_day)}-{brief(each.last_day)}"))
+  }
+
+  entries.sorted_by(entry => entry.0).map(entry => entry.1).join(", ")
+}
+
+fn brief(date: Date) -> Text { "{date.month}/{date.day}" }
+
+pub fn cartons_in(plan: Plan) -> List<Int> { plan.orders.map(outcome => outcome.full_cartons) }
+
+pub fn lacks_size_42(plan: Plan, at: Int) -> Bool {
+  plan.orders[at].limit == Limit { cause: :molds, sizes: ["42"] }
+}
+
+// One mold of size 42 is at A, and fills ten cartons a day. The orders are given by priority, as
+// (factory, month, day, cartons).
+pub fn with_one_mold(orders: [(Str, Int, Int, Count)]) -> Problem {
+  var problem = sample([("42", "A")], [])
+  problem.pairs_per_day = Map.of_pairs([("41", 120), ("42", 120)])
+  for edit factory in problem.factories { factory.presses = 2 }
+  for at, days in [1, 4, 4] { problem.transfer_times[at].days = days }
+  for at, (factory, month, number, cartons) in orders {
+    problem.orders.push(order(at + 1, factory, 0, cartons, [("42", 12)]))
+    problem.orders[at].ship_date = Date { year: 2027, month, day: number }
+  }
+
+  problem
+}

@@ -1,0 +1,49 @@
+// Plans that start from where things stand.
+import ./cases { cartons_in, lacks_size_42, march, with_one_mold }
+import ./plan { Limit }
+import ./planner { make_plan }
+import ./problem { Mold, Problem }
+import ./samples { odd_problem, order, problems_under_way, under_way }
+
+fn half_made() -> Problem {
+  var problem = with_one_mold([("A", 3, 2, 50)])
+  problem.molds.push(Mold { id: "m1", size: "41", factory: "A" })
+  problem.orders[0].assortment = Map.of_pairs([("41", 6), ("42", 6)])
+  problem.orders[0].made = Map.of_pairs([("41", 400), ("42", 100)])
+  problem
+}
+
+test "made pairs go into cartons along with planned ones" {
+  plan = make_plan(half_made())
+  expect cartons_in(plan) == [36] and lacks_size_42(plan, 0)
+  expect plan.production.map(run => "{run.pairs} of {run.size}") == ["116 of 42"]
+}
+
+test "made pairs count when no day is left, and a size that has enough isn't blamed" {
+  var problem = half_made()
+  problem.orders[0].ship_date = march(each(1, -20))
+  plan = make_plan(problem)
+  expect cartons_in(plan) == [16]
+  expect plan.orders[0].limit == Limit { cause: :working_days, sizes: ["42"] }
+}
+
+test "a surplus doesn't go to another order" {
+  var problem = half_made()
+  problem.orders[0].ship_date = march(1)
+  problem.orders[0].made["42"] = each(300, Int.max_value())
+  problem.orders.push(order(2, "A", 0, 5, [("41", 12)]))
+  expect cartons_in(make_plan(problem)) == [50, 0]
+}
+
+test "the plan makes just the pairs that the full cartons still lack" (seed: u64) {
+  for problem in problems_under_way(seed) + [under_way(odd_problem(seed), seed)] {
+    plan = make_plan(problem)
+    for at, each in problem.orders {
+      for size, pairs in each.assortment {
+        runs = plan.production.filter(run => run.order == each.id and run.size == size)
+        expect runs.sum(run => run.pairs)
+          == max(plan.orders[at].full_cartons * pairs - (each.made.get(size) else 0), 0)
+      }
+    }
+  }
+}
