@@ -9,6 +9,7 @@ import ./rules
 pub table Breach      | message: Str {
   impossible_transfer | "a transfer doesn't start where its mold is, or takes the wrong time"
   mold_elsewhere      | "a mold works in transit, or at a factory where it isn't"
+  mold_not_ready      | "a mold works or leaves before it's ready"
   mold_day_shared     | "a mold has two runs on one day"
   beyond_output       | "a run makes what its mold can't"
   beyond_presses      | "a factory runs more molds than it has presses, or runs one while closed"
@@ -29,6 +30,7 @@ pub fn find_breach(problem: Problem, plan: Plan) -> Breach? {
     return :mold_elsewhere
   }
 
+  if not problem.molds.all(mold => waits_until_ready(mold, plan)) { return :mold_not_ready }
   if not runs_are_apart(plan.production) { return :mold_day_shared }
   if not plan.production.all(run => is_within_output(problem, run)) { return :beyond_output }
   if not problem.factories.all(factory => presses_suffice(factory, plan.production)) {
@@ -110,6 +112,12 @@ fn mold_is_there(problem: Problem, transfers: [Transfer], run: Run) -> Bool {
       some(latest) => latest.to == run.factory
       none => mold.factory == run.factory and problem.start <= run.first_day
     }
+}
+
+fn waits_until_ready(mold: Mold, plan: Plan) -> Bool {
+  ready = mold.ready else return true
+  plan.production.all(run => run.mold != mold.id or ready <= run.first_day)
+    and plan.transfers.all(transfer => transfer.mold != mold.id or ready <= transfer.leaves)
 }
 
 fn runs_are_apart(runs: [Run]) -> Bool {

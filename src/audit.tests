@@ -186,3 +186,18 @@ test "a limit doesn't name a size whose made pairs cover the next carton" {
 
   expect breach == expected
 }
+
+test "a mold doesn't work before it's ready" {
+  expect breach_after((problem, _) => problem.molds[1].ready = day(each(-3, 5))) is none
+  expect breach_after((problem, _) => problem.molds[1].ready = day(6)) == :mold_not_ready
+}
+
+test "a mold doesn't leave before it's ready" {
+  (ready, expected) = each<(Int, Breach?)>((2, none), (3, :mold_not_ready))
+  breach = breach_after((problem, plan) => {
+    problem.orders[0].made["38"] = plan.production.remove(0).pairs
+    problem.molds[0].ready = day(ready)
+  })
+
+  expect breach == expected
+}

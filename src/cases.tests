@@ -44,3 +44,9 @@ pub fn with_one_mold(orders: [(Str, Int, Int, Count)]) -> Problem {
 
   problem
 }
+
+// The first day of the plan on which a mold can be used.
+pub fn ready_on(problem: Problem, id: Str) -> Date {
+  mold = problem.molds.first_where(each => each.id == id) else panic("listed")
+  if mold.ready is some(date) and date > problem.start { date } else { problem.start }
+}

@@ -2,12 +2,13 @@
 import json
 import time { Date, days_between }
 import ./audit { find_breach }
-import ./cases { cartons_in, diary, lacks_size_42, march, march_json, with_one_mold }
+import ./cases { cartons_in, diary, lacks_size_42, march, march_json, ready_on, with_one_mold }
 import ./model { tiny_problem }
 import ./planner { make_plan }
 import ./problem { Mold, Problem }
 import ./samples {
-  busy_problem, crowded_problem, day, odd_problem, order, relaxed, sample, touring_problem,
+  busy_problem, crowded_problem, day, odd_problem, order, problems_under_way, relaxed, sample,
+  touring_problem, under_way,
 }
 
 test "a mold doesn't wait for an order that has months to spare" {
@@ -106,7 +107,7 @@ fn expect_no_mold_waits_to_leave(problem: Problem) {
     } else if arrived is some(date) {
       expect days_between(date, transfer.leaves) <= 1
     } else {
-      expect transfer.leaves == problem.start
+      expect transfer.leaves == ready_on(problem, transfer.mold)
     }
   }
 }
@@ -131,7 +132,7 @@ fn expect_no_run_could_move_up(problem: Problem) {
     factory = problem.factories.first_where(each => each.name == run.factory) else panic("listed")
     came =
       plan.transfers.last_where(each => each.mold == run.mold and each.arrives <= run.first_day)
-    arrived = came?.arrives else day(0)
+    arrived = came?.arrives else ready_on(problem, run.mold)
     for number in days_between(day(0), arrived)..days_between(day(0), run.first_day) {
       working = plan.production.filter(each => {
         each.factory == run.factory and each.first_day <= day(number) <= each.last_day
@@ -157,4 +158,13 @@ test "no mold with work to do stands idle while a press is free" (seed: u64) {
     expect_no_run_could_move_up(relaxed(problem))
     expect_no_run_could_move_up(queued_at_one_factory(relaxed(problem)))
   }
+}
+
+test "no mold stands idle in mid-season either" (seed: u64) {
+  for problem in problems_under_way(seed) {
+    expect_no_mold_waits_to_leave(problem)
+    expect_no_run_could_move_up(problem)
+  }
+
+  expect_no_mold_waits_to_leave(under_way(odd_problem(seed), seed))
 }

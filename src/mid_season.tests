@@ -1,5 +1,5 @@
 // Plans that start from where things stand.
-import ./cases { cartons_in, lacks_size_42, march, with_one_mold }
+import ./cases { cartons_in, diary, lacks_size_42, march, with_one_mold }
 import ./plan { Limit }
 import ./planner { make_plan }
 import ./problem { Mold, Problem }
@@ -46,4 +46,18 @@ test "the plan makes just the pairs that the full cartons still lack" (seed: u64
       }
     }
   }
+}
+
+test "a mold works, or leaves, once it's ready" {
+  (factory, ready, cartons, expected) = each(
+    ("A", 5, 50, "works 3/5-3/9"),
+    ("B", 5, 40, "leaves 3/5, arrives 3/6, works 3/6-3/9"),
+    ("A", -8, 90, "works 3/1-3/9"),  // February 20
+    ("A", 10, 0, ""),
+  )
+  var problem = with_one_mold([(factory, 3, 10, 100)])
+  problem.molds[0].ready = march(ready)
+  plan = make_plan(problem)
+  expect cartons_in(plan) == [cartons] and lacks_size_42(plan, 0)
+  expect diary(plan, "m0") == expected
 }

@@ -18,7 +18,10 @@ data State { places: List<Place>, pairs: List<List<Int>>, working: List<Text> }
 pub fn possible_cartons(problem: Problem, transfers: List<Transfer>?) -> Set<List<Int>> {
   var states = Set<State>()
   states.add(State {
-    places: problem.molds.map(mold => Place { factory: mold.factory, arrives: 0 }),
+    places: problem.molds.map(mold => Place {
+      factory: mold.factory,
+      arrives: days_between(day(0), mold.ready else day(0)),
+    }),
     pairs: problem.orders.map(each => {
       each.assortment.map(
         (size, pairs) => min(Int(each.made.get(size) else 0), each.cartons * pairs)

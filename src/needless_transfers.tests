@@ -1,10 +1,13 @@
 // A mold is moved only when that completes more cartons. This calls nothing of the search's.
 import time { Date, days_between }
+import ./cases { ready_on }
 import ./model { tiny_problem }
 import ./plan { Transfer }
 import ./planner { make_plan }
 import ./problem { Problem }
-import ./samples { busy_problem, crowded_problem, day, order, sample, touring_problem }
+import ./samples {
+  busy_problem, crowded_problem, day, order, problems_under_way, sample, touring_problem,
+}
 import ./supply { can_make, molds_at }
 
 // Every route that's like this one, which is one mold's, but skips one or more stays in a row.
@@ -19,7 +22,7 @@ fn shorter_routes(problem: Problem, route: [Transfer]) -> List<List<Transfer>> {
         continue
       }
 
-      earliest = before.last()?.arrives else day(0)
+      earliest = before.last()?.arrives else ready_on(problem, leaving.mold)
       latest = after.first()?.leaves else last_ship_date(problem)
       for direct in direct_transfers(problem, leaving, route[last].to, earliest, latest) {
         routes.push(before + [direct] + after)
@@ -117,24 +120,38 @@ fn fewer_transfers(problem: Problem, transfers: [Transfer]) -> List<List<Transfe
   choices
 }
 
-// Whether each transfer has some mold of its size to take, which was there on the day before.
+// Whether each transfer has some mold of its size to take, which was there on the day before or has
+// just become ready.
 fn each_has_a_mold(problem: Problem, transfers: [Transfer]) -> Bool {
   transfers.all(transfer => {
     Transfer { size, from, leaves, .. } = transfer
     eve = leaves.plus_days(-1) else panic("tests use nearby days")
     transfers.count(each => each.size == size and each.from == from and each.leaves == leaves)
-      <= molds_at(problem, transfers, size, from, eve)
+      <= molds_at(problem, transfers, size, from, eve) + problem.molds.count(
+        mold => mold.size == size and mold.factory == from and mold.ready == leaves
+      )
   })
+}
+
+fn expect_no_transfer_to_save(problem: Problem) {
+  plan = make_plan(problem)
+  promised = plan.orders.map(outcome => outcome.full_cartons)
+  expect each_has_a_mold(problem, plan.transfers) and can_make(problem, plan.transfers, promised)
+  for fewer in fewer_transfers(problem, plan.transfers) {
+    expect not (each_has_a_mold(problem, fewer) and can_make(problem, fewer, promised))
+  }
 }
 
 test "no transfer could be saved by having other molds of its size make the rest" (seed: u64) {
   for problem in [busy_problem(seed), crowded_problem(seed), touring_problem(seed)] {
-    plan = make_plan(problem)
-    promised = plan.orders.map(outcome => outcome.full_cartons)
-    expect each_has_a_mold(problem, plan.transfers) and can_make(problem, plan.transfers, promised)
-    for fewer in fewer_transfers(problem, plan.transfers) {
-      expect not (each_has_a_mold(problem, fewer) and can_make(problem, fewer, promised))
-    }
+    expect_no_transfer_to_save(problem)
+  }
+}
+
+test "no transfer is needless in mid-season" (seed: u64) {
+  for problem in problems_under_way(seed) {
+    expect_no_needless_stay(problem)
+    expect_no_transfer_to_save(problem)
   }
 }
 

@@ -31,8 +31,9 @@ pub data Factory { name: Name, presses: Count, closed: List<Date> = [] }
 
 pub data TransferTime { between: (Text, Text), days: Count }
 
-// `factory` is where the mold is at the start.
-pub data Mold { id: Name, size: Text, factory: Text }
+// `factory` is where the mold is at the start, or where it's bound. `ready` is the first date on
+// which it can work there, or leave.
+pub data Mold { id: Name, size: Text, factory: Text, ready: Date? = none }
 
 pub data Order {
   id: Name,

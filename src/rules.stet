@@ -14,6 +14,17 @@ pub spec fn nothing_precedes_the_start(problem: Problem, plan: Plan) -> Bool {
     and every transfer in plan.transfers { problem.start <= transfer.leaves <= transfer.arrives }
 }
 
+pub spec fn no_mold_is_used_before_it_is_ready(problem: Problem, plan: Plan) -> Bool {
+  every mold in problem.molds {
+    if mold.ready is some(ready) {
+      every run in plan.production { not (run.mold == mold.id and run.first_day < ready) }
+        and every transfer in plan.transfers {
+          not (transfer.mold == mold.id and transfer.leaves < ready)
+        }
+    }
+  }
+}
+
 pub spec fn has_mold(problem: Problem, id: Str, size: Str) -> Bool {
   problem.molds.any(mold => mold.id == id and mold.size == size)
 }
@@ -170,6 +181,7 @@ pub spec fn is_told_its_limit(order: Order, outcome: Outcome) -> Bool {
 
 pub spec fn keeps_the_rules(problem: Problem, plan: Plan) -> Bool {
   nothing_precedes_the_start(problem, plan)
+    and no_mold_is_used_before_it_is_ready(problem, plan)
     and makes_nothing_in_transit(plan)
     and no_mold_leaves_during_a_run(plan)
     and every run in plan.production { works_where_it_is(problem, plan.transfers, run) }

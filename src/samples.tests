@@ -76,7 +76,8 @@ pub fn relaxed(take problem: Problem) -> Problem {
   problem
 }
 
-// The problem as it might stand in mid-season. Some orders have made pairs, perhaps too many.
+// The problem as it might stand in mid-season. Some orders have made pairs, perhaps too many, and
+// some molds aren't ready.
 pub fn under_way(take problem: Problem, seed: u64) -> Problem {
   var rng = random.stream(seed, 2)
   for edit each in problem.orders {
@@ -85,7 +86,18 @@ pub fn under_way(take problem: Problem, seed: u64) -> Problem {
     }
   }
 
+  for at in 0..problem.molds.size {
+    if rng.chance(0.4) { problem.molds[at].ready = date_in_season(edit rng, problem) }
+  }
+
   problem
+}
+
+// Usually an early date, and sometimes one just before the start or after the last ship date.
+fn date_in_season(edit rng: random.Rng, problem: Problem) -> Date {
+  days = problem.orders.map(each => days_between(problem.start, each.ship_date)).max() else 0
+  latest = rng.between(0, max(days, 0) + 2)
+  problem.start.plus_days(rng.between(-1, latest)) else days_from_the_end(0)
 }
 
 // One of each kind that's too large for the model, in mid-season.

@@ -1,5 +1,6 @@
 // No order goes short while the molds and presses for its next carton stand idle.
 import time { Date, days_between }
+import ./cases { ready_on }
 import ./model { tiny_problem }
 import ./plan { Limit, Run }
 import ./planner { make_plan }
@@ -168,7 +169,8 @@ fn could_be_at(problem: Problem, runs: [Run], mold: Mold, factory: Str, today: D
   own = runs.filter(run => run.mold == mold.id).sorted_by(run => run.first_day)
   can_come = match own.last_where(run => run.first_day <= today) {
     some(run) => days_between(run.last_day, today) > days_to_go(problem, run.factory, factory)
-    none => days_between(problem.start, today) >= days_to_go(problem, mold.factory, factory)
+    none =>
+      days_between(ready_on(problem, mold.id), today) >= days_to_go(problem, mold.factory, factory)
   }
 
   next = own.first_where(run => run.first_day > today) else return can_come

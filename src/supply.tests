@@ -84,7 +84,9 @@ pub fn molds_at(
   factory: Str,
   today: Date,
 ) -> Int {
-  problem.molds.count(mold => mold.size == size and mold.factory == factory)
+  problem.molds.count(
+    mold => mold.size == size and mold.factory == factory and (mold.ready else today) <= today
+  )
     + transfers.count(each => each.size == size and each.to == factory and each.arrives <= today)
     - transfers.count(each => each.size == size and each.from == factory and each.leaves <= today)
 }

@@ -18,12 +18,11 @@ pub fn sent_when_free(group: Group, fleet: Fleet, batches: [Batch]) -> Fleet {
 }
 
 fn without_waiting(group: Group, itinerary: Itinerary, batches: [Batch]) -> Itinerary {
-  var sooner = Itinerary(itinerary.stays[0].factory)
+  var sooner = Itinerary(itinerary.stays[0].factory, itinerary.ready())
   for at, move in itinerary.moves() {
     leaves = match batches.last_where(batch => itinerary.stays[at].span.covers(batch.span)) {
       some(last) => last.span.until
-      // Only the stay at home may be left empty.
-      none => if at == 0 { 0 } else { sooner.last_stay().span.from + 1 }
+      none => sooner.first_day_to_leave(at)
     }
 
     sooner.send(group, move.to, leaves)

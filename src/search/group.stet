@@ -1,6 +1,6 @@
 // The problem as the search sees it. Factories, sizes and orders are known by their positions in
 // the problem's lists, and days by their distance from the start.
-import time { days_between }
+import time { Date, days_between }
 import ../problem { Factory, Order, Problem }
 
 pub type Day = Int
@@ -26,7 +26,7 @@ pub data Site {
 
 // The molds of one size.
 pub data MoldSet { name: Text, pairs_per_day: Int, molds: List<Mold> }
-pub data Mold { id: Text, home: Int }
+pub data Mold { id: Text, home: Int, ready: Day = 0 }
 
 // An order, whose pairs have to be made before the day `due`.
 pub data Job { priority: Int, factory: Int, due: Day, cartons: Int, lines: List<Line> }
@@ -38,9 +38,12 @@ pub fn Line.pairs_lacking(self, cartons: Int) -> Int { max(cartons * @pairs_per_
 // The problem has to be valid.
 pub fn Group.new(problem: Problem) -> Group {
   sizes = problem.pairs_per_day.map((name, pairs_per_day) => {
-    molds = problem.molds
-      .filter(mold => mold.size == name)
-      .map(mold => Mold { id: mold.id, home: factory_named(problem, mold.factory) })
+    molds = problem.molds.filter(mold => mold.size == name).map(mold => Mold {
+      id: mold.id,
+      home: factory_named(problem, mold.factory),
+      ready: day_of(problem, mold.ready else problem.start),
+    })
+
     MoldSet { name, pairs_per_day, molds }
   })
 
@@ -72,8 +75,7 @@ fn job_of(problem: Problem, sizes: [MoldSet], order: Order) -> Job {
   Job {
     priority: order.priority,
     factory: factory_named(problem, order.factory),
-    // An order that's already late has no days left, like one that ships on the first day.
-    due: max(days_between(problem.start, order.ship_date), 0),
+    due: day_of(problem, order.ship_date),
     cartons: order.cartons,
     lines: order.assortment.map((name, pairs_per_carton) => {
       size =
@@ -82,6 +84,9 @@ fn job_of(problem: Problem, sizes: [MoldSet], order: Order) -> Job {
     }),
   }
 }
+
+// A date that has passed is like the first day: a late order has no days left, and a mold is ready.
+fn day_of(problem: Problem, date: Date) -> Day { max(days_between(problem.start, date), 0) }
 
 fn factory_named(problem: Problem, name: Str) -> Int {
   problem.factories.find_where(factory => factory.name == name)

@@ -6,27 +6,34 @@ const forever = 1 << 40
 
 pub data Stay { factory: Int, span: Span }
 
-// The first stay starts on day 0, at the mold's home, and is the only one that may be empty. The
-// last never ends. Between two stays the mold is in transit.
+// The first stay starts when the mold is ready, at its home, and is the only one that may be empty.
+// The last never ends. Between two stays the mold is in transit.
 pub type Itinerary { pub readonly stays: List<Stay> } where stays.size > 0
 
 // An itinerary for every mold, indexed like the group's sizes and their molds.
 pub type Fleet = List<List<Itinerary>>
 
 pub fn fleet_at_home(group: Group) -> Fleet {
-  group.sizes.map(size => size.molds.map(mold => Itinerary(mold.home)))
+  group.sizes.map(size => size.molds.map(mold => Itinerary(mold.home, mold.ready)))
 }
 
-pub fn Itinerary.new(home: Int) -> Itinerary {
-  Itinerary { stays: [Stay { factory: home, span: Span { from: 0, until: forever } }] }
+pub fn Itinerary.new(home: Int, ready: Day = 0) -> Itinerary {
+  Itinerary { stays: [Stay { factory: home, span: Span { from: ready, until: forever } }] }
 }
+
+pub fn Itinerary.ready(self) -> Day { @stays[0].span.from }
 
 pub fn Itinerary.last_stay(self) -> Stay { @stays[@stays.size - 1] }
+
+// Only the stay at home may be left empty.
+pub fn Itinerary.first_day_to_leave(self, stay: Int) -> Day {
+  @stays[stay].span.from + if stay == 0 { 0 } else { 1 }
+}
 
 // Sends the mold to a factory for good, in place of whatever it was to do from the day `leaves`. If
 // it wouldn't have had a day at its last stop by then, it goes directly from the stop before.
 pub fn Itinerary.send(edit self, group: Group, to: Int, leaves: Day) {
-  require leaves >= 0
+  require leaves >= @ready()
 
   var day = leaves
   while @stays.size > 1 and @last_stay().span.from >= day {
@@ -51,7 +58,7 @@ pub fn Itinerary.stays_at(self, factory: Int) -> List<Stay> {
 }
 
 pub fn Itinerary.days_in_transit(self) -> Int {
-  @last_stay().span.from - @stays[..@stays.size - 1].sum(stay => stay.span.days())
+  @last_stay().span.from - @ready() - @stays[..@stays.size - 1].sum(stay => stay.span.days())
 }
 
 // What becomes of the rest of an itinerary when a visit is added to it.
@@ -127,7 +134,7 @@ pub data NoMoldToSend { factory: Int }
 // Itineraries in which the molds of one size make these moves between them.
 pub fn itineraries_for(group: Group, size: Int, moves: [Move]) -> List<Itinerary>
     fails NoMoldToSend {
-  var molds = group.sizes[size].molds.map(mold => Itinerary(mold.home))
+  var molds = group.sizes[size].molds.map(mold => Itinerary(mold.home, mold.ready))
   for Move { from, to, leaves } in moves.sorted_by(move => move.leaves) {
     at = molds.find_where(mold => mold.can_leave(from, leaves))
       else fail NoMoldToSend { factory: from }
@@ -137,7 +144,6 @@ pub fn itineraries_for(group: Group, size: Int, moves: [Move]) -> List<Itinerary
   molds
 }
 
-// Only the stay at home may be left empty.
 fn Itinerary.can_leave(self, factory: Int, day: Day) -> Bool {
-  @last_stay().factory == factory and (@stays.size == 1 or @last_stay().span.from < day)
+  @last_stay().factory == factory and @first_day_to_leave(@stays.size - 1) <= day
 }

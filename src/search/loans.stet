@@ -6,7 +6,7 @@
 import ./allocation { Allocation }
 import ./capacity { Workload }
 import ./demand { Demand }
-import ./group { Group, Job, Line, Span }
+import ./group { Group, Job, Line, Mold, Span }
 import ./itinerary { Fleet, Itinerary }
 import ./schedule { Batch, Packing, batches_for, schedule }
 import ./shortage { lack_of_molds }
@@ -179,7 +179,8 @@ fn all_lent(group: Group, fleet: Fleet, kept: [Batch], job: Job, size: Int) -> L
   days_to = group.sites[job.factory].days_to
   var molds = copy fleet[size]
   for mold in 0..molds.size {
-    var leaves = 0, arrives = days_to[group.sizes[size].molds[mold].home]
+    Mold { home, ready, .. } = group.sizes[size].molds[mold]
+    var leaves = ready, arrives = ready + days_to[home]
     for next in kept {
       if next.size != size or next.mold != mold { continue }
       until = min(next.span.from - days_to[next.factory], job.due)

@@ -126,8 +126,7 @@ fn Departure.new(
     return Departure {
       from,
       to: stay.factory,
-      // Only the stay at home may be left empty.
-      earliest: if first == 1 { 0 } else { before.span.from + 1 },
+      earliest: itinerary.first_day_to_leave(first - 1),
       latest: min(stay.span.until, demand.last_due()) - transit - 1,
       // It's best to leave, or else to arrive, on the same day as before.
       preferred: [leaves, stay.span.from - transit],
