@@ -7,7 +7,7 @@ import ./src/consistency { is_consistent }
 import ./src/plan as plans
 import ./src/planner
 import ./src/problem as problems
-import ./src/rules { keeps_the_rules }
+import ./src/rules { keeps_the_rules, reports_each_change }
 
 // What the planner supplies.
 pub type Problem = problems.Problem
@@ -38,6 +38,7 @@ pub type Breach = audit.Breach
 pub fn make_plan(problem: Problem) -> Plan fails Mistake {
   claim succeeds == is_consistent(problem)
   claim if succeeds { keeps_the_rules(problem, result) }
+  claim if succeeds { reports_each_change(problem, result) }
 
   planner.make_plan(problem)
 }

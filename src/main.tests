@@ -101,6 +101,22 @@ test "the plan is printed as JSON" with scenarios {
   })
 }
 
+test "an order that was promised cartons shows the change" with scenarios {
+  input = small.replace(`"cartons": 30`, `"cartons": 30, "promised": 20`)
+  expected = """
+    Order  Customer  Ordered  Full cartons  Promised  Change  Limited by
+    PO-1   Lotus          15            15         -       -  -
+    PO-2   Lotus          30            16        20      -4  molds in size 38
+    """
+  with_tool(() => {
+    expect run_command("", input: input).stdout.contains(expected)
+
+    plan = json.parse(run_command("--json", input: input).stdout)
+    expect plan.at("orders").item(1).at("promised").int() == 20
+    expect plan.at("orders").item(1).at("change").int() == -4
+  })
+}
+
 test "a wrong problem is explained, and exits with 1" with scenarios {
   (good, bad, message) = each(
     (`"presses": 1`, `"presses": -1`, `"factories[1].presses": must be 0 to 1000000`),

@@ -2,7 +2,7 @@
 import ./cases { cartons_in, diary, lacks_size_42, march, with_one_mold }
 import ./plan { Limit }
 import ./planner { make_plan }
-import ./problem { Mold, Problem }
+import ./problem { Count, Mold, Problem }
 import ./samples { odd_problem, order, problems_under_way, under_way }
 
 fn half_made() -> Problem {
@@ -60,4 +60,14 @@ test "a mold works, or leaves, once it's ready" {
   plan = make_plan(problem)
   expect cartons_in(plan) == [cartons] and lacks_size_42(plan, 0)
   expect diary(plan, "m0") == expected
+}
+
+test "what was promised changes no plan" (seed: u64, promised: Count) {
+  var problem = each(problems_under_way(seed))
+  var expected = make_plan(problem)
+  expected.orders[1].promised = promised
+  expected.orders[1].change = expected.orders[1].full_cartons - promised
+
+  problem.orders[1].promised = promised
+  expect make_plan(problem) == expected
 }

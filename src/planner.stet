@@ -3,7 +3,7 @@ import ./audit { find_breach }
 import ./consistency { is_consistent }
 import ./plan { Outcome, Plan }
 import ./problem { Mistake, Problem }
-import ./rules { keeps_the_rules }
+import ./rules { keeps_the_rules, reports_each_change }
 import ./search/draft { allocate }
 import ./search/group { Group }
 import ./search/limits { limits }
@@ -13,6 +13,7 @@ import ./search/production { production, transfers }
 pub fn make_plan(problem: Problem) -> Plan fails Mistake {
   claim succeeds == is_consistent(problem)
   claim if succeeds { keeps_the_rules(problem, result) }
+  claim if succeeds { reports_each_change(problem, result) }
 
   problem.validate()
   plan = search(problem)
@@ -23,6 +24,8 @@ pub fn make_plan(problem: Problem) -> Plan fails Mistake {
 }
 
 fn search(problem: Problem) -> Plan {
+  claim reports_each_change(problem, result)
+
   group = Group(problem)
   allocation = allocate(group)
   order_limits = limits(group, allocation)
@@ -33,6 +36,8 @@ fn search(problem: Problem) -> Plan {
       customer: order.customer,
       ordered: order.cartons,
       full_cartons: allocation.cartons[at],
+      promised: order.promised,
+      change: order.promised.map(promised => allocation.cartons[at] - promised),
       limit: order_limits[at],
     }
   })

@@ -44,6 +44,7 @@ pub data Order {
   cartons: Count,
   assortment: Assortment,
   made: Map<Text, Pairs> = Map(),  // What was made before the start, by size.
+  promised: Count? = none,  // The cartons that the customer was last told. It changes no plan.
 }
 
 pub Problem is Json

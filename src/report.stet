@@ -26,24 +26,28 @@ fn customers(plan: Plan) -> Text {
 }
 
 fn orders(plan: Plan) -> Text {
-  section(
-    "Orders",
-    [
-      ("Order", :left),
-      ("Customer", :left),
-      ("Ordered", :right),
-      ("Full cartons", :right),
-      ("Limited by", :left),
-    ],
-    plan.orders.map(each => [
-      each.order,
-      each.customer,
-      "{each.ordered}",
-      "{each.full_cartons}",
-      limit_text(each.limit),
-    ]),
-  )
+  has_promises = plan.orders.any(each => each.promised is not none)
+  var columns: List<(Text, Align)> = [
+    ("Order", :left),
+    ("Customer", :left),
+    ("Ordered", :right),
+    ("Full cartons", :right),
+  ]
+  if has_promises { columns.extend([("Promised", :right), ("Change", :right)]) }
+  columns.push(("Limited by", :left))
+
+  section("Orders", columns, plan.orders.map(each => {
+    var row: List<Text> = [each.order, each.customer, "{each.ordered}", "{each.full_cartons}"]
+    if has_promises {
+      row.extend([number_text(each.promised), number_text(each.change)])
+    }
+
+    row.push(limit_text(each.limit))
+    row
+  }))
 }
+
+fn number_text(number: Int?) -> Text { number.map(value => "{value}") else "-" }
 
 fn limit_text(limit: Limit?) -> Text {
   Limit { cause, sizes } = limit else return "-"

@@ -179,6 +179,19 @@ pub spec fn is_told_its_limit(order: Order, outcome: Outcome) -> Bool {
   }
 }
 
+// This isn't asked of a plan that was changed by hand, since nothing is worked out from it.
+pub spec fn reports_each_change(problem: Problem, plan: Plan) -> Bool {
+  plan.orders.size == problem.orders.size and every at, outcome in plan.orders {
+    match problem.orders[at].promised {
+      some(told) => outcome.promised is some(promised)
+        and promised == told
+        and outcome.change is some(change)
+        and told + change == outcome.full_cartons
+      none => outcome.promised is none and outcome.change is none
+    }
+  }
+}
+
 pub spec fn keeps_the_rules(problem: Problem, plan: Plan) -> Bool {
   nothing_precedes_the_start(problem, plan)
     and no_mold_is_used_before_it_is_ready(problem, plan)
