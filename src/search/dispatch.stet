@@ -18,14 +18,14 @@ pub fn sent_when_free(group: Group, fleet: Fleet, batches: [Batch]) -> Fleet {
 }
 
 fn without_waiting(group: Group, itinerary: Itinerary, batches: [Batch]) -> Itinerary {
-  var sooner = Itinerary(itinerary.stays[0].factory, itinerary.ready())
+  var sooner = itinerary.first_stays(1)
   for at, move in itinerary.moves() {
     leaves = match batches.last_where(batch => itinerary.stays[at].span.covers(batch.span)) {
       some(last) => last.span.until
       none => sooner.first_day_to_leave(at)
     }
 
-    sooner.send(group, move.to, leaves)
+    sooner.send_on(group, move.to, leaves)
   }
 
   sooner

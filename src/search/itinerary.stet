@@ -6,9 +6,14 @@ const forever = 1 << 40
 
 pub data Stay { factory: Int, span: Span }
 
-// The first stay starts when the mold is ready, at its home, and is the only one that may be empty.
-// The last never ends. Between two stays the mold is in transit.
-pub type Itinerary { pub readonly stays: List<Stay> } where stays.size > 0
+// The first stay starts when the mold is ready, at its home, and may be empty. The last never ends.
+// Between two stays the mold is in transit.
+pub type Itinerary {
+  pub readonly stays: List<Stay>,
+
+  // The fewest days in any later stay. With 0, the mold may leave on the day that it arrives.
+  pub readonly shortest_stay: Int,
+} where stays.size > 0
 
 // An itinerary for every mold, indexed like the group's sizes and their molds.
 pub type Fleet = List<List<Itinerary>>
@@ -17,26 +22,45 @@ pub fn fleet_at_home(group: Group) -> Fleet {
   group.sizes.map(size => size.molds.map(mold => Itinerary(mold.home, mold.ready)))
 }
 
-pub fn Itinerary.new(home: Int, ready: Day = 0) -> Itinerary {
-  Itinerary { stays: [Stay { factory: home, span: Span { from: ready, until: forever } }] }
+pub fn Itinerary.new(home: Int, ready: Day = 0, shortest_stay: Int = 1) -> Itinerary {
+  Itinerary {
+    stays: [Stay { factory: home, span: Span { from: ready, until: forever } }],
+    shortest_stay,
+  }
 }
 
 pub fn Itinerary.ready(self) -> Day { @stays[0].span.from }
 
 pub fn Itinerary.last_stay(self) -> Stay { @stays[@stays.size - 1] }
 
-// Only the stay at home may be left empty.
 pub fn Itinerary.first_day_to_leave(self, stay: Int) -> Day {
-  @stays[stay].span.from + if stay == 0 { 0 } else { 1 }
+  @stays[stay].span.from + if stay == 0 { 0 } else { @shortest_stay }
+}
+
+// This itinerary, if the mold remained at the last of its first few stays.
+pub fn Itinerary.first_stays(self, count: Int) -> Itinerary {
+  var stays = copy @stays[..count]
+  stays[count - 1].span.until = forever
+  Itinerary { stays, shortest_stay: @shortest_stay }
 }
 
 // Sends the mold to a factory for good, in place of whatever it was to do from the day `leaves`. If
 // it wouldn't have had a day at its last stop by then, it goes directly from the stop before.
 pub fn Itinerary.send(edit self, group: Group, to: Int, leaves: Day) {
+  @send_after(group, to, leaves, shortest_stay: 1)
+}
+
+// The same, for the next leg of a route. It keeps a stop that the mold may just pass through, since
+// that can be quicker than going directly.
+pub fn Itinerary.send_on(edit self, group: Group, to: Int, leaves: Day) {
+  @send_after(group, to, leaves, @shortest_stay)
+}
+
+fn Itinerary.send_after(edit self, group: Group, to: Int, leaves: Day, shortest_stay: Int) {
   require leaves >= @ready()
 
   var day = leaves
-  while @stays.size > 1 and @last_stay().span.from >= day {
+  while @stays.size > 1 and @last_stay().span.from + shortest_stay > day {
     _ = @stays.pop()
     day = min(day, @last_stay().span.until)
   }
@@ -83,11 +107,11 @@ pub fn Itinerary.with_visit(
     match afterward {
       :remain => break
       :rejoin => if stay.span.until > until {
-        changed.send(group, stay.factory, next_leaves)
+        changed.send_on(group, stay.factory, next_leaves)
         next_leaves = stay.span.until
       }
       :resume => if stay.span.until > leaves {
-        changed.send(group, stay.factory, next_leaves)
+        changed.send_on(group, stay.factory, next_leaves)
         days_owed = stay.span.until - max(stay.span.from, leaves)
         next_leaves = max(next_leaves, changed.last_stay().span.from) + days_owed
       }
@@ -108,12 +132,9 @@ pub fn Itinerary.without_stays(
 ) -> Itinerary {
   require 1 <= first < next <= @stays.size
 
-  before = @stays[first - 1]
-  var changed = copy self, next_leaves = leaves
-  changed.send(group, before.factory, before.span.until)
-
+  var changed = @first_stays(first), next_leaves = leaves
   for stay in @stays[next..] {
-    changed.send(group, stay.factory, next_leaves)
+    changed.send_on(group, stay.factory, next_leaves)
     next_leaves = stay.span.until
   }
 
@@ -131,14 +152,19 @@ pub fn Itinerary.moves(self) -> List<Move> {
 
 pub data NoMoldToSend { factory: Int }
 
-// Itineraries in which the molds of one size make these moves between them.
-pub fn itineraries_for(group: Group, size: Int, moves: [Move]) -> List<Itinerary>
+// Itineraries in which these molds, which are of one size, make just these moves between them.
+pub fn itineraries_for(group: Group, previous: [Itinerary], moves: [Move]) -> List<Itinerary>
     fails NoMoldToSend {
-  var molds = group.sizes[size].molds.map(mold => Itinerary(mold.home, mold.ready))
-  for Move { from, to, leaves } in moves.sorted_by(move => move.leaves) {
-    at = molds.find_where(mold => mold.can_leave(from, leaves))
-      else fail NoMoldToSend { factory: from }
-    molds[at].send(group, to, leaves)
+  var molds = previous.map(mold => mold.first_stays(1)), left = moves.sorted_by(move => move.leaves)
+  while left.first() is some(next) {
+    // A move may need the mold that another brings on the same day.
+    at = left.find_where(move => {
+      move.leaves == next.leaves and molds.any(mold => mold.can_leave(move.from, move.leaves))
+    }) else fail NoMoldToSend { factory: next.from }
+
+    Move { from, to, leaves } = left.remove(at)
+    edit mold = molds.first_where(each => each.can_leave(from, leaves)) else panic("it has a mold")
+    mold.send_on(group, to, leaves)
   }
 
   molds

@@ -56,6 +56,31 @@ test "the days of a stay that's dropped go to the stays beside it" {
   expect itinerary.without_stays(group, 3, 4, each(13, 15)).outline() == "A 0..3, B 5..9, C 11.."
 }
 
+// Like `sent`, for a mold that may leave on the day that it arrives.
+fn passing(moves: [(Int, Day)]) -> Itinerary {
+  var itinerary = Itinerary(0, shortest_stay: 0)
+  for (to, leaves) in moves { itinerary.send_on(Group(sample([], [])), to, leaves) }
+  itinerary
+}
+
+test "a mold that passes through a factory still does when its earlier stays change" {
+  group = Group(sample([], []))
+  itinerary = passing([(1, 8), (0, 12), (1, 16), (2, 18)])
+  expect itinerary.outline() == "A 0..8, B 10..12, A 14..16, B 18..18, C 20.."
+  expect itinerary.without_stays(group, 1, 2, 8).outline() == "A 0..16, B 18..18, C 20.."
+  expect itinerary.with_visit(group, 2, 0, 12, :rejoin).outline()
+    == "A 0..0, C 2..12, A 14..16, B 18..18, C 20.."
+}
+
+test "overnight moves are made in the order that a mold can make them" {
+  var problem = sample([], [])
+  problem.transfer_times[0].days = 0
+  group = Group(problem)
+  moves = [Move { from: 1, to: 2, leaves: 3 }, Move { from: 0, to: 1, leaves: 3 }]
+  expect itineraries_for(group, [passing([])], moves)[0].outline() == "A 0..3, B 3..3, C 5.."
+  expect itineraries_for(group, [sent([])], moves) fails NoMoldToSend { factory: 1 }
+}
+
 type FactoryNumber = Int where 0 <= it <= 2
 type NearbyDay = Int where 0 <= it <= 12
 

@@ -79,7 +79,7 @@ fn try_moves(
   previous: [Itinerary],
   moves: [Move],
 ) -> Int? {
-  fleet[size] = itineraries_for(group, size, moves) catch lack { return lack.factory }
+  fleet[size] = itineraries_for(group, previous, moves) catch lack { return lack.factory }
   short_factory(group, fleet, demand, size, previous)
 }
 
@@ -127,7 +127,7 @@ fn Departure.new(
       from,
       to: stay.factory,
       earliest: itinerary.first_day_to_leave(first - 1),
-      latest: min(stay.span.until, demand.last_due()) - transit - 1,
+      latest: min(stay.span.until - itinerary.shortest_stay, demand.last_due() - 1) - transit,
       // It's best to leave, or else to arrive, on the same day as before.
       preferred: [leaves, stay.span.from - transit],
     }
