@@ -15,6 +15,7 @@ pub type Factory = problems.Factory
 pub type TransferTime = problems.TransferTime
 pub type Mold = problems.Mold
 pub type Order = problems.Order
+pub type PlannedTransfer = problems.PlannedTransfer
 pub type Assortment = problems.Assortment
 pub type Name = problems.Name
 pub type Count = problems.Count

@@ -51,4 +51,7 @@ pub spec fn is_consistent(problem: Problem) -> Bool {
         and every size, _ in order.made { order.assortment.has(size) }
         and problem.molds.size * days_between(problem.start, order.ship_date) <= 4_000_000_000
     }
+    and every planned in problem.planned_transfers {
+      lists_factory(problem, planned.to) and any mold in problem.molds { mold.id == planned.mold }
+    }
 }

@@ -4,6 +4,7 @@ import ./consistency { is_consistent }
 import ./plan { Outcome, Plan }
 import ./problem { Mistake, Problem }
 import ./rules { keeps_the_rules, reports_each_change }
+import ./search/advice { planned_fleet }
 import ./search/draft { allocate }
 import ./search/group { Group }
 import ./search/limits { limits }
@@ -27,7 +28,7 @@ fn search(problem: Problem) -> Plan {
   claim reports_each_change(problem, result)
 
   group = Group(problem)
-  allocation = allocate(group)
+  allocation = allocate(group, planned_fleet(problem, group))
   order_limits = limits(group, allocation)
   outcomes = List.filled_by(problem.orders.size, at => {
     order = problem.orders[at]

@@ -24,6 +24,7 @@ pub data Problem {
   pairs_per_day: Map<Text, PositiveCount>,  // What one mold makes in a day, by size.
   molds: List<Mold>,
   orders: List<Order>,
+  planned_transfers: List<PlannedTransfer> = [],  // Advice, which is taken in the order listed.
 }
 
 // A press runs one mold a day.
@@ -47,6 +48,9 @@ pub data Order {
   promised: Count? = none,  // The cartons that the customer was last told. It changes no plan.
 }
 
+// It goes from wherever the mold then is, on the date `leaves` or as soon afterwards as it can.
+pub data PlannedTransfer { mold: Text, to: Text, leaves: Date }
+
 pub Problem is Json
 
 pub fn Order.pairs_made(self, size: Str) -> Pairs { @made.get(size) else 0 }
@@ -62,6 +66,7 @@ pub type Mistake =
   | repeated_order(Text)
   | unknown_factory(place: Text, factory: Text)
   | unknown_size(place: Text, size: Text)
+  | unknown_mold(Text)
   | made_outside_assortment(order: Text, size: Text)
   | transfer_to_itself(Text)
   | missing_transfer_time(Text, Text)
@@ -76,6 +81,7 @@ pub Mistake is Shown {
       :repeated_order(id) => "order {id} is listed twice"
       :unknown_factory(place, factory) => "{place} names factory {factory}, which isn't listed"
       :unknown_size(place, size) => "{place} has size {size}, which isn't in pairs_per_day"
+      :unknown_mold(id) => "a planned transfer names mold {id}, which isn't listed"
       :made_outside_assortment(id, size) =>
         "order {id} has made size {size}, which isn't in its assortment"
       :transfer_to_itself(name) => "there's a transfer time from {name} to itself"
@@ -111,6 +117,11 @@ pub fn Problem.validate(self) fails Mistake {
     if @molds.size * days_between(@start, order.ship_date) > max_mold_days {
       fail :too_many_mold_days(order.id)
     }
+  }
+
+  for planned in @planned_transfers {
+    if not @molds.any(mold => mold.id == planned.mold) { fail :unknown_mold(planned.mold) }
+    @validate_factory("a planned transfer", planned.to)
   }
 }
 

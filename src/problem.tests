@@ -1,4 +1,4 @@
-import ./samples { order, sample }
+import ./samples { day, order, sample }
 
 fn valid() -> Problem { sample([("38", "A"), ("39", "B")], [order(1, "A", 5, 3)]) }
 
@@ -32,6 +32,16 @@ test "whatever is referred to has to be listed" {
     == "mold m0 has size 38.0, which isn't in pairs_per_day"
   expect mistake_after(p => p.orders[0].assortment["50"] = 1)
     == "order o1 has size 50, which isn't in pairs_per_day"
+}
+
+test "a planned transfer has to name a listed mold and factory" {
+  (mold, to, expected) = each(
+    ("m0", "A", "no mistake"),
+    ("m9", "B", "a planned transfer names mold m9, which isn't listed"),
+    ("m0", "Z", "a planned transfer names factory Z, which isn't listed"),
+  )
+  planned = PlannedTransfer { mold, to, leaves: day(0) }
+  expect mistake_after(p => p.planned_transfers.push(planned)) == expected
 }
 
 test "made pairs have to be of the order's own sizes" {

@@ -1,7 +1,9 @@
 // Short ways for tests to write a problem. Days are counted from the start, which is day 0.
 import random
 import time { Date, days_between }
-import ./problem { Count, Factory, Mold, Order, PositiveCount, Problem, TransferTime }
+import ./problem {
+  Count, Factory, Mold, Order, PlannedTransfer, PositiveCount, Problem, TransferTime,
+}
 
 pub fn day(number: Int) -> Date {
   Date { year: 2027, month: 3, day: 1 }.plus_days(number) else panic("tests use nearby days")
@@ -76,8 +78,8 @@ pub fn relaxed(take problem: Problem) -> Problem {
   problem
 }
 
-// The problem as it might stand in mid-season. Some orders have made pairs, perhaps too many, and
-// some molds aren't ready.
+// The problem as it might stand in mid-season. Some orders have made pairs, perhaps too many.
+// Some molds aren't ready, and some have transfers planned at random.
 pub fn under_way(take problem: Problem, seed: u64) -> Problem {
   var rng = random.stream(seed, 2)
   for edit each in problem.orders {
@@ -88,6 +90,11 @@ pub fn under_way(take problem: Problem, seed: u64) -> Problem {
 
   for at in 0..problem.molds.size {
     if rng.chance(0.4) { problem.molds[at].ready = date_in_season(edit rng, problem) }
+    for _ in 0..rng.below(4) {
+      to = problem.factories[rng.below(problem.factories.size)].name
+      leaves = date_in_season(edit rng, problem)
+      problem.planned_transfers.push(PlannedTransfer { mold: problem.molds[at].id, to, leaves })
+    }
   }
 
   problem

@@ -2,6 +2,7 @@
 //
 // An order is promised a number of cartons, and not particular days. So a lesser order that ships
 // sooner can still have the early days, as long as every promise before it is kept.
+import ./capacity { Workload }
 import ./demand { Demand }
 import ./group { Group, Job }
 import ./itinerary { Fleet }
@@ -45,23 +46,39 @@ pub fn Allocation.settle(edit self, group: Group, served: [Int]) {
 // Promises a job the most cartons that it can have without breaking an earlier promise.
 pub fn Allocation.serve(edit self, group: Group, at: Int, known_to_fit: Int = 0) {
   job = group.jobs[at]
-  var possible = 0, impossible = job.cartons + 1, cartons = job.cartons, fleet = copy @fleet
+  var fleet = copy @fleet
+  most = most_cartons(job, cartons => {
+    if cartons > known_to_fit { fleet = @fleet_to_add(group, job, cartons) else return false }
+    true
+  })
+
+  @fleet = fleet
+  @promise(group, at, most)
+}
+
+// The same, with no change to any itinerary. That takes no search, so it's exactly the most.
+pub fn Allocation.serve_in_place(edit self, group: Group, at: Int) {
+  job = group.jobs[at]
+  most = most_cartons(job, cartons => {
+    var demand = copy @demand
+    demand.add(group, job, cartons)
+    Workload(group, @fleet, demand, job.factory).shortfall() == 0
+  })
+
+  @promise(group, at, most)
+}
+
+// A binary search. Its answer is the last number that fitted, or 0 if none did.
+fn most_cartons(job: Job, fits: fn(Int) -> Bool) -> Int {
+  var possible = 0, impossible = job.cartons + 1, cartons = job.cartons
   while possible + 1 < impossible {
-    if cartons <= known_to_fit {
-      possible = cartons
-    } else if @fleet_to_add(group, job, cartons) is some(moved) {
-      possible = cartons
-      fleet = moved
-    } else {
-      impossible = cartons
-    }
+    if fits(cartons) { possible = cartons } else { impossible = cartons }
 
     // Most orders get all their cartons or none, so those two cases are settled first.
     cartons = if possible == 0 { 1 } else { (possible + impossible) / 2 }
   }
 
-  @fleet = fleet
-  @promise(group, at, possible)
+  possible
 }
 
 // A fleet that fills these cartons as well as those promised, if the search finds one.

@@ -7,6 +7,18 @@ import ./loans { LoanSearch, with_another_carton }
 import ./pruning { without_needless_transfers }
 import ./transfers { fleet_to_meet }
 
+// With a `planned` fleet there are two searches, one from it and one without it. The planner's
+// advice wins a tie in cartons, unless it takes more transfers.
+pub fn allocate(group: Group, planned: Fleet? = none) -> Allocation {
+  unadvised = draft_from_home(group)
+  advised = draft_from_advice(group, planned else return unadvised.allocation)
+  if advised.merit(group) >= unadvised.merit(group) {
+    advised.allocation
+  } else {
+    unadvised.allocation
+  }
+}
+
 // The orders served so far are settled before the next is looked at, so what they get can't suffer
 // from the orders after them.
 //
@@ -15,25 +27,31 @@ import ./transfers { fleet_to_meet }
 // can end worse. So the patient draft lets its molds wait, and packs its presses loosely. The
 // prompt one becomes the plan, and starts again from the patient one whenever that has more by
 // priority.
-pub fn allocate(group: Group) -> Allocation {
+fn draft_from_home(group: Group) -> Draft {
   queue = group.serving_order()
   var patient = Draft(group), prompt = Draft(group)
-  for position, at in queue {
+  for position in 0..queue.size {
     served = queue[..position + 1]
     patient.add_last(group, served)
-    if patient.cartons_of(served) > prompt.cartons_of(served) {
-      prompt = copy patient
-    } else {
-      prompt.serve(group, at)
-    }
-
-    // While every order is full there's no carton to gain, so the molds can be sent on later.
-    if served.size == queue.size or served.any(each => prompt.is_short(group, each)) {
-      prompt.hasten(group, served)
-    }
+    prompt.keep_up_with(patient, group, served)
   }
 
-  prompt.allocation
+  prompt
+}
+
+// The same, except that the floor is what exactly the planned transfers allow. The prompt draft
+// drops the ones that only lower orders need, and gets them back if it then falls behind.
+fn draft_from_advice(group: Group, planned: Fleet) -> Draft {
+  queue = group.serving_order()
+  var as_planned = Draft { allocation: Allocation(group, planned), loans: LoanSearch(:tight) }
+  var prompt = copy as_planned
+  for position, at in queue {
+    served = queue[..position + 1]
+    as_planned.allocation.serve_in_place(group, at)
+    prompt.keep_up_with(as_planned, group, served)
+  }
+
+  prompt
 }
 
 // An allocation for the jobs served so far, and what's known of its spare days.
@@ -44,6 +62,12 @@ fn Draft.new(group: Group) -> Draft {
 }
 
 fn Draft.cartons_of(self, jobs: [Int]) -> List<Int> { jobs.map(at => @allocation.cartons[at]) }
+
+// More cartons by priority are better, and then fewer transfers.
+fn Draft.merit(self, group: Group) -> (List<Int>, Int) {
+  transfers = @allocation.fleet.sum(molds => molds.sum(mold => mold.stays.size - 1))
+  (@cartons_of(group.serving_order()), -transfers)
+}
 
 fn Draft.is_short(self, group: Group, at: Int) -> Bool {
   @allocation.cartons[at] < group.jobs[at].cartons
@@ -74,6 +98,20 @@ fn Draft.add_last(edit self, group: Group, served: [Int]) {
     @allocation = improved
     @allocation.settle(group, served)
     @loans = LoanSearch(:loose)
+  }
+}
+
+// Serves the last of these jobs, which `floor` already has, and ends up no worse by priority.
+fn Draft.keep_up_with(edit self, floor: Draft, group: Group, served: [Int]) {
+  if floor.cartons_of(served) > @cartons_of(served) {
+    self = copy floor
+  } else {
+    @serve(group, served[served.size - 1])
+  }
+
+  // While every order is full there's no carton to gain, so the molds can be sent on later.
+  if served.size == group.jobs.size or served.any(at => @is_short(group, at)) {
+    @hasten(group, served)
   }
 }
 

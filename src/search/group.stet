@@ -86,9 +86,9 @@ fn job_of(problem: Problem, sizes: [MoldSet], order: Order) -> Job {
 }
 
 // A date that has passed is like the first day: a late order has no days left, and a mold is ready.
-fn day_of(problem: Problem, date: Date) -> Day { max(days_between(problem.start, date), 0) }
+pub fn day_of(problem: Problem, date: Date) -> Day { max(days_between(problem.start, date), 0) }
 
-fn factory_named(problem: Problem, name: Str) -> Int {
+pub fn factory_named(problem: Problem, name: Str) -> Int {
   problem.factories.find_where(factory => factory.name == name)
     else panic("a valid problem lists every factory")
 }
