@@ -2,6 +2,8 @@
 
 pub module
 
+import time { Date }
+import ./src/advance as advancing
 import ./src/audit
 import ./src/consistency { is_consistent }
 import ./src/plan as plans
@@ -34,6 +36,7 @@ pub type CustomerTotal = plans.CustomerTotal
 // What can be wrong with a problem, or with a plan.
 pub type Mistake = problems.Mistake
 pub type Breach = audit.Breach
+pub type Refusal = advancing.Refusal
 
 // Shares the molds among the orders. The same problem always gives the same plan.
 pub fn make_plan(problem: Problem) -> Plan fails Mistake {
@@ -51,4 +54,9 @@ pub fn find_breach(problem: Problem, plan: Plan) -> Breach? {
   claim if is_consistent(problem) and keeps_the_rules(problem, plan) { result is none }
 
   audit.find_breach(problem, plan)
+}
+
+// The problem as it stands on the morning of `date`, if the plan was followed.
+pub fn advance(problem: Problem, plan: Plan, date: Date) -> Problem fails Refusal {
+  advancing.advance(problem, plan, date)
 }

@@ -12,7 +12,8 @@ stet add "$library" group/molds
 cp "$library/examples/march.json" src/
 cat > src/main.stet <<'END'
 import json
-import group/molds { Breach, Mistake, Mold, Problem, find_breach, make_plan }
+import time { Date }
+import group/molds { Breach, Mistake, Mold, Problem, advance, find_breach, make_plan }
 
 const march: [u8] = embed "march.json"
 
@@ -20,6 +21,9 @@ fn main() {
   var problem = json.decode_strict<Problem>(march)
   var plan = make_plan(problem)
   for total in plan.customers() { Console.print("{total.customer} {total.full_cartons}") }
+
+  later = advance(problem, plan, Date { year: 2027, month: 3, day: 9 })
+  Console.print("{later.orders[2].pairs_made("41")}")
 
   plan.orders[2].full_cartons += 1
   Console.print("{find_breach(problem, plan) == Breach.carton_not_full}")
@@ -34,6 +38,7 @@ diff - printed <<'END'
 Northtrail 300
 Kestrel 560
 Marlow 250
+1400
 true
 mold 42-a is listed twice
 END
