@@ -1,5 +1,5 @@
 // These tests run the real main on a simulated machine.
-import server/scenarios { CommandResult, run_command }
+import server/scenarios { CommandResult, run_command, write_file }
 
 const small = `
   {
@@ -138,5 +138,57 @@ test "a missing file or a wrong option exits with 2" with scenarios {
     expect run_command("x")
       == CommandResult { exit_code: 2, stderr: "molds: \"x\": no such file or folder\n" }
     expect run_command("--fast").exit_code == 2
+  })
+}
+
+test "a printed plan advances its problem, which can be planned again" with scenarios {
+  var expected = json.decode_strict<Problem>(small.replace("2027-03-01", "2027-03-05"))
+  expected.molds[0].factory = "Long An"
+  for at, (made, promised) in [(180, 15), (100, 16)] {
+    expected.orders[at].made["38"] = made
+    expected.orders[at].promised = promised
+  }
+
+  with_tool(() => {
+    write_file("plan.json", run_command("small.json --json").stdout)
+    advanced = run_command("small.json --advance 2027-03-05 --plan plan.json")
+    expect advanced.exit_code == 0 and json.decode_strict<Problem>(advanced.stdout) == expected
+    expect run_command("--json --advance 2027-03-05 --plan plan.json", input: small) == advanced
+
+    again = report.from_json(run_command("--json", input: advanced.stdout).stdout)
+    expect again.orders.filter_map(outcome => outcome.change) == [0, 0]
+  })
+}
+
+test "a wrong plan or an earlier date is explained, and exits with 1" with scenarios {
+  (date, good, bad, message) = each(
+    ("2027-02-28", "192", "192", "2027-02-28 is before the start, which is 2027-03-01"),
+    ("2027-03-05", "192", "201", "the plan can't be followed: a run makes what its mold can't"),
+    ("2027-03-05", "192", "true", `in the plan: "production[1].pairs": must be a whole number`),
+    (
+      "2027-03-05",
+      "customers",
+      "clients",
+      "in the plan: line 2: the name at column 3 isn't allowed here",
+    ),
+  )
+  with_tool(() => {
+    write_file("plan.json", run_command("small.json --json").stdout.replace(good, bad))
+    expect run_command("small.json --advance {date} --plan plan.json")
+      == CommandResult { exit_code: 1, stderr: "molds: {message}\n" }
+  })
+}
+
+test "advancing needs a date and a plan that can be read, or exits with 2" with scenarios {
+  options = each(
+    "--advance 2027-03-05",
+    "--plan plan.json",
+    "--advance 2027-02-30 --plan plan.json",
+    "--advance 2027-03-05 --plan missing.json",
+  )
+  with_tool(() => {
+    write_file("plan.json", run_command("small.json --json").stdout)
+    result = run_command("small.json {options}")
+    expect result.exit_code == 2 and result.stdout == ""
   })
 }

@@ -1,16 +1,19 @@
-// Writes a plan for people, or for other programs.
+// Writes a plan for people, or for other programs, and reads it back.
 import format { Flat }
 import json { Json }
 import unicode { Align, format_table }
 import ./plan { CustomerTotal, Limit, Plan }
 
-data JsonReport { customers: List<CustomerTotal>, plan: Flat<Plan> }
+data JsonReport { customers: List<CustomerTotal> = [], plan: Flat<Plan> }
 
 JsonReport is Json
 
 pub fn as_json(plan: Plan) -> Text {
   json.pretty(json.encode(JsonReport { customers: plan.customers(), plan: Flat(plan) })) + "\n"
 }
+
+// The customers' totals are left behind, since they follow from the orders.
+pub fn from_json(written: [u8]) -> Plan { json.decode_strict<JsonReport>(written).plan.value }
 
 pub fn as_tables(plan: Plan) -> Text {
   sections = [customers(plan), orders(plan), transfers(plan), production(plan)]

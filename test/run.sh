@@ -24,6 +24,13 @@ expect_exit 0 "$PROGRAM" "$example"
 expect_text out 'Northtrail      300           300'
 expect_text out '240  molds in size 42'
 
+expect_exit 0 "$PROGRAM" --json "$example"
+mv out plan.json
+expect_exit 0 "$PROGRAM" --advance 2027-03-09 --plan plan.json "$example"
+sed 's/"ready": "2027-03-11"/"ready": "2027-03-15"/' out > late_truck.json
+expect_exit 0 "$PROGRAM" late_truck.json
+expect_text out '150       240     -90  molds in size 42'
+
 head -c 200 "$example" > cut.json
 expect_exit 1 "$PROGRAM" cut.json
 
