@@ -9,6 +9,7 @@ import ./src/consistency { is_consistent }
 import ./src/plan as plans
 import ./src/planner
 import ./src/problem as problems
+import ./src/progress { can_advance, credits_each_order }
 import ./src/rules { keeps_the_rules, reports_each_change }
 
 // What the planner supplies.
@@ -58,5 +59,9 @@ pub fn find_breach(problem: Problem, plan: Plan) -> Breach? {
 
 // The problem as it stands on the morning of `date`, if the plan was followed.
 pub fn advance(problem: Problem, plan: Plan, date: Date) -> Problem fails Refusal {
+  claim if can_advance(problem, plan, date) { succeeds or fails :too_many_pairs(_) } else { fails }
+  claim if succeeds { is_consistent(result) and result.start == date }
+  claim if succeeds { credits_each_order(problem, plan, result.orders, date) }
+
   advancing.advance(problem, plan, date)
 }

@@ -1,8 +1,11 @@
 // Works out where things stand on a later morning, if a plan was followed until then.
 import time { Date, days_between }
 import ./audit { Breach, find_breach }
+import ./consistency { is_consistent }
 import ./plan { Plan, Run, Transfer }
 import ./problem { Count, Mistake, Mold, Order, Pairs, PlannedTransfer, Problem }
+import ./progress { can_advance, credits_each_order, is_credited, pairs_done }
+import ./rules { already_made }
 
 // Why a problem can't be advanced.
 pub type Refusal =
@@ -24,33 +27,73 @@ pub Refusal is Shown {
 
 // The problem as it stands on the morning of `date`, if the plan was followed.
 pub fn advance(problem: Problem, plan: Plan, date: Date) -> Problem fails Refusal {
+  claim if can_advance(problem, plan, date) { succeeds or fails :too_many_pairs(_) } else { fails }
+  claim if succeeds { is_consistent(result) and result.start == date }
+  claim if succeeds { credits_each_order(problem, plan, result.orders, date) }
+
   problem.validate() catch mistake { fail :mistake(mistake) }
   if date < problem.start { fail :before_the_start(date, problem.start) }
   if find_breach(problem, plan) is some(breach) { fail :breach(breach) }
-
-  var orders = List<Order>()
-  for at, order in problem.orders {
-    made = made_before(problem, order, plan.production, date) else fail :too_many_pairs(order.id)
-    orders.push(Order { ..order, made, promised: Count(plan.orders[at].full_cartons) })
-  }
 
   Problem {
     ..problem,
     start: date,
     molds: problem.molds.map(mold => mold_on(mold, plan.transfers, date)),
-    orders,
+    orders: orders_on(problem, plan, date),
     planned_transfers: plan.transfers
       .filter(transfer => transfer.leaves >= date)
       .map(each => PlannedTransfer { mold: each.mold, to: each.to, leaves: each.leaves }),
   }
 }
 
+fn orders_on(problem: Problem, plan: Plan, date: Date) -> List<Order> fails Refusal {
+  proved require every run in plan.production { run.pairs >= 1 }
+  proved require plan.orders.size == problem.orders.size
+  claim succeeds or fails :too_many_pairs(_)
+  claim if succeeds { credits_each_order(problem, plan, result, date) }
+
+  var orders = List<Order>()
+  for at, order in problem.orders {
+    invariant orders.size == at and every done in 0..at {
+      is_credited(problem, problem.orders[done], orders[done], plan.production, date)
+        and orders[done].promised is some(promised)
+        and promised == plan.orders[done].full_cartons
+    }
+
+    made = made_before(problem, order, plan.production, date) else fail :too_many_pairs(order.id)
+    orders.push(Order { ..order, made, promised: Count(plan.orders[at].full_cartons) })
+  }
+
+  orders
+}
+
 // An order's made pairs, with those of its runs before the date. It's none if an Int can't hold
 // them.
 fn made_before(problem: Problem, order: Order, runs: [Run], date: Date) -> Map<Text, Pairs>? {
+  proved require every run in runs { run.pairs >= 1 }
+  claim if result is some(total) {
+    every size, _ in order.assortment {
+      (total.get(size) else 0)
+        == already_made(order, size) + pairs_done(problem, order, size, runs, date)
+    }
+  }
+
+  claim if result is some(total) {
+    every size, _ in total { order.made.has(size) or order.assortment.has(size) }
+  }
+
   var made = copy order.made
-  for run in runs {
+  for at, run in runs {
+    invariant every size, _ in made { order.made.has(size) or order.assortment.has(size) }
+    invariant every size, _ in order.assortment {
+      (made.get(size) else 0)
+        == already_made(order, size) + pairs_done(problem, order, size, runs[..at], date)
+    }
+
     if run.order != order.id or run.first_day >= date { continue }
+
+    // A run that was added by hand may make a size that no carton holds, which `made` can't list.
+    if not order.assortment.has(run.size) { continue }
     output = problem.pairs_per_day.get(run.size) else panic("a sound plan makes only listed sizes")
     pairs = min(run.pairs, output * days_between(run.first_day, date))
     made[run.size] = try pairs.checked_add(made.get(run.size) else 0)

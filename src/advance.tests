@@ -88,6 +88,14 @@ test "a mistaken problem, an earlier date and another problem's plan are refused
   expect advance(problem, plan, march(3)) fails :mistake(:made_outside_assortment("o1", "41"))
 }
 
+test "a run that was added by hand, in a size outside the assortment, isn't credited" {
+  var problem = with_pairs_made(60)
+  problem.molds.push(Mold { id: "m1", size: "41", factory: "A" })
+  var plan = make_plan(problem)
+  plan.production.push(Run { ..plan.production[0], mold: "m1", size: "41" })
+  expect advance(problem, plan, march(3)) == as_planned(problem, march(3))
+}
+
 test "the largest order's pairs can be read back" {
   var problem = with_one_mold([("A", 3, 10, 1_000_000)])
   last_date = Date { year: 9999, month: 12, day: 31 }
