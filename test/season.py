@@ -1,13 +1,15 @@
 #!/usr/bin/env python3
 """Plans a busy half year with the built program, and replays the plan a day at a time.
 
-Its options give a season of another size, or one in which molds wait for presses.
+Its options give a season of another size, or one in which molds wait for presses. With --replan,
+it's advanced by three weeks, and the new plan is replayed too.
 """
 import argparse
 import json
 import os
 import random
 import subprocess
+import tempfile
 from collections import Counter
 from datetime import date, timedelta
 from itertools import combinations
@@ -16,6 +18,7 @@ parser = argparse.ArgumentParser()
 parser.add_argument("--days", type=int, default=180)
 parser.add_argument("--orders", type=int, default=200)
 parser.add_argument("--scarce-presses", action="store_true")
+parser.add_argument("--replan", action="store_true")
 OPTIONS = parser.parse_args()
 
 START, DAYS, ORDERS = date(2027, 3, 1), OPTIONS.days, OPTIONS.orders
@@ -25,6 +28,11 @@ SIZES = [str(size) for size in range(35, 47)]
 
 def day(number):
     return str(START + timedelta(number))
+
+
+def first_day(problem, mold):
+    """Returns the number of the first day on which the mold can be used."""
+    return (date.fromisoformat(mold.get("ready", problem["start"])) - START).days
 
 
 def make_problem(press_counts):
@@ -66,11 +74,13 @@ def replay(problem, plan):
     """Returns the pairs that are made of each (order, size)."""
     orders = {order["id"]: order for order in problem["orders"]}
     sizes = {mold["id"]: mold["size"] for mold in problem["molds"]}
-    places = {mold["id"]: (mold["factory"], day(0)) for mold in problem["molds"]}
+    places = {mold["id"]: (mold["factory"], day(first_day(problem, mold)))
+              for mold in problem["molds"]}
     transit = {frozenset(time["between"]): time["days"] for time in problem["transfer_times"]}
     to_make = [run["pairs"] for run in plan["production"]]
-    made = Counter()
-    leaves_by = {mold["id"]: 0 for mold in problem["molds"]}
+    made = Counter({(order["id"], size): pairs for order in problem["orders"]
+                    for size, pairs in order.get("made", {}).items()})
+    leaves_by = {mold["id"]: first_day(problem, mold) for mold in problem["molds"]}
 
     for number in range(DAYS):
         today = day(number)
@@ -122,14 +132,16 @@ def spare_days(problem, plan, factory):
                 and run["first_day"] <= near[run["factory"]][1]]
         held = {run["mold"] for run in runs}
         molds = Counter(mold["size"] for mold in problem["molds"]
-                        if mold["id"] not in held and transit[mold["factory"]] <= number)
+                        if mold["id"] not in held
+                        and first_day(problem, mold) + transit[mold["factory"]] <= number)
         yield today, factory["presses"] - sum(run["factory"] == here for run in runs), molds
 
 
 def could_have_another_carton(problem, order, cartons, days):
     """It could unless some set of its sizes lacks more days than their spare molds can work."""
     def mold_days(count, size):
-        return -(-count * order["assortment"][size] // problem["pairs_per_day"][size])
+        pairs = max(count * order["assortment"][size] - order.get("made", {}).get(size, 0), 0)
+        return -(-pairs // problem["pairs_per_day"][size])
 
     return all(
         sum(mold_days(cartons + 1, size) - mold_days(cartons, size) for size in sizes)
@@ -140,12 +152,16 @@ def could_have_another_carton(problem, order, cartons, days):
     )
 
 
-def check(problem):
+def run_program(problem, *options):
     output = subprocess.run(
-        [os.environ["PROGRAM"], "--json"],
+        [os.environ["PROGRAM"], *options],
         input=json.dumps(problem).encode(), stdout=subprocess.PIPE, check=True,
     ).stdout
-    plan = json.loads(output)
+    return json.loads(output)
+
+
+def checked_plan(problem):
+    plan = run_program(problem, "--json")
     made = replay(problem, plan)
     spare = {each["name"]: list(spare_days(problem, plan, each)) for each in problem["factories"]}
 
@@ -170,5 +186,24 @@ def check(problem):
         print(f"{causes['presses']} are limited by presses")
         assert causes["presses"] >= ORDERS // 10
 
+    return plan
 
-check(make_problem([10, 8, 6] if OPTIONS.scarce_presses else [14, 12, 8]))
+
+def check_replan(problem, plan):
+    with tempfile.NamedTemporaryFile("w") as plan_file:
+        json.dump(plan, plan_file)
+        plan_file.flush()
+        later = run_program(problem, "--advance", day(21), "--plan", plan_file.name)
+    assert later["planned_transfers"]
+
+    new_plan = checked_plan(later)
+    orders = problem["orders"]
+    queue = sorted(range(ORDERS), key=lambda at: (orders[at]["priority"], orders[at]["ship_date"]))
+    assert ([new_plan["orders"][at]["full_cartons"] for at in queue]
+            >= [plan["orders"][at]["full_cartons"] for at in queue])
+
+
+season = make_problem([10, 8, 6] if OPTIONS.scarce_presses else [14, 12, 8])
+first_plan = checked_plan(season)
+if OPTIONS.replan:
+    check_replan(season, first_plan)
