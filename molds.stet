@@ -59,7 +59,7 @@ pub fn find_breach(problem: Problem, plan: Plan) -> Breach? {
 
 // The problem as it stands on the morning of `date`, if the plan was followed.
 pub fn advance(problem: Problem, plan: Plan, date: Date) -> Problem fails Refusal {
-  claim if can_advance(problem, plan, date) { succeeds or fails :too_many_pairs(_) } else { fails }
+  claim succeeds == can_advance(problem, plan, date)
   claim if succeeds { is_consistent(result) and result.start == date }
   claim if succeeds { credits_each_order(problem, plan, result.orders, date) }
 

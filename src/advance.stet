@@ -4,7 +4,7 @@ import ./audit { Breach, find_breach }
 import ./consistency { is_consistent }
 import ./plan { Plan, Run, Transfer }
 import ./problem { Count, Mistake, Mold, Order, Pairs, PlannedTransfer, Problem }
-import ./progress { can_advance, credits_each_order, is_credited, pairs_done }
+import ./progress { can_advance, can_be_counted, credits_each_order, is_credited, pairs_done }
 import ./rules { already_made }
 
 // Why a problem can't be advanced.
@@ -27,7 +27,7 @@ pub Refusal is Shown {
 
 // The problem as it stands on the morning of `date`, if the plan was followed.
 pub fn advance(problem: Problem, plan: Plan, date: Date) -> Problem fails Refusal {
-  claim if can_advance(problem, plan, date) { succeeds or fails :too_many_pairs(_) } else { fails }
+  claim succeeds == can_advance(problem, plan, date)
   claim if succeeds { is_consistent(result) and result.start == date }
   claim if succeeds { credits_each_order(problem, plan, result.orders, date) }
 
@@ -49,7 +49,8 @@ pub fn advance(problem: Problem, plan: Plan, date: Date) -> Problem fails Refusa
 fn orders_on(problem: Problem, plan: Plan, date: Date) -> List<Order> fails Refusal {
   proved require every run in plan.production { run.pairs >= 1 }
   proved require plan.orders.size == problem.orders.size
-  claim succeeds or fails :too_many_pairs(_)
+  claim succeeds
+    == every order in problem.orders { can_be_counted(problem, order, plan.production, date) }
   claim if succeeds { credits_each_order(problem, plan, result, date) }
 
   var orders = List<Order>()
@@ -71,6 +72,7 @@ fn orders_on(problem: Problem, plan: Plan, date: Date) -> List<Order> fails Refu
 // them.
 fn made_before(problem: Problem, order: Order, runs: [Run], date: Date) -> Map<Text, Pairs>? {
   proved require every run in runs { run.pairs >= 1 }
+  claim (result is not none) == can_be_counted(problem, order, runs, date)
   claim if result is some(total) {
     every size, _ in order.assortment {
       (total.get(size) else 0)

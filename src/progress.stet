@@ -6,7 +6,16 @@ import ./problem { Order, Problem }
 import ./rules { already_made, keeps_the_rules }
 
 pub spec fn can_advance(problem: Problem, plan: Plan, date: Date) -> Bool {
-  is_consistent(problem) and problem.start <= date and keeps_the_rules(problem, plan)
+  is_consistent(problem)
+    and problem.start <= date
+    and keeps_the_rules(problem, plan)
+    and every order in problem.orders { can_be_counted(problem, order, plan.production, date) }
+}
+
+pub spec fn can_be_counted(problem: Problem, order: Order, runs: [Run], date: Date) -> Bool {
+  every size, _ in order.assortment {
+    already_made(order, size) + pairs_done(problem, order, size, runs, date) <= Int.max_value()
+  }
 }
 
 // The pairs that a run has still to make on the morning of a date.
