@@ -50,6 +50,15 @@ None.
 - Work is put as early as the transfers allow, so when a mold arrives sooner, its runs and its later
   transfers move up. A mold may change presses from one day to the next.
 - Better plans outrank speed. The hardest season of 200 orders may take a minute and a half.
+- Where planned transfers give the same cartons as the plan without them, the plan that's made from
+  them is chosen, unless it has more transfers.
+- A hand-changed plan's `customers`, `promised` and `change` needn't be kept up to date, since
+  advancing uses none of them. Its limits mustn't name a size that made pairs cover.
+- A run that's added by hand, in a size outside its order's assortment, passes the check. Advancing
+  leaves its pairs out of `made`, which can't list that size.
+- Made pairs go up to 2^63 - 1 in each size. Advancing past that is refused, and exits with 1.
+- Advancing prints `made`, `closed` and `planned_transfers` even if they're empty, and prints JSON
+  with or without `--json`.
 - A field that isn't known is refused, since it may be a misspelling.
 - A problem is refused if its molds times its days come to more than 4 billion.
 - Names and sizes are compared exactly as they're written, so "8" and "8.0" are two sizes.

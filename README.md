@@ -25,12 +25,14 @@ makes on which days. Part of it:
     38-a  38    Bình Dương  Đồng Nai   2027-03-06  2027-03-07
     42-a  42    Đồng Nai    Hải Phòng  2027-03-07  2027-03-11
 
-The command exits with 1 for a mistake in the problem, 2 for a wrong option or a file that can't be
-read, and 3 if output was lost. 200 orders over 180 days, with 36 molds, usually take 10 to 40
-seconds on a slow machine. The slowest that was tried took about 90.
+The command exits with 1 for a mistake in the problem or in a plan that it's given, 2 for a wrong
+option or a file that can't be read, and 3 if output was lost. 200 orders over 180 days, with 36
+molds, usually take 10 to 40 seconds on a slow machine. The slowest that was tried took about 90.
+With planned transfers it takes about twice as long.
 
 ## The problem
-[examples/march.json](examples/march.json) has every field. Counts go up to a million.
+[examples/march.json](examples/march.json) has these fields, and Replanning, below, has the rest.
+Counts go up to a million, except for made pairs.
 
 | Field | What it holds |
 |-|-|
@@ -53,10 +55,49 @@ An order that goes short has a limit, which says what keeps it from its next car
   this factory or at one that would have to lend a mold.
 - `working_days`: the factory isn't open on any day before the ship date. Every size is named.
 
+## Replanning
+Save the plan that you follow. On the morning of March 9, advance the problem to that date:
+
+    tmp/main --json examples/march.json > plan.json
+    tmp/main --advance 2027-03-09 --plan plan.json examples/march.json > march-9.json
+
+march-9.json is the problem as it stands if all went as planned. It says so in four fields, which
+are optional in any problem:
+
+| Field | What it holds | On March 9 |
+|-|-|-|
+| An order's `made` | Its pairs already made, by size. They count toward its cartons alone, even once it has shipped | PO-103 has `{"41": 1400}` |
+| An order's `promised` | The cartons that the customer was last told. It changes no plan | PO-103 has 240 |
+| A mold's `ready` | The first date on which it can work at its `factory`, or leave it | 42-a is on the road to Hải Phòng until March 11 |
+| `planned_transfers` | Each one's `mold`, `to` and `leaves` | None, since both molds have left |
+
+Now correct what went differently. The truck is late, so change 42-a's `ready` to 2027-03-15, and
+plan again with `tmp/main march-9.json`:
+
+    Orders
+    Order   Customer    Ordered  Full cartons  Promised  Change  Limited by
+    PO-101  Northtrail      300           300       300       0  -
+    PO-102  Kestrel         320           320       320       0  -
+    PO-103  Kestrel         400           150       240     -90  molds in size 42
+    PO-104  Marlow          250           250       250       0  -
+
+**With nothing edited, the new plan is never worse by priority.** It can be better, and then a lower
+order may lose cartons to a higher one, which the Change column shows.
+
+**Planned transfers are advice.** Taken in the order listed, each goes from wherever the mold then
+is, on its date or as soon afterwards as it can. One to where the mold already is counts for
+nothing. The plan may drop or change them. By priority, it's no worse than the best that exactly
+those transfers allow, nor than the plan without them.
+
+The plan that you give to `--plan` may have been changed by hand, and is checked as `find_breach`
+checks it. A run is taken to make the full daily output each day until its pairs are done. A date
+before the start exits with 1.
+
 ## The library
 In your own project, run `stet add DIR group/molds`, where DIR is this folder. molds.stet lists all
 that you can then use. `make_plan` takes a `Problem` (src/problem.stet), and returns a `Plan`
-(src/plan.stet) or fails with a `Mistake`. It uses no files, clock or randomness.
+(src/plan.stet) or fails with a `Mistake`. `advance(problem, plan, date)` does what `--advance` does,
+or fails with a `Refusal`. The library uses no files, clock or randomness.
 
 ```stet
 import json
@@ -71,7 +112,8 @@ fn print_promises(problem_json: Str) {
 ```
 
 `find_breach` checks a plan, such as one that was changed by hand. Holding a mold back isn't a
-breach. It doesn't check the problem, so if that has changed too, call `problem.validate()` first.
+breach, and nor is a `promised` or a `change` that's out of date. It doesn't check the problem, so if
+that has changed too, call `problem.validate()` first.
 
 ## How good a plan is
 Priority is strict: one more carton for an order outweighs any number for the orders below it. Given
@@ -82,19 +124,20 @@ once, with every planned run left as it is. Nor could it if the lower orders' ru
 A mold is spare for an order on a day when:
 - it has no run that day;
 - the order's factory is open and has a free press, and the day is before the ship date; and
-- it has time to get there directly from its run before (or from where it starts), and on directly
-  to its next run, if any.
+- it has time to get there directly from its run before (or from where it starts, once it's ready),
+  and on directly to its next run, if any.
 
 **A mold is sent on as soon as it's free,** which is the day after its last run at that factory. With
-no run there, it leaves on the start date, or the day after it arrives. Its runs at the next factory
-move up, and so do the transfers after them. No mold waits for a run where it is while the factory
-is open and has a free press. But work isn't always split between two molds of one size, so one may
-stand idle while the other does it all.
+no run there, it leaves on the start date or once it's ready, or by the day after it arrives. Its
+runs at the next factory move up, and so do the transfers after them. No mold waits for a run where
+it is while the factory is open and has a free press. But work isn't always split between two molds
+of one size, so one may stand idle while the other does it all.
 
 Beyond that, the transfers come from a search that **can miss a better plan**:
 - It can miss cartons that need both new transfers and a change to the runs of that order or a
   higher one, such as a run on other days or on another mold.
-- It doesn't look for a route by way of the third factory, even where that's quicker.
+- It doesn't look for a route by way of the third factory, even where that's quicker. It can take
+  one that's given in `planned_transfers`.
 - **Adding a mold or a press can give a worse plan,** in which the first order that differs gets
   fewer cartons, since the search then takes another path. In generated seasons of 40 orders, one
   more mold or press did that in at most 2 of 100. The earlier plan is still possible then, so keep
@@ -114,8 +157,15 @@ all but one. How close it comes on large ones isn't known.
 ## What's proved, and what's tested
 **Proved.** These are about calls that return. That a call doesn't panic, and ends, is only tested.
 - `make_plan` refuses a problem just when it's inconsistent (src/consistency.stet): a name is listed
-  twice, a factory or size isn't listed, the transfer times aren't one for each two factories, or
-  there are more than 4 billion mold days. Which mistake it reports is only tested.
+  twice, a factory, mold or size isn't listed, an order has made a size outside its assortment, the
+  transfer times aren't one for each two factories, or there are more than 4 billion mold days.
+  Which mistake it reports is only tested.
+- `make_plan` repeats each order's `promised`, with a `change` of its full cartons less that.
+- `advance` refuses just when the problem is inconsistent, the date is before the start, the plan
+  breaks the rules below, or made pairs would pass 2^63 - 1 (src/progress.stet). What it returns is
+  consistent, and starts on the date. In each of its sizes, an order keeps its made pairs and gains
+  exactly what its own runs made before the date. It's promised its cartons in the plan. Where the
+  molds then are, and which transfers are still planned, is only tested.
 - `Plan.customers` lists each customer once, with the cartons ordered and the full cartons of just
   that customer's orders, so none is lost or counted twice. The list's order is only tested.
 - `find_breach` passes a plan only if it keeps the rules below (src/rules.stet). If the problem is
@@ -123,7 +173,7 @@ all but one. How close it comes on large ones isn't known.
 
 **Checked on every call.** Nothing is proved of the search's plans. `make_plan` gives each to
 `find_breach`, and panics rather than return one that breaks these rules:
-- No run or transfer begins before the start.
+- No run or transfer begins before the start, or before its mold is ready.
 - A mold works only where it is, and never in transit. Each transfer leaves from where the mold is,
   and takes the listed time.
 - No mold has two runs on one day, and each run is for exactly one listed order, so no pair is
@@ -132,8 +182,9 @@ all but one. How close it comes on large ones isn't known.
   factory runs more molds on any day than it has presses, or any on a closed day.
 - An order is worked only at its own factory, and before its ship date.
 - Each order is reported with its own customer and the cartons that it ordered. It's promised
-  exactly the cartons that its pairs fill in every size, up to that number.
-- An order has a limit just when it's short, and the limit names one or more of its own sizes.
+  exactly the cartons that its own made and planned pairs fill in every size, up to that number.
+- An order has a limit just when it's short, and the limit names one or more of its own sizes. It
+  names none whose made pairs cover the next carton.
 
 **Only tested.** A plan that made nothing could keep those rules, so all that makes a plan good is
 only tested. The tests generate problems, with unequal outputs and tied priorities. They check tiny
@@ -151,12 +202,14 @@ ones against a model that tries every plan, and ones of up to ten orders by coun
 - A limit has the right cause and sizes. Molds aren't named if their idle days would be enough, were
   presses free, and presses aren't if every factory has one for every mold. That no scarce size is
   left out is tested only in tiny problems.
-- No pair is made that doesn't go in a full carton.
+- The plan makes only the pairs that its full cartons still lack.
+- By priority, a plan is no worse than exactly its planned transfers allow, or than without them.
+  Nor is it worse after advancing and planning again, three times over.
 - The search passes the audit, even with the largest counts and the furthest dates.
 
 Reading the JSON and printing the plan are tested on examples. test/package.sh uses the library from
 another project. test/season.py replays a plan of 200 orders, and checks its cartons, its spare days
-and when its molds leave. test/scarce_presses.sh does that for 100 orders with too few presses.
-slow/scarce_presses.sh has 200 such orders, and has to be run by hand.
+and when its molds leave. test/scarce_presses.sh does that for 100 orders with too few presses, and
+again after a replan. slow/scarce_presses.sh has 200 such orders, and has to be run by hand.
 
 NOTES.md has the choices that were made where the spec is silent.
