@@ -1,7 +1,12 @@
 # Notes
 
 ## Open questions about the spec
-None.
+- **What should happen when an order's extra pairs don't all fit in its last run?** The ticket asks
+  for the whole `reject_allowance` there, but rule 4 limits a day's output, and rule 14 forbids
+  another day. So the run makes as many as its last day has room for, which may be none, and
+  `extra_pairs` reports that number. At 2%, in two seasons of 200 orders, about one size in seven
+  fell short, and 88% of the extra pairs were made. Using the room in the order's earlier runs too
+  would make 95%, but the ticket names only the last run.
 
 ## Rules that must always hold
 1. A mold is in one place at a time, and makes nothing in transit.
@@ -27,14 +32,20 @@ None.
 12. Advancing to any date and planning again, with nothing edited, never gives a worse plan by
     priority.
 13. What advancing prints is always accepted as a problem.
+14. Adding a reject allowance changes no order's full cartons or limit, no transfer, and no run's
+    days.
 
 ## Other rules
 - Priority outranks the group's total, so a transfer for a high order can lower that total.
 - An order is made at the one factory that the planner names. Soles don't travel.
-- A mold day goes to one order. What's left of an order's last mold day in a size goes unused.
+- A mold day goes to one order. What's left of an order's last mold day in a size goes unused,
+  except by its own extra pairs.
 - An order isn't worked on its ship date.
 - Between orders of equal priority, the earlier ship date goes first, and then the one listed first.
-- An order may ship in part. The plan makes only the pairs that its full cartons still lack.
+- An order may ship in part. The plan makes only the pairs that its full cartons still lack, and
+  the extra pairs of its reject allowance.
+- The allowance is a percentage of all the pairs in the full cartons, made ones too, rounded up in
+  each size. A size with no run gets none, even if its made pairs have no surplus.
 - An order whose ship date is on or before the start gets just the cartons that its made pairs fill.
   It isn't an error.
 - A transfer takes calendar days, including days when a factory is closed. It goes directly, and
@@ -52,8 +63,8 @@ None.
 - Better plans outrank speed. The hardest season of 200 orders may take a minute and a half.
 - Where planned transfers give the same cartons as the plan without them, the plan that's made from
   them is chosen, unless it has more transfers.
-- A hand-changed plan's `customers`, `promised` and `change` needn't be kept up to date, since
-  advancing uses none of them. Its limits mustn't name a size that made pairs cover.
+- A hand-changed plan's `customers`, `promised`, `change` and `extra_pairs` needn't be kept up to
+  date, since advancing uses none of them. Its limits mustn't name a size that made pairs cover.
 - A run that's added by hand, in a size outside its order's assortment, passes the check. Advancing
   leaves its pairs out of `made`, which can't list that size.
 - Made pairs go up to 2^63 - 1 in each size. Advancing past that is refused, and exits with 1.
