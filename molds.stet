@@ -24,6 +24,7 @@ pub type Name = problems.Name
 pub type Count = problems.Count
 pub type PositiveCount = problems.PositiveCount
 pub type Pairs = problems.Pairs
+pub type Percentage = problems.Percentage
 
 // What the planner gets back.
 pub type Plan = plans.Plan

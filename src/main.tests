@@ -133,6 +133,16 @@ test "a wrong problem is explained, and exits with 1" with scenarios {
   })
 }
 
+test "an allowance that isn't a whole percentage exits with 1" with scenarios {
+  (allowance, reason) =
+    each(("-1", "must be 0 to 100"), ("101", "must be 0 to 100"), ("2.5", "must be a whole number"))
+  input = small.replace(`"cartons": 15`, `"cartons": 15, "reject_allowance": ` + allowance)
+  with_tool(() => {
+    expect run_command("", input: input)
+      == CommandResult { exit_code: 1, stderr: "molds: \"orders[0].reject_allowance\": {reason}\n" }
+  })
+}
+
 test "a missing file or a wrong option exits with 2" with scenarios {
   with_tool(() => {
     expect run_command("x")

@@ -1,6 +1,7 @@
 // Checks a problem, searches for its plan, and audits the plan.
 import ./audit { find_breach }
 import ./consistency { is_consistent }
+import ./extra_pairs { add_extra_pairs }
 import ./plan { Outcome, Plan }
 import ./problem { Mistake, Problem }
 import ./rules { keeps_the_rules, reports_each_change }
@@ -17,7 +18,8 @@ pub fn make_plan(problem: Problem) -> Plan fails Mistake {
   claim if succeeds { reports_each_change(problem, result) }
 
   problem.validate()
-  plan = search(problem)
+  var plan = search(problem)
+  add_extra_pairs(problem, edit plan)
 
   // The search is only tested, so each of its plans is audited before anyone relies on it.
   if find_breach(problem, plan) is some(breach) { panic("the search is wrong: {breach.message}") }

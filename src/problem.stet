@@ -12,6 +12,7 @@ const max_mold_days = 4_000_000_000
 pub type Count = Int where 0 <= it <= max_count
 pub type PositiveCount = Int where 1 <= it <= max_count
 pub type Pairs = Int where it >= 0
+pub type Percentage = Int where 0 <= it <= 100
 pub type Name = Text where not it.is_blank(), "can't be blank"
 
 // The pairs of each size that go in one carton.
@@ -46,6 +47,7 @@ pub data Order {
   assortment: Assortment,
   made: Map<Text, Pairs> = Map(),  // What was made before the start, by size.
   promised: Count? = none,  // The cartons that the customer was last told. It changes no plan.
+  reject_allowance: Percentage? = none,  // How far to run over in each size, against rejects.
 }
 
 // It goes from wherever the mold then is, on the date `leaves` or as soon afterwards as it can.

@@ -1,0 +1,114 @@
+import time { Date }
+import ./cases { cartons_in, diary, march, with_one_mold }
+import ./plan { Limit }
+import ./planner { make_plan }
+import ./problem { Count, Mold, PositiveCount }
+
+fn with_allowance(cartons: Count, allowance: Percentage) -> Problem {
+  var problem = with_one_mold([("A", 3, 10, cartons)])
+  problem.orders[0].reject_allowance = allowance
+  problem
+}
+
+fn in_two_sizes(take problem: Problem, of_41: PositiveCount, of_42: PositiveCount) -> Problem {
+  problem.molds.push(Mold { id: "m1", size: "41", factory: "A" })
+  problem.orders[0].assortment = Map.of_pairs([("41", of_41), ("42", of_42)])
+  problem
+}
+
+// Each run with its days in March, as in "306 of 42 on 1-3".
+fn runs_in(plan: Plan) -> List<Text> {
+  plan.production.map(run => "{run.pairs} of {run.size} on {run.first_day.day}-{run.last_day.day}")
+}
+
+// The first order's extra pairs, as in "6 of 42".
+fn extras_in(plan: Plan) -> List<Text> {
+  extra_pairs = plan.orders[0].extra_pairs else panic("the first order has an allowance")
+  extra_pairs.map((size, pairs) => "{pairs} of {size}")
+}
+
+test "an allowance adds pairs to the run, and no cartons to the order" {
+  (allowance, extra) = each<(Percentage, Int)>((2, 6), (10, 30), (0, 0))
+  plan = make_plan(with_allowance(25, allowance))
+  expect cartons_in(plan) == [25]
+  expect runs_in(plan) == ["{300 + extra} of 42 on 1-3"]
+  expect extras_in(plan) == ["{extra} of 42"]
+}
+
+test "extra pairs are rounded up in each size" {
+  plan = make_plan(in_two_sizes(with_allowance(35, 3), 5, 7))
+  expect runs_in(plan) == ["253 of 42 on 1-3", "181 of 41 on 1-2"]
+  expect extras_in(plan) == ["6 of 41", "8 of 42"]
+}
+
+test "made pairs count toward the percentage, but a size with no run gets no extra pairs" {
+  var problem = in_two_sizes(with_allowance(50, 2), 6, 6)
+  problem.orders[0].made = Map.of_pairs([("41", 300), ("42", 100)])
+  plan = make_plan(problem)
+  expect runs_in(plan) == ["206 of 42 on 1-2"]
+  expect extras_in(plan) == ["0 of 41", "6 of 42"]
+}
+
+test "a short order's allowance is of its full cartons" {
+  var problem = in_two_sizes(with_allowance(50, 5), 6, 5)
+  problem.molds[1].ready = march(10)
+  problem.orders[0].made["41"] = 120
+  plan = make_plan(problem)
+  expect cartons_in(plan) == [20] and plan.orders[0].limit == Limit { cause: :molds, sizes: ["41"] }
+  expect runs_in(plan) == ["105 of 42 on 1-1"]
+}
+
+fn with_a_lower_order() -> Problem {
+  var problem = with_one_mold([("A", 3, 10, 25), ("B", 4, 10, 20)])
+  problem.factories[0].closed = [march(3)]
+  problem.orders[0].reject_allowance = 4
+  problem
+}
+
+test "the last run makes the extra pairs, and the mold then leaves as before" {
+  plan = make_plan(with_a_lower_order())
+  expect runs_in(plan) == ["240 of 42 on 1-2", "72 of 42 on 4-4", "240 of 42 on 6-7"]
+  expect diary(plan, "m0") == "works 3/1-3/2, works 3/4-3/4, leaves 3/5, arrives 3/6, works 3/6-3/7"
+  expect extras_in(plan) == ["12 of 42"] and plan.orders[1].extra_pairs is none
+}
+
+test "of two runs that end together, the one with fewer pairs that day runs over" {
+  var problem = with_allowance(15, 5)
+  problem.molds.push(Mold { id: each("a", "z"), size: "42", factory: "A" })
+  problem.orders[0].ship_date = march(2)
+  expect runs_in(make_plan(problem)).sorted() == ["120 of 42 on 1-1", "69 of 42 on 1-1"]
+}
+
+// The search leaves only one day part used in each size, so these runs are written by hand.
+test "a tie goes by the last day's pairs and not the run's, and then to the run listed last" {
+  problem = with_allowance(25, 2)
+  var plan = make_plan(problem)
+  (long, short, expected) = each((250, 50, [256, 50]), (270, 30, [270, 36]))
+  plan.production[0].pairs = long
+  plan.production.push(Run { ..plan.production[0], mold: "m1", first_day: march(3), pairs: short })
+  add_extra_pairs(problem, edit plan)
+  expect plan.production.map(run => run.pairs) == expected
+}
+
+test "a run makes only the extra pairs that its last day has room for" {
+  (cartons, allowance, extra) =
+    each<(Count, Percentage, Int)>((25, 20, 60), (25, 21, 60), (25, 100, 60), (30, 2, 0))
+  plan = make_plan(with_allowance(cartons, allowance))
+  expect runs_in(plan) == ["360 of 42 on 1-3"]
+  expect extras_in(plan) == ["{extra} of 42"]
+}
+
+test "extra pairs don't fill another carton of a short order" {
+  var problem = with_allowance(100, 10)
+  problem.pairs_per_day["42"] = 121
+  plan = make_plan(problem)
+  expect cartons_in(plan) == [90] and extras_in(plan) == ["9 of 42"]
+}
+
+test "the largest order can have the largest allowance" {
+  var problem = with_allowance(999_999, 100)
+  problem.orders[0].ship_date = Date { year: 9999, month: 12, day: 31 }
+  problem.orders[0].assortment["42"] = 999_999
+  problem.pairs_per_day["42"] = 1_000_000
+  expect extras_in(make_plan(problem)) == ["999999 of 42"]
+}
