@@ -3,6 +3,7 @@ import ./cases { cartons_in, diary, march, with_one_mold }
 import ./plan { Limit }
 import ./planner { make_plan }
 import ./problem { Count, Mold, PositiveCount }
+import ./report { as_tables }
 
 fn with_allowance(cartons: Count, allowance: Percentage) -> Problem {
   var problem = with_one_mold([("A", 3, 10, cartons)])
@@ -70,6 +71,21 @@ test "the last run makes the extra pairs, and the mold then leaves as before" {
   expect runs_in(plan) == ["240 of 42 on 1-2", "72 of 42 on 4-4", "240 of 42 on 6-7"]
   expect diary(plan, "m0") == "works 3/1-3/2, works 3/4-3/4, leaves 3/5, arrives 3/6, works 3/6-3/7"
   expect extras_in(plan) == ["12 of 42"] and plan.orders[1].extra_pairs is none
+}
+
+test "the table totals each order's extra pairs, or has a dash if it has no allowance" {
+  one_order = """
+    Order  Customer  Ordered  Full cartons  Extra pairs  Limited by
+    o1     Lotus          35            35           14  -
+    """
+  expect as_tables(make_plan(in_two_sizes(with_allowance(35, 3), 5, 7))).contains(one_order)
+
+  two_orders = """
+    Order  Customer  Ordered  Full cartons  Extra pairs  Limited by
+    o1     Lotus          25            25           12  -
+    o2     Lotus          20            20            -  -
+    """
+  expect as_tables(make_plan(with_a_lower_order())).contains(two_orders)
 }
 
 test "of two runs that end together, the one with fewer pairs that day runs over" {

@@ -117,6 +117,23 @@ test "an order that was promised cartons shows the change" with scenarios {
   })
 }
 
+test "an order with an allowance shows its extra pairs, even if that's 0" with scenarios {
+  (allowance, extra) = each((2, 4), (0, 0))
+  fields = `"cartons": 30, "promised": 20, "reject_allowance": ` + "{allowance}"
+  input = small.replace(`"cartons": 30`, fields)
+  expected = """
+    Order  Customer  Ordered  Full cartons  Promised  Change  Extra pairs  Limited by
+    PO-1   Lotus          15            15         -       -            -  -
+    PO-2   Lotus          30            16        20      -4            {extra}  molds in size 38
+    """
+  with_tool(() => {
+    expect run_command("", input: input).stdout.contains(expected)
+
+    plan = json.parse(run_command("--json", input: input).stdout)
+    expect plan.at("orders").item(1).at("extra_pairs").at("38").int() == extra
+  })
+}
+
 test "a wrong problem is explained, and exits with 1" with scenarios {
   (good, bad, message) = each(
     (`"presses": 1`, `"presses": -1`, `"factories[1].presses": must be 0 to 1000000`),

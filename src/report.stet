@@ -30,6 +30,7 @@ fn customers(plan: Plan) -> Text {
 
 fn orders(plan: Plan) -> Text {
   has_promises = plan.orders.any(each => each.promised is not none)
+  has_allowances = plan.orders.any(each => each.extra_pairs is not none)
   var columns: List<(Text, Align)> = [
     ("Order", :left),
     ("Customer", :left),
@@ -37,12 +38,17 @@ fn orders(plan: Plan) -> Text {
     ("Full cartons", :right),
   ]
   if has_promises { columns.extend([("Promised", :right), ("Change", :right)]) }
+  if has_allowances { columns.push(("Extra pairs", :right)) }
   columns.push(("Limited by", :left))
 
   section("Orders", columns, plan.orders.map(each => {
     var row: List<Text> = [each.order, each.customer, "{each.ordered}", "{each.full_cartons}"]
     if has_promises {
       row.extend([number_text(each.promised), number_text(each.change)])
+    }
+
+    if has_allowances {
+      row.push(number_text(each.extra_pairs.map(sizes => sizes.values().sum())))
     }
 
     row.push(limit_text(each.limit))
