@@ -4,6 +4,9 @@ import ./plan { Limit }
 import ./planner { make_plan }
 import ./problem { Count, Mold, PositiveCount }
 import ./report { as_tables }
+import ./samples {
+  busy_problem, crowded_problem, odd_problem, touring_problem, under_way, with_allowances,
+}
 
 fn with_allowance(cartons: Count, allowance: Percentage) -> Problem {
   var problem = with_one_mold([("A", 3, 10, cartons)])
@@ -127,4 +130,49 @@ test "the largest order can have the largest allowance" {
   problem.orders[0].assortment["42"] = 999_999
   problem.pairs_per_day["42"] = 1_000_000
   expect extras_in(make_plan(problem)) == ["999999 of 42"]
+}
+
+// What one size of an order should gain, worked out with none of extra_pairs.stet's code.
+fn model_one_size(problem: Problem, at: Int, size: Str, edit plan: Plan) -> Int {
+  order = problem.orders[at]
+  output = problem.pairs_per_day.get(size) else panic("listed")
+  on_last_day = plan.production.map(run => (run.pairs - 1) % output + 1)
+
+  var chosen: Int? = none
+  for position, run in plan.production {
+    if run.order != order.id or run.size != size { continue }
+    if chosen is some(other) {
+      ends = plan.production[other].last_day
+      if run.last_day < ends { continue }
+      if run.last_day == ends and on_last_day[position] > on_last_day[other] { continue }
+    }
+
+    chosen = position
+  }
+
+  last = chosen else return 0
+  held = plan.orders[at].full_cartons * (order.assortment.get(size) else panic("its own size"))
+  wanted = (held * (order.reject_allowance else panic("it has one")) + 99) / 100
+  extra = min(wanted, output - on_last_day[last])
+  plan.production[last].pairs += extra
+  extra
+}
+
+test "allowances add just their extra pairs to a plan, and change nothing else" (seed: u64) {
+  fresh = each(busy_problem(seed), crowded_problem(seed), touring_problem(seed), odd_problem(seed))
+  without = each(fresh, under_way(fresh, seed))
+  problem = with_allowances(without, seed)
+
+  var expected = make_plan(without)
+  for at, order in problem.orders {
+    if order.reject_allowance is none { continue }
+    var extra_pairs = Map<Text, Int>()
+    for size, _ in order.assortment {
+      extra_pairs[size] = model_one_size(problem, at, size, edit expected)
+    }
+
+    expected.orders[at].extra_pairs = extra_pairs
+  }
+
+  expect make_plan(problem) == expected
 }

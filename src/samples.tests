@@ -107,6 +107,16 @@ fn date_in_season(edit rng: random.Rng, problem: Problem) -> Date {
   problem.start.plus_days(rng.between(-1, latest)) else days_from_the_end(0)
 }
 
+// Gives most of the orders a reject allowance, which is usually small.
+pub fn with_allowances(take problem: Problem, seed: u64) -> Problem {
+  var rng = random.stream(seed, 4)
+  for edit each in problem.orders {
+    if rng.chance(0.8) { each.reject_allowance = odd_number(edit rng, 0, 100) }
+  }
+
+  problem
+}
+
 // One of each kind that's too large for the model, in mid-season.
 pub fn problems_under_way(seed: u64) -> List<Problem> {
   [busy_problem(seed), crowded_problem(seed), touring_problem(seed)].map(
