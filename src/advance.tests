@@ -2,7 +2,9 @@ import json
 import random
 import ./cases { cartons_in, lacks_size_42, march, march_json, with_one_mold }
 import ./planner { make_plan }
-import ./samples { busy_problem, crowded_problem, odd_problem, touring_problem, under_way }
+import ./samples {
+  busy_problem, crowded_problem, odd_problem, touring_problem, under_way, with_allowances,
+}
 
 fn as_planned(problem: Problem, date: Date) -> Problem {
   advance(problem, make_plan(problem), date)
@@ -115,8 +117,40 @@ test "a surplus that can't be counted is refused" {
   expect advance(problem, plan, march(3)) fails :too_many_pairs("o1")
 }
 
-test "advancing and planning again, time after time, never gives a worse plan" (seed: u64) {
-  fresh = each(busy_problem(seed), crowded_problem(seed), touring_problem(seed), odd_problem(seed))
+// Its plan makes 306 pairs, on March 1 to 3.
+fn with_six_extra_pairs() -> Problem {
+  var problem = with_one_mold([("A", 3, 10, 25)])
+  problem.orders[0].reject_allowance = 2
+  problem
+}
+
+test "an order keeps its allowance, so a replan still makes the extra pairs" {
+  problem = as_planned(with_six_extra_pairs(), march(3))
+  expect problem.orders[0].pairs_made("42") == 240
+  expect make_plan(problem).production.map(run => (run.pairs, run.first_day, run.last_day))
+    == [(66, march(3), march(3))]
+}
+
+test "extra pairs count as made, and cover rejects with no further run" {
+  var problem = as_planned(with_six_extra_pairs(), march(4))
+  expect problem.orders[0].pairs_made("42") == 306
+
+  problem.orders[0].made["42"] = 301
+  plan = make_plan(problem)
+  expect cartons_in(plan) == [25] and plan.production.is_empty()
+  expect plan.orders[0].extra_pairs == Map<Text, Int>.of_pairs([("42", 0)])
+}
+
+test "a hand-changed plan's extra pairs needn't be kept up to date" {
+  problem = with_six_extra_pairs()
+  var plan = make_plan(problem)
+  plan.production[0].pairs = 320
+  plan.orders[0].extra_pairs =
+    each<Map<Text, Int>?>(plan.orders[0].extra_pairs, none, Map.of_pairs([("50", -1)]))
+  expect advance(problem, plan, march(4)).orders[0].pairs_made("42") == 320
+}
+
+fn expect_no_worse_replan(fresh: Problem, seed: u64) {
   by_priority = List
     .filled_by(fresh.orders.size, at => at)
     .sorted_by(at => (fresh.orders[at].priority, fresh.orders[at].ship_date))
@@ -131,4 +165,14 @@ test "advancing and planning again, time after time, never gives a worse plan" (
     expect by_priority.map(at => plan.orders[at].full_cartons)
       >= by_priority.map(at => before.orders[at].full_cartons)
   }
+}
+
+test "advancing and planning again, time after time, never gives a worse plan" (seed: u64) {
+  fresh = each(busy_problem(seed), crowded_problem(seed), touring_problem(seed), odd_problem(seed))
+  expect_no_worse_replan(fresh, seed)
+}
+
+test "a replan is never worse with allowances either" (seed: u64) {
+  fresh = each(busy_problem(seed), crowded_problem(seed), touring_problem(seed), odd_problem(seed))
+  expect_no_worse_replan(with_allowances(fresh, seed), seed)
 }
