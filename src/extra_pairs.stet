@@ -1,11 +1,30 @@
 // Runs a little over against rejects, while the mold is still in the press. This comes after the
 // search, so that an allowance can't move a run or a mold.
 import time { days_between }
+import ./allowances {
+  extra_reported, is_within_its_allowance, keeps_to_the_allowances, only_gain_pairs, only_runs_over,
+  pairs_planned, reports_what_was_added,
+}
+import ./consistency { names_are_unique }
 import ./plan { Plan, Run }
 import ./problem { Order, Pairs, Percentage, Problem }
 
 pub fn add_extra_pairs(problem: Problem, edit plan: Plan) {
+  proved require names_are_unique(problem) and plan.orders.size == problem.orders.size
+  proved require every outcome in plan.orders { outcome.extra_pairs is none }
+  claim only_runs_over(old plan, plan)
+  claim keeps_to_the_allowances(problem, plan)
+  claim reports_what_was_added(problem, old plan, plan)
+  claim if problem.orders.all(order => order.reject_allowance is none) { identical(plan, old plan) }
+
   for at, order in problem.orders {
+    invariant only_runs_over(old plan, plan) and reports_what_was_added(problem, old plan, plan)
+    invariant every done in 0..at {
+      is_within_its_allowance(problem.orders[done], plan.orders[done])
+    }
+
+    invariant every later in at..plan.orders.size { plan.orders[later].extra_pairs is none }
+
     allowance = order.reject_allowance else continue
     cartons = plan.orders[at].full_cartons
     plan.orders[at].extra_pairs = run_over(problem, order, cartons, allowance, edit plan.production)
@@ -20,6 +39,20 @@ fn run_over(
   allowance: Percentage,
   edit runs: List<Run>,
 ) -> Map<Text, Int> {
+  claim only_gain_pairs(old runs, runs)
+  claim every size, _ in result { order.assortment.has(size) }
+  claim every size, pairs_per_carton in order.assortment {
+    result.get(size) is some(pairs)
+      and pairs >= 0
+      and (pairs - 1) * 100 < cartons * pairs_per_carton * allowance
+  }
+
+  claim every id: Text, size: Text {
+    pairs_planned(id, size, runs)
+      == pairs_planned(id, size, old runs)
+        + if id == order.id { result.get(size) else 0 } else { 0 }
+  }
+
   var added = Map<Text, Int>()
   for size, pairs_per_carton in order.assortment {
     wanted = (cartons * pairs_per_carton * allowance).ceil_div(100)
@@ -37,6 +70,13 @@ fn add_to_last_run(
   wanted: Pairs,
   edit runs: List<Run>,
 ) -> Int {
+  claim 0 <= result <= wanted and only_gain_pairs(old runs, runs)
+  claim every id: Text, other: Text {
+    pairs_planned(id, other, runs)
+      == pairs_planned(id, other, old runs)
+        + if id == order.id and other == size { result } else { 0 }
+  }
+
   own = List
     .filled_by(runs.size, at => at)
     .filter(at => runs[at].order == order.id and runs[at].size == size)
