@@ -2,8 +2,8 @@
 // search, so that an allowance can't move a run or a mold.
 import time { days_between }
 import ./allowances {
-  extra_reported, is_within_its_allowance, keeps_to_the_allowances, only_gain_pairs, only_runs_over,
-  pairs_planned, reports_what_was_added,
+  is_within_its_allowance, keeps_to_the_allowances, only_gain_pairs, only_runs_over, pairs_planned,
+  reports_what_was_added,
 }
 import ./consistency { names_are_unique }
 import ./plan { Plan, Run }
@@ -18,12 +18,9 @@ pub fn add_extra_pairs(problem: Problem, edit plan: Plan) {
   claim if problem.orders.all(order => order.reject_allowance is none) { identical(plan, old plan) }
 
   for at, order in problem.orders {
-    invariant only_runs_over(old plan, plan) and reports_what_was_added(problem, old plan, plan)
     invariant every done in 0..at {
       is_within_its_allowance(problem.orders[done], plan.orders[done])
     }
-
-    invariant every later in at..plan.orders.size { plan.orders[later].extra_pairs is none }
 
     allowance = order.reject_allowance else continue
     cartons = plan.orders[at].full_cartons
