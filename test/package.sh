@@ -13,7 +13,7 @@ cp "$library/examples/march.json" src/
 cat > src/main.stet <<'END'
 import json
 import time { Date }
-import group/molds { Breach, Mistake, Mold, Problem, advance, find_breach, make_plan }
+import group/molds { Breach, Mistake, Mold, Percentage, Problem, advance, find_breach, make_plan }
 
 const march: [u8] = embed "march.json"
 
@@ -28,6 +28,11 @@ fn main() {
   plan.orders[2].full_cartons += 1
   Console.print("{find_breach(problem, plan) == Breach.carton_not_full}")
 
+  problem.orders[0].reject_allowance = Percentage(2)
+  if make_plan(problem).orders[0].extra_pairs is some(extra_pairs) {
+    Console.print(extra_pairs.map((size, pairs) => "{pairs} of {size}").join(", "))
+  }
+
   problem.molds.push(Mold { id: "42-a", size: "42", factory: "Hải Phòng" })
   _ = make_plan(problem) catch Mistake(mistake) { Console.print("{mistake}") }
 }
@@ -40,5 +45,6 @@ Kestrel 560
 Marlow 250
 1400
 true
+18 of 38, 30 of 39, 0 of 40
 mold 42-a is listed twice
 END

@@ -2,7 +2,8 @@
 """Plans a busy half year with the built program, and replays the plan a day at a time.
 
 Its options give a season of another size, or one in which molds wait for presses. With --replan,
-it's advanced by three weeks, and the new plan is replayed too.
+it's advanced by three weeks, and the new plan is replayed too. With --allowances, so is a plan in
+which every order has a reject allowance.
 """
 import argparse
 import json
@@ -19,6 +20,7 @@ parser.add_argument("--days", type=int, default=180)
 parser.add_argument("--orders", type=int, default=200)
 parser.add_argument("--scarce-presses", action="store_true")
 parser.add_argument("--replan", action="store_true")
+parser.add_argument("--allowances", action="store_true")
 OPTIONS = parser.parse_args()
 
 START, DAYS, ORDERS = date(2027, 3, 1), OPTIONS.days, OPTIONS.orders
@@ -169,6 +171,8 @@ def checked_plan(problem):
     for order, outcome in zip(problem["orders"], plan["orders"]):
         assortment = order["assortment"]
         cartons = min(made[order["id"], size] // pairs for size, pairs in assortment.items())
+        if "reject_allowance" in order:
+            cartons = min(cartons, order["cartons"])
         assert outcome["full_cartons"] == cartons, outcome
         if cartons < order["cartons"]:
             days = spare[order["factory"]]
@@ -203,7 +207,24 @@ def check_replan(problem, plan):
             >= [plan["orders"][at]["full_cartons"] for at in queue])
 
 
+def check_allowances(problem, plan):
+    orders = [{**order, "reject_allowance": [2, 5, 100][at % 3]}
+              for at, order in enumerate(problem["orders"])]
+    new_plan = checked_plan({**problem, "orders": orders})
+
+    # With its extra pairs taken out, the plan is as it was.
+    reported = {(outcome["order"], size): pairs for outcome in new_plan["orders"]
+                for size, pairs in outcome.pop("extra_pairs").items() if pairs}
+    assert reported
+    for before, run in zip(plan["production"], new_plan["production"]):
+        if run != before:
+            run["pairs"] -= reported.pop((run["order"], run["size"]))
+    assert new_plan == plan and not reported
+
+
 season = make_problem([10, 8, 6] if OPTIONS.scarce_presses else [14, 12, 8])
 first_plan = checked_plan(season)
 if OPTIONS.replan:
     check_replan(season, first_plan)
+if OPTIONS.allowances:
+    check_allowances(season, first_plan)
