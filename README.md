@@ -31,7 +31,7 @@ molds, usually take 10 to 40 seconds on a slow machine. The slowest that was tri
 With planned transfers it takes about twice as long.
 
 ## The problem
-[examples/march.json](examples/march.json) has these fields, and Replanning, below, has the rest.
+[examples/march.json](examples/march.json) has these fields, and the next two sections have the rest.
 Counts go up to a million, except for made pairs.
 
 | Field | What it holds |
@@ -93,11 +93,37 @@ The plan that you give to `--plan` may have been changed by hand, and is checked
 checks it. A run is taken to make the full daily output each day until its pairs are done. A date
 before the start exits with 1.
 
+## Extra pairs against rejects
+A few rejected soles can mean fetching back a mold that has moved on. To run a little over while it's
+still in the press, give an order a `reject_allowance`, which is a whole percentage from 0 to 100.
+Any other number exits with 1. With `"reject_allowance": 2` on the example's first two orders:
+
+    Orders
+    Order   Customer    Ordered  Full cartons  Extra pairs  Limited by
+    PO-101  Northtrail      300           300           48  -
+    PO-102  Kestrel         320           320           79  -
+    PO-103  Kestrel         400           240            -  molds in size 42
+    PO-104  Marlow          250           250            -  -
+
+In each size, the extra pairs are that percentage of the pairs that the order's full cartons hold,
+rounded up. They're added to the order's last run in that size. Of runs that end on the same day,
+that's the one that makes the fewest pairs on that day, and then the one listed last. An allowance
+changes no order's full cartons or limit, no transfer, and no run's days.
+
+**A size can get fewer extra pairs than that, or none.** The run makes only as many as its last day
+has room for, and a size with no run gets none. In the JSON, the order's `extra_pairs` says what the
+plan makes in each size. PO-101 has `{"38": 18, "39": 30, "40": 0}`, since its 1,200 pairs of size 40
+take exactly six days.
+
+Advancing keeps the allowance, and counts extra pairs into `made` like any others. Take the rejects
+off `made` before you plan again.
+
 ## The library
 In your own project, run `stet add DIR group/molds`, where DIR is this folder. molds.stet lists all
 that you can then use. `make_plan` takes a `Problem` (src/problem.stet), and returns a `Plan`
 (src/plan.stet) or fails with a `Mistake`. `advance(problem, plan, date)` does what `--advance` does,
-or fails with a `Refusal`. The library uses no files, clock or randomness.
+or fails with a `Refusal`. An `Order` with a `reject_allowance` gets an `Outcome` with `extra_pairs`.
+The library uses no files, clock or randomness.
 
 ```stet
 import json
@@ -112,8 +138,8 @@ fn print_promises(problem_json: Str) {
 ```
 
 `find_breach` checks a plan, such as one that was changed by hand. Holding a mold back isn't a
-breach, and nor is a `promised` or a `change` that's out of date. It doesn't check the problem, so if
-that has changed too, call `problem.validate()` first.
+breach, and nor is a `promised`, `change` or `extra_pairs` that's out of date. It doesn't check the
+problem, so if that has changed too, call `problem.validate()` first.
 
 ## How good a plan is
 Priority is strict: one more carton for an order outweighs any number for the orders below it. Given
@@ -161,6 +187,12 @@ all but one. How close it comes on large ones isn't known.
   transfer times aren't one for each two factories, or there are more than 4 billion mold days.
   Which mistake it reports is only tested.
 - `make_plan` repeats each order's `promised`, with a `change` of its full cartons less that.
+- `make_plan` gives an order `extra_pairs` just when it has an allowance. They list just its sizes,
+  and none is above the percentage, rounded up (src/allowances.stet).
+- The step that adds them, after the search, changes only the runs' pairs and `extra_pairs`, and
+  nothing if no order has an allowance. It reports exactly what each order's runs gained in each
+  size. That it adds as many as fit, to the right run, and that the search takes no notice of
+  allowances, is only tested.
 - `advance` refuses just when the problem is inconsistent, the date is before the start, the plan
   breaks the rules below, or made pairs would pass 2^63 - 1 (src/progress.stet). What it returns is
   consistent, and starts on the date. In each of its sizes, an order keeps its made pairs and gains
@@ -202,14 +234,15 @@ ones against a model that tries every plan, and ones of up to ten orders by coun
 - A limit has the right cause and sizes. Molds aren't named if their idle days would be enough, were
   presses free, and presses aren't if every factory has one for every mold. That no scarce size is
   left out is tested only in tiny problems.
-- The plan makes only the pairs that its full cartons still lack.
+- The plan makes only the pairs that its full cartons still lack, and any extra pairs.
 - By priority, a plan is no worse than exactly its planned transfers allow, or than without them.
-  Nor is it worse after advancing and planning again, three times over.
+  Nor is it worse after advancing and planning again, three times over, with allowances or without.
 - The search passes the audit, even with the largest counts and the furthest dates.
 
 Reading the JSON and printing the plan are tested on examples. test/package.sh uses the library from
 another project. test/season.py replays a plan of 200 orders, and checks its cartons, its spare days
 and when its molds leave. test/scarce_presses.sh does that for 100 orders with too few presses, and
-again after a replan. slow/scarce_presses.sh has 200 such orders, and has to be run by hand.
+again after a replan, and with allowances. slow/scarce_presses.sh has 200 such orders, and has to be
+run by hand.
 
 NOTES.md has the choices that were made where the spec is silent.
