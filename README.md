@@ -186,22 +186,24 @@ all but one. How close it comes on large ones isn't known.
   twice, a factory, mold or size isn't listed, an order has made a size outside its assortment, the
   transfer times aren't one for each two factories, or there are more than 4 billion mold days.
   Which mistake it reports is only tested.
-- `make_plan` repeats each order's `promised`, with a `change` of its full cartons less that.
-- `make_plan` gives an order `extra_pairs` just when it has an allowance. They list just its sizes,
-  and none is above the percentage, rounded up (src/allowances.stet).
-- The step that adds them, after the search, changes only the runs' pairs and `extra_pairs`, and
-  nothing if no order has an allowance. It reports exactly what each order's runs gained in each
-  size. That it adds as many as fit, to the right run, and that the search takes no notice of
-  allowances, is only tested.
+- A plan repeats each order's `promised`, and its `change` is the full cartons less those promised.
+- An order has `extra_pairs` just when it has an allowance. They list just its sizes, and none is
+  above the percentage, rounded up (src/allowances.stet). That any are made, as many as fit and in
+  the right run, is only tested.
+- Extra pairs are added to a finished plan. Adding them changes no cartons, limit, transfer or run's
+  days, and changes nothing if no order has an allowance. `extra_pairs` is exactly what the order's
+  runs gained in each size. That an allowance doesn't affect the plan before then is only tested.
 - `advance` refuses just when the problem is inconsistent, the date is before the start, the plan
-  breaks the rules below, or made pairs would pass 2^63 - 1 (src/progress.stet). What it returns is
-  consistent, and starts on the date. In each of its sizes, an order keeps its made pairs and gains
-  exactly what its own runs made before the date. It's promised its cartons in the plan. Where the
-  molds then are, and which transfers are still planned, is only tested.
+  breaks a rule under "Checked on every call", or made pairs would pass 2^63 - 1 (src/progress.stet).
+- An advanced problem is consistent, and starts on the date. In each of its sizes, an order keeps
+  its made pairs and gains exactly what its own runs made before the date. It's promised its cartons
+  in the plan, and nothing else about it changes. The rest is only tested: where the molds are and
+  when they're ready, which transfers are still planned, and that the molds, presses, closed days,
+  transfer times and daily outputs are kept.
 - `Plan.customers` lists each customer once, with the cartons ordered and the full cartons of just
   that customer's orders, so none is lost or counted twice. The list's order is only tested.
-- `find_breach` passes a plan only if it keeps the rules below (src/rules.stet). If the problem is
-  consistent, it passes every plan that does.
+- `find_breach` passes a plan only if it keeps the rules under "Checked on every call"
+  (src/rules.stet). If the problem is consistent, it passes every plan that does.
 
 **Checked on every call.** Nothing is proved of the search's plans. `make_plan` gives each to
 `find_breach`, and panics rather than return one that breaks these rules:
@@ -216,11 +218,14 @@ all but one. How close it comes on large ones isn't known.
 - Each order is reported with its own customer and the cartons that it ordered. It's promised
   exactly the cartons that its own made and planned pairs fill in every size, up to that number.
 - An order has a limit just when it's short, and the limit names one or more of its own sizes. It
-  names none whose made pairs cover the next carton.
+  names none whose made pairs cover the next carton. Whether it names the right cause, or the sizes
+  that are really scarce, isn't checked.
 
 **Only tested.** A plan that made nothing could keep those rules, so all that makes a plan good is
 only tested. The tests generate problems, with unequal outputs and tied priorities. They check tiny
 ones against a model that tries every plan, and ones of up to ten orders by counting day by day.
+A plan is worse "by priority" if the highest order whose cartons differ gets fewer. So in a plan
+that's no worse, a lower order can still lose all its cartons.
 - With the plan's transfers, no order could have more except by taking from a higher one.
 - Taken by priority, orders are never worse off for lower orders being added, or (in tiny problems)
   for transfers.
@@ -237,7 +242,7 @@ ones against a model that tries every plan, and ones of up to ten orders by coun
 - The plan makes only the pairs that its full cartons still lack, and any extra pairs.
 - By priority, a plan is no worse than exactly its planned transfers allow, or than without them.
   Nor is it worse after advancing and planning again, three times over, with allowances or without.
-- The search passes the audit, even with the largest counts and the furthest dates.
+- The search's plans pass `find_breach`, even with the largest counts and the furthest dates.
 
 Reading the JSON and printing the plan are tested on examples. test/package.sh uses the library from
 another project. test/season.py replays a plan of 200 orders, and checks its cartons, its spare days
