@@ -1,0 +1,80 @@
+// The order of a problem's keys, factories, molds and transfer times means nothing.
+import ./cases { cartons_in, with_one_mold }
+import ./plan { Limit, Plan }
+import ./planner { make_plan }
+import ./problem { Count, Mold, PositiveCount, Problem }
+
+fn reversed_keys(sizes: Map<Text, PositiveCount>) -> Map<Text, PositiveCount> {
+  Map.of_pairs(sizes.into_list().reversed())
+}
+
+// The plan with its rows sorted. Each mold's transfers keep their order, which is its route.
+fn sorted_plan(problem: Problem) -> Plan {
+  var plan = make_plan(problem)
+  plan.production.sort_by(run => (run.mold, run.first_day))
+  plan.transfers.sort_by(transfer => transfer.mold)
+  plan
+}
+
+// Each factory has one press, and a mold of size 41 is at A. The first two orders have both sizes.
+fn with_two_sizes(orders: [(Str, Int, Int, Count)], home_of_42: Str) -> Problem {
+  var problem = with_one_mold(orders)
+  problem.molds[0].factory = home_of_42
+  problem.molds.insert(0, Mold { id: "m1", size: "41", factory: "A" })
+  for edit factory in problem.factories { factory.presses = 1 }
+  for edit order in problem.orders[..2] {
+    order.assortment = Map.of_pairs([("41", 12), ("42", 12)])
+  }
+
+  problem
+}
+
+test "the order of the sizes changes nothing" {
+  var problem = with_two_sizes([("B", 3, 19, 10), ("A", 3, 20, 60), ("A", 3, 20, 100)], "A")
+  problem.factories.truncate(2)
+  problem.transfer_times.truncate(1)
+  problem.transfer_times[0].days = 4
+  plan = make_plan(problem)
+  expect cartons_in(plan)[..2] == [10, 60] and cartons_in(plan)[2] >= 30
+
+  problem.pairs_per_day = reversed_keys(problem.pairs_per_day)
+  expect make_plan(problem) == plan
+  for edit order in problem.orders { order.assortment = reversed_keys(order.assortment) }
+  expect make_plan(problem) == plan
+}
+
+test "the order of the molds changes no promise" {
+  var problem = with_one_mold([("B", 3, 12, 100), ("A", 3, 11, 40), ("C", 3, 7, 30)])
+  for at, presses in [1, 2, 1] { problem.factories[at].presses = presses }
+  problem.molds = [
+    Mold { id: "m1", size: "42", factory: "C" },
+    Mold { id: "m2", size: "42", factory: "A" },
+  ]
+  plan = sorted_plan(problem)
+  expect cartons_in(plan) == [100, 40, 30]
+
+  problem.molds.reverse()
+  expect sorted_plan(problem) == plan
+}
+
+test "the order of the factories changes no promise" {
+  var problem = with_two_sizes([("B", 3, 20, 70), ("A", 3, 20, 90)], "C")
+  plan = sorted_plan(problem)
+  expect cartons_in(plan) == [70, 70]
+
+  problem.factories.reverse()
+  expect sorted_plan(problem) == plan
+}
+
+test "sizes that are numbers are listed from the smallest, and then any others" {
+  sizes: List<Text> = ["8", "8.0", "8.5", "9", "10", "10.5", "L", "XL"]
+  var problem = with_one_mold([("A", 3, 10, 1)])
+  problem.molds.clear()
+  problem.pairs_per_day = Map.of(sizes.reversed(), size => (size, PositiveCount(12)))
+  problem.orders[0].assortment = problem.pairs_per_day
+  problem.orders[0].reject_allowance = 2
+
+  outcome = make_plan(problem).orders[0]
+  expect outcome.limit == Limit { cause: :molds, sizes }
+  expect outcome.extra_pairs?.keys() == sizes
+}
