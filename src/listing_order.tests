@@ -1,8 +1,13 @@
 // The order of a problem's keys, factories, molds and transfer times means nothing.
+import json
+import random
 import ./cases { cartons_in, with_one_mold }
 import ./plan { Limit, Plan }
 import ./planner { make_plan }
 import ./problem { Count, Mold, PositiveCount, Problem }
+import ./samples {
+  busy_problem, crowded_problem, odd_problem, touring_problem, under_way, with_allowances,
+}
 
 fn reversed_keys(sizes: Map<Text, PositiveCount>) -> Map<Text, PositiveCount> {
   Map.of_pairs(sizes.into_list().reversed())
@@ -77,4 +82,46 @@ test "sizes that are numbers are listed from the smallest, and then any others" 
   outcome = make_plan(problem).orders[0]
   expect outcome.limit == Limit { cause: :molds, sizes }
   expect outcome.extra_pairs?.keys() == sizes
+}
+
+fn shuffled_keys<Value: Copy + Owned>(
+  edit rng: random.Rng,
+  sizes: Map<Text, Value>,
+) -> Map<Text, Value> {
+  var entries = sizes.into_list()
+  rng.shuffle(edit entries)
+  Map.of_pairs(entries)
+}
+
+fn drawn_problem(seed: u64) -> Problem {
+  fresh = each(busy_problem(seed), crowded_problem(seed), touring_problem(seed), odd_problem(seed))
+  with_allowances(each(fresh, under_way(fresh, seed)), seed)
+}
+
+test "a plan is written the same, whatever the order of the problem's keys" (seed: u64) {
+  var problem = drawn_problem(seed), rng = random.stream(seed, 5)
+  written = json.encode(make_plan(problem))
+
+  problem.pairs_per_day = shuffled_keys(edit rng, problem.pairs_per_day)
+  for edit order in problem.orders {
+    order.assortment = shuffled_keys(edit rng, order.assortment)
+    order.made = shuffled_keys(edit rng, order.made)
+  }
+
+  expect json.encode(make_plan(problem)) == written
+}
+
+test "shuffling factories, molds and transfer times changes only the order of rows" (seed: u64) {
+  var problem = drawn_problem(seed), rng = random.stream(seed, 5)
+  plan = sorted_plan(problem)
+
+  rng.shuffle(edit problem.factories)
+  rng.shuffle(edit problem.molds)
+  rng.shuffle(edit problem.transfer_times)
+  for edit factory in problem.factories { rng.shuffle(edit factory.closed) }
+  for edit listed in problem.transfer_times {
+    if rng.chance(0.5) { listed.between = (listed.between.1, listed.between.0) }
+  }
+
+  expect sorted_plan(problem) == plan
 }
