@@ -34,6 +34,8 @@
 13. What advancing prints is always accepted as a problem.
 14. Adding a reject allowance changes no order's full cartons or limit, no transfer, and no run's
     days.
+15. The order of a JSON object's keys changes nothing in a plan. Reordering factories, molds or
+    transfer times changes no order's cartons or limit, no run and no transfer.
 
 ## Other rules
 - Priority outranks the group's total, so a transfer for a high order can lower that total.
@@ -72,4 +74,7 @@
   with or without `--json`.
 - A field that isn't known is refused, since it may be a misspelling.
 - A problem is refused if its molds times its days come to more than 4 billion.
+- A limit, `extra_pairs` and the like list sizes that are numbers from the smallest, and then any
+  others by their spelling. "8.5" is a number, and "8,5" and "8½" aren't.
+- Ties in the search go by the names of factories and molds, so renaming one can change a plan.
 - Names and sizes are compared exactly as they're written, so "8" and "8.0" are two sizes.

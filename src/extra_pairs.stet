@@ -7,7 +7,7 @@ import ./allowances {
 }
 import ./consistency { names_are_unique }
 import ./plan { Plan, Run }
-import ./problem { Order, Pairs, Percentage, Problem }
+import ./problem { Order, Pairs, Percentage, Problem, sorted_sizes }
 
 pub fn add_extra_pairs(problem: Problem, edit plan: Plan) {
   proved require names_are_unique(problem) and plan.orders.size == problem.orders.size
@@ -51,8 +51,8 @@ fn run_over(
   }
 
   var added = Map<Text, Int>()
-  for size, pairs_per_carton in order.assortment {
-    wanted = (cartons * pairs_per_carton * allowance).ceil_div(100)
+  for size in sorted_sizes(order.assortment) {
+    wanted = (cartons * order.assortment[size] * allowance).ceil_div(100)
     added[size] = add_to_last_run(problem, order, size, wanted, edit runs)
   }
 

@@ -57,6 +57,11 @@ pub Problem is Json
 
 pub fn Order.pairs_made(self, size: Str) -> Pairs { @made.get(size) else 0 }
 
+// The order in which sizes are planned and listed: numbers from the smallest, and then any others.
+pub fn sorted_sizes(sizes: Map<Text, PositiveCount>) -> List<Text> {
+  sizes.keys().sorted_by(size => (size.to_float() else F64.infinity(), size))
+}
+
 pub fn TransferTime.joins(self, a: Str, b: Str) -> Bool {
   (@between.0 == a and @between.1 == b) or (@between.0 == b and @between.1 == a)
 }

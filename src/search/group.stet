@@ -1,7 +1,8 @@
-// The problem as the search sees it. Factories, sizes and orders are known by their positions in
-// the problem's lists, and days by their distance from the start.
+// The problem as the search sees it. Factories, sizes, molds and orders are known by their
+// positions, and days by their distance from the start. The search breaks ties by position, so all
+// but the orders are sorted, and how the planner listed them changes nothing.
 import time { Date, days_between }
-import ../problem { Factory, Order, Problem }
+import ../problem { Factory, Order, Problem, sorted_sizes }
 
 pub type Day = Int
 
@@ -19,6 +20,7 @@ pub fn Span.days_shared(self, other: Span) -> Int {
 pub data Group { sites: List<Site>, sizes: List<MoldSet>, jobs: List<Job> }
 
 pub data Site {
+  name: Text,
   presses: Int,
   closed: List<Day>,   // Sorted, with no repeats and none before the start.
   days_to: List<Int>,  // The transfer time to each factory.
@@ -37,31 +39,33 @@ pub fn Line.pairs_lacking(self, cartons: Int) -> Int { max(cartons * @pairs_per_
 
 // The problem has to be valid.
 pub fn Group.new(problem: Problem) -> Group {
-  sizes = problem.pairs_per_day.map((name, pairs_per_day) => {
+  factories = problem.factories.sorted_by(factory => factory.name)
+  sites = factories.map(factory => site_of(problem, factories, factory))
+  sizes = sorted_sizes(problem.pairs_per_day).map(name => {
     molds = problem.molds.filter(mold => mold.size == name).map(mold => Mold {
       id: mold.id,
-      home: factory_named(problem, mold.factory),
+      home: factory_named(sites, mold.factory),
       ready: day_of(problem, mold.ready else problem.start),
     })
 
-    MoldSet { name, pairs_per_day, molds }
+    MoldSet {
+      name,
+      pairs_per_day: problem.pairs_per_day[name],
+      molds: molds.sorted_by(mold => mold.id),
+    }
   })
 
-  Group {
-    sites: problem.factories.map(factory => site_of(problem, factory)),
-    jobs: problem.orders.map(order => job_of(problem, sizes, order)),
-    sizes,
-  }
+  Group { jobs: problem.orders.map(order => job_of(problem, sites, sizes, order)), sites, sizes }
 }
 
-fn site_of(problem: Problem, factory: Factory) -> Site {
+fn site_of(problem: Problem, factories: [Factory], factory: Factory) -> Site {
   var closed = factory.closed.map(date => days_between(problem.start, date))
   closed.retain(day => day >= 0)
   closed.sort()
   closed.dedup()
 
-  days_to = problem.factories.map(other => transfer_days(problem, factory.name, other.name))
-  Site { presses: factory.presses, closed, days_to }
+  days_to = factories.map(other => transfer_days(problem, factory.name, other.name))
+  Site { name: factory.name, presses: factory.presses, closed, days_to }
 }
 
 fn transfer_days(problem: Problem, from: Str, to: Str) -> Int {
@@ -71,16 +75,16 @@ fn transfer_days(problem: Problem, from: Str, to: Str) -> Int {
   listed.days
 }
 
-fn job_of(problem: Problem, sizes: [MoldSet], order: Order) -> Job {
+fn job_of(problem: Problem, sites: [Site], sizes: [MoldSet], order: Order) -> Job {
   Job {
     priority: order.priority,
-    factory: factory_named(problem, order.factory),
+    factory: factory_named(sites, order.factory),
     due: day_of(problem, order.ship_date),
     cartons: order.cartons,
-    lines: order.assortment.map((name, pairs_per_carton) => {
+    lines: sorted_sizes(order.assortment).map(name => {
       size =
         sizes.find_where(each => each.name == name) else panic("a valid problem lists every size")
-      Line { size, pairs_per_carton, made: order.pairs_made(name) }
+      Line { size, pairs_per_carton: order.assortment[name], made: order.pairs_made(name) }
     }),
   }
 }
@@ -88,9 +92,8 @@ fn job_of(problem: Problem, sizes: [MoldSet], order: Order) -> Job {
 // A date that has passed is like the first day: a late order has no days left, and a mold is ready.
 pub fn day_of(problem: Problem, date: Date) -> Day { max(days_between(problem.start, date), 0) }
 
-pub fn factory_named(problem: Problem, name: Str) -> Int {
-  problem.factories.find_where(factory => factory.name == name)
-    else panic("a valid problem lists every factory")
+pub fn factory_named(sites: [Site], name: Str) -> Int {
+  sites.find_where(site => site.name == name) else panic("a valid problem lists every factory")
 }
 
 // The positions of the jobs, in the order that they're served.

@@ -15,7 +15,7 @@ test "names become positions, and dates become days from the start" {
     factory: 1,
     due: 7,
     cartons: 5,
-    lines: [Line { size: 2, pairs_per_carton: 2 }, Line { size: 0, pairs_per_carton: 3 }],
+    lines: [Line { size: 0, pairs_per_carton: 3 }, Line { size: 2, pairs_per_carton: 2 }],
   }
 
   expect group.jobs[1].due == 0

@@ -87,7 +87,7 @@ test "a size that's named lacks molds in this plan, and any other could have had
 // The sizes in which the days that an order has wouldn't make its next carton, even at full output.
 fn sizes_needing_a_day(problem: Problem, plan: Plan, at: Int) -> List<Text> {
   (short, next) = (problem.orders[at], plan.orders[at].full_cartons + 1)
-  short.assortment.keys().filter(size => {
+  short.assortment.keys().sorted().filter(size => {
     mold_days_wanted(problem, short, size, next)
       > plan.production
         .filter(run => run.order == short.id and run.size == size)
@@ -108,7 +108,7 @@ test "each cause names the sizes that it holds up" (seed: u64) {
     Limit { cause, sizes } = plan.orders[at].limit else continue
     expect (cause == :working_days) == not has_a_working_day(problem, short)
     match cause {
-      :working_days => expect sizes == short.assortment.keys().filter(size => {
+      :working_days => expect sizes == short.assortment.keys().sorted().filter(size => {
         mold_days_wanted(problem, short, size, plan.orders[at].full_cartons + 1) > 0
       })
       :presses => expect sizes == sizes_needing_a_day(problem, plan, at)

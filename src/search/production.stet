@@ -3,14 +3,15 @@ import time { Date }
 import ../plan { Run, Transfer }
 import ../problem { Problem }
 import ./allocation { Allocation }
-import ./group { Day, Group }
+import ./group { Day, Group, factory_named }
 import ./schedule { Batch, schedule }
 
 // The runs of each factory in turn, by their first day.
 pub fn production(problem: Problem, group: Group, allocation: Allocation) -> List<Run> {
   batches = schedule(group, allocation)
   var runs = List<Run>()
-  for factory in 0..group.sites.size {
+  for listed in problem.factories {
+    factory = factory_named(group.sites, listed.name)
     runs_here =
       batches.filter(batch => batch.factory == factory).map(batch => run_of(problem, group, batch))
     runs.append(joined(runs_here).sorted_by(run => run.first_day))
@@ -22,7 +23,7 @@ pub fn production(problem: Problem, group: Group, allocation: Allocation) -> Lis
 fn run_of(problem: Problem, group: Group, batch: Batch) -> Run {
   mold_set = group.sizes[batch.size]
   Run {
-    factory: problem.factories[batch.factory].name,
+    factory: group.sites[batch.factory].name,
     mold: mold_set.molds[batch.mold].id,
     size: mold_set.name,
     order: problem.orders[batch.job].id,
@@ -42,8 +43,8 @@ pub fn transfers(problem: Problem, group: Group, allocation: Allocation) -> List
         all.push(Transfer {
           mold: mold_set.molds[mold].id,
           size: mold_set.name,
-          from: problem.factories[before.factory].name,
-          to: problem.factories[after.factory].name,
+          from: group.sites[before.factory].name,
+          to: group.sites[after.factory].name,
           leaves: date_of(problem, before.span.until),
           arrives: date_of(problem, after.span.from),
         })
