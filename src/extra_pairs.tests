@@ -1,5 +1,6 @@
+import json
 import time { Date }
-import ./cases { cartons_in, diary, march, with_one_mold }
+import ./cases { cartons_in, diary, march, march_json, with_one_mold }
 import ./plan { Limit }
 import ./planner { make_plan }
 import ./problem { Count, Mold, PositiveCount }
@@ -115,6 +116,41 @@ test "a run makes only the extra pairs that its last day has room for" {
   plan = make_plan(with_allowance(cartons, allowance))
   expect runs_in(plan) == ["360 of 42 on 1-3"]
   expect extras_in(plan) == ["{extra} of 42"]
+}
+
+test "the table names a size that's short of extra pairs, however many the others got" {
+  (cartons, short) = each<(Count, Text)>((30, "15  36 in size 42"), (29, "27  23 in size 42"))
+  expected = """
+    Order  Customer  Ordered  Full cartons  Extra pairs  Extras short   Limited by
+    o1     Lotus          {cartons}            {cartons}           {short}  -
+    """
+  expect as_tables(make_plan(in_two_sizes(with_allowance(cartons, 10), 5, 12))).contains(expected)
+}
+
+test "it names every such size" {
+  expect as_tables(make_plan(in_two_sizes(with_allowance(20, 5), 6, 12)))
+    .contains(" 0  6 in size 41, 12 in size 42  -\n")
+}
+
+test "a size with no run isn't short of extra pairs" {
+  var problem = in_two_sizes(with_allowance(29, 10), 5, 12)
+  problem.orders[0].made["42"] = 348
+  plan = make_plan(problem)
+  expect not as_tables(plan).contains("Extras short")
+  expect not json.encode(plan).contains("extras_short")
+}
+
+test "in README.md's example, only the first order is short of extra pairs" {
+  var problem = json.decode_strict<Problem>(march_json)
+  for edit order in problem.orders[..2] { order.reject_allowance = 2 }
+  expected = """
+    Order   Customer    Ordered  Full cartons  Extra pairs  Extras short   Limited by
+    PO-101  Northtrail      300           300           48  24 in size 40  -
+    PO-102  Kestrel         320           320           79  -              -
+    PO-103  Kestrel         400           240            -  -              molds in size 42
+    PO-104  Marlow          250           250            -  -              -
+    """
+  expect as_tables(make_plan(problem)).contains(expected)
 }
 
 test "extra pairs don't fill another carton of a short order" {
