@@ -4,7 +4,7 @@ pub module
 
 import time { Date }
 import ./src/advance as advancing
-import ./src/allowances { keeps_to_the_allowances }
+import ./src/allowances { hides_no_shortage, keeps_to_the_allowances }
 import ./src/audit
 import ./src/consistency { is_consistent }
 import ./src/plan as plans
@@ -47,6 +47,7 @@ pub fn make_plan(problem: Problem) -> Plan fails Mistake {
   claim if succeeds { keeps_the_rules(problem, result) }
   claim if succeeds { reports_each_change(problem, result) }
   claim if succeeds { keeps_to_the_allowances(problem, result) }
+  claim if succeeds { hides_no_shortage(problem, result) }
 
   planner.make_plan(problem)
 }

@@ -56,3 +56,38 @@ pub spec fn reports_what_was_added(problem: Problem, before: Plan, after: Plan) 
     }
   }
 }
+
+pub spec fn short_reported(outcome: Outcome, size: Str) -> Int {
+  extras_short = outcome.extras_short else return 0
+  extras_short.get(size) else 0
+}
+
+pub spec fn has_a_run(order: Order, size: Str, runs: [Run]) -> Bool {
+  any run in runs { run.order == order.id and run.size == size }
+}
+
+// In each size that has a run, the extra pairs and those short add up to the percentage, rounded
+// up. No other size is listed as short, and nor is one that lacks nothing.
+pub spec fn accounts_for_its_allowance(order: Order, outcome: Outcome, runs: [Run]) -> Bool {
+  allowance = order.reject_allowance else return outcome.extras_short is none
+  lists_only_shortages = if outcome.extras_short is some(extras_short) {
+    extras_short.size > 0 and every size, pairs in extras_short {
+      pairs > 0 and order.assortment.has(size) and has_a_run(order, size, runs)
+    }
+  } else {
+    true
+  }
+
+  lists_only_shortages and every size, pairs_per_carton in order.assortment {
+    if has_a_run(order, size, runs) {
+      pairs = extra_reported(outcome, size) + short_reported(outcome, size)
+      (pairs - 1) * 100 < outcome.full_cartons * pairs_per_carton * allowance <= pairs * 100
+    }
+  }
+}
+
+pub spec fn hides_no_shortage(problem: Problem, plan: Plan) -> Bool {
+  plan.orders.size == problem.orders.size and every at, order in problem.orders {
+    accounts_for_its_allowance(order, plan.orders[at], plan.production)
+  }
+}

@@ -2,8 +2,8 @@
 // search, so that an allowance can't move a run or a mold.
 import time { days_between }
 import ./allowances {
-  is_within_its_allowance, keeps_to_the_allowances, only_gain_pairs, only_runs_over, pairs_planned,
-  reports_what_was_added,
+  hides_no_shortage, is_within_its_allowance, keeps_to_the_allowances, only_gain_pairs,
+  only_runs_over, pairs_planned, reports_what_was_added,
 }
 import ./consistency { names_are_unique }
 import ./plan { Plan, Run }
@@ -11,9 +11,13 @@ import ./problem { Order, Pairs, Percentage, Problem, sorted_sizes }
 
 pub fn add_extra_pairs(problem: Problem, edit plan: Plan) {
   proved require names_are_unique(problem) and plan.orders.size == problem.orders.size
-  proved require every outcome in plan.orders { outcome.extra_pairs is none }
+  proved require every outcome in plan.orders {
+    outcome.extra_pairs is none and outcome.extras_short is none
+  }
+
   claim only_runs_over(old plan, plan)
   claim keeps_to_the_allowances(problem, plan)
+  claim hides_no_shortage(problem, plan)
   claim reports_what_was_added(problem, old plan, plan)
   claim if problem.orders.all(order => order.reject_allowance is none) { identical(plan, old plan) }
 

@@ -13,10 +13,11 @@ pub data Outcome {
   customer: Text,
   ordered: Int,
   full_cartons: Int,
-  promised: Int? = none,                // What the customer was last told, if the order says.
-  change: Int? = none,                  // The full cartons less those promised.
-  extra_pairs: Map<Text, Int>? = none,  // What's made against rejects, if there's an allowance.
-  limit: Limit? = none,                 // It's none if the order gets all its cartons.
+  promised: Int? = none,                 // What the customer was last told, if the order says.
+  change: Int? = none,                   // The full cartons less those promised.
+  extra_pairs: Map<Text, Int>? = none,   // What's made against rejects, if there's an allowance.
+  extras_short: Map<Text, Int>? = none,  // What that lacks, in each size with a run that lacks any.
+  limit: Limit? = none,                  // It's none if the order gets all its cartons.
 }
 
 // What keeps an order from its next carton, once the orders before it have been served.

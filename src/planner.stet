@@ -1,5 +1,5 @@
 // Checks a problem, searches for its plan, and audits the plan.
-import ./allowances { keeps_to_the_allowances }
+import ./allowances { hides_no_shortage, keeps_to_the_allowances }
 import ./audit { find_breach }
 import ./consistency { is_consistent }
 import ./extra_pairs { add_extra_pairs }
@@ -18,6 +18,7 @@ pub fn make_plan(problem: Problem) -> Plan fails Mistake {
   claim if succeeds { keeps_the_rules(problem, result) }
   claim if succeeds { reports_each_change(problem, result) }
   claim if succeeds { keeps_to_the_allowances(problem, result) }
+  claim if succeeds { hides_no_shortage(problem, result) }
 
   problem.validate()
   var plan = search(problem)
@@ -30,7 +31,9 @@ pub fn make_plan(problem: Problem) -> Plan fails Mistake {
 
 fn search(problem: Problem) -> Plan {
   claim reports_each_change(problem, result)
-  claim every outcome in result.orders { outcome.extra_pairs is none }
+  claim every outcome in result.orders {
+    outcome.extra_pairs is none and outcome.extras_short is none
+  }
 
   group = Group(problem)
   allocation = allocate(group, planned_fleet(problem, group))
