@@ -1,12 +1,7 @@
 # Notes
 
 ## Open questions about the spec
-- **What should happen when an order's extra pairs don't all fit in its last run?** The ticket asks
-  for the whole `reject_allowance` there, but rule 4 limits a day's output, and rule 14 forbids
-  another day. So the run makes as many as its last day has room for, which may be none, and
-  `extra_pairs` reports that number. At 2%, in two seasons of 200 orders, about one size in seven
-  fell short, and 88% of the extra pairs were made. Using the room in the order's earlier runs too
-  would make 95%, but the ticket names only the last run.
+None.
 
 ## Rules that must always hold
 1. A mold is in one place at a time, and makes nothing in transit.
@@ -36,6 +31,8 @@
     days.
 15. The order of a JSON object's keys changes nothing in a plan. Reordering factories, molds or
     transfer times changes no order's cartons or limit, no run and no transfer.
+16. In each size that has a run, an order's extra pairs and its `extras_short` add up to its
+    allowance.
 
 ## Other rules
 - Priority outranks the group's total, so a transfer for a high order can lower that total.
@@ -48,6 +45,7 @@
   the extra pairs of its reject allowance.
 - The allowance is a percentage of all the pairs in the full cartons, made ones too, rounded up in
   each size. A size with no run gets none, even if its made pairs have no surplus.
+- The last run makes as many extra pairs as its last day has room for, and earlier runs make none.
 - An order whose ship date is on or before the start gets just the cartons that its made pairs fill.
   It isn't an error.
 - A transfer takes calendar days, including days when a factory is closed. It goes directly, and
@@ -65,8 +63,9 @@
 - Better plans outrank speed. The hardest season of 200 orders may take a minute and a half.
 - Where planned transfers give the same cartons as the plan without them, the plan that's made from
   them is chosen, unless it has more transfers.
-- A hand-changed plan's `customers`, `promised`, `change` and `extra_pairs` needn't be kept up to
-  date, since advancing uses none of them. Its limits mustn't name a size that made pairs cover.
+- A hand-changed plan's `customers`, `promised`, `change`, `extra_pairs` and `extras_short` needn't
+  be kept up to date, since advancing uses none of them. Its limits mustn't name a size that made
+  pairs cover.
 - A run that's added by hand, in a size outside its order's assortment, passes the check. Advancing
   leaves its pairs out of `made`, which can't list that size.
 - Made pairs go up to 2^63 - 1 in each size. Advancing past that is refused, and exits with 1.

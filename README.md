@@ -99,11 +99,11 @@ still in the press, give an order a `reject_allowance`, which is a whole percent
 Any other number exits with 1. With `"reject_allowance": 2` on the example's first two orders:
 
     Orders
-    Order   Customer    Ordered  Full cartons  Extra pairs  Limited by
-    PO-101  Northtrail      300           300           48  -
-    PO-102  Kestrel         320           320           79  -
-    PO-103  Kestrel         400           240            -  molds in size 42
-    PO-104  Marlow          250           250            -  -
+    Order   Customer    Ordered  Full cartons  Extra pairs  Extras short   Limited by
+    PO-101  Northtrail      300           300           48  24 in size 40  -
+    PO-102  Kestrel         320           320           79  -              -
+    PO-103  Kestrel         400           240            -  -              molds in size 42
+    PO-104  Marlow          250           250            -  -              -
 
 In each size, the extra pairs are that percentage of the pairs that the order's full cartons hold,
 rounded up. They're added to the order's last run in that size. Of runs that end on the same day,
@@ -113,7 +113,9 @@ changes no order's full cartons or limit, no transfer, and no run's days.
 **A size can get fewer extra pairs than that, or none.** The run makes only as many as its last day
 has room for, and a size with no run gets none. In the JSON, the order's `extra_pairs` says what the
 plan makes in each size. PO-101 has `{"38": 18, "39": 30, "40": 0}`, since its 1,200 pairs of size 40
-take exactly six days.
+take exactly six days. Its `extras_short` is `{"40": 24}`. That lists each size that has a run and
+got fewer than its allowance, with how many fewer. It's left out if there's no such size, and so is
+the column if no order has one.
 
 Advancing keeps the allowance, and counts extra pairs into `made` like any others. Take the rejects
 off `made` before you plan again.
@@ -122,8 +124,8 @@ off `made` before you plan again.
 In your own project, run `stet add DIR group/molds`, where DIR is this folder. molds.stet lists all
 that you can then use. `make_plan` takes a `Problem` (src/problem.stet), and returns a `Plan`
 (src/plan.stet) or fails with a `Mistake`. `advance(problem, plan, date)` does what `--advance` does,
-or fails with a `Refusal`. An `Order` with a `reject_allowance` gets an `Outcome` with `extra_pairs`.
-The library uses no files, clock or randomness.
+or fails with a `Refusal`. An `Order` with a `reject_allowance` gets an `Outcome` with `extra_pairs`,
+and with `extras_short` if they fall short. The library uses no files, clock or randomness.
 
 ```stet
 import json
@@ -138,8 +140,8 @@ fn print_promises(problem_json: Str) {
 ```
 
 `find_breach` checks a plan, such as one that was changed by hand. Holding a mold back isn't a
-breach, and nor is a `promised`, `change` or `extra_pairs` that's out of date. It doesn't check the
-problem, so if that has changed too, call `problem.validate()` first.
+breach, and nor is a `promised`, `change`, `extra_pairs` or `extras_short` that's out of date. It
+doesn't check the problem, so if that has changed too, call `problem.validate()` first.
 
 ## How good a plan is
 Priority is strict: one more carton for an order outweighs any number for the orders below it. Given
@@ -190,6 +192,8 @@ all but one. How close it comes on large ones isn't known.
 - An order has `extra_pairs` just when it has an allowance. They list just its sizes, and none is
   above the percentage, rounded up (src/allowances.stet). That any are made, as many as fit and in
   the right run, is only tested.
+- In each size that has a run, an order's `extra_pairs` and `extras_short` add up to that percentage.
+  `extras_short` lists no other size, and none that lacks nothing, and is never empty.
 - Extra pairs are added to a finished plan. Adding them changes no cartons, limit, transfer or run's
   days, and changes nothing if no order has an allowance. `extra_pairs` is exactly what the order's
   runs gained in each size. That an allowance doesn't affect the plan before then is only tested.

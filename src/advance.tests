@@ -147,6 +147,7 @@ test "a hand-changed plan's extra pairs needn't be kept up to date" {
   plan.production[0].pairs = 320
   plan.orders[0].extra_pairs =
     each<Map<Text, Int>?>(plan.orders[0].extra_pairs, none, Map.of_pairs([("50", -1)]))
+  plan.orders[0].extras_short = each<Map<Text, Int>?>(none, Map.of_pairs([("50", -1)]))
   expect advance(problem, plan, march(4)).orders[0].pairs_made("42") == 320
 }
 

@@ -14,7 +14,11 @@ pub spec fn only_runs_over(before: Plan, after: Plan) -> Bool {
     and only_gain_pairs(before.production, after.production)
     and after.orders.size == before.orders.size
     and every at, outcome in before.orders {
-      identical(after.orders[at], Outcome { ..outcome, extra_pairs: after.orders[at].extra_pairs })
+      identical(after.orders[at], Outcome {
+        ..outcome,
+        extra_pairs: after.orders[at].extra_pairs,
+        extras_short: after.orders[at].extras_short,
+      })
     }
 }
 

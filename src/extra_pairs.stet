@@ -2,8 +2,8 @@
 // search, so that an allowance can't move a run or a mold.
 import time { days_between }
 import ./allowances {
-  hides_no_shortage, is_within_its_allowance, keeps_to_the_allowances, only_gain_pairs,
-  only_runs_over, pairs_planned, reports_what_was_added,
+  accounts_for_its_allowance, hides_no_shortage, is_within_its_allowance, keeps_to_the_allowances,
+  only_gain_pairs, only_runs_over, pairs_planned, reports_what_was_added,
 }
 import ./consistency { names_are_unique }
 import ./plan { Plan, Run }
@@ -24,11 +24,15 @@ pub fn add_extra_pairs(problem: Problem, edit plan: Plan) {
   for at, order in problem.orders {
     invariant every done in 0..at {
       is_within_its_allowance(problem.orders[done], plan.orders[done])
+        and accounts_for_its_allowance(problem.orders[done], plan.orders[done], plan.production)
     }
 
     allowance = order.reject_allowance else continue
     cartons = plan.orders[at].full_cartons
-    plan.orders[at].extra_pairs = run_over(problem, order, cartons, allowance, edit plan.production)
+    added = run_over(problem, order, cartons, allowance, edit plan.production)
+    short = extras_short(order, cartons, allowance, added, plan.production)
+    plan.orders[at].extra_pairs = added
+    if not short.is_empty() { plan.orders[at].extras_short = short }
   }
 }
 
@@ -56,11 +60,34 @@ fn run_over(
 
   var added = Map<Text, Int>()
   for size in sorted_sizes(order.assortment) {
-    wanted = (cartons * order.assortment[size] * allowance).ceil_div(100)
+    wanted = extras_wanted(order, size, cartons, allowance)
     added[size] = add_to_last_run(problem, order, size, wanted, edit runs)
   }
 
   added
+}
+
+// How many fewer than its allowance were added, in each size that has a run and lacks any.
+fn extras_short(
+  order: Order,
+  cartons: Int,
+  allowance: Percentage,
+  added: Map<Text, Int>,
+  runs: [Run],
+) -> Map<Text, Int> {
+  var short = Map<Text, Int>()
+  for size in sorted_sizes(order.assortment) {
+    pairs = extras_wanted(order, size, cartons, allowance) - added[size]
+    if pairs > 0 and runs.any(run => run.order == order.id and run.size == size) {
+      short[size] = pairs
+    }
+  }
+
+  short
+}
+
+fn extras_wanted(order: Order, size: Str, cartons: Int, allowance: Percentage) -> Int {
+  (cartons * order.assortment[size] * allowance).ceil_div(100)
 }
 
 // Returns how many of the pairs fit. The run can't take another day, or exceed the daily output.

@@ -127,7 +127,12 @@ test "the table names a size that's short of extra pairs, however many the other
   expect as_tables(make_plan(in_two_sizes(with_allowance(cartons, 10), 5, 12))).contains(expected)
 }
 
-test "it names every such size" {
+test "the JSON says so too" {
+  expect json.encode(make_plan(in_two_sizes(with_allowance(30, 10), 5, 12)))
+    .contains(`"extra_pairs":{"41":15,"42":0},"extras_short":{"42":36}`)
+}
+
+test "every size that's short is named" {
   expect as_tables(make_plan(in_two_sizes(with_allowance(20, 5), 6, 12)))
     .contains(" 0  6 in size 41, 12 in size 42  -\n")
 }
@@ -168,8 +173,9 @@ test "the largest order can have the largest allowance" {
   expect extras_in(make_plan(problem)) == ["999999 of 42"]
 }
 
-// What one size of an order should gain, worked out with none of extra_pairs.stet's code.
-fn model_one_size(problem: Problem, at: Int, size: Str, edit plan: Plan) -> Int {
+// What one size of an order should gain, and be short of, worked out with none of
+// extra_pairs.stet's code.
+fn model_one_size(problem: Problem, at: Int, size: Str, edit plan: Plan) -> (Int, Int) {
   order = problem.orders[at]
   output = problem.pairs_per_day.get(size) else panic("listed")
   on_last_day = plan.production.map(run => (run.pairs - 1) % output + 1)
@@ -186,12 +192,12 @@ fn model_one_size(problem: Problem, at: Int, size: Str, edit plan: Plan) -> Int 
     chosen = position
   }
 
-  last = chosen else return 0
+  last = chosen else return (0, 0)
   held = plan.orders[at].full_cartons * (order.assortment.get(size) else panic("its own size"))
   wanted = (held * (order.reject_allowance else panic("it has one")) + 99) / 100
   extra = min(wanted, output - on_last_day[last])
   plan.production[last].pairs += extra
-  extra
+  (extra, wanted - extra)
 }
 
 test "allowances add just their extra pairs to a plan, and change nothing else" (seed: u64) {
@@ -202,12 +208,15 @@ test "allowances add just their extra pairs to a plan, and change nothing else" 
   var expected = make_plan(without)
   for at, order in problem.orders {
     if order.reject_allowance is none { continue }
-    var extra_pairs = Map<Text, Int>()
+    var extra_pairs = Map<Text, Int>(), extras_short = Map<Text, Int>()
     for size, _ in order.assortment {
-      extra_pairs[size] = model_one_size(problem, at, size, edit expected)
+      (extra, short) = model_one_size(problem, at, size, edit expected)
+      extra_pairs[size] = extra
+      if short > 0 { extras_short[size] = short }
     }
 
     expected.orders[at].extra_pairs = extra_pairs
+    if not extras_short.is_empty() { expected.orders[at].extras_short = extras_short }
   }
 
   expect make_plan(problem) == expected

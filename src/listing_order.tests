@@ -82,6 +82,10 @@ test "sizes that are numbers are listed from the smallest, and then any others" 
   outcome = make_plan(problem).orders[0]
   expect outcome.limit == Limit { cause: :molds, sizes }
   expect outcome.extra_pairs?.keys() == sizes
+
+  // Each size's only day is full, which leaves no room for extra pairs.
+  problem.molds = sizes.reversed().map(size => Mold { id: size, size, factory: "A" })
+  expect make_plan(problem).orders[0].extras_short?.keys() == sizes
 }
 
 fn shuffled_keys<Value: Copy + Owned>(

@@ -31,6 +31,7 @@ fn customers(plan: Plan) -> Text {
 fn orders(plan: Plan) -> Text {
   has_promises = plan.orders.any(each => each.promised is not none)
   has_allowances = plan.orders.any(each => each.extra_pairs is not none)
+  has_extras_short = plan.orders.any(each => each.extras_short is not none)
   var columns: List<(Text, Align)> = [
     ("Order", :left),
     ("Customer", :left),
@@ -39,6 +40,7 @@ fn orders(plan: Plan) -> Text {
   ]
   if has_promises { columns.extend([("Promised", :right), ("Change", :right)]) }
   if has_allowances { columns.push(("Extra pairs", :right)) }
+  if has_extras_short { columns.push(("Extras short", :left)) }
   columns.push(("Limited by", :left))
 
   section("Orders", columns, plan.orders.map(each => {
@@ -51,12 +53,18 @@ fn orders(plan: Plan) -> Text {
       row.push(number_text(each.extra_pairs.map(sizes => sizes.values().sum())))
     }
 
+    if has_extras_short { row.push(extras_short_text(each.extras_short)) }
     row.push(limit_text(each.limit))
     row
   }))
 }
 
 fn number_text(number: Int?) -> Text { number.map(value => "{value}") else "-" }
+
+fn extras_short_text(extras_short: Map<Text, Int>?) -> Text {
+  sizes = extras_short else return "-"
+  sizes.map((size, pairs) => "{pairs} in size {size}").join(", ")
+}
 
 fn limit_text(limit: Limit?) -> Text {
   Limit { cause, sizes } = limit else return "-"

@@ -216,6 +216,12 @@ def check_allowances(problem, plan):
     reported = {(outcome["order"], size): pairs for outcome in new_plan["orders"]
                 for size, pairs in outcome.pop("extra_pairs").items() if pairs}
     assert reported
+    has_run = {(run["order"], run["size"]) for run in plan["production"]}
+    for order, outcome in zip(orders, new_plan["orders"]):
+        short = {size: -(-outcome["full_cartons"] * pairs * order["reject_allowance"] // 100)
+                 - reported.get((order["id"], size), 0)
+                 for size, pairs in order["assortment"].items() if (order["id"], size) in has_run}
+        assert outcome.pop("extras_short", {}) == {size: n for size, n in short.items() if n}, order
     for before, run in zip(plan["production"], new_plan["production"]):
         if run != before:
             run["pairs"] -= reported.pop((run["order"], run["size"]))
