@@ -2,12 +2,12 @@
 // search, so that an allowance can't move a run or a mold.
 import time { days_between }
 import ./allowances {
-  accounts_for_its_allowance, hides_no_shortage, is_within_its_allowance, keeps_to_the_allowances,
-  only_gain_pairs, only_runs_over, pairs_planned, reports_what_was_added,
+  accounts_for_its_allowance, has_a_run, hides_no_shortage, is_within_its_allowance,
+  keeps_to_the_allowances, only_gain_pairs, only_runs_over, pairs_planned, reports_what_was_added,
 }
 import ./consistency { names_are_unique }
 import ./plan { Plan, Run }
-import ./problem { Order, Pairs, Percentage, Problem, sorted_sizes }
+import ./problem { Order, Pairs, Percentage, Problem, sorted_by_size }
 
 pub fn add_extra_pairs(problem: Problem, edit plan: Plan) {
   proved require names_are_unique(problem) and plan.orders.size == problem.orders.size
@@ -59,12 +59,12 @@ fn run_over(
   }
 
   var added = Map<Text, Int>()
-  for size in sorted_sizes(order.assortment) {
-    wanted = extras_wanted(order, size, cartons, allowance)
+  for size, pairs_per_carton in order.assortment {
+    wanted = extras_wanted(cartons * pairs_per_carton, allowance)
     added[size] = add_to_last_run(problem, order, size, wanted, edit runs)
   }
 
-  added
+  sorted_by_size(added)
 }
 
 // How many fewer than its allowance were added, in each size that has a run and lacks any.
@@ -75,20 +75,31 @@ fn extras_short(
   added: Map<Text, Int>,
   runs: [Run],
 ) -> Map<Text, Int> {
+  claim every size, pairs in result {
+    pairs > 0 and order.assortment.has(size) and has_a_run(order, size, runs)
+  }
+
+  claim every size, pairs_per_carton in order.assortment {
+    if has_a_run(order, size, runs)
+        and added.get(size) is some(extra)
+        and (extra - 1) * 100 < cartons * pairs_per_carton * allowance {
+      pairs = extra + (result.get(size) else 0)
+      (pairs - 1) * 100 < cartons * pairs_per_carton * allowance <= pairs * 100
+    }
+  }
+
   var short = Map<Text, Int>()
-  for size in sorted_sizes(order.assortment) {
-    pairs = extras_wanted(order, size, cartons, allowance) - added[size]
+  for size, pairs_per_carton in order.assortment {
+    pairs = extras_wanted(cartons * pairs_per_carton, allowance) - added[size]
     if pairs > 0 and runs.any(run => run.order == order.id and run.size == size) {
       short[size] = pairs
     }
   }
 
-  short
+  sorted_by_size(short)
 }
 
-fn extras_wanted(order: Order, size: Str, cartons: Int, allowance: Percentage) -> Int {
-  (cartons * order.assortment[size] * allowance).ceil_div(100)
-}
+fn extras_wanted(pairs: Int, allowance: Percentage) -> Int { (pairs * allowance).ceil_div(100) }
 
 // Returns how many of the pairs fit. The run can't take another day, or exceed the daily output.
 fn add_to_last_run(

@@ -58,8 +58,11 @@ pub Problem is Json
 pub fn Order.pairs_made(self, size: Str) -> Pairs { @made.get(size) else 0 }
 
 // The order in which sizes are planned and listed: numbers from the smallest, and then any others.
-pub fn sorted_sizes(sizes: Map<Text, PositiveCount>) -> List<Text> {
-  sizes.keys().sorted_by(size => (size.to_float() else F64.infinity(), size))
+pub fn sorted_by_size<Value: Plain + Equal>(counts: Map<Text, Value>) -> Map<Text, Value> {
+  claim every size: Text { result.get(size) == counts.get(size) }
+
+  sizes = counts.keys().sorted_by(size => (size.to_float() else F64.infinity(), size))
+  Map.of(sizes, size => (size, counts[size]))
 }
 
 pub fn TransferTime.joins(self, a: Str, b: Str) -> Bool {

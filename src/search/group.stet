@@ -2,7 +2,7 @@
 // positions, and days by their distance from the start. The search breaks ties by position, so all
 // but the orders are sorted, and how the planner listed them changes nothing.
 import time { Date, days_between }
-import ../problem { Factory, Order, Problem, sorted_sizes }
+import ../problem { Factory, Order, Problem, sorted_by_size }
 
 pub type Day = Int
 
@@ -41,18 +41,14 @@ pub fn Line.pairs_lacking(self, cartons: Int) -> Int { max(cartons * @pairs_per_
 pub fn Group.new(problem: Problem) -> Group {
   factories = problem.factories.sorted_by(factory => factory.name)
   sites = factories.map(factory => site_of(problem, factories, factory))
-  sizes = sorted_sizes(problem.pairs_per_day).map(name => {
+  sizes = sorted_by_size(problem.pairs_per_day).map((name, pairs_per_day) => {
     molds = problem.molds.filter(mold => mold.size == name).map(mold => Mold {
       id: mold.id,
       home: factory_named(sites, mold.factory),
       ready: day_of(problem, mold.ready else problem.start),
     })
 
-    MoldSet {
-      name,
-      pairs_per_day: problem.pairs_per_day[name],
-      molds: molds.sorted_by(mold => mold.id),
-    }
+    MoldSet { name, pairs_per_day, molds: molds.sorted_by(mold => mold.id) }
   })
 
   Group { jobs: problem.orders.map(order => job_of(problem, sites, sizes, order)), sites, sizes }
@@ -81,10 +77,10 @@ fn job_of(problem: Problem, sites: [Site], sizes: [MoldSet], order: Order) -> Jo
     factory: factory_named(sites, order.factory),
     due: day_of(problem, order.ship_date),
     cartons: order.cartons,
-    lines: sorted_sizes(order.assortment).map(name => {
+    lines: sorted_by_size(order.assortment).map((name, pairs_per_carton) => {
       size =
         sizes.find_where(each => each.name == name) else panic("a valid problem lists every size")
-      Line { size, pairs_per_carton: order.assortment[name], made: order.pairs_made(name) }
+      Line { size, pairs_per_carton, made: order.pairs_made(name) }
     }),
   }
 }
