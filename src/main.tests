@@ -1,5 +1,7 @@
 // These tests run the real main on a simulated machine.
 import server/scenarios { CommandResult, run_command, write_file }
+import ./cases { with_one_mold }
+import ./problem { Count }
 
 const small = `
   {
@@ -217,5 +219,30 @@ test "advancing needs a date and a plan that can be read, or exits with 2" with 
     write_file("plan.json", run_command("small.json --json").stdout)
     result = run_command("small.json {options}")
     expect result.exit_code == 2 and result.stdout == ""
+  })
+}
+
+test "a customer's accent may be typed either way" with scenarios {
+  var problem = with_one_mold(List.filled(4, ("A", 3, 10, Count(10))))
+  for at, name in ["Bi\u{300}nh", "B\u{ec}nh", "Binh", "b\u{ec}nh"] {
+    problem.orders[at].customer = name
+  }
+
+  input = json.encode(problem)
+  expected = """
+    Customer  Ordered  Full cartons
+    Bi\u{300}nh           20            20
+    Binh           10            10
+    b\u{ec}nh           10            10
+
+    """
+  with_tool(() => {
+    expect run_command("", input: input).stdout.contains(expected)
+
+    plan = run_command("--json", input: input).stdout
+    expect json.parse(plan).at("customers").item(0).at("full_cartons").int() == 20
+    expect report.from_json(plan).orders[1].customer == "B\u{ec}nh"
+    write_file("plan.json", plan)
+    expect run_command("--advance 2027-03-03 --plan plan.json", input: input).exit_code == 0
   })
 }
