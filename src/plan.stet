@@ -1,6 +1,7 @@
 // What the planner gets back: production, transfers and the full cartons to expect.
 import json { Json }
 import time { Date }
+import unicode { nfc }
 
 pub data Plan {
   orders: List<Outcome>,  // In the same order as the problem's.
@@ -46,20 +47,38 @@ pub Plan is Json
 
 pub data CustomerTotal { customer: Text, ordered: Int, full_cartons: Int }
 
+// An accent may be part of its letter, or typed as a separate character.
+pub spec fn is_same_customer(a: Str, b: Str) -> Bool { nfc(a) == nfc(b) }
+
 pub spec fn adds_up(total: CustomerTotal, outcomes: [Outcome]) -> Bool {
-  total.ordered
-      == outcomes.sum(each => if each.customer == total.customer { each.ordered } else { 0 })
+  total.ordered == outcomes.sum(each => if is_same_customer(each.customer, total.customer) {
+    each.ordered
+  } else {
+    0
+  })
     and total.full_cartons
-      == outcomes.sum(each => if each.customer == total.customer { each.full_cartons } else { 0 })
+      == outcomes.sum(each => if is_same_customer(each.customer, total.customer) {
+        each.full_cartons
+      } else {
+        0
+      })
+}
+
+pub spec fn is_spelled_as_at_first(total: CustomerTotal, outcomes: [Outcome]) -> Bool {
+  outcomes.first_where(each => is_same_customer(each.customer, total.customer)) is some(first)
+    and first.customer == total.customer
 }
 
 // The full cartons that each customer can expect, in the order that the customers first appear.
 pub fn Plan.customers(self) -> List<CustomerTotal> {
-  // Each customer who has an order is listed once, and nobody else is.
-  claim every outcome in @orders { result.any(total => total.customer == outcome.customer) }
-  claim every total in result { @orders.any(outcome => outcome.customer == total.customer) }
+  // Each customer who has an order is listed once, as their first order spells it. Nobody else is.
+  claim every outcome in @orders {
+    result.any(total => is_same_customer(total.customer, outcome.customer))
+  }
+
+  claim every total in result { is_spelled_as_at_first(total, @orders) }
   claim every i in 0..result.size {
-    every j in 0..i { result[i].customer != result[j].customer }
+    every j in 0..i { not is_same_customer(result[i].customer, result[j].customer) }
   }
 
   claim every total in result { adds_up(total, @orders) }
