@@ -33,6 +33,7 @@ None.
     transfer times changes no order's cartons or limit, no run and no transfer.
 16. In each size that has a run, an order's extra pairs and its `extras_short` add up to its
     allowance.
+17. Each customer is listed once, with all the cartons of just that customer's orders.
 
 ## Other rules
 - Priority outranks the group's total, so a transfer for a high order can lower that total.
@@ -76,4 +77,5 @@ None.
 - A limit, `extra_pairs` and the like list sizes that are numbers from the smallest, and then any
   others by their spelling. "8.5" is a number, and "8,5" and "8½" aren't.
 - Ties in the search go by the names of factories and molds, so renaming one can change a plan.
-- Names and sizes are compared exactly as they're written, so "8" and "8.0" are two sizes.
+- Apart from customers, names and sizes are compared exactly as they're written, so "8" and "8.0" are
+  two sizes.

@@ -46,6 +46,10 @@ Counts go up to a million, except for made pairs.
 In `transfer_times`, list the quickest time from door to door, even if that road passes the third
 factory. The search doesn't look for such a route by itself.
 
+Customers whose names are the same in Unicode's NFC, such as "Bình" with its accent composed or as a
+separate character, are one customer. The total is spelled as in the first of their orders, and each
+order keeps its own spelling. Case, spaces and different accents tell customers apart.
+
 An order has one assortment, so enter a purchase order that has several as several orders.
 
 An order that goes short has a limit, which says what keeps it from its next carton:
@@ -204,8 +208,9 @@ all but one. How close it comes on large ones isn't known.
   in the plan, and nothing else about it changes. The rest is only tested: where the molds are and
   when they're ready, which transfers are still planned, and that the molds, presses, closed days,
   transfer times and daily outputs are kept.
-- `Plan.customers` lists each customer once, with the cartons ordered and the full cartons of just
-  that customer's orders, so none is lost or counted twice. The list's order is only tested.
+- `Plan.customers` lists each customer once, taking names that are the same in NFC as one, and spelled
+  as in their first order. It has the cartons ordered and the full cartons of just that customer's
+  orders, so none is lost or counted twice. The list's order is only tested.
 - `find_breach` passes a plan only if it keeps the rules under "Checked on every call"
   (src/rules.stet). If the problem is consistent, it passes every plan that does.
 

@@ -88,17 +88,18 @@ pub fn Plan.customers(self) -> List<CustomerTotal> {
 
   var totals = Map<Text, CustomerTotal>()
   for at, outcome in @orders {
-    invariant every customer, total in totals {
-      total.customer == customer and adds_up(total, @orders[..at])
+    invariant every key, total in totals {
+      nfc(total.customer) == key
+        and adds_up(total, @orders[..at])
+        and is_spelled_as_at_first(total, @orders[..at])
     }
 
-    invariant every each in @orders[..at] { totals.has(each.customer) }
-    invariant every customer, _ in totals { @orders[..at].any(each => each.customer == customer) }
+    invariant every each in @orders[..at] { totals.has(nfc(each.customer)) }
     invariant totals.values().sum(total => total.full_cartons)
       == @orders[..at].sum(each => each.full_cartons)
 
     nothing_yet = CustomerTotal { customer: outcome.customer, ordered: 0, full_cartons: 0 }
-    edit total = totals.get_or_insert(outcome.customer, nothing_yet)
+    edit total = totals.get_or_insert(nfc(outcome.customer), nothing_yet)
     total.ordered += outcome.ordered
     total.full_cartons += outcome.full_cartons
   }
