@@ -1,10 +1,10 @@
 // A mold is moved only when that completes more cartons. This calls nothing of the search's.
 import time { Date, days_between }
-import ./cases { ready_on }
+import ./cases { cartons_in, march, ready_on, with_one_mold }
 import ./model { tiny_problem }
 import ./plan { Transfer }
 import ./planner { make_plan }
-import ./problem { Problem }
+import ./problem { Factory, Problem, TransferTime }
 import ./samples {
   busy_problem, crowded_problem, day, order, problems_under_way, sample, touring_problem,
 }
@@ -93,6 +93,25 @@ test "a mold makes one visit where one is enough" {
 
   expect make_plan(problem).transfers.map(each => each.to) == ["B", "A"]
   expect_no_needless_stay(problem)
+}
+
+test "a mold skips a stay if it can pass straight through the next" {
+  var problem =
+    with_one_mold([("A", 3, 2, 10), ("B", 3, 6, 40), ("D", 3, 10, 10), ("C", 3, 16, 70)])
+  problem.factories = ["A", "B", "C", "D"].map(name => Factory { name, presses: 1 })
+  problem.transfer_times = [
+    ("A", "B", 0),
+    ("A", "C", 0),
+    ("B", "D", 0),
+    ("A", "D", 2),
+    ("B", "C", 4),
+    ("C", "D", 4),
+  ].map(((a, b, days)) => TransferTime { between: (a, b), days })
+
+  plan = make_plan(problem)
+  expect cartons_in(plan) == [10, 40, 10, 70]
+  expect plan.transfers.map(each => each.to) == ["B", "D", "A", "C"]
+  expect plan.transfers[2].leaves == march(7)
 }
 
 // The transfers without one of them, or without one into a factory and one out of it in the same
