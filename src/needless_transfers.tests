@@ -1,12 +1,14 @@
 // A mold is moved only when that completes more cartons. This calls nothing of the search's.
+import random
 import time { Date, days_between }
 import ./cases { cartons_in, march, ready_on, with_one_mold }
 import ./model { tiny_problem }
-import ./plan { Transfer }
+import ./plan { Run, Transfer }
 import ./planner { make_plan }
-import ./problem { Factory, Problem, TransferTime }
+import ./problem { Factory, Mold, Problem, TransferTime }
 import ./samples {
-  busy_problem, crowded_problem, day, order, problems_under_way, sample, touring_problem,
+  busy_problem, crowded_problem, day, detour_problem, order, problems_under_way, sample,
+  touring_problem,
 }
 import ./supply { can_make, molds_at }
 
@@ -37,6 +39,12 @@ fn last_ship_date(problem: Problem) -> Date {
   problem.orders.map(each => each.ship_date).max() else day(0)
 }
 
+fn days_on_the_road(problem: Problem, from: Str, to: Str) -> Int {
+  if from == to { return 0 }
+  listed = problem.transfer_times.first_where(each => each.joins(from, to)) else panic("listed")
+  listed.days
+}
+
 // One that goes to `to` in place of `leaving`, for each day that keeps it between the two dates.
 fn direct_transfers(
   problem: Problem,
@@ -45,16 +53,10 @@ fn direct_transfers(
   earliest: Date,
   latest: Date,
 ) -> List<Transfer> {
-  listed =
-    problem.transfer_times.first_where(each => each.joins(leaving.from, to)) else panic("listed")
+  days = days_on_the_road(problem, leaving.from, to)
   var transfers = List<Transfer>()
-  for number in days_between(day(0), earliest)..=days_between(day(0), latest) - listed.days {
-    transfers.push(Transfer {
-      ..leaving,
-      to,
-      leaves: day(number),
-      arrives: day(number + listed.days),
-    })
+  for number in days_between(day(0), earliest)..=days_between(day(0), latest) - days {
+    transfers.push(Transfer { ..leaving, to, leaves: day(number), arrives: day(number + days) })
   }
 
   transfers
@@ -112,6 +114,50 @@ test "a mold skips a stay if it can pass straight through the next" {
   expect cartons_in(plan) == [10, 40, 10, 70]
   expect plan.transfers.map(each => each.to) == ["B", "D", "A", "C"]
   expect plan.transfers[2].leaves == march(7)
+}
+
+// Whether a mold could be in time for all its runs by way of these stops, leaving each once it's
+// free.
+fn can_make_its_runs(problem: Problem, mold: Mold, stops: [Text], runs: [Run]) -> Bool {
+  var here = mold.factory, free = days_between(day(0), ready_on(problem, mold.id)), next_stop = 0
+  for run in runs.sorted_by(each => each.first_day) {
+    while here != run.factory {
+      stop = stops.get(next_stop) else return false
+      free += days_on_the_road(problem, here, stop)
+      here = stop
+      next_stop += 1
+    }
+
+    if day(free) > run.first_day { return false }
+    free = days_between(day(0), run.last_day) + 1
+  }
+
+  true
+}
+
+fn expect_no_shorter_route_to_the_same_runs(problem: Problem) {
+  plan = make_plan(problem)
+  for mold in problem.molds {
+    runs = plan.production.filter(run => run.mold == mold.id)
+    stops = plan.transfers.filter(each => each.mold == mold.id).map(each => each.to)
+    expect can_make_its_runs(problem, mold, stops, runs)
+    for first in 0..stops.size {
+      for next in first + 1..=stops.size {
+        expect not can_make_its_runs(problem, mold, stops[..first] + stops[next..], runs)
+      }
+    }
+  }
+}
+
+test "no stay could be skipped where detours are quicker, even by passing through others" (
+  seed: u64,
+) {
+  var rng = random.new(seed)
+  for _ in 0..10 {
+    problem = detour_problem(u64(rng.below(1 << 32)))
+    expect_no_needless_stay(problem)
+    expect_no_shorter_route_to_the_same_runs(problem)
+  }
 }
 
 // The transfers without one of them, or without one into a factory and one out of it in the same

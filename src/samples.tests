@@ -198,6 +198,42 @@ pub fn touring_problem(seed: u64) -> Problem {
   problem
 }
 
+// Four to six factories stand in a row, a night apart, so the direct roads are the slow ones. The
+// mold is wanted at each in turn from the second, and then back at the first, which takes it through
+// factories where it has no work. Half the time, that route is planned.
+pub fn detour_problem(seed: u64) -> Problem {
+  var rng = random.new(seed)
+  factories = List.filled_by(rng.between(4, 6), at => "F{at}")
+  var problem = sample([("38", "F1")], []), ships = 0
+  problem.factories.clear()
+  problem.transfer_times.clear()
+  for at, name in factories {
+    closed = List.filled_by(rng.below(4), _ => day(rng.below(30)))
+    problem.factories.push(Factory { name, presses: 1, closed })
+    for other in 0..at {
+      days = if other + 1 == at { 0 } else { rng.between(1, 3).pow(at - other - 1) + rng.below(2) }
+      problem.transfer_times.push(TransferTime { between: (name, factories[other]), days })
+    }
+  }
+
+  for name in factories[1..] {
+    cartons = rng.between(1, 4)
+    problem.planned_transfers.push(PlannedTransfer { mold: "m0", to: name, leaves: day(ships) })
+    ships += cartons
+    problem.orders.push(order(problem.orders.size + 1, name, ships, cartons))
+  }
+
+  for to in reverse factories {
+    problem.planned_transfers.push(PlannedTransfer { mold: "m0", to, leaves: day(ships) })
+  }
+
+  problem.orders[problem.orders.size - 1].ship_date = day(ships + rng.below(5))
+  cartons = rng.between(3, 10)
+  problem.orders.push(order(factories.size, "F0", ships + cartons + rng.below(7), cartons))
+  if rng.chance(0.5) { problem.planned_transfers.clear() }
+  problem
+}
+
 // Usually a small number, and otherwise one of any magnitude up to `most`, or `most` itself.
 fn odd_number(edit rng: random.Rng, least: Int, most: Int) -> Int {
   match rng.below(6) {
