@@ -19,7 +19,7 @@ None.
 8. No short order could get another full carton from spare mold days alone, with every planned run
    left as it is. README.md says when a mold is spare.
 9. A mold that's to be transferred leaves on the day after its last run of that stay. With no run,
-   it leaves its first stay on the start date or once it's ready, and a later one by the day after
+   it leaves its first stay on the start date or once it's ready, and a later one on the day that
    it arrives. That holds even if either factory is closed, or the mold then has to wait for a press.
 10. No mold works or leaves before it's ready.
 11. By priority, a plan is no worse than the best that exactly its planned transfers allow, nor than

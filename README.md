@@ -160,7 +160,7 @@ A mold is spare for an order on a day when:
   and on directly to its next run, if any.
 
 **A mold is sent on as soon as it's free,** which is the day after its last run at that factory. With
-no run there, it leaves on the start date or once it's ready, or by the day after it arrives. Its
+no run there, it leaves on the start date or once it's ready, or on the day that it arrives. Its
 runs at the next factory move up, and so do the transfers after them. No mold waits for a run where
 it is while the factory is open and has a free press. But work isn't always split between two molds
 of one size, so one may stand idle while the other does it all.
@@ -177,7 +177,8 @@ Beyond that, the transfers come from a search that **can miss a better plan**:
 - **Adding lower orders can change what higher ones get.** A new transfer may let one of them have
   more, at the cost of those below it. Adding the last 10 orders of such seasons cut a higher
   order's cartons that way in 3 or 4 of 100.
-- No mold makes a stay that it could simply skip. Nor does one come to a factory and another of its
+- No mold makes a stay that it could simply skip, even by passing straight through its other stops.
+  Nor does one come to a factory and another of its
   size leave, where a single transfer or none would do. But there may be a plan with fewer transfers
   in which others change their routes or days.
 - A limit is only as exact as the search. It can name molds or presses that such a better plan would

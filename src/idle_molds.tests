@@ -105,7 +105,7 @@ fn expect_no_mold_waits_to_leave(problem: Problem) {
     if days_worked.max() is some(last) {
       expect days_between(last, transfer.leaves) == 1
     } else if arrived is some(date) {
-      expect days_between(date, transfer.leaves) <= 1
+      expect transfer.leaves == date
     } else {
       expect transfer.leaves == ready_on(problem, transfer.mold)
     }

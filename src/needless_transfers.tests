@@ -185,32 +185,17 @@ fn fewer_transfers(problem: Problem, transfers: [Transfer]) -> List<List<Transfe
   choices
 }
 
-// Whether each transfer has some mold of its size to take, which was there on the day before or has
-// just become ready. With `may_pass_through`, one that has just arrived will do too.
-fn each_has_a_mold(problem: Problem, transfers: [Transfer], may_pass_through: Bool) -> Bool {
-  transfers.all(transfer => {
-    Transfer { size, from, leaves, .. } = transfer
-    if may_pass_through { return molds_at(problem, transfers, size, from, leaves) >= 0 }
-    eve = leaves.plus_days(-1) else panic("tests use nearby days")
-    transfers.count(each => each.size == size and each.from == from and each.leaves == leaves)
-      <= molds_at(problem, transfers, size, from, eve) + problem.molds.count(
-        mold => mold.size == size and mold.factory == from and mold.ready == leaves
-      )
-  })
+// Whether each transfer has some mold of its size to take, which may have just arrived.
+fn each_has_a_mold(problem: Problem, transfers: [Transfer]) -> Bool {
+  transfers.all(each => molds_at(problem, transfers, each.size, each.from, each.leaves) >= 0)
 }
 
 fn expect_no_transfer_to_save(problem: Problem) {
   plan = make_plan(problem)
   promised = plan.orders.map(outcome => outcome.full_cartons)
-
-  // Only a plan that was made from planned transfers has molds leave on the day that they arrive.
-  passes_through = not each_has_a_mold(problem, plan.transfers, false)
-  expect not (passes_through and problem.planned_transfers.is_empty())
-  expect each_has_a_mold(problem, plan.transfers, passes_through)
-    and can_make(problem, plan.transfers, promised)
+  expect each_has_a_mold(problem, plan.transfers) and can_make(problem, plan.transfers, promised)
   for fewer in fewer_transfers(problem, plan.transfers) {
-    expect not (each_has_a_mold(problem, fewer, passes_through)
-      and can_make(problem, fewer, promised))
+    expect not (each_has_a_mold(problem, fewer) and can_make(problem, fewer, promised))
   }
 }
 

@@ -199,8 +199,8 @@ pub fn touring_problem(seed: u64) -> Problem {
 }
 
 // Four to six factories stand in a row, a night apart, so the direct roads are the slow ones. The
-// mold is wanted at each in turn from the second, and then back at the first, which takes it through
-// factories where it has no work. Half the time, that route is planned.
+// mold is wanted at each in turn from the second, and then back at the first, which takes it
+// through factories where it has no work. Half the time, that route is planned.
 pub fn detour_problem(seed: u64) -> Problem {
   var rng = random.new(seed)
   factories = List.filled_by(rng.between(4, 6), at => "F{at}")

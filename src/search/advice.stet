@@ -6,7 +6,7 @@ import ./itinerary { Fleet, Itinerary }
 // Where the molds are if they make exactly the planned transfers. It's none if no mold then moves.
 pub fn planned_fleet(problem: Problem, group: Group) -> Fleet? {
   fleet = group.sizes.map(size => size.molds.map(mold => {
-    var itinerary = Itinerary(mold.home, mold.ready, shortest_stay: 0)
+    var itinerary = Itinerary(mold.home, mold.ready)
     for planned in problem.planned_transfers {
       if planned.mold != mold.id { continue }
       leaves = max(day_of(problem, planned.leaves), itinerary.last_stay().span.from)

@@ -22,7 +22,7 @@ fn without_waiting(group: Group, itinerary: Itinerary, batches: [Batch]) -> Itin
   for at, move in itinerary.moves() {
     leaves = match batches.last_where(batch => itinerary.stays[at].span.covers(batch.span)) {
       some(last) => last.span.until
-      none => sooner.first_day_to_leave(at)
+      none => sooner.last_stay().span.from
     }
 
     sooner.send_on(group, move.to, leaves)

@@ -2,7 +2,7 @@ import /src/samples { sample }
 import ./group { Span }
 import ./itinerary { fleet_at_home }
 
-test "a mold with no run leaves home at once, and a later stay on the day after it arrives" {
+test "a mold with no run leaves home at once, and a later stay on the day that it arrives" {
   group = Group(sample([("38", "A")], []))
   var fleet = fleet_at_home(group)
   for (to, leaves) in [(1, 5), (2, 10), (0, 20)] { fleet[0][0].send(group, to, leaves) }
@@ -16,5 +16,5 @@ test "a mold with no run leaves home at once, and a later stay on the day after 
     pairs: 20,
   }
 
-  expect sent_when_free(group, fleet, [at_c])[0][0].moves().map(move => move.leaves) == [0, 3, 14]
+  expect sent_when_free(group, fleet, [at_c])[0][0].moves().map(move => move.leaves) == [0, 2, 14]
 }

@@ -7,13 +7,8 @@ const forever = 1 << 40
 pub data Stay { factory: Int, span: Span }
 
 // The first stay starts when the mold is ready, at its home, and may be empty. The last never ends.
-// Between two stays the mold is in transit.
-pub type Itinerary {
-  pub readonly stays: List<Stay>,
-
-  // The fewest days in any later stay. With 0, the mold may leave on the day that it arrives.
-  pub readonly shortest_stay: Int,
-} where stays.size > 0
+// Between two stays the mold is in transit. It passes through a later stay that's empty.
+pub type Itinerary { pub readonly stays: List<Stay> } where stays.size > 0
 
 // An itinerary for every mold, indexed like the group's sizes and their molds.
 pub type Fleet = List<List<Itinerary>>
@@ -22,26 +17,19 @@ pub fn fleet_at_home(group: Group) -> Fleet {
   group.sizes.map(size => size.molds.map(mold => Itinerary(mold.home, mold.ready)))
 }
 
-pub fn Itinerary.new(home: Int, ready: Day = 0, shortest_stay: Int = 1) -> Itinerary {
-  Itinerary {
-    stays: [Stay { factory: home, span: Span { from: ready, until: forever } }],
-    shortest_stay,
-  }
+pub fn Itinerary.new(home: Int, ready: Day = 0) -> Itinerary {
+  Itinerary { stays: [Stay { factory: home, span: Span { from: ready, until: forever } }] }
 }
 
 pub fn Itinerary.ready(self) -> Day { @stays[0].span.from }
 
 pub fn Itinerary.last_stay(self) -> Stay { @stays[@stays.size - 1] }
 
-pub fn Itinerary.first_day_to_leave(self, stay: Int) -> Day {
-  @stays[stay].span.from + if stay == 0 { 0 } else { @shortest_stay }
-}
-
 // This itinerary, if the mold remained at the last of its first few stays.
 pub fn Itinerary.first_stays(self, count: Int) -> Itinerary {
   var stays = copy @stays[..count]
   stays[count - 1].span.until = forever
-  Itinerary { stays, shortest_stay: @shortest_stay }
+  Itinerary { stays }
 }
 
 // Sends the mold to a factory for good, in place of whatever it was to do from the day `leaves`. If
@@ -53,7 +41,7 @@ pub fn Itinerary.send(edit self, group: Group, to: Int, leaves: Day) {
 // The same, for the next leg of a route. It keeps a stop that the mold may just pass through, since
 // that can be quicker than going directly.
 pub fn Itinerary.send_on(edit self, group: Group, to: Int, leaves: Day) {
-  @send_after(group, to, leaves, @shortest_stay)
+  @send_after(group, to, leaves, shortest_stay: 0)
 }
 
 fn Itinerary.send_after(edit self, group: Group, to: Int, leaves: Day, shortest_stay: Int) {
@@ -103,15 +91,17 @@ pub fn Itinerary.with_visit(
   var changed = copy self, next_leaves = until
   changed.send(group, factory, leaves)
 
+  // A stop that's left with no day is dropped, unless the route depends on passing through.
+  shortest_stay = if @stays[1..].any(stay => stay.span.days() == 0) { 0 } else { 1 }
   for stay in @stays {
     match afterward {
       :remain => break
       :rejoin => if stay.span.until > until {
-        changed.send_on(group, stay.factory, next_leaves)
+        changed.send_after(group, stay.factory, next_leaves, shortest_stay)
         next_leaves = stay.span.until
       }
       :resume => if stay.span.until > leaves {
-        changed.send_on(group, stay.factory, next_leaves)
+        changed.send_after(group, stay.factory, next_leaves, shortest_stay)
         days_owed = stay.span.until - max(stay.span.from, leaves)
         next_leaves = max(next_leaves, changed.last_stay().span.from) + days_owed
       }
@@ -122,7 +112,8 @@ pub fn Itinerary.with_visit(
 }
 
 // This itinerary without its stays from `first` up to `next`. If that takes a direct transfer from
-// the stay before them to the stay after, it's made on the day `leaves`.
+// the stay before them to the stay after, it's made on the day `leaves`. Any later transfer that
+// the mold is then too late for is made once it arrives.
 pub fn Itinerary.without_stays(
   self,
   group: Group,
@@ -135,7 +126,7 @@ pub fn Itinerary.without_stays(
   var changed = @first_stays(first), next_leaves = leaves
   for stay in @stays[next..] {
     changed.send_on(group, stay.factory, next_leaves)
-    next_leaves = stay.span.until
+    next_leaves = max(stay.span.until, changed.last_stay().span.from)
   }
 
   changed
@@ -171,5 +162,5 @@ pub fn itineraries_for(group: Group, previous: [Itinerary], moves: [Move]) -> Li
 }
 
 fn Itinerary.can_leave(self, factory: Int, day: Day) -> Bool {
-  @last_stay().factory == factory and @first_day_to_leave(@stays.size - 1) <= day
+  @last_stay().factory == factory and @last_stay().span.from <= day
 }

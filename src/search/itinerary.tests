@@ -51,6 +51,7 @@ test "the days of a stay that's dropped go to the stays beside it" {
   itinerary = sent([(1, 3), (2, 9), (0, 15)])
   expect itinerary.without_stays(group, 1, 2, 3).outline() == "A 0..3, C 5..15, A 17.."
   expect itinerary.without_stays(group, 1, 2, 6).outline() == "A 0..6, C 8..15, A 17.."
+  expect itinerary.without_stays(group, 1, 2, 14).outline() == "A 0..14, C 16..16, A 18.."
   expect itinerary.without_stays(group, 1, 2, 9).outline() == "A 0..9, C 11..15, A 17.."
   expect itinerary.without_stays(group, 1, 3, each(3, 9)).outline() == "A 0.."
   expect itinerary.without_stays(group, 3, 4, each(13, 15)).outline() == "A 0..3, B 5..9, C 11.."
@@ -58,7 +59,7 @@ test "the days of a stay that's dropped go to the stays beside it" {
 
 // Like `sent`, for a mold that may leave on the day that it arrives.
 fn passing(moves: [(Int, Day)]) -> Itinerary {
-  var itinerary = Itinerary(0, shortest_stay: 0)
+  var itinerary = Itinerary(0)
   for (to, leaves) in moves { itinerary.send_on(Group(sample([], [])), to, leaves) }
   itinerary
 }
@@ -77,8 +78,8 @@ test "overnight moves are made in the order that a mold can make them" {
   problem.transfer_times[0].days = 0
   group = Group(problem)
   moves = [Move { from: 1, to: 2, leaves: 3 }, Move { from: 0, to: 1, leaves: 3 }]
-  expect itineraries_for(group, [passing([])], moves)[0].outline() == "A 0..3, B 3..3, C 5.."
-  expect itineraries_for(group, [sent([])], moves) fails NoMoldToSend { factory: 1 }
+  expect itineraries_for(group, [sent([])], moves)[0].outline() == "A 0..3, B 3..3, C 5.."
+  expect itineraries_for(group, [sent([])], moves[..1]) fails NoMoldToSend { factory: 1 }
 }
 
 type FactoryNumber = Int where 0 <= it <= 2

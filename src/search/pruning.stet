@@ -28,6 +28,16 @@ fn shortcut(group: Group, fleet: Fleet, demand: Demand, size: Int, mold: Int) ->
   for first in 1..current.stays.size {
     for next in reverse first + 1..current.stays.size + 1 {
       var departure = Departure(group, demand, current, first, next)
+
+      // A slower road may still do, if the mold's next transfers can wait for it.
+      as_before = current.stays[first - 1].span.until
+      if as_before > departure.latest {
+        trial[size][mold] = current.without_stays(group, first, next, as_before)
+        if short_factory(group, trial, demand, size, fleet[size]) is none {
+          return trial[size][mold]
+        }
+      }
+
       while departure.day_to_try() is some(leaves) {
         trial[size][mold] = current.without_stays(group, first, next, leaves)
         short = short_factory(group, trial, demand, size, fleet[size]) else return trial[size][mold]
@@ -126,8 +136,8 @@ fn Departure.new(
     return Departure {
       from,
       to: stay.factory,
-      earliest: itinerary.first_day_to_leave(first - 1),
-      latest: min(stay.span.until - itinerary.shortest_stay, demand.last_due() - 1) - transit,
+      earliest: before.span.from,
+      latest: min(stay.span.until, demand.last_due() - 1) - transit,
       // It's best to leave, or else to arrive, on the same day as before.
       preferred: [leaves, stay.span.from - transit],
     }
