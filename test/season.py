@@ -154,16 +154,16 @@ def could_have_another_carton(problem, order, cartons, days):
     )
 
 
-def run_program(problem, *options):
+def run_program(problem, *options, seconds=None):
     output = subprocess.run(
         [os.environ["PROGRAM"], *options],
-        input=json.dumps(problem).encode(), stdout=subprocess.PIPE, check=True,
+        input=json.dumps(problem).encode(), stdout=subprocess.PIPE, check=True, timeout=seconds,
     ).stdout
     return json.loads(output)
 
 
-def checked_plan(problem):
-    plan = run_program(problem, "--json")
+def checked_plan(problem, seconds=None):
+    plan = run_program(problem, "--json", seconds=seconds)
     made = replay(problem, plan)
     spare = {each["name"]: list(spare_days(problem, plan, each)) for each in problem["factories"]}
 
@@ -180,9 +180,16 @@ def checked_plan(problem):
         expected[order["customer"]] += cartons
     assert {total["customer"]: total["full_cartons"] for total in plan["customers"]} == expected
 
+    print(f"{sum(expected.values())} cartons, with {len(plan['transfers'])} transfers")
+    return plan
+
+
+def good_plan(problem):
+    plan = checked_plan(problem)
+
     # A plan that made nothing would pass the replay.
     full = sum(outcome["full_cartons"] == outcome["ordered"] for outcome in plan["orders"])
-    print(f"{full} of {ORDERS} orders are full, with {len(plan['transfers'])} transfers")
+    print(f"{full} of {ORDERS} orders are full")
     assert full >= ORDERS // 2
 
     if OPTIONS.scarce_presses:
@@ -200,7 +207,7 @@ def check_replan(problem, plan):
         later = run_program(problem, "--advance", day(21), "--plan", plan_file.name)
     assert later["planned_transfers"]
 
-    new_plan = checked_plan(later)
+    new_plan = good_plan(later)
     orders = problem["orders"]
     queue = sorted(range(ORDERS), key=lambda at: (orders[at]["priority"], orders[at]["ship_date"]))
     assert ([new_plan["orders"][at]["full_cartons"] for at in queue]
@@ -210,7 +217,7 @@ def check_replan(problem, plan):
 def check_allowances(problem, plan):
     orders = [{**order, "reject_allowance": [2, 5, 100][at % 3]}
               for at, order in enumerate(problem["orders"])]
-    new_plan = checked_plan({**problem, "orders": orders})
+    new_plan = good_plan({**problem, "orders": orders})
 
     # With its extra pairs taken out, the plan is as it was.
     reported = {(outcome["order"], size): pairs for outcome in new_plan["orders"]
@@ -228,9 +235,10 @@ def check_allowances(problem, plan):
     assert new_plan == plan and not reported
 
 
-season = make_problem([10, 8, 6] if OPTIONS.scarce_presses else [14, 12, 8])
-first_plan = checked_plan(season)
-if OPTIONS.replan:
-    check_replan(season, first_plan)
-if OPTIONS.allowances:
-    check_allowances(season, first_plan)
+if __name__ == "__main__":
+    season = make_problem([10, 8, 6] if OPTIONS.scarce_presses else [14, 12, 8])
+    first_plan = good_plan(season)
+    if OPTIONS.replan:
+        check_replan(season, first_plan)
+    if OPTIONS.allowances:
+        check_allowances(season, first_plan)
