@@ -57,3 +57,10 @@ for season, unhurried in [
     ((5, 30, 1116, 2, 1), 6680),
 ]:
     assert check(*season) >= 0.95 * unhurried
+
+# Any other such season has to be as quick, whatever its orders, presses and priorities.
+rng = random.Random(0)
+for count in [200, 100, 40]:
+    for presses in [1, 2, 3, 5]:
+        most_cartons = rng.choice([30_000, 60_000]) // count
+        assert check(rng.randrange(10_000), count, most_cartons, presses, rng.choice([1, 1, 3, 9]))
