@@ -8,6 +8,7 @@
 // It works on periods and not on days, so a distant ship date costs nothing.
 import graph { Network }
 import ./demand { Demand }
+import ./flow { Flow, Grid }
 import ./group { Day, Group, Span }
 import ./itinerary { Fleet }
 import ./shortage { Shortage }
@@ -22,75 +23,46 @@ pub type Workload {
   // Stretches of open days within which no mold comes or goes, and nothing falls due.
   pub readonly periods: List<Span>,
   factory: Int,
-  size_count: Int,
-  mold_days_wanted: Int = 0,
-  edges: List<(Int, Int)> = [],
-  capacities: List<u32> = [],
+  mold_days_wanted: Int,
+  due: Grid,              // The mold days that have to be worked by the end of a period.
+  offered: Grid,          // The mold days that the molds there have.
+  press_days: List<Int>,  // Those that the presses have.
 }
 
 pub fn Workload.new(group: Group, fleet: Fleet, demand: Demand, factory: Int) -> Workload {
   periods = periods_of(group, fleet, demand, factory)
-  var workload = Workload { periods, factory, size_count: fleet.size }
-
+  var due = Grid(fleet.size, periods.size), offered = copy due, mold_days_wanted = 0
   for size, molds in fleet {
-    var usable_periods = 0
+    var usable = 0
     for need in demand.of(factory, size) {
-      workload.mold_days_wanted += need.mold_days
-      usable_periods = periods.partition_point(period => period.until <= need.due)
-      if usable_periods > 0 {
-        workload.connect(source, workload.size_node(size, usable_periods - 1), need.mold_days)
-      }
+      mold_days_wanted += need.mold_days
+      usable = periods_before(periods, need.due)
+      if usable > 0 { due.at(size, usable - 1) += need.mold_days }
     }
 
-    for at, period in periods[..usable_periods] {
-      node = workload.size_node(size, at)
-      molds_there = molds.count(mold => mold.is_at(factory, period))
-      if molds_there > 0 {
-        workload.connect(node, press_node(at), molds_there * period.days())
-      }
-
-      if at > 0 {
-        workload.connect(node, workload.size_node(size, at - 1), unlimited)
+    for mold in molds {
+      for stay in mold.stays {
+        if stay.factory != factory { continue }
+        for at in periods_before(periods, stay.span.from)..usable {
+          if periods[at].until > stay.span.until { break }
+          offered.at(size, at) += periods[at].days()
+        }
       }
     }
   }
 
-  for at, period in periods {
-    workload.connect(press_node(at), sink, group.sites[factory].presses * period.days())
-  }
+  press_days = periods.map(period => group.sites[factory].presses * period.days())
+  Workload { periods, factory, mold_days_wanted, due, offered, press_days }
+}
 
-  workload
+fn periods_before(periods: [Span], day: Day) -> Int {
+  periods.partition_point(period => period.until <= day)
 }
 
 // The mold days that can't be fitted in before they're due.
-pub fn Workload.shortfall(self) -> Int { @mold_days_wanted - @minimum_cut().mold_days }
+pub fn Workload.shortfall(self) -> Int { @mold_days_wanted - @maximum_flow().mold_days }
 
-// The most mold days that fit, and the nodes that the work left over can reach.
-data Cut { mold_days: Int, is_source_side: List<Bool> }
-
-// A size's node in a period when nothing is due only passes on the next period's work, so the two
-// are joined. The cut is the same, and the flow is much quicker for having shorter paths.
-fn Workload.minimum_cut(self) -> Cut {
-  var joined_to = List.filled_by(@node_count(), node => node)
-  var is_due = List.filled(@node_count(), false)
-  for (from, to) in @edges {
-    if from == source { is_due[to] = true }
-  }
-
-  for (from, to) in reverse @edges {
-    if to >= @size_node(0, 0) and not is_due[to] { joined_to[to] = joined_to[from] }
-  }
-
-  var edges = List<(Int, Int)>(), capacities = List<u32>()
-  for edge, (from, to) in @edges {
-    if joined_to[to] != to { continue }
-    edges.push((joined_to[from], to))
-    capacities.push(@capacities[edge])
-  }
-
-  flow = @network(edges).max_flow(source, sink, capacities)
-  Cut { mold_days: flow.total, is_source_side: joined_to.map(node => flow.is_source_side[node]) }
-}
+fn Workload.maximum_flow(self) -> Flow { Flow.maximum(@due, @offered, @press_days) }
 
 // A factory's shortfall, and a Shortage for each size whose molds might reduce it.
 pub data Overload { mold_days: Int, shortages: List<Shortage>, bottleneck: Bottleneck }
@@ -101,16 +73,20 @@ pub type Bottleneck = List<Day>
 // Another mold can only help across the minimum cut: in a period that work left over can reach,
 // but whose presses it can't.
 pub fn Workload.overload(self) -> Overload {
-  cut = @minimum_cut()
-  mold_days = @mold_days_wanted - cut.mold_days
+  flow = @maximum_flow()
+  mold_days = @mold_days_wanted - flow.mold_days
 
-  var shortages = List<Shortage>(), bottleneck = List.filled(@size_count, 0)
-  for size in 0..@size_count {
+  var shortages = List<Shortage>(), bottleneck = List.filled(@due.sizes, 0)
+  for size, reached in flow.periods_reached {
     var openings = List<Span>()
-    for at, period in @periods {
-      if not cut.is_source_side[@size_node(size, at)] { continue }
+    for at, period in @periods[..reached] {
       bottleneck[size] = period.until
-      if not cut.is_source_side[press_node(at)] { openings.push(period) }
+      if flow.reaches_presses(at) { continue }
+      if edit openings.last() is some(last) and last.until == period.from {
+        last.until = period.until
+      } else {
+        openings.push(period)
+      }
     }
 
     if not openings.is_empty() {
@@ -124,31 +100,27 @@ pub fn Workload.overload(self) -> Overload {
 // How far a bottleneck's work exceeds the mold days that it could have. The shortfall is at least
 // this, whichever fleet the bottleneck was found with, and this takes no flow to work out.
 pub fn Workload.excess(self, bottleneck: Bottleneck) -> Int {
-  var is_inside = List.filled(@node_count(), false)
+  var excess = 0, offered = List.filled(@periods.size, 0)
   for size, due in bottleneck {
-    for at, period in @periods { is_inside[@size_node(size, at)] = period.until <= due }
+    for at in 0..periods_before(@periods, due) {
+      excess += @due.at(size, at)
+      offered[at] += @offered.at(size, at)
+    }
   }
 
-  // The edges to the sink come last, so by then each period's molds have all been counted.
-  var excess = 0, offered = List.filled(is_inside.size, 0)
-  for edge, (from, to) in @edges {
-    mold_days = Int(@capacities[edge])
-    if from == source and is_inside[to] { excess += mold_days }
-    if is_inside[from] { offered[to] += mold_days }
-    if to == sink { excess -= min(offered[from], mold_days) }
-  }
-
+  for at, press_days in @press_days { excess -= min(offered[at], press_days) }
   max(excess, 0)
 }
 
 // The mold days that each size works in each period, indexed by period and then by size. Work is
 // put in the earliest periods that can take it, which leaves room for delays.
 pub fn Workload.earliest_schedule(self) -> List<List<Int>> {
-  costs = @edges.map(((from, to)) => if to == sink { u32(from - press_node(0)) } else { 0 })
-  flow = @network(@edges).min_cost_flow(source, sink, @capacities, costs, @mold_days_wanted)
+  (edges, capacities) = @edges()
+  costs = edges.map(((from, to)) => if to == sink { u32(from - press_node(0)) } else { 0 })
+  flow = @network(edges).min_cost_flow(source, sink, capacities, costs, @mold_days_wanted)
 
-  var schedule = List.filled(@periods.size, List.filled(@size_count, 0))
-  for edge, (from, to) in @edges {
+  var schedule = List.filled(@periods.size, List.filled(@due.sizes, 0))
+  for edge, (from, to) in edges {
     period = to - press_node(0)
     if 0 <= period < @periods.size {
       size = (from - @size_node(0, period)) / @periods.size
@@ -159,21 +131,36 @@ pub fn Workload.earliest_schedule(self) -> List<List<Int>> {
   schedule
 }
 
+// The network's edges, and their capacities.
+fn Workload.edges(self) -> (List<(Int, Int)>, List<u32>) {
+  var edges = List<(Int, Int, Int)>()
+  for size in 0..@due.sizes {
+    var usable = 0
+    for at in 0..@periods.size {
+      if @due.at(size, at) == 0 { continue }
+      edges.push((source, @size_node(size, at), @due.at(size, at)))
+      usable = at + 1
+    }
+
+    for at in 0..usable {
+      (node, offered) = (@size_node(size, at), @offered.at(size, at))
+      if offered > 0 { edges.push((node, press_node(at), offered)) }
+      if at > 0 { edges.push((node, @size_node(size, at - 1), unlimited)) }
+    }
+  }
+
+  for at, press_days in @press_days { edges.push((press_node(at), sink, press_days)) }
+  (edges.map(edge => (edge.0, edge.1)), edges.map(edge => u32(min(edge.2, unlimited))))
+}
+
 fn press_node(period: Int) -> Int { 2 + period }
 
 fn Workload.size_node(self, size: Int, period: Int) -> Int {
   press_node(@periods.size) + size * @periods.size + period
 }
 
-fn Workload.node_count(self) -> Int { @size_node(@size_count, 0) }
-
-fn Workload.connect(edit self, from: Int, to: Int, mold_days: Int) {
-  @edges.push((from, to))
-  @capacities.push(u32(min(mold_days, unlimited)))
-}
-
 fn Workload.network(self, edges: [(Int, Int)]) -> Network {
-  Network.from_edges(@node_count(), edges) else panic("every edge joins two nodes")
+  Network.from_edges(@size_node(@due.sizes, 0), edges) else panic("every edge joins two nodes")
 }
 
 fn periods_of(group: Group, fleet: Fleet, demand: Demand, factory: Int) -> List<Span> {

@@ -65,12 +65,15 @@ test "a bottleneck gives its own fleet's shortfall, and never overstates another
   }
 }
 
-test "joining nodes leaves the minimum cut as it was" (seed: u64, moves: [(Bool, NearbyDay); 3]) {
+test "the flow is that of the network which is scheduled" (
+  seed: u64,
+  moves: [(Bool, NearbyDay); 3],
+) {
   workload = workload_of(crowded_problem(seed), (fleet, group) => {
     for size, (comes, leaves) in moves { fleet[size][0].send(group, Int(not comes), leaves) }
   })
 
-  plain = workload.network(workload.edges).max_flow(source, sink, workload.capacities)
-  expect workload.minimum_cut()
-    == Cut { mold_days: plain.total, is_source_side: plain.is_source_side }
+  (edges, capacities) = workload.edges()
+  expect workload.maximum_flow().mold_days
+    == workload.network(edges).max_flow(source, sink, capacities).total
 }
