@@ -21,23 +21,29 @@ pub fn lack_of_molds(
 
 // The part of a factory's needs that these molds leave for others to meet.
 pub fn unmet_needs(group: Group, molds: [Itinerary], factory: Int, needs: [Need]) -> List<Need> {
-  // This is where the search spends most of its time, so closed days are taken out only once.
+  // The search spends much of its time here, so this is one pass over the molds' comings and
+  // goings, with days counted in open days.
   site = group.sites[factory]
-  var open_stays = List<Span>()
+  var changes = List<(Int, Int)>()
   for mold in molds {
     for stay in mold.stays {
       if stay.factory != factory { continue }
-      open_stays.push(Span {
-        from: site.open_days_before(stay.span.from),
-        until: site.open_days_before(stay.span.until),
-      })
+      changes.push((site.open_days_before(stay.span.from), 1))
+      changes.push((site.open_days_before(stay.span.until), -1))
     }
   }
 
-  var needed = 0, worst = 0, unmet = List<Need>()
+  if molds.size > 1 { changes.sort_by_int(change => change.0) }
+  var needed = 0, worst = 0, unmet = List<Need>(), next = 0, molds_there = 0, days_missed = 0
   for need in needs {
+    while changes.get(next) is some((day, count)) and day < need.open_days {
+      molds_there += count
+      days_missed += count * day
+      next += 1
+    }
+
     needed += need.mold_days
-    available = open_stays.sum(stay => stay.days_shared(Span { from: 0, until: need.open_days }))
+    available = molds_there * need.open_days - days_missed
     if needed - available > worst {
       unmet.push(Need { ..need, mold_days: needed - available - worst })
       worst = needed - available
@@ -59,10 +65,13 @@ pub fn total_lack_of_molds(group: Group, molds: [Itinerary], demand: Demand, siz
 
 // How many of the openings' days the mold spends at the factory.
 pub fn Shortage.days_covered_by(self, mold: Itinerary) -> Int {
-  var days = 0
+  var days = 0, next = 0
   for stay in mold.stays {
-    if stay.factory == @factory {
-      days += @openings.sum(opening => opening.days_shared(stay.span))
+    if stay.factory != @factory { continue }
+    while @openings.get(next) is some(opening) {
+      days += opening.days_shared(stay.span)
+      if opening.until > stay.span.until { break }
+      next += 1
     }
   }
 

@@ -31,6 +31,39 @@ test "molds leave the same needs unmet, together or in turn" (seed: u64, leaves:
   }
 }
 
+type FactoryNumber = Int where 0 <= it <= 2
+
+test "what's lacking and what's covered agree with counting a day at a time" (
+  seed: u64,
+  moves: List<(Bool, FactoryNumber, NearbyDay)>,
+) {
+  group = Group(touring_problem(seed))
+  var demand = Demand(group), molds = copy fleet_at_home(group)[0]
+  for job in group.jobs { demand.add(group, job, job.cartons) }
+  for (second, to, leaves) in moves.sorted_by(move => move.2) {
+    molds[Int(second)].send(group, to, leaves)
+  }
+
+  for factory, site in group.sites {
+    var lack = 0, worst = 0, covered = 0
+    for today in 0..40 {
+      if not site.closed.has(today) {
+        span = Span { from: today, until: today + 1 }
+        lack -= molds.count(mold => mold.is_at(factory, span))
+        covered += Int(molds[0].is_at(factory, span))
+      }
+
+      lack += demand.of(factory, 0)
+        .sum(need => if need.due == today + 1 { need.mold_days } else { 0 })
+      worst = max(worst, lack)
+    }
+
+    expect lack_of_molds(group, molds, demand, factory, 0).0 == worst
+    shortage = Shortage { factory, size: 0, mold_days: 1, openings: site.open_spans_before(40) }
+    expect shortage.days_covered_by(molds[0]) == covered
+  }
+}
+
 fn shortage_at_b(mold_days: Int) -> Shortage {
   Shortage {
     factory: 1,
