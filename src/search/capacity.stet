@@ -9,7 +9,7 @@
 import graph { Network }
 import ./demand { Demand }
 import ./flow { Flow, Grid }
-import ./group { Day, Group, Span }
+import ./group { Day, Group, Span, add_span }
 import ./itinerary { Fleet }
 import ./shortage { Shortage }
 
@@ -81,12 +81,7 @@ pub fn Workload.overload(self) -> Overload {
     var openings = List<Span>()
     for at, period in @periods[..reached] {
       bottleneck[size] = period.until
-      if flow.reaches_presses(at) { continue }
-      if edit openings.last() is some(last) and last.until == period.from {
-        last.until = period.until
-      } else {
-        openings.push(period)
-      }
+      if not flow.reaches_presses(at) { add_span(edit openings, period) }
     }
 
     if not openings.is_empty() {
@@ -97,19 +92,37 @@ pub fn Workload.overload(self) -> Overload {
   Overload { mold_days, shortages, bottleneck }
 }
 
-// How far a bottleneck's work exceeds the mold days that it could have. The shortfall is at least
-// this, whichever fleet the bottleneck was found with, and this takes no flow to work out.
-pub fn Workload.excess(self, bottleneck: Bottleneck) -> Int {
-  var excess = 0, offered = List.filled(@periods.size, 0)
+// A bottleneck as it stands with one fleet.
+pub data Strain {
+  bottleneck: Bottleneck,
+  excess: Int,  // How far its work exceeds the mold days that it could have. It may be negative.
+  press_to_spare: List<Span>,  // The days on which its molds are fewer than the presses.
+  no_mold_to_spare: List<Span>,  // Those on which they're no more than the presses.
+}
+
+pub fn Workload.strain(self, bottleneck: Bottleneck) -> Strain {
+  var strain = Strain {
+    bottleneck: copy bottleneck,
+    excess: 0,
+    press_to_spare: [],
+    no_mold_to_spare: [],
+  }
+
+  var offered = List.filled(@periods.size, 0)
   for size, due in bottleneck {
     for at in 0..periods_before(@periods, due) {
-      excess += @due.at(size, at)
+      strain.excess += @due.at(size, at)
       offered[at] += @offered.at(size, at)
     }
   }
 
-  for at, press_days in @press_days { excess -= min(offered[at], press_days) }
-  max(excess, 0)
+  for at, press_days in @press_days {
+    strain.excess -= min(offered[at], press_days)
+    if offered[at] < press_days { add_span(edit strain.press_to_spare, @periods[at]) }
+    if offered[at] <= press_days { add_span(edit strain.no_mold_to_spare, @periods[at]) }
+  }
+
+  strain
 }
 
 // The mold days that each size works in each period, indexed by period and then by size. Work is

@@ -60,8 +60,8 @@ test "a bottleneck gives its own fleet's shortfall, and never overstates another
 
   for (own, other) in [(at_home, moved), (moved, at_home)] {
     bottleneck = own.overload().bottleneck
-    expect own.excess(bottleneck) == own.shortfall()
-    expect other.excess(bottleneck) <= other.shortfall()
+    expect own.strain(bottleneck).excess == own.shortfall()
+    expect other.strain(bottleneck).excess <= other.shortfall()
   }
 }
 

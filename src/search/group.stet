@@ -17,6 +17,15 @@ pub fn Span.days_shared(self, other: Span) -> Int {
   max(min(@until, other.until) - max(@from, other.from), 0)
 }
 
+// Adds a span that comes after the others, and joins it to the last if they meet.
+pub fn add_span(edit spans: List<Span>, span: Span) {
+  if edit spans.last() is some(last) and last.until == span.from {
+    last.until = span.until
+  } else {
+    spans.push(span)
+  }
+}
+
 pub data Group { sites: List<Site>, sizes: List<MoldSet>, jobs: List<Job> }
 
 pub data Site {

@@ -69,6 +69,28 @@ pub fn Itinerary.stays_at(self, factory: Int) -> List<Stay> {
   @stays.filter(stay => stay.factory == factory)
 }
 
+// The days on which the mold is at the factory, and wouldn't be if it followed `other`.
+pub fn Itinerary.days_there_unlike(self, other: Itinerary, factory: Int) -> List<Span> {
+  var spans = List<Span>(), next = 0
+  for stay in @stays {
+    if stay.factory != factory { continue }
+    var from = stay.span.from
+    while other.stays.get(next) is some(theirs) and theirs.span.from < stay.span.until {
+      if theirs.factory == factory {
+        if from < theirs.span.from { spans.push(Span { from, until: theirs.span.from }) }
+        from = max(from, theirs.span.until)
+      }
+
+      if theirs.span.until > stay.span.until { break }
+      next += 1
+    }
+
+    if from < stay.span.until { spans.push(Span { from, until: stay.span.until }) }
+  }
+
+  spans
+}
+
 pub fn Itinerary.days_in_transit(self) -> Int {
   @last_stay().span.from - @ready() - @stays[..@stays.size - 1].sum(stay => stay.span.days())
 }

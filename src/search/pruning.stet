@@ -1,6 +1,7 @@
 // Drops the transfers that no promise depends on. One that was needed when it was added may not be
 // once other molds have moved.
-import ./capacity { Workload }
+import ./bottlenecks { Bottlenecks }
+import ./capacity { Overload, Workload }
 import ./demand { Demand }
 import ./group { Day, Group }
 import ./itinerary { Fleet, Itinerary, Move, itineraries_for }
@@ -8,23 +9,35 @@ import ./shortage { lack_of_molds }
 
 // The fleet has to meet the demand, and the result does too.
 pub fn without_needless_transfers(group: Group, take fleet: Fleet, demand: Demand) -> Fleet {
+  var known = Bottlenecks(group, fleet, demand)
   for size in 0..fleet.size {
     for mold in 0..fleet[size].size {
-      while shortcut(group, fleet, demand, size, mold) is some(shorter) {
+      while shortcut(group, fleet, demand, size, mold, edit known) is some(shorter) {
         fleet[size][mold] = shorter
+        known.update(group, fleet, demand)
       }
     }
 
-    while shared_shortcut(group, fleet, demand, size) is some(fewer) { fleet[size] = fewer }
+    // A mold that's alone in its size has nothing to share.
+    while fleet[size].size > 1 and shared_shortcut(group, fleet, demand, size) is some(fewer) {
+      fleet[size] = fewer
+      known.update(group, fleet, demand)
+    }
   }
 
   fleet
 }
 
 // An itinerary for this mold that skips some of its stays, and still lets the demand be met.
-fn shortcut(group: Group, fleet: Fleet, demand: Demand, size: Int, mold: Int) -> Itinerary? {
+fn shortcut(
+  group: Group,
+  fleet: Fleet,
+  demand: Demand,
+  size: Int,
+  mold: Int,
+  edit known: Bottlenecks,
+) -> Itinerary? {
   current = fleet[size][mold]
-  var trial = copy fleet
   for first in 1..current.stays.size {
     for next in reverse first + 1..current.stays.size + 1 {
       var departure = Departure(group, demand, current, first, next)
@@ -32,21 +45,46 @@ fn shortcut(group: Group, fleet: Fleet, demand: Demand, size: Int, mold: Int) ->
       // A slower road may still do, if the mold's next transfers can wait for it.
       as_before = current.stays[first - 1].span.until
       if as_before > departure.latest {
-        trial[size][mold] = current.without_stays(group, first, next, as_before)
-        if short_factory(group, trial, demand, size, fleet[size]) is none {
-          return trial[size][mold]
+        shorter = current.without_stays(group, first, next, as_before)
+        if try_itinerary(group, fleet, demand, size, mold, shorter, edit known) is none {
+          return shorter
         }
       }
 
       while departure.day_to_try() is some(leaves) {
-        trial[size][mold] = current.without_stays(group, first, next, leaves)
-        short = short_factory(group, trial, demand, size, fleet[size]) else return trial[size][mold]
+        shorter = current.without_stays(group, first, next, leaves)
+        short =
+          try_itinerary(group, fleet, demand, size, mold, shorter, edit known) else return shorter
         departure.rule_out(leaves, short)
       }
     }
   }
 
   none
+}
+
+// A factory that's short if one mold follows this itinerary, if any is.
+fn try_itinerary(
+  group: Group,
+  fleet: Fleet,
+  demand: Demand,
+  size: Int,
+  mold: Int,
+  itinerary: Itinerary,
+  edit known: Bottlenecks,
+) -> Int? {
+  var molds = copy fleet[size]
+  current = replace(edit molds[mold], itinerary)
+  if factory_lacking_molds(group, molds, demand, size) is some(factory) { return factory }
+  for factory in 0..group.sites.size {
+    if known.least_shortfall(factory, size, current, itinerary) > 0 { return factory }
+  }
+
+  var trial = copy fleet
+  trial[size] = molds
+  (factory, overload) = try overloaded_factory(group, trial, demand, size, fleet[size])
+  known.add(factory, overload.bottleneck)
+  factory
 }
 
 // Molds of one size can stand in for each other. So a move may be needless though its own mold's
@@ -90,27 +128,32 @@ fn try_moves(
   moves: [Move],
 ) -> Int? {
   fleet[size] = itineraries_for(group, previous, moves) catch lack { return lack.factory }
-  short_factory(group, fleet, demand, size, previous)
+  factory_lacking_molds(group, fleet[size], demand, size)
+    else overloaded_factory(group, fleet, demand, size, previous)?.0
+}
+
+// Counting costs much less than a flow, and usually settles it.
+fn factory_lacking_molds(group: Group, molds: [Itinerary], demand: Demand, size: Int) -> Int? {
+  for factory in 0..group.sites.size {
+    if lack_of_molds(group, molds, demand, factory, size).0 > 0 { return factory }
+  }
+
+  none
 }
 
 // A factory that can't meet its demand, now that one size's molds no longer follow `previous`.
-fn short_factory(
+fn overloaded_factory(
   group: Group,
   fleet: Fleet,
   demand: Demand,
   size: Int,
   previous: [Itinerary],
-) -> Int? {
-  // Counting costs much less than a flow, and usually settles it.
-  for factory in 0..group.sites.size {
-    if lack_of_molds(group, fleet[size], demand, factory, size).0 > 0 { return factory }
-  }
-
+) -> (Int, Overload)? {
   for factory in 0..group.sites.size {
     if fleet[size].flat_map(mold => mold.stays_at(factory))
-          != previous.flat_map(mold => mold.stays_at(factory))
-        and Workload(group, fleet, demand, factory).shortfall() > 0 {
-      return factory
+        != previous.flat_map(mold => mold.stays_at(factory)) {
+      overload = Workload(group, fleet, demand, factory).overload()
+      if overload.mold_days > 0 { return (factory, overload) }
     }
   }
 

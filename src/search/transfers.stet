@@ -3,7 +3,8 @@
 // It adds one visit at a time, each of which makes a shortage smaller. It first gives each size
 // enough mold days, which is quick since the sizes don't affect each other. Then it lengthens and
 // shifts the visits until the work fits the presses too. It can miss a way that exists.
-import ./capacity { Bottleneck, Overload, Workload }
+import ./bottlenecks { Bottlenecks }
+import ./capacity { Overload, Workload }
 import ./demand { Demand, Need }
 import ./group { Group }
 import ./itinerary { Fleet, Itinerary }
@@ -121,43 +122,45 @@ fn Attempt.next_attempts(
 }
 
 fn with_enough_presses(group: Group, take fleet: Fleet, demand: Demand) -> Fleet? {
-  var overloads =
-    List.filled_by(group.sites.size, at => Workload(group, fleet, demand, at).overload())
-  var bottlenecks: List<List<Bottleneck>> = overloads.map(each => [each.bottleneck])
+  var known = Bottlenecks(group, fleet, demand)
+  var overloads = known.workloads.map(workload => workload.overload())
+  for at, overload in overloads { known.add(at, overload.bottleneck) }
   while overloads.find_where(overload => overload.mold_days > 0) is some(factory) {
-    (fleet, overloads) = try relieve(group, fleet, demand, overloads, factory, edit bottlenecks)
+    (fleet, overloads) = try relieve(group, fleet, demand, overloads, factory, edit known)
+    known.update(group, fleet, demand)
   }
 
   fleet
 }
 
-// Makes the first change that reduces this factory's overload, and the group's total too.
-// `bottlenecks` has those that the search has met so far at each factory.
+// Makes the first change that reduces this factory's overload, and the group's total too, and that
+// leaves every factory enough molds.
 fn relieve(
   group: Group,
   fleet: Fleet,
   demand: Demand,
   overloads: [Overload],
   factory: Int,
-  edit bottlenecks: List<List<Bottleneck>>,
+  edit known: Bottlenecks,
 ) -> (Fleet, List<Overload>)? {
-  for change in changes_for(group, fleet, demand, overloads[factory].shortages) {
-    var trial = copy fleet
-    current = replace(edit trial[change.size][change.mold], change.itinerary)
-    workloads = List.filled_by(overloads.size, at => Workload(group, trial, demand, at))
+  for Change { size, mold, itinerary } in changes_for(group, fleet, overloads[factory].shortages) {
+    // The shortfalls start as lower bounds, and are only made exact while there's hope.
+    current = fleet[size][mold]
+    var shortfalls =
+      List.filled_by(overloads.size, at => known.least_shortfall(at, size, current, itinerary))
+    if not is_relief(overloads, shortfalls, factory) { continue }
 
-    // A flow is the costly step, and most changes fail at a bottleneck that an earlier one met. So
-    // the shortfalls start as lower bounds, and are only made exact while there's hope.
-    var shortfalls = List.filled(overloads.size, 0), after = copy overloads
-    for at, workload in workloads {
-      for known in bottlenecks[at] { shortfalls[at] = max(shortfalls[at], workload.excess(known)) }
-    }
+    var molds = copy fleet[size]
+    molds[mold] = itinerary
+    if total_lack_of_molds(group, molds, demand, size) > 0 { continue }
 
-    for at, workload in workloads {
+    var trial = copy fleet, after = copy overloads
+    trial[size] = molds
+    for at in 0..overloads.size {
       if not is_relief(overloads, shortfalls, factory) { break }
-      if change.itinerary.stays_at(at) != current.stays_at(at) {
-        after[at] = workload.overload()
-        bottlenecks[at].push_unique(after[at].bottleneck)
+      if itinerary.stays_at(at) != current.stays_at(at) {
+        after[at] = Workload(group, trial, demand, at).overload()
+        known.add(at, after[at].bottleneck)
       }
 
       shortfalls[at] = after[at].mold_days
@@ -174,24 +177,19 @@ fn is_relief(before: [Overload], shortfalls: [Int], factory: Int) -> Bool {
     and shortfalls.sum() < before.sum(each => each.mold_days)
 }
 
-// The changes that might ease these shortages and that leave every factory enough molds. Those with
-// the least transit come first, and then those that help most.
-fn changes_for(group: Group, fleet: Fleet, demand: Demand, shortages: [Shortage]) -> List<Change> {
+// The changes that might ease these shortages. Those with the least transit come first, and then
+// those that help most.
+fn changes_for(group: Group, fleet: Fleet, shortages: [Shortage]) -> List<Change> {
   var ranked = List<((Int, Int), Change)>()
   for shortage in shortages {
     size = shortage.size
-    var trial = copy fleet[size]
     for mold, current in fleet[size] {
       covered = shortage.days_covered_by(current)
       for itinerary in shortage.visits_by(group, current) {
-        trial[mold] = itinerary
-        if total_lack_of_molds(group, trial, demand, size) > 0 { continue }
         gain = min(shortage.days_covered_by(itinerary) - covered, shortage.mold_days)
         extra_transit = itinerary.days_in_transit() - current.days_in_transit()
         ranked.push(((extra_transit, -gain), Change { size, mold, itinerary }))
       }
-
-      trial[mold] = current
     }
   }
 

@@ -1,0 +1,40 @@
+import random
+import /src/samples { busy_problem, crowded_problem, touring_problem }
+import ./itinerary { fleet_at_home }
+
+fn wandering(group: Group, mold: Itinerary, edit rng: random.Rng) -> Itinerary {
+  var route = mold.first_stays(1)
+  for _ in 0..rng.below(8) {
+    route.send_on(group, rng.below(3), route.last_stay().span.from + rng.below(6))
+  }
+
+  route
+}
+
+test "a shortfall is never overstated, and is exact once its bottleneck is known" (seed: u64) {
+  group = Group(each(busy_problem(seed), crowded_problem(seed), touring_problem(seed)))
+  var rng = random.stream(seed, 6), demand = Demand(group), fleet = fleet_at_home(group)
+  for job in group.jobs {
+    if group.sites[job.factory].open_days_before(job.due) > 0 {
+      demand.add(group, job, job.cartons)
+    }
+  }
+
+  var known = Bottlenecks(group, fleet, demand)
+  for size, molds in fleet_at_home(group) {
+    for mold in 0..molds.size {
+      for _ in 0..4 {
+        changed = wandering(group, molds[mold], edit rng)
+        current = replace(edit fleet[size][mold], changed)
+        for factory in 0..group.sites.size {
+          overload = Workload(group, fleet, demand, factory).overload()
+          expect known.least_shortfall(factory, size, current, changed) <= overload.mold_days
+          known.add(factory, overload.bottleneck)
+          expect known.least_shortfall(factory, size, current, changed) == overload.mold_days
+        }
+
+        known.update(group, fleet, demand)
+      }
+    }
+  }
+}
