@@ -61,7 +61,8 @@ None.
 - Changing the mold in a press, or the order on a mold, takes no time.
 - Work is put as early as the transfers allow, so when a mold arrives sooner, its runs and its later
   transfers move up. A mold may change presses from one day to the next.
-- Better plans outrank speed. The hardest season of 200 orders may take a minute and a half.
+- Better plans outrank speed, until the hardest season of 200 orders would take over a minute and a
+  half. The search then hurries, by a count of its work and never by the clock, and keeps every rule.
 - Where planned transfers give the same cartons as the plan without them, the plan that's made from
   them is chosen, unless it has more transfers.
 - A hand-changed plan's `customers`, `promised`, `change`, `extra_pairs` and `extras_short` needn't

@@ -7,9 +7,10 @@ import ./model { tiny_problem }
 import ./planner { make_plan }
 import ./problem { Mold, Problem }
 import ./samples {
-  busy_problem, crowded_problem, day, odd_problem, order, problems_under_way, relaxed, sample,
-  touring_problem, under_way,
+  busy_problem, crowded_problem, day, hurried, odd_problem, order, problems_under_way, relaxed,
+  sample, touring_problem, under_way,
 }
+import ./search/effort { Effort }
 
 test "a mold doesn't wait for an order that has months to spare" {
   var problem = json.decode_strict<Problem>(march_json)
@@ -93,8 +94,8 @@ test "the audit passes a plan in which a mold is held back by hand" {
   expect find_breach(problem, plan) is none
 }
 
-fn expect_no_mold_waits_to_leave(problem: Problem) {
-  plan = make_plan(problem)
+fn expect_no_mold_waits_to_leave(problem: Problem, effort: Effort = Effort()) {
+  plan = make_plan(problem, effort)
   for at, transfer in plan.transfers {
     arrived = plan.transfers[..at].last_where(each => each.mold == transfer.mold)?.arrives
     days_worked = plan.production
@@ -126,8 +127,8 @@ test "no mold stands idle at a factory that it has finished with" (seed: u64) {
   expect_no_mold_waits_to_leave(odd_problem(seed))
 }
 
-fn expect_no_run_could_move_up(problem: Problem) {
-  plan = make_plan(problem)
+fn expect_no_run_could_move_up(problem: Problem, effort: Effort = Effort()) {
+  plan = make_plan(problem, effort)
   for run in plan.production {
     factory = problem.factories.first_where(each => each.name == run.factory) else panic("listed")
     came =
@@ -167,4 +168,10 @@ test "no mold stands idle in mid-season either" (seed: u64) {
   }
 
   expect_no_mold_waits_to_leave(under_way(odd_problem(seed), seed))
+}
+
+test "no mold stands idle when the search has to hurry" (seed: u64) {
+  (problem, effort) = hurried(seed)
+  expect_no_mold_waits_to_leave(problem, effort)
+  expect_no_run_could_move_up(problem, effort)
 }

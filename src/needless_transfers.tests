@@ -7,9 +7,10 @@ import ./plan { Run, Transfer }
 import ./planner { make_plan }
 import ./problem { Factory, Mold, Problem, TransferTime }
 import ./samples {
-  busy_problem, crowded_problem, day, detour_problem, order, problems_under_way, sample,
+  busy_problem, crowded_problem, day, detour_problem, hurried, order, problems_under_way, sample,
   touring_problem,
 }
+import ./search/effort { Effort }
 import ./supply { can_make, molds_at }
 
 // Every route that's like this one, which is one mold's, but skips one or more stays in a row.
@@ -62,8 +63,8 @@ fn direct_transfers(
   transfers
 }
 
-fn expect_no_needless_stay(problem: Problem) {
-  plan = make_plan(problem)
+fn expect_no_needless_stay(problem: Problem, effort: Effort = Effort()) {
+  plan = make_plan(problem, effort)
   promised = plan.orders.map(outcome => outcome.full_cartons)
   for mold in problem.molds {
     others = plan.transfers.filter(each => each.mold != mold.id)
@@ -190,8 +191,8 @@ fn each_has_a_mold(problem: Problem, transfers: [Transfer]) -> Bool {
   transfers.all(each => molds_at(problem, transfers, each.size, each.from, each.leaves) >= 0)
 }
 
-fn expect_no_transfer_to_save(problem: Problem) {
-  plan = make_plan(problem)
+fn expect_no_transfer_to_save(problem: Problem, effort: Effort = Effort()) {
+  plan = make_plan(problem, effort)
   promised = plan.orders.map(outcome => outcome.full_cartons)
   expect each_has_a_mold(problem, plan.transfers) and can_make(problem, plan.transfers, promised)
   for fewer in fewer_transfers(problem, plan.transfers) {
@@ -232,4 +233,10 @@ test "a mold isn't sent to replace one that could have stayed" {
     [order(1, "C", 5, 4), order(2, "A", 1, 1), order(3, "A", 5, 2)],
   )
   expect_cartons_and_transfers(problem, [4, 1, 2], 2)
+}
+
+test "no transfer is needless when the search has to hurry" (seed: u64) {
+  (problem, effort) = hurried(seed)
+  expect_no_needless_stay(problem, effort)
+  expect_no_transfer_to_save(problem, effort)
 }

@@ -4,7 +4,8 @@ import ./cases { cartons_in, diary, march, ready_on, with_one_mold }
 import ./plan { Transfer }
 import ./planner { make_plan }
 import ./problem { Mold, PlannedTransfer, Problem }
-import ./samples { day, problems_under_way }
+import ./samples { day, hurried, problems_under_way, under_way }
+import ./search/effort { Effort }
 import ./supply { can_make }
 
 // Plans a transfer of the mold m0 for each (factory, day of March).
@@ -87,12 +88,9 @@ fn exactly_as_planned(problem: Problem) -> List<Transfer> {
   transfers
 }
 
-test "a plan is no worse than exactly its planned transfers allow, or than without them" (
-  seed: u64,
-) {
-  problem = each(problems_under_way(seed))
-  cartons = cartons_in(make_plan(problem))
-  expect cartons >= cartons_in(make_plan(Problem { ..problem, planned_transfers: [] }))
+fn expect_advice_to_do_no_harm(problem: Problem, effort: Effort = Effort()) {
+  cartons = cartons_in(make_plan(problem, effort))
+  expect cartons >= cartons_in(make_plan(Problem { ..problem, planned_transfers: [] }, effort))
 
   transfers = exactly_as_planned(problem)
   var best = List<Int>()
@@ -103,4 +101,15 @@ test "a plan is no worse than exactly its planned transfers allow, or than witho
   }
 
   expect cartons >= best
+}
+
+test "a plan is no worse than exactly its planned transfers allow, or than without them" (
+  seed: u64,
+) {
+  expect_advice_to_do_no_harm(each(problems_under_way(seed)))
+}
+
+test "nor is a hurried plan" (seed: u64) {
+  (problem, effort) = hurried(seed)
+  expect_advice_to_do_no_harm(under_way(problem, seed), effort)
 }

@@ -8,12 +8,14 @@ import ./problem { Mistake, Problem }
 import ./rules { keeps_the_rules, reports_each_change }
 import ./search/advice { planned_fleet }
 import ./search/draft { allocate }
+import ./search/effort { Effort }
 import ./search/group { Group }
 import ./search/limits { limits }
 import ./search/production { production, transfers }
 
-// Shares the molds among the orders. The same problem always gives the same plan.
-pub fn make_plan(problem: Problem) -> Plan fails Mistake {
+// Shares the molds among the orders. The same problem always gives the same plan. Tests pass a
+// small `effort`, to make the search hurry.
+pub fn make_plan(problem: Problem, effort: Effort = Effort()) -> Plan fails Mistake {
   claim succeeds == is_consistent(problem)
   claim if succeeds { keeps_the_rules(problem, result) }
   claim if succeeds { reports_each_change(problem, result) }
@@ -21,7 +23,7 @@ pub fn make_plan(problem: Problem) -> Plan fails Mistake {
   claim if succeeds { hides_no_shortage(problem, result) }
 
   problem.validate()
-  var plan = search(problem)
+  var plan = search(problem, effort)
   add_extra_pairs(problem, edit plan)
 
   // The search is only tested, so each of its plans is audited before anyone relies on it.
@@ -29,14 +31,14 @@ pub fn make_plan(problem: Problem) -> Plan fails Mistake {
   plan
 }
 
-fn search(problem: Problem) -> Plan {
+fn search(problem: Problem, effort: Effort) -> Plan {
   claim reports_each_change(problem, result)
   claim every outcome in result.orders {
     outcome.extra_pairs is none and outcome.extras_short is none
   }
 
   group = Group(problem)
-  allocation = allocate(group, planned_fleet(problem, group))
+  allocation = allocate(group, planned_fleet(problem, group), effort)
   order_limits = limits(group, allocation)
   outcomes = List.filled_by(problem.orders.size, at => {
     order = problem.orders[at]

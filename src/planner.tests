@@ -3,12 +3,12 @@ import ./model { best_cartons, plain_tiny_problem, possible_cartons, tiny_proble
 import ./plan { Run }
 import ./problem { PositiveCount }
 import ./samples {
-  busy_problem, crowded_problem, day, odd_problem, order, problems_under_way, sample,
+  busy_problem, crowded_problem, day, hurried, odd_problem, order, problems_under_way, sample,
   touring_problem, under_way,
 }
 
-fn cartons_of(problem: Problem) -> List<Int> {
-  make_plan(problem).orders.map(outcome => outcome.full_cartons)
+fn cartons_of(problem: Problem, effort: Effort = Effort()) -> List<Int> {
+  make_plan(problem, effort).orders.map(outcome => outcome.full_cartons)
 }
 
 test "an order gets just the pairs for its cartons, as early as can be" {
@@ -181,10 +181,10 @@ test "a near mold goes to an urgent order, while a far one takes its place" {
   expect cartons_of(problem) == [12, 4]
 }
 
-fn expect_no_harm_from_lower_orders(take problem: Problem) {
-  var with_lower = cartons_of(problem)
+fn expect_no_harm_from_lower_orders(take problem: Problem, effort: Effort = Effort()) {
+  var with_lower = cartons_of(problem, effort)
   while problem.orders.pop() is not none {
-    without = cartons_of(problem)
+    without = cartons_of(problem, effort)
     expect with_lower[..without.size] >= without
     with_lower = without
   }
@@ -198,6 +198,17 @@ test "adding orders of lower priority never leaves the higher ones worse off" (s
 
 test "added orders do no harm in mid-season" (seed: u64) {
   expect_no_harm_from_lower_orders(each(problems_under_way(seed)))
+}
+
+test "added orders do no harm when the search has to hurry" (seed: u64) {
+  (problem, effort) = hurried(seed)
+  expect_no_harm_from_lower_orders(problem, effort)
+}
+
+test "the search never hurries if every factory has a press for every mold" (seed: u64) {
+  var problem = each(busy_problem(seed), crowded_problem(seed), touring_problem(seed))
+  for edit factory in problem.factories { factory.presses = problem.molds.size }
+  expect make_plan(problem, Effort(0)) == make_plan(problem)
 }
 
 test "added orders do no harm in a rare problem where sending molds on early gains cartons" {

@@ -4,6 +4,7 @@ import time { Date, days_between }
 import ./problem {
   Count, Factory, Mold, Order, PlannedTransfer, PositiveCount, Problem, TransferTime,
 }
+import ./search/effort { Effort }
 
 pub fn day(number: Int) -> Date {
   Date { year: 2027, month: 3, day: 1 }.plus_days(number) else panic("tests use nearby days")
@@ -122,6 +123,19 @@ pub fn problems_under_way(seed: u64) -> List<Problem> {
   [busy_problem(seed), crowded_problem(seed), touring_problem(seed)].map(
     each => under_way(each, seed)
   )
+}
+
+// A problem with few presses, and so little effort that the search has to hurry, from
+// the start or from some point on the way.
+pub fn hurried(seed: u64) -> (Problem, Effort) {
+  var rng = random.stream(seed, 7)
+  fresh = each(busy_problem(seed), crowded_problem(seed), touring_problem(seed))
+  var problem = if rng.chance(0.3) { under_way(fresh, seed) } else { fresh }
+  for edit factory in problem.factories {
+    factory.presses = min(factory.presses, rng.between(1, 2))
+  }
+
+  (problem, Effort(if rng.chance(0.5) { -1 } else { rng.below(40) }))
 }
 
 // A problem that's too large for the model. Its molds and presses are scarce enough that most plans

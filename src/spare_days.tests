@@ -6,8 +6,10 @@ import ./plan { Limit, Run }
 import ./planner { make_plan }
 import ./problem { Count, Mold, Order, PositiveCount, Problem }
 import ./samples {
-  busy_problem, crowded_problem, day, order, plain_crowded_problem, problems_under_way, sample,
+  busy_problem, crowded_problem, day, hurried, order, plain_crowded_problem, problems_under_way,
+  sample,
 }
+import ./search/effort { Effort }
 import ./supply { mold_days_wanted }
 
 fn cartons_of(problem: Problem) -> List<Int> {
@@ -218,8 +220,8 @@ fn spare_days_fill(problem: Problem, runs: [Run], short: Order, cartons: Int) ->
 }
 
 // The problem has to list its orders by priority.
-fn expect_no_spare_day_overlooked(problem: Problem) {
-  plan = make_plan(problem)
+fn expect_no_spare_day_overlooked(problem: Problem, effort: Effort = Effort()) {
+  plan = make_plan(problem, effort)
   for at, short in problem.orders {
     limit = plan.orders[at].limit else continue
     next = plan.orders[at].full_cartons + 1
@@ -301,4 +303,9 @@ test "molds aren't blamed if their days are spare only with, or only without, th
   problem.factories[1].closed = [day(0), day(1)]
   problem.factories[2].closed = [day(7)]
   expect_no_spare_day_overlooked(equipped(problem, [1, 2, 1], [1, 3, 3], 6))
+}
+
+test "no spare day is overlooked in a hurry" (seed: u64) {
+  (problem, effort) = hurried(seed)
+  expect_no_spare_day_overlooked(problem, effort)
 }

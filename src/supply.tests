@@ -5,7 +5,8 @@ import ./model { possible_cartons, tiny_problem }
 import ./plan { Transfer }
 import ./planner { make_plan }
 import ./problem { Factory, Order, Problem }
-import ./samples { busy_problem, crowded_problem, day, problems_under_way, under_way }
+import ./samples { busy_problem, crowded_problem, day, hurried, problems_under_way, under_way }
+import ./search/effort { Effort }
 
 pub fn mold_days_wanted(problem: Problem, wanted: Order, size: Str, cartons: Int) -> Int {
   pairs = cartons * (wanted.assortment.get(size) else return 0) - (wanted.made.get(size) else 0)
@@ -107,14 +108,23 @@ test "counting days agrees with the model that tries every plan" (seed: u64) {
   }
 }
 
+fn expect_no_carton_but_from_a_higher_order(problem: Problem, effort: Effort = Effort()) {
+  plan = make_plan(problem, effort)
+  promised = plan.orders.map(outcome => outcome.full_cartons)
+  expect can_make(problem, plan.transfers, promised)
+  for at, outcome in plan.orders {
+    if outcome.full_cartons == outcome.ordered { continue }
+    expect not can_make(problem, plan.transfers, promised[..at] + [promised[at] + 1])
+  }
+}
+
 test "in a busy plan, no order could have another carton except from a higher one" (seed: u64) {
   for problem in [busy_problem(seed), crowded_problem(seed)] + problems_under_way(seed) {
-    plan = make_plan(problem)
-    promised = plan.orders.map(outcome => outcome.full_cartons)
-    expect can_make(problem, plan.transfers, promised)
-    for at, outcome in plan.orders {
-      if outcome.full_cartons == outcome.ordered { continue }
-      expect not can_make(problem, plan.transfers, promised[..at] + [promised[at] + 1])
-    }
+    expect_no_carton_but_from_a_higher_order(problem)
   }
+}
+
+test "nor could one in a hurried plan" (seed: u64) {
+  (problem, effort) = hurried(seed)
+  expect_no_carton_but_from_a_higher_order(problem, effort)
 }

@@ -4,6 +4,7 @@
 // sooner can still have the early days, as long as every promise before it is kept.
 import ./capacity { Workload }
 import ./demand { Demand }
+import ./effort { Effort }
 import ./group { Group, Job }
 import ./itinerary { Fleet }
 import ./pruning { without_needless_transfers }
@@ -25,7 +26,7 @@ pub fn Allocation.promise(edit self, group: Group, at: Int, cartons: Int) {
 // order that was served before. So these jobs are served again from the new itineraries, until
 // nothing changes. That ends, since each round either gives an order more without taking from a
 // higher one, or keeps all the cartons with fewer transfers.
-pub fn Allocation.settle(edit self, group: Group, served: [Int]) {
+pub fn Allocation.settle(edit self, group: Group, served: [Int], edit effort: Effort) {
   loop {
     before = copy self
     self = Allocation(group, before.fleet)
@@ -33,8 +34,14 @@ pub fn Allocation.settle(edit self, group: Group, served: [Int]) {
     // Until some job's cartons change, no mold moves, so what a job had is known to fit.
     var is_as_before = true
     for at in served {
-      @serve(group, at, known_to_fit: if is_as_before { before.cartons[at] } else { 0 })
-      if @cartons[at] != before.cartons[at] { is_as_before = false }
+      had = before.cartons[at]
+      if effort.is_spent() {
+        @serve_as_before(group, at, had, is_as_before, edit effort)
+      } else {
+        @serve(group, at, edit effort, known_to_fit: if is_as_before { had } else { 0 })
+      }
+
+      if @cartons[at] != had { is_as_before = false }
     }
 
     pruned = without_needless_transfers(group, @fleet, @demand)
@@ -44,11 +51,20 @@ pub fn Allocation.settle(edit self, group: Group, served: [Int]) {
 }
 
 // Promises a job the most cartons that it can have without breaking an earlier promise.
-pub fn Allocation.serve(edit self, group: Group, at: Int, known_to_fit: Int = 0) {
+pub fn Allocation.serve(
+  edit self,
+  group: Group,
+  at: Int,
+  edit effort: Effort,
+  known_to_fit: Int = 0,
+) {
   job = group.jobs[at]
   var fleet = copy @fleet
   most = most_cartons(job, cartons => {
-    if cartons > known_to_fit { fleet = @fleet_to_add(group, job, cartons) else return false }
+    if cartons > known_to_fit {
+      fleet = @fleet_to_add(group, job, cartons, edit effort) else return false
+    }
+
     true
   })
 
@@ -59,13 +75,35 @@ pub fn Allocation.serve(edit self, group: Group, at: Int, known_to_fit: Int = 0)
 // The same, with no change to any itinerary. That takes no search, so it's exactly the most.
 pub fn Allocation.serve_in_place(edit self, group: Group, at: Int) {
   job = group.jobs[at]
-  most = most_cartons(job, cartons => {
-    var demand = copy @demand
-    demand.add(group, job, cartons)
-    Workload(group, @fleet, demand, job.factory).shortfall() == 0
-  })
+  @promise(group, at, most_cartons(job, cartons => @fits_in_place(group, job, cartons)))
+}
 
-  @promise(group, at, most)
+// Serves a job again in a hurry. It looks for transfers to give the job what it `had`, but for more
+// only if another carton fits as the molds stand.
+fn Allocation.serve_as_before(
+  edit self,
+  group: Group,
+  at: Int,
+  had: Int,
+  is_known_to_fit: Bool,
+  edit effort: Effort,
+) {
+  job = group.jobs[at]
+  if had > 0 and not is_known_to_fit {
+    @fleet = @fleet_to_add(group, job, had, edit effort) else return @serve(group, at, edit effort)
+  }
+
+  if had < job.cartons and @fits_in_place(group, job, had + 1) {
+    @serve(group, at, edit effort, known_to_fit: had + 1)
+  } else {
+    @promise(group, at, had)
+  }
+}
+
+fn Allocation.fits_in_place(self, group: Group, job: Job, cartons: Int) -> Bool {
+  var demand = copy @demand
+  demand.add(group, job, cartons)
+  Workload(group, @fleet, demand, job.factory).shortfall() == 0
 }
 
 // A binary search. Its answer is the last number that fitted, or 0 if none did.
@@ -82,8 +120,14 @@ fn most_cartons(job: Job, fits: fn(Int) -> Bool) -> Int {
 }
 
 // A fleet that fills these cartons as well as those promised, if the search finds one.
-fn Allocation.fleet_to_add(self, group: Group, job: Job, cartons: Int) -> Fleet? {
+fn Allocation.fleet_to_add(
+  self,
+  group: Group,
+  job: Job,
+  cartons: Int,
+  edit effort: Effort,
+) -> Fleet? {
   var demand = copy @demand
   demand.add(group, job, cartons)
-  fleet_to_meet(group, @fleet, demand)
+  fleet_to_meet(group, @fleet, demand, edit effort)
 }

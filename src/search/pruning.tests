@@ -1,6 +1,7 @@
 import /src/problem { Problem }
 import /src/samples { crowded_problem, order, sample, touring_problem }
 import ./draft { allocate }
+import ./effort { Effort }
 import ./itinerary { fleet_at_home }
 import ./transfers { fleet_to_meet }
 
@@ -46,11 +47,11 @@ test "transfers are added and dropped by what's promised, whatever is ordered" (
   group = Group(each(crowded_problem(seed), touring_problem(seed)))
   without_orders = Group { ..group, jobs: [] }
   allocation = allocate(group)
-  var demand = Demand(group)
+  var demand = Demand(group), effort = Effort()
   for at in 0..group.jobs.size / 2 { demand.add(group, group.jobs[at], allocation.cartons[at]) }
 
-  expect fleet_to_meet(group, fleet_at_home(group), demand)
-    == fleet_to_meet(without_orders, fleet_at_home(group), demand)
+  expect fleet_to_meet(group, fleet_at_home(group), demand, edit effort)
+    == fleet_to_meet(without_orders, fleet_at_home(group), demand, edit effort)
   expect without_needless_transfers(group, allocation.fleet, demand)
     == without_needless_transfers(without_orders, allocation.fleet, demand)
 }

@@ -6,6 +6,7 @@
 import ./bottlenecks { Bottlenecks }
 import ./capacity { Overload, Workload }
 import ./demand { Demand, Need }
+import ./effort { Effort }
 import ./group { Group }
 import ./itinerary { Fleet, Itinerary }
 import ./shortage { Shortage, lack_of_molds, total_lack_of_molds, unmet_needs }
@@ -17,7 +18,7 @@ const relays_to_try = 8
 data Change { size: Int, mold: Int, itinerary: Itinerary }
 
 // Returns `fleet` unchanged if it already meets the demand.
-pub fn fleet_to_meet(group: Group, fleet: Fleet, demand: Demand) -> Fleet? {
+pub fn fleet_to_meet(group: Group, fleet: Fleet, demand: Demand, edit effort: Effort) -> Fleet? {
   if not every factory in 0..group.sites.size { has_enough_press_days(group, demand, factory) } {
     return none
   }
@@ -27,7 +28,7 @@ pub fn fleet_to_meet(group: Group, fleet: Fleet, demand: Demand) -> Fleet? {
     moved.push(try with_enough_molds(group, molds, demand, size))
   }
 
-  with_enough_presses(group, moved, demand)
+  with_enough_presses(group, moved, demand, edit effort)
 }
 
 // No transfer can help a factory whose presses would be too few even with every mold at hand.
@@ -121,12 +122,19 @@ fn Attempt.next_attempts(
   })
 }
 
-fn with_enough_presses(group: Group, take fleet: Fleet, demand: Demand) -> Fleet? {
+fn with_enough_presses(
+  group: Group,
+  take fleet: Fleet,
+  demand: Demand,
+  edit effort: Effort,
+) -> Fleet? {
   var known = Bottlenecks(group, fleet, demand)
   var overloads = known.workloads.map(workload => workload.overload())
   for at, overload in overloads { known.add(at, overload.bottleneck) }
   while overloads.find_where(overload => overload.mold_days > 0) is some(factory) {
-    (fleet, overloads) = try relieve(group, fleet, demand, overloads, factory, edit known)
+    changes = changes_for(group, fleet, overloads[factory].shortages)
+    effort.spend(changes.size)
+    (fleet, overloads) = try relieve(group, fleet, demand, overloads, factory, changes, edit known)
     known.update(group, fleet, demand)
   }
 
@@ -141,9 +149,10 @@ fn relieve(
   demand: Demand,
   overloads: [Overload],
   factory: Int,
+  changes: [Change],
   edit known: Bottlenecks,
 ) -> (Fleet, List<Overload>)? {
-  for Change { size, mold, itinerary } in changes_for(group, fleet, overloads[factory].shortages) {
+  for Change { size, mold, itinerary } in changes {
     // The shortfalls start as lower bounds, and are only made exact while there's hope.
     current = fleet[size][mold]
     var shortfalls =
