@@ -56,7 +56,8 @@ None.
 - A mold isn't free while it has work to do where it is, even for a lower order. Nobody gives up a
   carton just so that another order finishes sooner.
 - Sending molds on early can change the promises, but only for the better: taking orders by
-  priority, the first whose cartons differ gets more.
+  priority, the first whose cartons differ gets more. A search that has to hurry doesn't make sure
+  of that.
 - A mold stays where it last worked. It isn't sent home at the end.
 - Changing the mold in a press, or the order on a mold, takes no time.
 - Work is put as early as the transfers allow, so when a mold arrives sooner, its runs and its later

@@ -27,8 +27,8 @@ makes on which days. Part of it:
 
 The command exits with 1 for a mistake in the problem or in a plan that it's given, 2 for a wrong
 option or a file that can't be read, and 3 if output was lost. 200 orders over 180 days, with 36
-molds, usually take 10 to 40 seconds on a slow machine. The slowest that was tried took about 90.
-With planned transfers it takes about twice as long.
+molds, usually take 10 to 25 seconds on a slow machine. With one mold in each size and few presses,
+the slowest that was tried took about 50. With planned transfers it takes up to twice as long.
 
 ## The problem
 [examples/march.json](examples/march.json) has these fields, and the next two sections have the rest.
@@ -42,6 +42,11 @@ Counts go up to a million, except for made pairs.
 | `pairs_per_day` | What one mold makes in a day, for each size |
 | `molds` | Each one's `id`, `size`, and `factory` at the start |
 | `orders` | Each one's `id`, `customer`, `factory`, `priority` (lowest first), `ship_date`, `cartons`, and `assortment`, which is the pairs of each size in a carton |
+
+The order of a JSON object's keys changes nothing in the plan, and the order of `factories`, `molds`
+and `transfer_times` changes only the order of its rows. The order of `orders` breaks ties, and that
+of `planned_transfers` is the order in which they're made. Where a limit or the extra pairs list
+sizes that are numbers, the smallest comes first.
 
 In `transfer_times`, list the quickest time from door to door, even if that road passes the third
 factory. The search doesn't look for such a route by itself.
@@ -57,7 +62,8 @@ An order that goes short has a limit, which says what keeps it from its next car
   out together are all named.
 - `presses`: the sizes named need another mold day and have the molds, but the presses are full, at
   this factory or at one that would have to lend a mold.
-- `working_days`: the factory isn't open on any day before the ship date. Every size is named.
+- `working_days`: the factory isn't open on any day before the ship date. Every size that the next
+  carton lacks is named.
 
 ## Replanning
 Save the plan that you follow. On the morning of March 9, advance the problem to that date:
@@ -187,6 +193,17 @@ Beyond that, the transfers come from a search that **can miss a better plan**:
 Of 526 tiny problems in which no detour beats a direct transfer, it found the best possible plan for
 all but one. How close it comes on large ones isn't known.
 
+**In the hardest seasons the search hurries, which can cost cartons.** That happens after 10 to 15
+seconds' work on a shortage of presses, as with one mold in each size and two or three presses. The
+work is counted and not timed, so the plan is the same on any machine. From then on, the search
+stops going back to find new transfers for the orders that it has served, apart from loans of spare
+days. Every rule above still holds, though a limit may name presses where a new transfer would do.
+
+19 such seasons of 30 to 200 orders were also planned with no hurry, which took up to half an hour.
+Hurrying cost 0.1% of all their cartons. The worst season lost 5.5%, and the best gained 4.2%. By
+priority, 11 were worse, 4 better and 4 the same, and a single order can gain or lose all its
+cartons. In 127 generated seasons with two to four molds in each size, no order's cartons changed.
+
 ## What's proved, and what's tested
 **Proved.** These are about calls that return. That a call doesn't panic, and ends, is only tested.
 - `make_plan` refuses a problem just when it's inconsistent (src/consistency.stet): a name is listed
@@ -240,11 +257,12 @@ that's no worse, a lower order can still lose all its cartons.
 - Taken by priority, orders are never worse off for lower orders being added, or (in tiny problems)
   for transfers.
 - If any one mold skipped some of its stays in a row, whichever day it then left, some order would
-  lose cartons.
+  lose cartons. Where detours are quicker, it couldn't make the same runs even if its other transfers
+  moved to other days.
 - So would one if a transfer were dropped, or if one into a factory and one out of it were made a
   single transfer, whichever molds of that size made the rest.
 - Every mold leaves as soon as it's free, and no run could start sooner on a free press. Taken by
-  priority, orders are never worse off than if molds were left to wait.
+  priority, orders are never worse off than if molds were left to wait, unless the search hurries.
 - Spare mold days can't fill another carton, with or without the lower orders' runs.
 - A limit has the right cause and sizes. Molds aren't named if their idle days would be enough, were
   presses free, and presses aren't if every factory has one for every mold. That no scarce size is
@@ -252,12 +270,17 @@ that's no worse, a lower order can still lose all its cartons.
 - The plan makes only the pairs that its full cartons still lack, and any extra pairs.
 - By priority, a plan is no worse than exactly its planned transfers allow, or than without them.
   Nor is it worse after advancing and planning again, three times over, with allowances or without.
+- Shuffling keys changes nothing, and shuffling factories, molds or transfer times changes only the
+  order of rows. That sizes are listed from the smallest is tested on an example.
+- A search that has to hurry keeps to priority, spare days and planned transfers, sends molds on when
+  they're free, and makes no needless transfer.
 - The search's plans pass `find_breach`, even with the largest counts and the furthest dates.
 
 Reading the JSON and printing the plan are tested on examples. test/package.sh uses the library from
 another project. test/season.py replays a plan of 200 orders, and checks its cartons, its spare days
 and when its molds leave. test/scarce_presses.sh does that for 100 orders with too few presses, and
-again after a replan, and with allowances. slow/scarce_presses.sh has 200 such orders, and has to be
-run by hand.
+again after a replan, and with allowances. slow/scarce_presses.sh has 200 such orders, and
+slow/one_mold.py times and replays 19 seasons with one mold in each size. Those two have to be run by
+hand.
 
 NOTES.md has the choices that were made where the spec is silent.
