@@ -62,8 +62,9 @@ None.
 - Changing the mold in a press, or the order on a mold, takes no time.
 - Work is put as early as the transfers allow, so when a mold arrives sooner, its runs and its later
   transfers move up. A mold may change presses from one day to the next.
-- Better plans outrank speed, until the hardest season of 200 orders would take over a minute and a
-  half. The search then hurries, by a count of its work and never by the clock, and keeps every rule.
+- The hardest season of 200 orders may take a minute and a half. To stay within that, a long search
+  hurries, at a small cost in cartons and with every rule kept. Otherwise better plans outrank
+  speed.
 - Where planned transfers give the same cartons as the plan without them, the plan that's made from
   them is chosen, unless it has more transfers.
 - A hand-changed plan's `customers`, `promised`, `change`, `extra_pairs` and `extras_short` needn't
@@ -79,5 +80,5 @@ None.
 - A limit, `extra_pairs` and the like list sizes that are numbers from the smallest, and then any
   others by their spelling. "8.5" is a number, and "8,5" and "8½" aren't.
 - Ties in the search go by the names of factories and molds, so renaming one can change a plan.
-- Apart from customers, names and sizes are compared exactly as they're written, so "8" and "8.0" are
-  two sizes.
+- Apart from customers, names and sizes are compared exactly as they're written, so "8" and "8.0"
+  are two sizes.

@@ -130,12 +130,12 @@ the column if no order has one.
 Advancing keeps the allowance, and counts extra pairs into `made` like any others. Take the rejects
 off `made` before you plan again.
 
-## The library
-In your own project, run `stet add DIR group/molds`, where DIR is this folder. molds.stet lists all
-that you can then use. `make_plan` takes a `Problem` (src/problem.stet), and returns a `Plan`
-(src/plan.stet) or fails with a `Mistake`. `advance(problem, plan, date)` does what `--advance` does,
-or fails with a `Refusal`. An `Order` with a `reject_allowance` gets an `Outcome` with `extra_pairs`,
-and with `extras_short` if they fall short. The library uses no files, clock or randomness.
+## The library In your own project, run `stet add DIR group/molds`, where DIR is this folder.
+molds.stet lists all that you can then use. `make_plan` takes a `Problem` (src/problem.stet), and
+returns a `Plan` (src/plan.stet) or fails with a `Mistake`. `advance(problem, plan, date)` does what
+`--advance` does, or fails with a `Refusal`. An `Order` with a `reject_allowance` gets an `Outcome`
+with `extra_pairs`, and with `extras_short` if they fall short. The library uses no files, clock or
+randomness.
 
 ```stet
 import json
@@ -214,8 +214,8 @@ cartons. In 127 generated seasons with two to four molds in each size, no order'
 - An order has `extra_pairs` just when it has an allowance. They list just its sizes, and none is
   above the percentage, rounded up (src/allowances.stet). That any are made, as many as fit and in
   the right run, is only tested.
-- In each size that has a run, an order's `extra_pairs` and `extras_short` add up to that percentage.
-  `extras_short` lists no other size, and none that lacks nothing, and is never empty.
+- In each size that has a run, an order's `extra_pairs` and `extras_short` add up to that
+  percentage. `extras_short` lists no other size, and none that lacks nothing, and is never empty.
 - Extra pairs are added to a finished plan. Adding them changes no cartons, limit, transfer or run's
   days, and changes nothing if no order has an allowance. `extra_pairs` is exactly what the order's
   runs gained in each size. That an allowance doesn't affect the plan before then is only tested.
@@ -226,9 +226,9 @@ cartons. In 127 generated seasons with two to four molds in each size, no order'
   in the plan, and nothing else about it changes. The rest is only tested: where the molds are and
   when they're ready, which transfers are still planned, and that the molds, presses, closed days,
   transfer times and daily outputs are kept.
-- `Plan.customers` lists each customer once, taking names that are the same in NFC as one, and spelled
-  as in their first order. It has the cartons ordered and the full cartons of just that customer's
-  orders, so none is lost or counted twice. The list's order is only tested.
+- `Plan.customers` lists each customer once, taking names that are the same in NFC as one, and
+  spelled as in their first order. It has the cartons ordered and the full cartons of just that
+  customer's orders, so none is lost or counted twice. The list's order is only tested.
 - `find_breach` passes a plan only if it keeps the rules under "Checked on every call"
   (src/rules.stet). If the problem is consistent, it passes every plan that does.
 
@@ -257,8 +257,8 @@ that's no worse, a lower order can still lose all its cartons.
 - Taken by priority, orders are never worse off for lower orders being added, or (in tiny problems)
   for transfers.
 - If any one mold skipped some of its stays in a row, whichever day it then left, some order would
-  lose cartons. Where detours are quicker, it couldn't make the same runs even if its other transfers
-  moved to other days.
+  lose cartons. Where detours are quicker, it couldn't make the same runs even if its other
+  transfers moved to other days.
 - So would one if a transfer were dropped, or if one into a factory and one out of it were made a
   single transfer, whichever molds of that size made the rest.
 - Every mold leaves as soon as it's free, and no run could start sooner on a free press. Taken by
@@ -272,15 +272,15 @@ that's no worse, a lower order can still lose all its cartons.
   Nor is it worse after advancing and planning again, three times over, with allowances or without.
 - Shuffling keys changes nothing, and shuffling factories, molds or transfer times changes only the
   order of rows. That sizes are listed from the smallest is tested on an example.
-- A search that has to hurry keeps to priority, spare days and planned transfers, sends molds on when
-  they're free, and makes no needless transfer.
+- A search that has to hurry keeps to priority, spare days and planned transfers, sends molds on
+  when they're free, and makes no needless transfer.
 - The search's plans pass `find_breach`, even with the largest counts and the furthest dates.
 
 Reading the JSON and printing the plan are tested on examples. test/package.sh uses the library from
 another project. test/season.py replays a plan of 200 orders, and checks its cartons, its spare days
 and when its molds leave. test/scarce_presses.sh does that for 100 orders with too few presses, and
 again after a replan, and with allowances. slow/scarce_presses.sh has 200 such orders, and
-slow/one_mold.py times and replays 19 seasons with one mold in each size. Those two have to be run by
-hand.
+slow/one_mold.py times and replays 19 seasons with one mold in each size. Those two have to be run
+by hand.
 
 NOTES.md has the choices that were made where the spec is silent.

@@ -34,7 +34,8 @@ def make_problem(seed, count, most_cartons, presses, priorities):
         "transfer_times": [{"between": list(pair), "days": days}
                            for pair, days in [("AB", 1), ("AC", 4), ("BC", 4)]],
         "pairs_per_day": {size: 240 - 5 * at for at, size in enumerate(SIZES)},
-        "molds": [{"id": f"{size}-a", "size": size, "factory": rng.choice("ABC")} for size in SIZES],
+        "molds": [{"id": f"{size}-a", "size": size, "factory": rng.choice("ABC")}
+                  for size in SIZES],
         "orders": orders,
     }
 
