@@ -145,6 +145,13 @@ test "a size with no run isn't short of extra pairs" {
   expect not json.encode(plan).contains("extras_short")
 }
 
+test "an order for no cartons has no extra pairs, and isn't short of any" {
+  plan = make_plan(with_allowance(0, 10))
+  expect cartons_in(plan) == [0] and extras_in(plan) == ["0 of 42"]
+  expect plan.orders[0].extras_short is none and plan.orders[0].limit is none
+  expect plan.production.is_empty()
+}
+
 test "in README.md's example, only the first order is short of extra pairs" {
   var problem = json.decode_strict<Problem>(march_json)
   for edit order in problem.orders[..2] { order.reject_allowance = 2 }

@@ -1,7 +1,7 @@
 // The order of a problem's keys, factories, molds and transfer times means nothing.
 import json
 import random
-import ./cases { cartons_in, with_one_mold }
+import ./cases { cartons_in, diary, with_one_mold }
 import ./plan { Limit, Plan }
 import ./planner { make_plan }
 import ./problem { Count, Mold, PositiveCount, Problem }
@@ -86,6 +86,40 @@ test "sizes that are numbers are listed from the smallest, and then any others" 
   // Each size's only day is full, which leaves no room for extra pairs.
   problem.molds = sizes.reversed().map(size => Mold { id: size, size, factory: "A" })
   expect make_plan(problem).orders[0].extras_short?.keys() == sizes
+}
+
+test "a size that's written with a comma or a fraction isn't a number" {
+  sizes: List<Text> = ["10", "8½", "8,5", "9", "8.5"]
+  var problem = with_one_mold([("A", 3, 10, 1)])
+  problem.molds.clear()
+  problem.pairs_per_day = Map.of(sizes, size => (size, PositiveCount(120)))
+  problem.orders[0].assortment = Map.of(sizes, size => (size, PositiveCount(1)))
+
+  outcome = make_plan(problem).orders[0]
+  expect outcome.full_cartons == 0
+  expect outcome.limit == Limit { cause: :molds, sizes: ["8.5", "9", "10", "8,5", "8½"] }
+}
+
+test "production is listed in the order of the factories" {
+  var problem = with_one_mold([("A", 3, 10, 20), ("B", 3, 10, 10)])
+  problem.molds = [
+    Mold { id: "m1", size: "42", factory: "A" },
+    Mold { id: "m2", size: "42", factory: "B" },
+  ]
+  plan = make_plan(problem)
+  expect plan.production.map(run => "{run.mold} {run.pairs}") == ["m1 240", "m2 120"]
+  expect diary(plan, "m1") == "works 3/1-3/2" and diary(plan, "m2") == "works 3/1-3/1"
+
+  problem.factories.reverse()
+  expect make_plan(problem).production == plan.production.reversed()
+}
+
+test "of two molds that would do as well, the first by name goes" {
+  (ids, goes) = each((["m1", "m2"], "m1"), (["m2", "m1"], "m1"), (["m3", "m2"], "m2"))
+  var problem = with_one_mold([("B", 3, 10, 10)])
+  problem.molds = ids.map(id => Mold { id, size: "42", factory: "A" })
+  expect make_plan(problem).transfers.map(each => "{each.mold} {each.leaves} {each.arrives}")
+    == ["{goes} 2027-03-01 2027-03-02"]
 }
 
 fn shuffled_keys<Value: Copy + Owned>(

@@ -1,6 +1,6 @@
 // These tests run the real main on a simulated machine.
 import server/scenarios { CommandResult, run_command, write_file }
-import ./cases { with_one_mold }
+import ./cases { cartons_in, lacks_size_42, with_one_mold }
 import ./problem { Count }
 
 const small = `
@@ -244,5 +244,69 @@ test "a customer's accent may be typed either way" with scenarios {
     expect report.from_json(plan).orders[1].customer == "B\u{ec}nh"
     write_file("plan.json", plan)
     expect run_command("--advance 2027-03-03 --plan plan.json", input: input).exit_code == 0
+  })
+}
+
+// Its plan makes 360 pairs, on March 1 to 3.
+fn thirty_cartons() -> Problem { with_one_mold([("A", 3, 10, 30)]) }
+
+test "advancing to the start prints empty fields, and no ready date" with scenarios {
+  input = json.encode(thirty_cartons())
+  with_tool(() => {
+    write_file("plan.json", run_command("--json", input: input).stdout)
+    printed = run_command("--advance 2027-03-01 --plan plan.json", input: input).stdout
+    expect printed.contains(
+      each(`"start": "2027-03-01"`, `"made": {}`, `"promised": 30`, `"planned_transfers": []`)
+    )
+    expect printed.count(`"closed": []`) == 3 and not printed.contains("ready")
+  })
+}
+
+test "advancing makes no use of the plan's customers" with scenarios {
+  input = json.encode(thirty_cartons())
+  customers = each("", `"customers": [{"customer": "Heron", "ordered": 1, "full_cartons": 1}],`)
+  with_tool(() => {
+    plan = run_command("--json", input: input).stdout
+    write_file("plan.json", plan)
+    advanced = run_command("--advance 2027-03-03 --plan plan.json", input: input)
+    expect json.decode_strict<Problem>(advanced.stdout).orders[0].made.into_list() == [("42", 240)]
+
+    write_file("plan.json", "\{" + customers + json.encode(report.from_json(plan))[1..])
+    expect run_command("--advance 2027-03-03 --plan plan.json", input: input) == advanced
+  })
+}
+
+test "a gain in cartons has no plus sign" with scenarios {
+  var problem = thirty_cartons()
+  problem.orders[0].promised = 20
+  input = json.encode(problem)
+  expected = """
+    Order  Customer  Ordered  Full cartons  Promised  Change  Limited by
+    o1     Lotus          30            30        20      10  -
+    """
+  with_tool(() => {
+    expect run_command("", input: input).stdout.contains(expected)
+    expect report.from_json(run_command("--json", input: input).stdout).orders[0].change == 10
+  })
+}
+
+test "one factory needs no transfer times, and a priority may be 0 or less" with scenarios {
+  input = `
+    {
+      "start": "2027-03-01",
+      "factories": [{"name": "A", "presses": 2}],
+      "pairs_per_day": {"42": 120},
+      "molds": [{"id": "m1", "size": "42", "factory": "A"}],
+      "orders": [
+        {"id": "o1", "customer": "Lotus", "factory": "A", "priority": 0,
+         "ship_date": "2027-03-06", "cartons": 40, "assortment": {"42": 12}},
+        {"id": "o2", "customer": "Lotus", "factory": "A", "priority": -1,
+         "ship_date": "2027-03-06", "cartons": 40, "assortment": {"42": 12}}
+      ]
+    }
+    `
+  with_tool(() => {
+    plan = report.from_json(run_command("--json", input: input).stdout)
+    expect cartons_in(plan) == [10, 40] and lacks_size_42(plan, 0)
   })
 }
