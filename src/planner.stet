@@ -7,11 +7,11 @@ import ./plan { Outcome, Plan }
 import ./problem { Mistake, Problem }
 import ./rules { keeps_the_rules, reports_each_change }
 import ./search/advice { planned_fleet }
-import ./search/draft { allocate }
 import ./search/effort { Effort }
 import ./search/group { Group }
 import ./search/limits { limits }
 import ./search/production { production, transfers }
+import ./search/strategy { allocate }
 
 // Shares the molds among the orders. The same problem always gives the same plan. Tests pass a
 // small `effort`, to make the search hurry.

@@ -17,6 +17,12 @@ pub fn Allocation.new(group: Group, take fleet: Fleet) -> Allocation {
   Allocation { fleet, demand: Demand(group), cartons: List.filled(group.jobs.size, 0) }
 }
 
+pub fn Allocation.cartons_of(self, jobs: [Int]) -> List<Int> { jobs.map(at => @cartons[at]) }
+
+pub fn Allocation.is_short(self, group: Group, at: Int) -> Bool {
+  @cartons[at] < group.jobs[at].cartons
+}
+
 pub fn Allocation.promise(edit self, group: Group, at: Int, cartons: Int) {
   @demand.add(group, group.jobs[at], cartons)
   @cartons[at] = cartons

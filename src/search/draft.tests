@@ -1,11 +1,12 @@
-import /src/samples { busy_problem, crowded_problem, touring_problem }
+import /src/samples { problems_under_way }
+import ./itinerary { fleet_at_home }
 
-test "sending molds on early never leaves the orders worse off, taken by priority" (seed: u64) {
-  group = Group(each(busy_problem(seed), crowded_problem(seed), touring_problem(seed)))
-  queue = group.serving_order()
-  var patient = Draft(group), effort = Effort()
-  for position in 0..queue.size { patient.add_last(group, queue[..position + 1], edit effort) }
-
-  cartons = allocate(group).cartons
-  expect queue.map(at => cartons[at]) >= patient.cartons_of(queue)
+// In mid-season, made pairs let some orders fill cartons with no mold days.
+test "the schedule that a draft keeps is always that of its allocation" (seed: u64) {
+  group = Group(each(problems_under_way(seed)))
+  var draft = Draft(Allocation(group, fleet_at_home(group)), each(Pace.all)), effort = Effort()
+  for at in group.serving_order() {
+    draft.serve(group, at, edit effort)
+    expect draft.batches(group) == schedule(group, draft.allocation, draft.pace.packing)
+  }
 }

@@ -8,65 +8,34 @@ import ./capacity { Workload }
 import ./demand { Demand }
 import ./group { Group, Job, Line, Mold, Span }
 import ./itinerary { Fleet, Itinerary }
-import ./schedule { Batch, Packing, batches_for, schedule }
+import ./schedule { Batch, batches_for }
 import ./shortage { lack_of_molds }
 import ./transfers { has_enough_press_days, with_enough_molds }
 
-// What's known of one allocation: how many jobs have been tried, and its schedule, which is costly
-// and so is only worked out when a job needs it. Start a new search when the allocation changes.
-pub type LoanSearch {
-  pub readonly packing: Packing,
-  pub readonly jobs_tried: Int = 0,
-  batches: List<Batch>? = none,
-}
-
-pub fn LoanSearch.new(packing: Packing) -> LoanSearch { LoanSearch { packing } }
-
-pub fn LoanSearch.schedule(edit self, group: Group, allocation: Allocation) -> List<Batch> {
-  batches = @batches else schedule(group, allocation, @packing)
-  @batches = batches
-  batches
-}
-
-// An allocation in which one of the jobs served has another carton, at no cost to a higher one.
-// It's the highest job that spare days can help, and the result is none if there isn't one.
-pub fn LoanSearch.improve(
-  edit self,
+// An allocation in which spare days give the job `served[position]` another carton, at no cost to a
+// higher one, if they can. `batches` is the schedule as things stand.
+pub fn improved_by_loans(
   group: Group,
   allocation: Allocation,
+  batches: [Batch],
   served: [Int],
+  position: Int,
 ) -> Allocation? {
-  for position in @jobs_tried..served.size {
-    at = served[position]
-    if not could_use_a_loan(group, allocation, at) { continue }
-
-    batches = @schedule(group, allocation)
-    var schedules = List<List<Batch>>()
-    for jobs in jobs_to_keep(served, position) {
-      var improved = with_another_carton(group, allocation, jobs, at)
-      kept = batches_for(batches, jobs)
-      if loans_to_meet(group, allocation.fleet, kept, group.jobs[at], improved.demand)
-          is some(lent) {
-        improved.fleet = lent
-        return improved
-      }
-
-      schedules.push(kept)
+  at = served[position]
+  var schedules = List<List<Batch>>()
+  for jobs in jobs_to_keep(served, position) {
+    wanted = with_another_carton(group, allocation, jobs, at)
+    kept = batches_for(batches, jobs)
+    if loans_to_meet(group, allocation.fleet, kept, group.jobs[at], wanted.demand) is some(fleet) {
+      return Allocation { ..wanted, fleet }
     }
 
-    var improved = with_another_carton(group, allocation, served[..position + 1], at)
-    improved.fleet = size_by_size(
-      group,
-      allocation.fleet,
-      schedules,
-      group.jobs[at],
-      improved.demand,
-    ) else continue
-    return improved
+    schedules.push(kept)
   }
 
-  @jobs_tried = served.size
-  none
+  wanted = with_another_carton(group, allocation, served[..position + 1], at)
+  fleet = try size_by_size(group, allocation.fleet, schedules, group.jobs[at], wanted.demand)
+  Allocation { ..wanted, fleet }
 }
 
 // What's promised to `jobs`, with one more carton for the job `at`. No mold has moved for it yet.
@@ -85,10 +54,10 @@ pub fn with_another_carton(
 }
 
 // Whether a job is short, and a mold of one of its sizes is away on some day before it's due.
-fn could_use_a_loan(group: Group, allocation: Allocation, at: Int) -> Bool {
+pub fn could_use_a_loan(group: Group, allocation: Allocation, at: Int) -> Bool {
   job = group.jobs[at]
   in_time = Span { from: 0, until: job.due }
-  allocation.cartons[at] < job.cartons and job.lines.any(line => {
+  allocation.is_short(group, at) and job.lines.any(line => {
     allocation.fleet[line.size].any(mold => not mold.is_at(job.factory, in_time))
   })
 }

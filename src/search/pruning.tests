@@ -1,8 +1,8 @@
 import /src/problem { Problem }
 import /src/samples { crowded_problem, order, sample, touring_problem }
-import ./draft { allocate }
 import ./effort { Effort }
 import ./itinerary { fleet_at_home }
+import ./strategy { allocate }
 import ./transfers { fleet_to_meet }
 
 // Sends the first mold to each (factory, day), and returns the factories that are left after

@@ -1,0 +1,12 @@
+import /src/samples { busy_problem, crowded_problem, touring_problem }
+
+test "sending molds on early never leaves the orders worse off, taken by priority" (seed: u64) {
+  group = Group(each(busy_problem(seed), crowded_problem(seed), touring_problem(seed)))
+  queue = group.serving_order()
+  var patient = Draft(Allocation(group, fleet_at_home(group)), :patient), effort = Effort()
+  for position in 0..queue.size {
+    add_patiently(edit patient, group, queue[..position + 1], edit effort)
+  }
+
+  expect allocate(group).cartons_of(queue) >= patient.allocation.cartons_of(queue)
+}
