@@ -7,7 +7,6 @@ import ./demand { Demand }
 import ./effort { Effort }
 import ./group { Group, Job }
 import ./itinerary { Fleet }
-import ./pruning { without_needless_transfers }
 import ./transfers { fleet_to_meet }
 
 // With the molds where `fleet` says, every factory can meet `demand`, which fills `cartons`.
@@ -28,35 +27,8 @@ pub fn Allocation.promise(edit self, group: Group, at: Int, cartons: Int) {
   @cartons[at] = cartons
 }
 
-// A transfer that's added for one order can make another transfer needless, or happen to help an
-// order that was served before. So these jobs are served again from the new itineraries, until
-// nothing changes. That ends, since each round either gives an order more without taking from a
-// higher one, or keeps all the cartons with fewer transfers.
-pub fn Allocation.settle(edit self, group: Group, served: [Int], edit effort: Effort) {
-  loop {
-    before = copy self
-    self = Allocation(group, before.fleet)
-
-    // Until some job's cartons change, no mold moves, so what a job had is known to fit.
-    var is_as_before = true
-    for at in served {
-      had = before.cartons[at]
-      if effort.is_spent() {
-        @serve_as_before(group, at, had, is_as_before, edit effort)
-      } else {
-        @serve(group, at, edit effort, known_to_fit: if is_as_before { had } else { 0 })
-      }
-
-      if @cartons[at] != had { is_as_before = false }
-    }
-
-    pruned = without_needless_transfers(group, @fleet, @demand)
-    if @fleet == before.fleet and pruned == before.fleet { return }
-    @fleet = pruned
-  }
-}
-
-// Promises a job the most cartons that it can have without breaking an earlier promise.
+// Promises a job the most cartons that it can have without breaking an earlier promise. Cartons
+// that are `known_to_fit` as the molds stand needn't be searched for.
 pub fn Allocation.serve(
   edit self,
   group: Group,
@@ -84,29 +56,7 @@ pub fn Allocation.serve_in_place(edit self, group: Group, at: Int) {
   @promise(group, at, most_cartons(job, cartons => @fits_in_place(group, job, cartons)))
 }
 
-// Serves a job again in a hurry. It looks for transfers to give the job what it `had`, but for more
-// only if another carton fits as the molds stand.
-fn Allocation.serve_as_before(
-  edit self,
-  group: Group,
-  at: Int,
-  had: Int,
-  is_known_to_fit: Bool,
-  edit effort: Effort,
-) {
-  job = group.jobs[at]
-  if had > 0 and not is_known_to_fit {
-    @fleet = @fleet_to_add(group, job, had, edit effort) else return @serve(group, at, edit effort)
-  }
-
-  if had < job.cartons and @fits_in_place(group, job, had + 1) {
-    @serve(group, at, edit effort, known_to_fit: had + 1)
-  } else {
-    @promise(group, at, had)
-  }
-}
-
-fn Allocation.fits_in_place(self, group: Group, job: Job, cartons: Int) -> Bool {
+pub fn Allocation.fits_in_place(self, group: Group, job: Job, cartons: Int) -> Bool {
   var demand = copy @demand
   demand.add(group, job, cartons)
   Workload(group, @fleet, demand, job.factory).shortfall() == 0
@@ -126,7 +76,7 @@ fn most_cartons(job: Job, fits: fn(Int) -> Bool) -> Int {
 }
 
 // A fleet that fills these cartons as well as those promised, if the search finds one.
-fn Allocation.fleet_to_add(
+pub fn Allocation.fleet_to_add(
   self,
   group: Group,
   job: Job,

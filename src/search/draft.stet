@@ -3,15 +3,14 @@
 // Other modules can't edit a draft's allocation, so its findings can't go out of date. They make a
 // new draft from the changed allocation, and that starts with none.
 import ./allocation { Allocation }
-import ./capacity { Workload }
 import ./dispatch { sent_when_free }
 import ./effort { Effort }
 import ./group { Group }
+import ./hurry { fleet_for_another_carton }
 import ./itinerary { Fleet }
 import ./loans { could_use_a_loan, improved_by_loans, with_another_carton }
 import ./pruning { without_needless_transfers }
 import ./schedule { Batch, Packing, schedule }
-import ./transfers { fleet_to_meet }
 
 // A patient draft lets its molds wait. A prompt one sends them on as soon as they're free.
 pub table Pace | packing: Packing {
@@ -79,7 +78,6 @@ pub fn Draft.improved(edit self, group: Group, served: [Int], edit effort: Effor
   none
 }
 
-// Once the effort is spent, the only new transfers are loans.
 fn Draft.improved_by_transfers(
   self,
   group: Group,
@@ -89,14 +87,9 @@ fn Draft.improved_by_transfers(
   for position in @findings.jobs_tried..served.size {
     at = served[position]
     if not @allocation.is_short(group, at) { continue }
-    var wanted = with_another_carton(group, @allocation, served[..position + 1], at)
-    if not effort.is_spent() {
-      wanted.fleet = fleet_to_meet(group, wanted.fleet, wanted.demand, edit effort) else continue
-    } else if Workload(group, wanted.fleet, wanted.demand, group.jobs[at].factory).shortfall() > 0 {
-      continue
-    }
-
-    return wanted
+    wanted = with_another_carton(group, @allocation, served[..position + 1], at)
+    fleet = fleet_for_another_carton(group, wanted, at, edit effort) else continue
+    return Allocation { ..wanted, fleet }
   }
 
   none

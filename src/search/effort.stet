@@ -1,5 +1,6 @@
 // Keeps a search from running for many minutes. It counts work and not time, so the same problem
 // always gives the same plan, and what an order gets doesn't depend on the orders after it.
+// hurry.stet says what the search skips once its effort is spent.
 
 // That's 10 to 15 seconds on a slow machine, and three times what the hardest ordinary season took.
 const changes_to_try = 3_000_000

@@ -1,9 +1,11 @@
-// Builds up an allocation, one order at a time.
+// Builds up an allocation, one order at a time. hurry.stet says what a long search skips.
 import ./allocation { Allocation }
 import ./draft { Draft }
 import ./effort { Effort }
 import ./group { Group }
+import ./hurry { keeps_the_patient_draft, serve_again }
 import ./itinerary { Fleet, fleet_at_home }
+import ./pruning { without_needless_transfers }
 
 // With a `planned` fleet there are two searches, one from it and one without it. The planner's
 // advice wins a tie in cartons, unless it takes more transfers. Each has the whole `effort`,
@@ -26,20 +28,19 @@ fn merit(group: Group, allocation: Allocation) -> (List<Int>, Int) {
 // That takes two drafts. Sending molds on early can gain cartons, which have to be promised before
 // a lower order takes their days. But a search that carries on from there takes another path, which
 // can end worse. So one draft stays patient. The other is hastened and becomes the plan, but starts
-// again from the patient one whenever that has more by priority. Once the effort is spent, it
-// carries on alone.
+// again from the patient one whenever that has more by priority.
 fn search_from_home(group: Group, allowed: Effort) -> Allocation {
   queue = group.serving_order()
   var patient = Draft(Allocation(group, fleet_at_home(group)), :patient)
   var best = copy patient, effort = allowed
   for position, at in queue {
     served = queue[..position + 1]
-    if effort.is_spent() {
-      best.serve(group, at, edit effort)
-      hasten(edit best, group, served, edit effort)
-    } else {
+    if keeps_the_patient_draft(effort) {
       add_patiently(edit patient, group, served, edit effort)
       keep_up(edit best, patient, group, served, edit effort)
+    } else {
+      best.serve(group, at, edit effort)
+      hasten(edit best, group, served, edit effort)
     }
   }
 
@@ -67,17 +68,40 @@ fn add_patiently(edit draft: Draft, group: Group, served: [Int], edit effort: Ef
   draft.serve(group, served[served.size - 1], edit effort)
   if draft.allocation.fleet != fleet_before {
     fleet = draft.pruned_fleet(group)
-    var pruned = Allocation { ..draft.allocation, fleet }
-    pruned.settle(group, served, edit effort)
-    draft = Draft(pruned, :patient)
+    pruned = Allocation { ..draft.allocation, fleet }
+    draft = Draft(settled(pruned, group, served, edit effort), :patient)
   }
 
   // Settling moves runs, which can leave other days spare, so this has the last word. It ends,
   // since each round gives an order more without taking from a higher one.
+  while draft.improved(group, served, edit effort) is some(improved) {
+    draft = Draft(settled(improved, group, served, edit effort), :patient)
+  }
+}
+
+// A transfer that's added for one order can make another transfer needless, or happen to help an
+// order that was served before. So these jobs are served again from the new itineraries, until
+// nothing changes. That ends, since each round either gives an order more without taking from a
+// higher one, or keeps all the cartons with fewer transfers.
+fn settled(
+  take before: Allocation,
+  group: Group,
+  served: [Int],
+  edit effort: Effort,
+) -> Allocation {
   loop {
-    var improved = draft.improved(group, served, edit effort) else return
-    improved.settle(group, served, edit effort)
-    draft = Draft(improved, :patient)
+    var after = Allocation(group, before.fleet), has_changed = false
+    for at in served {
+      // Until some job's cartons change, no mold moves, so what a job had is known to fit.
+      had = before.cartons[at]
+      known_to_fit = if has_changed { 0 } else { had }
+      serve_again(edit after, group, at, had, known_to_fit, edit effort)
+      if after.cartons[at] != had { has_changed = true }
+    }
+
+    pruned = without_needless_transfers(group, after.fleet, after.demand)
+    if after.fleet == before.fleet and pruned == before.fleet { return after }
+    before = Allocation { ..after, fleet: pruned }
   }
 }
 
@@ -113,9 +137,8 @@ fn hasten(edit draft: Draft, group: Group, served: [Int], edit effort: Effort) {
     if fleet != draft.allocation.fleet {
       draft = Draft(Allocation { ..draft.allocation, fleet }, :prompt)
     } else {
-      var improved = draft.improved(group, served, edit effort) else return
-      improved.settle(group, served, edit effort)
-      draft = Draft(improved, :prompt)
+      improved = draft.improved(group, served, edit effort) else return
+      draft = Draft(settled(improved, group, served, edit effort), :prompt)
     }
   }
 }
