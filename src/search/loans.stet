@@ -77,7 +77,7 @@ fn loans_to_meet(group: Group, fleet: Fleet, kept: [Batch], job: Job, demand: De
   var lent = copy fleet
   for line in job.lines {
     lent[line.size] = all_lent(group, fleet, kept, job, line.size)
-    if lack_of_molds(group, lent[line.size], demand, job.factory, line.size).0 > 0 { return none }
+    if lack_of_molds(group, lent[line.size], demand, job.factory, line.size) > 0 { return none }
   }
 
   if Workload(group, lent, demand, job.factory).shortfall() > 0 { return none }
@@ -105,7 +105,7 @@ fn size_by_size(
   if not has_enough_press_days(group, demand, job.factory) { return none }
   var moved = copy fleet, sizes_left = List<Int>()
   for Line { size, .. } in job.lines {
-    if lack_of_molds(group, fleet[size], demand, job.factory, size).0 == 0 { continue }
+    if lack_of_molds(group, fleet[size], demand, job.factory, size) == 0 { continue }
     match enough_lent(group, fleet, schedules, job, demand, size) {
       some(lent) => moved[size] = lent
       none => sizes_left.push(size)
@@ -136,7 +136,7 @@ pub fn enough_lent(
 ) -> List<Itinerary>? {
   for kept in schedules {
     lent = all_lent(group, fleet, kept, job, size)
-    if lack_of_molds(group, lent, demand, job.factory, size).0 == 0 { return lent }
+    if lack_of_molds(group, lent, demand, job.factory, size) == 0 { return lent }
   }
 
   none

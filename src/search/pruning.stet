@@ -135,7 +135,7 @@ fn try_moves(
 // Counting costs much less than a flow, and usually settles it.
 fn factory_lacking_molds(group: Group, molds: [Itinerary], demand: Demand, size: Int) -> Int? {
   for factory in 0..group.sites.size {
-    if lack_of_molds(group, molds, demand, factory, size).0 > 0 { return factory }
+    if lack_of_molds(group, molds, demand, factory, size) > 0 { return factory }
   }
 
   none

@@ -6,17 +6,38 @@ import ./itinerary { Afterward, Itinerary, Stay }
 // `openings` are the days on which one more mold of this size would help, in order.
 pub data Shortage { factory: Int, size: Int, mold_days: Int, openings: List<Span> }
 
-// The mold days that one size would lack at a factory even with a press for every mold, and the
-// first ship date by which it lacks that many.
+// The mold days that one size would lack at a factory, even with a press for every mold.
 pub fn lack_of_molds(
   group: Group,
   molds: [Itinerary],
   demand: Demand,
   factory: Int,
   size: Int,
-) -> (Int, Day) {
+) -> Int {
+  unmet_needs(group, molds, factory, demand.of(factory, size)).sum(need => need.mold_days)
+}
+
+// The same, added up over all the factories.
+pub fn total_lack_of_molds(group: Group, molds: [Itinerary], demand: Demand, size: Int) -> Int {
+  var total = 0
+  for factory in 0..group.sites.size { total += lack_of_molds(group, molds, demand, factory, size) }
+
+  total
+}
+
+// A factory's lack of molds, if it has one. Another mold would help on any open day before the
+// first ship date by which it lacks that many days.
+pub fn shortage_of_molds(
+  group: Group,
+  molds: [Itinerary],
+  demand: Demand,
+  factory: Int,
+  size: Int,
+) -> Shortage? {
   unmet = unmet_needs(group, molds, factory, demand.of(factory, size))
-  (unmet.sum(need => need.mold_days), unmet.last()?.due else 0)
+  last = try unmet.last()
+  openings = group.sites[factory].open_spans_before(last.due)
+  Shortage { factory, size, mold_days: unmet.sum(need => need.mold_days), openings }
 }
 
 // The part of a factory's needs that these molds leave for others to meet.
@@ -51,16 +72,6 @@ pub fn unmet_needs(group: Group, molds: [Itinerary], factory: Int, needs: [Need]
   }
 
   unmet
-}
-
-// The same, added up over all the factories.
-pub fn total_lack_of_molds(group: Group, molds: [Itinerary], demand: Demand, size: Int) -> Int {
-  var total = 0
-  for factory in 0..group.sites.size {
-    total += lack_of_molds(group, molds, demand, factory, size).0
-  }
-
-  total
 }
 
 // How many of the openings' days the mold spends at the factory.

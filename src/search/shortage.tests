@@ -12,7 +12,11 @@ test "the lack of molds is measured at the ship date where it's worst" {
   for job in group.jobs { demand.add(group, job, job.cartons) }
 
   molds = fleet_at_home(group)[0]
-  expect lack_of_molds(group, molds, demand, 0, 0) == (3, 5)
+  openings: List<Span> = [Span { from: 0, until: 3 }, Span { from: 4, until: 5 }]
+  expect lack_of_molds(group, molds, demand, 0, 0) == 3
+  expect shortage_of_molds(group, molds, demand, 0, 0)
+    == Shortage { factory: 0, size: 0, mold_days: 3, openings }
+  expect shortage_of_molds(group, molds, demand, 2, 0) is none
   expect total_lack_of_molds(group, molds, demand, 0) == 5
 }
 
@@ -58,7 +62,7 @@ test "what's lacking and what's covered agree with counting a day at a time" (
       worst = max(worst, lack)
     }
 
-    expect lack_of_molds(group, molds, demand, factory, 0).0 == worst
+    expect lack_of_molds(group, molds, demand, factory, 0) == worst
     shortage = Shortage { factory, size: 0, mold_days: 1, openings: site.open_spans_before(40) }
     expect shortage.days_covered_by(molds[0]) == covered
   }

@@ -9,7 +9,7 @@ import ./demand { Demand, Need }
 import ./effort { Effort }
 import ./group { Group }
 import ./itinerary { Fleet, Itinerary }
-import ./shortage { Shortage, lack_of_molds, total_lack_of_molds, unmet_needs }
+import ./shortage { Shortage, shortage_of_molds, total_lack_of_molds, unmet_needs }
 
 // On generated problems, trying 40 took five times as long and gained 0.2% more cartons.
 const relays_to_try = 8
@@ -93,10 +93,8 @@ fn Attempt.next_attempts(
   count: Int,
 ) -> List<Attempt> {
   var ranked = List<((Int, Int), Change)>()
-  for factory, site in group.sites {
-    (mold_days, due) = lack_of_molds(group, @molds, demand, factory, size)
-    if mold_days == 0 { continue }
-    shortage = Shortage { factory, size, mold_days, openings: site.open_spans_before(due) }
+  for factory in 0..group.sites.size {
+    shortage = shortage_of_molds(group, @molds, demand, factory, size) else continue
     for mold, current in @molds {
       // The other molds' days are the same for every visit, so they're counted only once.
       others = @molds[..mold] + @molds[mold + 1..]
