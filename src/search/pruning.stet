@@ -1,163 +1,135 @@
 // Drops the transfers that no promise depends on. One that was needed when it was added may not be
 // once other molds have moved.
 import ./bottlenecks { Bottlenecks }
-import ./capacity { Overload, Workload }
+import ./capacity { Workload }
 import ./demand { Demand }
 import ./group { Day, Group }
-import ./itinerary { Fleet, Itinerary, Move, itineraries_for }
+import ./itinerary { Fleet, Itinerary, Move, Stay, itineraries_for }
 import ./shortage { lack_of_molds }
 
 // The fleet has to meet the demand, and the result does too.
 pub fn without_needless_transfers(group: Group, take fleet: Fleet, demand: Demand) -> Fleet {
-  var known = Bottlenecks(group, fleet, demand)
-  for size in 0..fleet.size {
-    for mold in 0..fleet[size].size {
-      while shortcut(group, fleet, demand, size, mold, edit known) is some(shorter) {
-        fleet[size][mold] = shorter
-        known.update(group, fleet, demand)
-      }
+  known = Bottlenecks(group, fleet, demand)
+  var pruner = Pruner { group, demand, fleet, known }
+  for size in 0..pruner.fleet.size {
+    molds = pruner.fleet[size].size
+    for mold in 0..molds {
+      while pruner.skip_stays(size, mold) {}
     }
 
     // A mold that's alone in its size has nothing to share.
-    while fleet[size].size > 1 and shared_shortcut(group, fleet, demand, size) is some(fewer) {
-      fleet[size] = fewer
-      known.update(group, fleet, demand)
-    }
+    while molds > 1 and pruner.save_a_move(size) {}
   }
 
-  fleet
+  pruner.fleet
 }
 
-// An itinerary for this mold that skips some of its stays, and still lets the demand be met.
-fn shortcut(
-  group: Group,
-  fleet: Fleet,
-  demand: Demand,
-  size: Int,
-  mold: Int,
-  edit known: Bottlenecks,
-) -> Itinerary? {
-  current = fleet[size][mold]
+// A fleet that meets the demand, as it's pruned.
+type Pruner { group: read Group, demand: read Demand, fleet: Fleet, known: Bottlenecks }
+
+// A change is made unless it would leave some factory short.
+type Verdict = made | short(factory: Int)
+
+// Has this mold skip some of its stays. Returns false if the demand needs them all.
+fn Pruner.skip_stays(edit self, size: Int, mold: Int) -> Bool {
+  current = copy @fleet[size][mold]
   for first in 1..current.stays.size {
     for next in reverse first + 1..current.stays.size + 1 {
-      var departure = Departure(group, demand, current, first, next)
+      departure = Departure(@group, @demand, current, first, next)
 
       // A slower road may still do, if the mold's next transfers can wait for it.
       as_before = current.stays[first - 1].span.until
-      if as_before > departure.latest {
-        shorter = current.without_stays(group, first, next, as_before)
-        if try_itinerary(group, fleet, demand, size, mold, shorter, edit known) is none {
-          return shorter
-        }
+      if as_before > departure.latest and @try_skip(size, mold, first, next, as_before) is :made {
+        return true
       }
 
-      while departure.day_to_try() is some(leaves) {
-        shorter = current.without_stays(group, first, next, leaves)
-        short =
-          try_itinerary(group, fleet, demand, size, mold, shorter, edit known) else return shorter
-        departure.rule_out(leaves, short)
-      }
+      if departure.finds_a_day(leaves => @try_skip(size, mold, first, next, leaves)) { return true }
     }
   }
 
-  none
-}
-
-// A factory that's short if one mold follows this itinerary, if any is.
-fn try_itinerary(
-  group: Group,
-  fleet: Fleet,
-  demand: Demand,
-  size: Int,
-  mold: Int,
-  itinerary: Itinerary,
-  edit known: Bottlenecks,
-) -> Int? {
-  var molds = copy fleet[size]
-  current = replace(edit molds[mold], itinerary)
-  if factory_lacking_molds(group, molds, demand, size) is some(factory) { return factory }
-  for factory in 0..group.sites.size {
-    if known.least_shortfall(factory, size, current, itinerary) > 0 { return factory }
-  }
-
-  var trial = copy fleet
-  trial[size] = molds
-  (factory, overload) = try overloaded_factory(group, trial, demand, size, fleet[size])
-  known.add(factory, overload.bottleneck)
-  factory
+  false
 }
 
 // Molds of one size can stand in for each other. So a move may be needless though its own mold's
 // later moves depend on it, and a move into a factory may cancel another mold's move out of it.
-// This gives the size's itineraries with fewer moves, if they still let the demand be met.
-fn shared_shortcut(group: Group, fleet: Fleet, demand: Demand, size: Int) -> List<Itinerary>? {
-  moves = fleet[size].flat_map(mold => mold.moves())
-  var trial = copy fleet
+// This has the size's molds make fewer moves, or returns false if the demand needs them all.
+fn Pruner.save_a_move(edit self, size: Int) -> Bool {
+  moves = @fleet[size].flat_map(mold => mold.moves())
   for at, inbound in moves {
     others = moves[..at] + moves[at + 1..]
-    if try_moves(group, edit trial, demand, size, fleet[size], others) is none {
-      return trial[size]
-    }
+    if @try_moves(size, others) is :made { return true }
 
     for other, outbound in others {
       if outbound.from != inbound.to { continue }
-      var departure = Departure.in_place_of(group, demand, inbound, outbound)
-      while departure.day_to_try() is some(leaves) {
+      departure = Departure.in_place_of(@group, @demand, inbound, outbound)
+      is_saved = departure.finds_a_day(leaves => {
         var fewer = others[..other] + others[other + 1..]
         if inbound.from != outbound.to {
           fewer.push(Move { from: inbound.from, to: outbound.to, leaves })
         }
 
-        short =
-          try_moves(group, edit trial, demand, size, fleet[size], fewer) else return trial[size]
-        departure.rule_out(leaves, short)
+        @try_moves(size, fewer)
+      })
+
+      if is_saved { return true }
+    }
+  }
+
+  false
+}
+
+// The change is that a mold skips its stays from `first` up to `next`.
+fn Pruner.try_skip(edit self, size: Int, mold: Int, first: Int, next: Int, leaves: Day) -> Verdict {
+  var molds = copy @fleet[size]
+  molds[mold] = molds[mold].without_stays(@group, first, next, leaves)
+  @try_change(size, molds, only_mold: mold)
+}
+
+// The change is that one size's molds make just these moves between them.
+fn Pruner.try_moves(edit self, size: Int, moves: [Move]) -> Verdict {
+  molds = itineraries_for(@group, @fleet[size], moves) catch lack { return :short(lack.factory) }
+  @try_change(size, molds, only_mold: none)
+}
+
+// Has one size's molds follow these itineraries, if the demand is then still met. Counting costs
+// much less than a flow, and usually settles it. Bottlenecks can count only a change to one mold,
+// so they're used and learned just when `only_mold` says which that is.
+fn Pruner.try_change(
+  edit self,
+  size: Int,
+  take molds: List<Itinerary>,
+  only_mold: Int?,
+) -> Verdict {
+  factories = @group.sites.size
+  for factory in 0..factories {
+    if lack_of_molds(@group, molds, @demand, factory, size) > 0 { return :short(factory) }
+  }
+
+  if only_mold is some(mold) {
+    for factory in 0..factories {
+      if @known.least_shortfall(factory, size, @fleet[size][mold], molds[mold]) > 0 {
+        return :short(factory)
       }
     }
   }
 
-  none
-}
-
-// Has one size's molds make these moves, and returns a factory that's then short, if any is.
-fn try_moves(
-  group: Group,
-  edit fleet: Fleet,
-  demand: Demand,
-  size: Int,
-  previous: [Itinerary],
-  moves: [Move],
-) -> Int? {
-  fleet[size] = itineraries_for(group, previous, moves) catch lack { return lack.factory }
-  factory_lacking_molds(group, fleet[size], demand, size)
-    else overloaded_factory(group, fleet, demand, size, previous)?.0
-}
-
-// Counting costs much less than a flow, and usually settles it.
-fn factory_lacking_molds(group: Group, molds: [Itinerary], demand: Demand, size: Int) -> Int? {
-  for factory in 0..group.sites.size {
-    if lack_of_molds(group, molds, demand, factory, size) > 0 { return factory }
+  var trial = copy @fleet
+  trial[size] = molds
+  for factory in 0..factories {
+    if stays_at(trial[size], factory) == stays_at(@fleet[size], factory) { continue }
+    overload = Workload(@group, trial, @demand, factory).overload()
+    if overload.mold_days == 0 { continue }
+    if only_mold is not none { @known.add(factory, overload.bottleneck) }
+    return :short(factory)
   }
 
-  none
+  @fleet = trial
+  @known.update(@group, @fleet, @demand)
+  :made
 }
 
-// A factory that can't meet its demand, now that one size's molds no longer follow `previous`.
-fn overloaded_factory(
-  group: Group,
-  fleet: Fleet,
-  demand: Demand,
-  size: Int,
-  previous: [Itinerary],
-) -> (Int, Overload)? {
-  for factory in 0..group.sites.size {
-    if fleet[size].flat_map(mold => mold.stays_at(factory))
-        != previous.flat_map(mold => mold.stays_at(factory)) {
-      overload = Workload(group, fleet, demand, factory).overload()
-      if overload.mold_days > 0 { return (factory, overload) }
-    }
-  }
-
-  none
+fn stays_at(molds: [Itinerary], factory: Int) -> List<Stay> {
+  molds.flat_map(mold => mold.stays_at(factory))
 }
 
 // The days on which a mold might still go directly from one stay to a later one. Leaving later can
@@ -210,13 +182,19 @@ fn Departure.staying(factory: Int, day: Day) -> Departure {
   Departure { from: factory, to: factory, earliest: day, latest: day, preferred: [day, day] }
 }
 
-fn Departure.day_to_try(self) -> Day? {
-  if @earliest > @latest { return none }
-  @preferred.first_where(day => @earliest <= day <= @latest) else (@earliest + @latest) / 2
-}
+// Tries days until the change is made on one. Returns false if none would do.
+fn Departure.finds_a_day(self, try_day: fn(Day) -> Verdict) -> Bool {
+  var earliest = @earliest, latest = @latest
+  while earliest <= latest {
+    day = @preferred.first_where(each => earliest <= each <= latest) else (earliest + latest) / 2
+    match try_day(day) {
+      :made => return true
+      :short(factory) => {
+        if factory != @to or @from == @to { earliest = day + 1 }
+        if factory != @from { latest = day - 1 }
+      }
+    }
+  }
 
-// Takes account of a day that left the factory `short` unable to meet its demand.
-fn Departure.rule_out(edit self, day: Day, short: Int) {
-  if short != @to or @from == @to { @earliest = day + 1 }
-  if short != @from { @latest = day - 1 }
+  false
 }
