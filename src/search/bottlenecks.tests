@@ -1,6 +1,7 @@
 import random
 import /src/samples { busy_problem, crowded_problem, touring_problem }
 import ./itinerary { fleet_at_home }
+import ./workloads { Moves, workload_after, workload_at_home }
 
 fn wandering(group: Group, mold: Itinerary, edit rng: random.Rng) -> Itinerary {
   var route = mold.first_stays(1)
@@ -27,7 +28,7 @@ test "a shortfall is never overstated, and is exact once its bottleneck is known
         changed = wandering(group, molds[mold], edit rng)
         current = replace(edit fleet[size][mold], changed)
         for factory in 0..group.sites.size {
-          overload = Workload(group, fleet, demand, factory).overload()
+          overload = Overload(Workload(group, fleet, demand, factory))
           expect known.least_shortfall(factory, size, current, changed) <= overload.mold_days
           known.add(factory, overload.bottleneck)
           expect known.least_shortfall(factory, size, current, changed) == overload.mold_days
@@ -36,5 +37,18 @@ test "a shortfall is never overstated, and is exact once its bottleneck is known
         known.update(group, fleet, demand)
       }
     }
+  }
+}
+
+test "a bottleneck gives its own fleet's shortfall, and never overstates another's" (
+  seed: u64,
+  moves: Moves,
+) {
+  problem = crowded_problem(seed)
+  (at_home, moved) = (workload_at_home(problem), workload_after(problem, moves))
+  for (own, other) in [(at_home, moved), (moved, at_home)] {
+    bottleneck = Overload(own).bottleneck
+    expect Strain(own, bottleneck).excess == own.shortfall()
+    expect Strain(other, bottleneck).excess <= other.shortfall()
   }
 }

@@ -9,9 +9,8 @@
 import graph { Network }
 import ./demand { Demand }
 import ./flow { Flow, Grid }
-import ./group { Day, Group, Span, add_span }
+import ./group { Day, Group, Span }
 import ./itinerary { Fleet }
-import ./shortage { Shortage }
 
 const source = 0
 const sink = 1
@@ -22,11 +21,11 @@ const unlimited = Int(u32.max_value())
 pub type Workload {
   // Stretches of open days within which no mold comes or goes, and nothing falls due.
   pub readonly periods: List<Span>,
-  factory: Int,
-  mold_days_wanted: Int,
-  due: Grid,              // The mold days that have to be worked by the end of a period.
-  offered: Grid,          // The mold days that the molds there have.
-  press_days: List<Int>,  // Those that the presses have.
+  pub readonly factory: Int,
+  pub readonly mold_days_wanted: Int,
+  pub readonly due: Grid,              // The mold days to be worked by the end of a period.
+  pub readonly offered: Grid,          // The mold days that the molds there have.
+  pub readonly press_days: List<Int>,  // Those that the presses have.
 }
 
 pub fn Workload.new(group: Group, fleet: Fleet, demand: Demand, factory: Int) -> Workload {
@@ -55,75 +54,14 @@ pub fn Workload.new(group: Group, fleet: Fleet, demand: Demand, factory: Int) ->
   Workload { periods, factory, mold_days_wanted, due, offered, press_days }
 }
 
-fn periods_before(periods: [Span], day: Day) -> Int {
+pub fn periods_before(periods: [Span], day: Day) -> Int {
   periods.partition_point(period => period.until <= day)
 }
 
 // The mold days that can't be fitted in before they're due.
 pub fn Workload.shortfall(self) -> Int { @mold_days_wanted - @maximum_flow().mold_days }
 
-fn Workload.maximum_flow(self) -> Flow { Flow.maximum(@due, @offered, @press_days) }
-
-// A factory's shortfall, and a Shortage for each size whose molds might reduce it.
-pub data Overload { mold_days: Int, shortages: List<Shortage>, bottleneck: Bottleneck }
-
-// Work that competes for the same molds and presses: for each size, all that's due by this day.
-pub type Bottleneck = List<Day>
-
-// Another mold can only help across the minimum cut: in a period that work left over can reach,
-// but whose presses it can't.
-pub fn Workload.overload(self) -> Overload {
-  flow = @maximum_flow()
-  mold_days = @mold_days_wanted - flow.mold_days
-
-  var shortages = List<Shortage>(), bottleneck = List.filled(@due.sizes, 0)
-  for size, reached in flow.periods_reached {
-    var openings = List<Span>()
-    for at, period in @periods[..reached] {
-      bottleneck[size] = period.until
-      if not flow.reaches_presses(at) { add_span(edit openings, period) }
-    }
-
-    if not openings.is_empty() {
-      shortages.push(Shortage { factory: @factory, size, mold_days, openings })
-    }
-  }
-
-  Overload { mold_days, shortages, bottleneck }
-}
-
-// A bottleneck as it stands with one fleet.
-pub data Strain {
-  bottleneck: Bottleneck,
-  excess: Int,  // How far its work exceeds the mold days that it could have. It may be negative.
-  press_to_spare: List<Span>,  // The days on which its molds are fewer than the presses.
-  no_mold_to_spare: List<Span>,  // Those on which they're no more than the presses.
-}
-
-pub fn Workload.strain(self, bottleneck: Bottleneck) -> Strain {
-  var strain = Strain {
-    bottleneck: copy bottleneck,
-    excess: 0,
-    press_to_spare: [],
-    no_mold_to_spare: [],
-  }
-
-  var offered = List.filled(@periods.size, 0)
-  for size, due in bottleneck {
-    for at in 0..periods_before(@periods, due) {
-      strain.excess += @due.at(size, at)
-      offered[at] += @offered.at(size, at)
-    }
-  }
-
-  for at, press_days in @press_days {
-    strain.excess -= min(offered[at], press_days)
-    if offered[at] < press_days { add_span(edit strain.press_to_spare, @periods[at]) }
-    if offered[at] <= press_days { add_span(edit strain.no_mold_to_spare, @periods[at]) }
-  }
-
-  strain
-}
+pub fn Workload.maximum_flow(self) -> Flow { Flow.maximum(@due, @offered, @press_days) }
 
 // The mold days that each size works in each period, indexed by period and then by size. Work is
 // put in the earliest periods that can take it, which leaves room for delays.

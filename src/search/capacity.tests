@@ -1,19 +1,8 @@
 import /src/problem { Problem }
 import /src/samples { crowded_problem, day, order, sample }
-import ./itinerary { fleet_at_home }
+import ./workloads { Moves, workload_after, workload_at_home, workload_of }
 
-// The work at factory A, if every order is to be made in full.
-fn workload_of(problem: Problem, move: fn(edit Fleet, Group)) -> Workload {
-  group = Group(problem)
-  var demand = Demand(group), fleet = fleet_at_home(group)
-  for job in group.jobs { demand.add(group, job, job.cartons) }
-  move(edit fleet, group)
-  Workload(group, fleet, demand, 0)
-}
-
-fn shortfall_at_home(problem: Problem) -> Int {
-  workload_of(problem, (_, _) => {}).shortfall()
-}
+fn shortfall_at_home(problem: Problem) -> Int { workload_at_home(problem).shortfall() }
 
 test "molds, presses and closed days each limit the work" {
   var problem = sample([("38", "A"), ("38", "A"), ("38", "B")], [order(1, "A", 5, 12)])
@@ -46,33 +35,8 @@ test "a mold helps only once it has arrived" {
   expect workload_of(problem, (fleet, group) => fleet[0][0].send(group, 0, 1)).shortfall() == 3
 }
 
-type NearbyDay = Int where 0 <= it <= 24
-
-test "a bottleneck gives its own fleet's shortfall, and never overstates another's" (
-  seed: u64,
-  moves: [(Bool, NearbyDay); 3],
-) {
-  problem = crowded_problem(seed)
-  at_home = workload_of(problem, (_, _) => {})
-  moved = workload_of(problem, (fleet, group) => {
-    for size, (comes, leaves) in moves { fleet[size][0].send(group, Int(not comes), leaves) }
-  })
-
-  for (own, other) in [(at_home, moved), (moved, at_home)] {
-    bottleneck = own.overload().bottleneck
-    expect own.strain(bottleneck).excess == own.shortfall()
-    expect other.strain(bottleneck).excess <= other.shortfall()
-  }
-}
-
-test "the flow is that of the network which is scheduled" (
-  seed: u64,
-  moves: [(Bool, NearbyDay); 3],
-) {
-  workload = workload_of(crowded_problem(seed), (fleet, group) => {
-    for size, (comes, leaves) in moves { fleet[size][0].send(group, Int(not comes), leaves) }
-  })
-
+test "the flow is that of the network which is scheduled" (seed: u64, moves: Moves) {
+  workload = workload_after(crowded_problem(seed), moves)
   (edges, capacities) = workload.edges()
   expect workload.maximum_flow().mold_days
     == workload.network(edges).max_flow(source, sink, capacities).total

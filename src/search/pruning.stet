@@ -1,6 +1,6 @@
 // Drops the transfers that no promise depends on. One that was needed when it was added may not be
 // once other molds have moved.
-import ./bottlenecks { Bottlenecks }
+import ./bottlenecks { Bottlenecks, Overload }
 import ./capacity { Workload }
 import ./demand { Demand }
 import ./group { Day, Group }
@@ -117,7 +117,7 @@ fn Pruner.try_change(
   trial[size] = molds
   for factory in 0..factories {
     if stays_at(trial[size], factory) == stays_at(@fleet[size], factory) { continue }
-    overload = Workload(@group, trial, @demand, factory).overload()
+    overload = Overload(Workload(@group, trial, @demand, factory))
     if overload.mold_days == 0 { continue }
     if only_mold is not none { @known.add(factory, overload.bottleneck) }
     return :short(factory)

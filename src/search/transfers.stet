@@ -3,8 +3,8 @@
 // It adds one visit at a time, each of which makes a shortage smaller. It first gives each size
 // enough mold days, which is quick since the sizes don't affect each other. Then it lengthens and
 // shifts the visits until the work fits the presses too. It can miss a way that exists.
-import ./bottlenecks { Bottlenecks }
-import ./capacity { Overload, Workload }
+import ./bottlenecks { Bottlenecks, Overload }
+import ./capacity { Workload }
 import ./demand { Demand, Need }
 import ./effort { Effort }
 import ./group { Group }
@@ -127,7 +127,7 @@ fn with_enough_presses(
   edit effort: Effort,
 ) -> Fleet? {
   var known = Bottlenecks(group, fleet, demand)
-  var overloads = known.workloads.map(workload => workload.overload())
+  var overloads = known.workloads.map(workload => Overload(workload))
   for at, overload in overloads { known.add(at, overload.bottleneck) }
   while overloads.find_where(overload => overload.mold_days > 0) is some(factory) {
     changes = changes_for(group, fleet, overloads[factory].shortages)
@@ -166,7 +166,7 @@ fn relieve(
     for at in 0..overloads.size {
       if not is_relief(overloads, shortfalls, factory) { break }
       if itinerary.stays_at(at) != current.stays_at(at) {
-        after[at] = Workload(group, trial, demand, at).overload()
+        after[at] = Overload(Workload(group, trial, demand, at))
         known.add(at, after[at].bottleneck)
       }
 
