@@ -5,18 +5,12 @@
 //          -> that period's presses (as many mold days as the molds there have)
 //          -> sink (as many mold days as the presses have)
 //
-// It works on periods and not on days, so a distant ship date costs nothing.
-import graph { Network }
+// It works on periods and not on days, so a distant ship date costs nothing. flow.stet finds the
+// flow, bottlenecks.stet reads its cut, and earliest_work.stet turns the network into a schedule.
 import ./demand { Demand }
 import ./flow { Flow, Grid }
 import ./group { Day, Group, Span }
 import ./itinerary { Fleet }
-
-const source = 0
-const sink = 1
-
-// A valid problem has no more mold days than this, so an edge that's this wide never limits a flow.
-const unlimited = Int(u32.max_value())
 
 pub type Workload {
   // Stretches of open days within which no mold comes or goes, and nothing falls due.
@@ -62,57 +56,6 @@ pub fn periods_before(periods: [Span], day: Day) -> Int {
 pub fn Workload.shortfall(self) -> Int { @mold_days_wanted - @maximum_flow().mold_days }
 
 pub fn Workload.maximum_flow(self) -> Flow { Flow.maximum(@due, @offered, @press_days) }
-
-// The mold days that each size works in each period, indexed by period and then by size. Work is
-// put in the earliest periods that can take it, which leaves room for delays.
-pub fn Workload.earliest_schedule(self) -> List<List<Int>> {
-  (edges, capacities) = @edges()
-  costs = edges.map(((from, to)) => if to == sink { u32(from - press_node(0)) } else { 0 })
-  flow = @network(edges).min_cost_flow(source, sink, capacities, costs, @mold_days_wanted)
-
-  var schedule = List.filled(@periods.size, List.filled(@due.sizes, 0))
-  for edge, (from, to) in edges {
-    period = to - press_node(0)
-    if 0 <= period < @periods.size {
-      size = (from - @size_node(0, period)) / @periods.size
-      schedule[period][size] = flow.edge_flows[edge]
-    }
-  }
-
-  schedule
-}
-
-// The network's edges, and their capacities.
-fn Workload.edges(self) -> (List<(Int, Int)>, List<u32>) {
-  var edges = List<(Int, Int, Int)>()
-  for size in 0..@due.sizes {
-    var usable = 0
-    for at in 0..@periods.size {
-      if @due.at(size, at) == 0 { continue }
-      edges.push((source, @size_node(size, at), @due.at(size, at)))
-      usable = at + 1
-    }
-
-    for at in 0..usable {
-      (node, offered) = (@size_node(size, at), @offered.at(size, at))
-      if offered > 0 { edges.push((node, press_node(at), offered)) }
-      if at > 0 { edges.push((node, @size_node(size, at - 1), unlimited)) }
-    }
-  }
-
-  for at, press_days in @press_days { edges.push((press_node(at), sink, press_days)) }
-  (edges.map(edge => (edge.0, edge.1)), edges.map(edge => u32(min(edge.2, unlimited))))
-}
-
-fn press_node(period: Int) -> Int { 2 + period }
-
-fn Workload.size_node(self, size: Int, period: Int) -> Int {
-  press_node(@periods.size) + size * @periods.size + period
-}
-
-fn Workload.network(self, edges: [(Int, Int)]) -> Network {
-  Network.from_edges(@size_node(@due.sizes, 0), edges) else panic("every edge joins two nodes")
-}
 
 fn periods_of(group: Group, fleet: Fleet, demand: Demand, factory: Int) -> List<Span> {
   var changes = List<Day>(), last_due = 0

@@ -2,6 +2,7 @@
 import ./allocation { Allocation }
 import ./capacity { Workload }
 import ./demand { mold_days_for }
+import ./earliest_work { earliest_work }
 import ./group { Day, Group, Span }
 
 // Days on which one mold is in a press. `mold` is its position among the molds of its size.
@@ -45,7 +46,7 @@ fn book_presses(
 ) -> List<Booking> {
   workload = Workload(group, allocation.fleet, allocation.demand, factory)
   var bookings = List<Booking>()
-  for at, mold_days_by_size in workload.earliest_schedule() {
+  for at, mold_days_by_size in earliest_work(workload) {
     period = workload.periods[at]
     var presses = Presses {
       period,
