@@ -10,7 +10,7 @@ pub fn planned_fleet(problem: Problem, group: Group) -> Fleet? {
     for planned in problem.planned_transfers {
       if planned.mold != mold.id { continue }
       leaves = max(day_of(problem, planned.leaves), itinerary.last_stay().span.from)
-      itinerary.send_on(group, factory_named(group.sites, planned.to), leaves)
+      itinerary.send(group, factory_named(group.sites, planned.to), leaves, empty_stop: :keep)
     }
 
     itinerary

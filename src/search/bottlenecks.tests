@@ -6,7 +6,7 @@ import ./workloads { Moves, workload_after, workload_at_home }
 fn wandering(group: Group, mold: Itinerary, edit rng: random.Rng) -> Itinerary {
   var route = mold.first_stays(1)
   for _ in 0..rng.below(8) {
-    route.send_on(group, rng.below(3), route.last_stay().span.from + rng.below(6))
+    route.send(group, rng.below(3), route.last_stay().span.from + rng.below(6), empty_stop: :keep)
   }
 
   route

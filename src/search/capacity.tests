@@ -19,5 +19,7 @@ test "nothing can be made for an order that's due on the first day" {
 
 test "a mold helps only once it has arrived" {
   problem = sample([("38", "B")], [order(1, "A", 6, 6)])
-  expect workload_of(problem, (fleet, group) => fleet[0][0].send(group, 0, 1)).shortfall() == 3
+  workload =
+    workload_of(problem, (fleet, group) => fleet[0][0].send(group, 0, 1, empty_stop: :skip))
+  expect workload.shortfall() == 3
 }

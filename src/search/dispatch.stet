@@ -25,7 +25,7 @@ fn without_waiting(group: Group, itinerary: Itinerary, batches: [Batch]) -> Itin
       none => sooner.last_stay().span.from
     }
 
-    sooner.send_on(group, move.to, leaves)
+    sooner.send(group, move.to, leaves, empty_stop: :keep)
   }
 
   sooner

@@ -5,7 +5,9 @@ import ./itinerary { fleet_at_home }
 test "a mold with no run leaves home at once, and a later stay on the day that it arrives" {
   group = Group(sample([("38", "A")], []))
   var fleet = fleet_at_home(group)
-  for (to, leaves) in [(1, 5), (2, 10), (0, 20)] { fleet[0][0].send(group, to, leaves) }
+  for (to, leaves) in [(1, 5), (2, 10), (0, 20)] {
+    fleet[0][0].send(group, to, leaves, empty_stop: :skip)
+  }
 
   at_c = Batch {
     job: 0,

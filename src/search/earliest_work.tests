@@ -7,7 +7,8 @@ test "the press goes first to a mold that's about to leave" {
     [order(1, "A", 4, 2, [("38", 10)]), order(2, "A", 9, 2, [("39", 10)])],
   )
   problem.factories[0].presses = 1
-  workload = workload_of(problem, (fleet, group) => fleet[1][0].send(group, 1, 2))
+  workload =
+    workload_of(problem, (fleet, group) => fleet[1][0].send(group, 1, 2, empty_stop: :skip))
 
   expect workload.shortfall() == 0
   expect workload.periods.map(period => period.until) == [2, 4, 9]

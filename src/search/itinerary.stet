@@ -32,23 +32,20 @@ pub fn Itinerary.first_stays(self, count: Int) -> Itinerary {
   Itinerary { stays }
 }
 
+// What becomes of a stop, if the mold is to leave it on the day that it arrives.
+pub type EmptyStop =
+  | skip  // The mold goes directly from the stop before.
+  | keep  // It passes through, since that can be quicker than going directly.
+
 // Sends the mold to a factory for good, in place of whatever it was to do from the day `leaves`. If
-// it wouldn't have had a day at its last stop by then, it goes directly from the stop before.
-pub fn Itinerary.send(edit self, group: Group, to: Int, leaves: Day) {
-  @send_after(group, to, leaves, shortest_stay: 1)
-}
-
-// The same, for the next leg of a route. It keeps a stop that the mold may just pass through, since
-// that can be quicker than going directly.
-pub fn Itinerary.send_on(edit self, group: Group, to: Int, leaves: Day) {
-  @send_after(group, to, leaves, shortest_stay: 0)
-}
-
-fn Itinerary.send_after(edit self, group: Group, to: Int, leaves: Day, shortest_stay: Int) {
+// it wouldn't have reached its last stop by then, it goes directly from the stop before.
+pub fn Itinerary.send(edit self, group: Group, to: Int, leaves: Day, empty_stop: EmptyStop) {
   require leaves >= @ready()
 
   var day = leaves
-  while @stays.size > 1 and @last_stay().span.from + shortest_stay > day {
+  while @stays.size > 1 {
+    arrived = @last_stay().span.from
+    if arrived < day or (arrived == day and empty_stop is :keep) { break }
     _ = @stays.pop()
     day = min(day, @last_stay().span.until)
   }
@@ -95,6 +92,10 @@ pub fn Itinerary.days_in_transit(self) -> Int {
   @last_stay().span.from - @ready() - @stays[..@stays.size - 1].sum(stay => stay.span.days())
 }
 
+fn Itinerary.passes_through_a_factory(self) -> Bool {
+  @stays[1..].any(stay => stay.span.days() == 0)
+}
+
 // What becomes of the rest of an itinerary when a visit is added to it.
 pub type Afterward =
   | remain  // The mold stays where it's visiting.
@@ -111,19 +112,20 @@ pub fn Itinerary.with_visit(
   afterward: Afterward,
 ) -> Itinerary {
   var changed = copy self, next_leaves = until
-  changed.send(group, factory, leaves)
+  changed.send(group, factory, leaves, empty_stop: :skip)
 
-  // A stop that's left with no day is dropped, unless the route depends on passing through.
-  shortest_stay = if @stays[1..].any(stay => stay.span.days() == 0) { 0 } else { 1 }
+  // A later stop that the visit leaves with no day is usually a needless detour. But a route that
+  // already passes through a factory may depend on that to be in time, so it keeps such stops.
+  empty_stop: EmptyStop = if @passes_through_a_factory() { :keep } else { :skip }
   for stay in @stays {
     match afterward {
       :remain => break
       :rejoin => if stay.span.until > until {
-        changed.send_after(group, stay.factory, next_leaves, shortest_stay)
+        changed.send(group, stay.factory, next_leaves, empty_stop)
         next_leaves = stay.span.until
       }
       :resume => if stay.span.until > leaves {
-        changed.send_after(group, stay.factory, next_leaves, shortest_stay)
+        changed.send(group, stay.factory, next_leaves, empty_stop)
         days_owed = stay.span.until - max(stay.span.from, leaves)
         next_leaves = max(next_leaves, changed.last_stay().span.from) + days_owed
       }
@@ -147,7 +149,7 @@ pub fn Itinerary.without_stays(
 
   var changed = @first_stays(first), next_leaves = leaves
   for stay in @stays[next..] {
-    changed.send_on(group, stay.factory, next_leaves)
+    changed.send(group, stay.factory, next_leaves, empty_stop: :keep)
     next_leaves = max(stay.span.until, changed.last_stay().span.from)
   }
 
@@ -177,7 +179,7 @@ pub fn itineraries_for(group: Group, previous: [Itinerary], moves: [Move]) -> Li
 
     Move { from, to, leaves } = left.remove(at)
     edit mold = molds.first_where(each => each.can_leave(from, leaves)) else panic("it has a mold")
-    mold.send_on(group, to, leaves)
+    mold.send(group, to, leaves, empty_stop: :keep)
   }
 
   molds

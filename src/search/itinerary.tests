@@ -10,9 +10,12 @@ fn Itinerary.outline(self) -> Text {
 }
 
 // Starts at A, and follows each (factory, day) in turn.
-fn sent(moves: [(Int, Day)]) -> Itinerary {
+fn sent(moves: [(Int, Day)], empty_stop: EmptyStop = :skip) -> Itinerary {
   var itinerary = Itinerary(0)
-  for (to, leaves) in moves { itinerary.send(Group(sample([], [])), to, leaves) }
+  for (to, leaves) in moves {
+    itinerary.send(Group(sample([], [])), to, leaves, empty_stop)
+  }
+
   itinerary
 }
 
@@ -57,16 +60,18 @@ test "the days of a stay that's dropped go to the stays beside it" {
   expect itinerary.without_stays(group, 3, 4, each(13, 15)).outline() == "A 0..3, B 5..9, C 11.."
 }
 
-// Like `sent`, for a mold that may leave on the day that it arrives.
-fn passing(moves: [(Int, Day)]) -> Itinerary {
-  var itinerary = Itinerary(0)
-  for (to, leaves) in moves { itinerary.send_on(Group(sample([], [])), to, leaves) }
-  itinerary
+test "a stop that's left with no day by a visit is skipped, unless the route passes through one" {
+  group = Group(sample([], []))
+  (route, expected) = each(
+    (sent([(1, 4), (2, 8)]), "A 0..0, C 2.."),
+    (sent([(1, 4), (2, 8), (0, 10)], :keep), "A 0..0, C 2..6, B 8..8, C 10..10, A 12.."),
+  )
+  expect route.with_visit(group, 2, 0, 6, :rejoin).outline() == expected
 }
 
 test "a mold that passes through a factory still does when its earlier stays change" {
   group = Group(sample([], []))
-  itinerary = passing([(1, 8), (0, 12), (1, 16), (2, 18)])
+  itinerary = sent([(1, 8), (0, 12), (1, 16), (2, 18)], :keep)
   expect itinerary.outline() == "A 0..8, B 10..12, A 14..16, B 18..18, C 20.."
   expect itinerary.without_stays(group, 1, 2, 8).outline() == "A 0..16, B 18..18, C 20.."
   expect itinerary.with_visit(group, 2, 0, 12, :rejoin).outline()

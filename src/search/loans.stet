@@ -161,7 +161,9 @@ fn all_lent(group: Group, fleet: Fleet, kept: [Batch], job: Job, size: Int) -> L
       arrives = leaves + days_to[next.factory]
     }
 
-    if arrives < job.due { molds[mold].send(group, job.factory, leaves) }
+    if arrives < job.due {
+      molds[mold].send(group, job.factory, leaves, empty_stop: :skip)
+    }
   }
 
   molds

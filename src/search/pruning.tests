@@ -11,7 +11,7 @@ fn stops_kept(problem: Problem, moves: [(Int, Int)]) -> List<Int> {
   group = Group(problem)
   var demand = Demand(group), fleet = fleet_at_home(group)
   for job in group.jobs { demand.add(group, job, job.cartons) }
-  for (to, leaves) in moves { fleet[0][0].send(group, to, leaves) }
+  for (to, leaves) in moves { fleet[0][0].send(group, to, leaves, empty_stop: :skip) }
   without_needless_transfers(group, fleet, demand)[0][0].stays.map(stay => stay.factory)
 }
 

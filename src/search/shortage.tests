@@ -26,7 +26,7 @@ test "molds leave the same needs unmet, together or in turn" (seed: u64, leaves:
   group = Group(touring_problem(seed))
   var demand = Demand(group), molds = copy fleet_at_home(group)[0]
   for job in group.jobs { demand.add(group, job, job.cartons) }
-  for at, number in leaves { molds[at].send(group, at, number) }
+  for at, number in leaves { molds[at].send(group, at, number, empty_stop: :skip) }
 
   for factory in 0..group.sites.size {
     needs = demand.of(factory, 0)
@@ -45,7 +45,7 @@ test "what's lacking and what's covered agree with counting a day at a time" (
   var demand = Demand(group), molds = copy fleet_at_home(group)[0]
   for job in group.jobs { demand.add(group, job, job.cartons) }
   for (second, to, leaves) in moves.sorted_by(move => move.2) {
-    molds[Int(second)].send(group, to, leaves)
+    molds[Int(second)].send(group, to, leaves, empty_stop: :skip)
   }
 
   for factory, site in group.sites {

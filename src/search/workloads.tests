@@ -25,6 +25,8 @@ pub type Moves = [(Bool, NearbyDay); 3]
 
 pub fn workload_after(problem: Problem, moves: Moves) -> Workload {
   workload_of(problem, (fleet, group) => {
-    for size, (comes, leaves) in moves { fleet[size][0].send(group, Int(not comes), leaves) }
+    for size, (comes, leaves) in moves {
+      fleet[size][0].send(group, Int(not comes), leaves, empty_stop: :skip)
+    }
   })
 }
