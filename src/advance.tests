@@ -1,10 +1,10 @@
 import json
 import random
 import ./cases { cartons_in, lacks_size_42, march, march_json, with_one_mold }
-import ./planner { make_plan }
-import ./samples {
+import ./drawn {
   busy_problem, crowded_problem, odd_problem, touring_problem, under_way, with_allowances,
 }
+import ./planner { make_plan }
 
 fn as_planned(problem: Problem, date: Date) -> Problem {
   advance(problem, make_plan(problem), date)

@@ -1,13 +1,13 @@
 import json
 import time { Date }
 import ./cases { cartons_in, diary, march, march_json, with_one_mold }
+import ./drawn {
+  busy_problem, crowded_problem, odd_problem, touring_problem, under_way, with_allowances,
+}
 import ./plan { Limit }
 import ./planner { make_plan }
 import ./problem { Count, Mold, PositiveCount }
 import ./report { as_tables }
-import ./samples {
-  busy_problem, crowded_problem, odd_problem, touring_problem, under_way, with_allowances,
-}
 
 fn with_allowance(cartons: Count, allowance: Percentage) -> Problem {
   var problem = with_one_mold([("A", 3, 10, cartons)])

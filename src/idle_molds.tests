@@ -3,13 +3,13 @@ import json
 import time { Date, days_between }
 import ./audit { find_breach }
 import ./cases { cartons_in, diary, lacks_size_42, march, march_json, ready_on, with_one_mold }
-import ./model { tiny_problem }
+import ./drawn {
+  busy_problem, crowded_problem, hurried, odd_problem, problems_under_way, relaxed, tiny_problem,
+  touring_problem, under_way,
+}
 import ./planner { make_plan }
 import ./problem { Mold, Problem }
-import ./samples {
-  busy_problem, crowded_problem, day, hurried, odd_problem, order, problems_under_way, relaxed,
-  sample, touring_problem, under_way,
-}
+import ./samples { day, order, sample }
 import ./search/effort { Effort }
 
 test "a mold doesn't wait for an order that has months to spare" {

@@ -2,12 +2,12 @@
 import json
 import random
 import ./cases { cartons_in, diary, with_one_mold }
+import ./drawn {
+  busy_problem, crowded_problem, odd_problem, touring_problem, under_way, with_allowances,
+}
 import ./plan { Limit, Plan }
 import ./planner { make_plan }
 import ./problem { Count, Mold, PositiveCount, Problem }
-import ./samples {
-  busy_problem, crowded_problem, odd_problem, touring_problem, under_way, with_allowances,
-}
 
 fn reversed_keys(sizes: Map<Text, PositiveCount>) -> Map<Text, PositiveCount> {
   Map.of_pairs(sizes.into_list().reversed())

@@ -1,9 +1,10 @@
 // Plans that start from where things stand.
 import ./cases { cartons_in, diary, lacks_size_42, march, with_one_mold }
+import ./drawn { odd_problem, problems_under_way, under_way }
 import ./plan { Limit }
 import ./planner { make_plan }
 import ./problem { Count, Mold, Problem }
-import ./samples { odd_problem, order, problems_under_way, under_way }
+import ./samples { order }
 
 fn half_made() -> Problem {
   var problem = with_one_mold([("A", 3, 2, 50)])

@@ -1,10 +1,9 @@
 // A slow model of the spec, for tiny problems. It tries all that each mold could do on each day,
 // and calls nothing of the search's.
-import random
 import time { days_between }
 import ./plan { Transfer }
-import ./problem { PositiveCount, Problem }
-import ./samples { day, order, sample, varied }
+import ./problem { Problem }
+import ./samples { day }
 
 // A mold is at `factory` from the day `arrives`, and in transit before that.
 data Place { factory: Text, arrives: Int }
@@ -127,38 +126,4 @@ fn cartons_in(problem: Problem, state: State) -> List<Int> {
 
     cartons
   })
-}
-
-// A problem with up to three molds in two sizes, three orders and seven days.
-pub fn tiny_problem(seed: u64) -> Problem { varied(plain_tiny_problem(seed), seed) }
-
-// Tests name particular seeds of this, so what it draws mustn't change.
-pub fn plain_tiny_problem(seed: u64) -> Problem {
-  var rng = random.new(seed)
-  names = ["A", "B", "C"]
-  factory_count = rng.between(2, 3)
-
-  var molds = List<(Str, Str)>()
-  for size in ["38", "39", ["38", "39"][rng.below(2)]][..rng.between(2, 3)] {
-    molds.push((size, names[rng.below(factory_count)]))
-  }
-
-  var problem = sample(molds, [])
-  for priority in 1..=rng.between(1, 3) {
-    var assortment: List<(Text, PositiveCount)> = [
-      ("38", rng.between(3, 12)),
-      ("39", rng.between(3, 12)),
-    ]
-    if rng.chance(0.5) { _ = assortment.remove(rng.below(2)) }
-    factory = names[rng.below(factory_count)]
-    problem.orders.push(order(priority, factory, rng.between(1, 7), rng.between(1, 4), assortment))
-  }
-
-  for edit listed in problem.transfer_times { listed.days = rng.between(0, 2) }
-  for edit factory in problem.factories {
-    factory.presses = rng.between(1, 3)
-    if rng.chance(0.3) { factory.closed.push(day(rng.below(7))) }
-  }
-
-  problem
 }

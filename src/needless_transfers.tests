@@ -2,14 +2,14 @@
 import random
 import time { Date, days_between }
 import ./cases { cartons_in, march, ready_on, with_one_mold }
-import ./model { tiny_problem }
+import ./drawn {
+  busy_problem, crowded_problem, detour_problem, hurried, problems_under_way, tiny_problem,
+  touring_problem,
+}
 import ./plan { Run, Transfer }
 import ./planner { make_plan }
 import ./problem { Factory, Mold, Problem, TransferTime }
-import ./samples {
-  busy_problem, crowded_problem, day, detour_problem, hurried, order, problems_under_way, sample,
-  touring_problem,
-}
+import ./samples { day, order, sample }
 import ./search/effort { Effort }
 import ./supply { can_make, molds_at }
 

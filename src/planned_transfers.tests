@@ -1,10 +1,11 @@
 // Planned transfers are advice, which can only help. This calls nothing of the search's.
 import time { Date, days_between }
 import ./cases { cartons_in, diary, march, ready_on, with_one_mold }
+import ./drawn { hurried, problems_under_way, under_way }
 import ./plan { Transfer }
 import ./planner { make_plan }
 import ./problem { Mold, PlannedTransfer, Problem }
-import ./samples { day, hurried, problems_under_way, under_way }
+import ./samples { day }
 import ./search/effort { Effort }
 import ./supply { can_make }
 

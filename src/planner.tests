@@ -1,11 +1,12 @@
 import time { Date, days_between }
-import ./model { best_cartons, plain_tiny_problem, possible_cartons, tiny_problem }
+import ./drawn {
+  busy_problem, crowded_problem, hurried, odd_problem, plain_tiny_problem, problems_under_way,
+  tiny_problem, touring_problem, under_way,
+}
+import ./model { best_cartons, possible_cartons }
 import ./plan { Run }
 import ./problem { PositiveCount }
-import ./samples {
-  busy_problem, crowded_problem, day, hurried, odd_problem, order, problems_under_way, sample,
-  touring_problem, under_way,
-}
+import ./samples { day, order, sample }
 
 fn cartons_of(problem: Problem, effort: Effort = Effort()) -> List<Int> {
   make_plan(problem, effort).orders.map(outcome => outcome.full_cartons)

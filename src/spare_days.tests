@@ -1,14 +1,13 @@
 // No order goes short while the molds and presses for its next carton stand idle.
 import time { Date, days_between }
 import ./cases { ready_on }
-import ./model { tiny_problem }
+import ./drawn {
+  busy_problem, crowded_problem, hurried, plain_crowded_problem, problems_under_way, tiny_problem,
+}
 import ./plan { Limit, Run }
 import ./planner { make_plan }
 import ./problem { Count, Mold, Order, PositiveCount, Problem }
-import ./samples {
-  busy_problem, crowded_problem, day, hurried, order, plain_crowded_problem, problems_under_way,
-  sample,
-}
+import ./samples { day, order, sample }
 import ./search/effort { Effort }
 import ./supply { mold_days_wanted }
 

@@ -1,11 +1,14 @@
 // Says whether some cartons can all be made, once the transfers are fixed. It counts a day at a
 // time, so unlike the model it suits busy problems. It calls nothing of the search's.
 import time { Date, days_between }
-import ./model { possible_cartons, tiny_problem }
+import ./drawn {
+  busy_problem, crowded_problem, hurried, problems_under_way, tiny_problem, under_way,
+}
+import ./model { possible_cartons }
 import ./plan { Transfer }
 import ./planner { make_plan }
 import ./problem { Factory, Order, Problem }
-import ./samples { busy_problem, crowded_problem, day, hurried, problems_under_way, under_way }
+import ./samples { day }
 import ./search/effort { Effort }
 
 pub fn mold_days_wanted(problem: Problem, wanted: Order, size: Str, cartons: Int) -> Int {

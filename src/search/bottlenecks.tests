@@ -1,5 +1,5 @@
 import random
-import /src/samples { busy_problem, crowded_problem, touring_problem }
+import /src/drawn { busy_problem, crowded_problem, touring_problem }
 import ./itinerary { fleet_at_home }
 import ./workloads { Moves, workload_after, workload_at_home }
 

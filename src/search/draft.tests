@@ -1,4 +1,4 @@
-import /src/samples { problems_under_way }
+import /src/drawn { problems_under_way }
 import ./itinerary { fleet_at_home }
 
 // In mid-season, made pairs let some orders fill cartons with no mold days.

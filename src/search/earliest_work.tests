@@ -1,4 +1,5 @@
-import /src/samples { crowded_problem, order, sample }
+import /src/drawn { crowded_problem }
+import /src/samples { order, sample }
 import ./workloads { Moves, workload_after, workload_of }
 
 test "the press goes first to a mold that's about to leave" {

@@ -1,9 +1,10 @@
 import time { days_between }
-import /src/model { possible_cartons, tiny_problem }
+import /src/drawn { busy_problem, crowded_problem, tiny_problem, under_way }
+import /src/model { possible_cartons }
 import /src/plan { Plan }
 import /src/planner { make_plan }
 import /src/problem { Order, Pairs, PositiveCount, Problem }
-import /src/samples { busy_problem, crowded_problem, day, order, sample, under_way }
+import /src/samples { day, order, sample }
 import /src/supply { can_make, mold_days_wanted }
 
 fn limits_in(problem: Problem) -> List<Limit?> { make_plan(problem).orders.map(each => each.limit) }

@@ -1,5 +1,6 @@
+import /src/drawn { crowded_problem, touring_problem }
 import /src/problem { Problem }
-import /src/samples { crowded_problem, order, sample, touring_problem }
+import /src/samples { order, sample }
 import ./effort { Effort }
 import ./itinerary { fleet_at_home }
 import ./strategy { allocate }

@@ -1,4 +1,5 @@
-import /src/samples { day, order, sample, touring_problem }
+import /src/drawn { touring_problem }
+import /src/samples { day, order, sample }
 import ./itinerary { fleet_at_home }
 
 test "the lack of molds is measured at the ship date where it's worst" {

@@ -1,4 +1,4 @@
-import /src/samples { busy_problem, crowded_problem, touring_problem }
+import /src/drawn { busy_problem, crowded_problem, touring_problem }
 
 test "sending molds on early never leaves the orders worse off, taken by priority" (seed: u64) {
   group = Group(each(busy_problem(seed), crowded_problem(seed), touring_problem(seed)))
