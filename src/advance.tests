@@ -1,9 +1,7 @@
 import json
 import random
 import ./cases { cartons_in, lacks_size_42, march, march_json, with_one_mold }
-import ./drawn {
-  busy_problem, crowded_problem, odd_problem, touring_problem, under_way, with_allowances,
-}
+import ./drawn { large_and_odd_problems, under_way, with_allowances }
 import ./planner { make_plan }
 
 fn as_planned(problem: Problem, date: Date) -> Problem {
@@ -169,11 +167,11 @@ fn expect_no_worse_replan(fresh: Problem, seed: u64) {
 }
 
 test "advancing and planning again, time after time, never gives a worse plan" (seed: u64) {
-  fresh = each(busy_problem(seed), crowded_problem(seed), touring_problem(seed), odd_problem(seed))
+  fresh = each(large_and_odd_problems(seed))
   expect_no_worse_replan(fresh, seed)
 }
 
 test "a replan is never worse with allowances either" (seed: u64) {
-  fresh = each(busy_problem(seed), crowded_problem(seed), touring_problem(seed), odd_problem(seed))
+  fresh = each(large_and_odd_problems(seed))
   expect_no_worse_replan(with_allowances(fresh, seed), seed)
 }

@@ -6,18 +6,30 @@ import ./problem { Factory, Mold, Order, PlannedTransfer, PositiveCount, Problem
 import ./samples { day, order, sample }
 import ./search/effort { Effort }
 
-// One of each kind that's too large for the model, in mid-season.
+// One of each ordinary kind that's too large for the model.
+pub fn large_problems(seed: u64) -> List<Problem> {
+  [busy_problem(seed), crowded_problem(seed), touring_problem(seed)]
+}
+
+// The same, in mid-season.
 pub fn problems_under_way(seed: u64) -> List<Problem> {
-  [busy_problem(seed), crowded_problem(seed), touring_problem(seed)].map(
-    each => under_way(each, seed)
-  )
+  large_problems(seed).map(each => under_way(each, seed))
+}
+
+pub fn large_and_odd_problems(seed: u64) -> List<Problem> {
+  large_problems(seed) + [odd_problem(seed)]
+}
+
+// One of each ordinary kind in which a carton can hold several sizes.
+pub fn problems_in_several_sizes(seed: u64) -> List<Problem> {
+  [tiny_problem(seed), busy_problem(seed), crowded_problem(seed)]
 }
 
 // A problem with few presses, and so little effort that the search has to hurry, from
 // the start or from some point on the way.
 pub fn hurried(seed: u64) -> (Problem, Effort) {
   var rng = random.stream(seed, 7)
-  fresh = each(busy_problem(seed), crowded_problem(seed), touring_problem(seed))
+  fresh = each(large_problems(seed))
   var problem = if rng.chance(0.3) { under_way(fresh, seed) } else { fresh }
   for edit factory in problem.factories {
     factory.presses = min(factory.presses, rng.between(1, 2))

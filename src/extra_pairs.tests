@@ -1,9 +1,7 @@
 import json
 import time { Date }
 import ./cases { cartons_in, diary, march, march_json, with_one_mold }
-import ./drawn {
-  busy_problem, crowded_problem, odd_problem, touring_problem, under_way, with_allowances,
-}
+import ./drawn { large_and_odd_problems, under_way, with_allowances }
 import ./plan { Limit }
 import ./planner { make_plan }
 import ./problem { Count, Mold, PositiveCount }
@@ -208,7 +206,7 @@ fn model_one_size(problem: Problem, at: Int, size: Str, edit plan: Plan) -> (Int
 }
 
 test "allowances add just their extra pairs to a plan, and change nothing else" (seed: u64) {
-  fresh = each(busy_problem(seed), crowded_problem(seed), touring_problem(seed), odd_problem(seed))
+  fresh = each(large_and_odd_problems(seed))
   without = each(fresh, under_way(fresh, seed))
   problem = with_allowances(without, seed)
 

@@ -4,8 +4,7 @@ import time { Date, days_between }
 import ./audit { find_breach }
 import ./cases { cartons_in, diary, lacks_size_42, march, march_json, ready_on, with_one_mold }
 import ./drawn {
-  busy_problem, crowded_problem, hurried, odd_problem, problems_under_way, relaxed, tiny_problem,
-  touring_problem, under_way,
+  hurried, large_problems, odd_problem, problems_under_way, relaxed, tiny_problem, under_way,
 }
 import ./planner { make_plan }
 import ./problem { Mold, Problem }
@@ -114,12 +113,7 @@ fn expect_no_mold_waits_to_leave(problem: Problem, effort: Effort = Effort()) {
 }
 
 test "no mold stands idle at a factory that it has finished with" (seed: u64) {
-  for problem in [
-    tiny_problem(seed),
-    busy_problem(seed),
-    crowded_problem(seed),
-    touring_problem(seed),
-  ] {
+  for problem in [tiny_problem(seed)] + large_problems(seed) {
     expect_no_mold_waits_to_leave(problem)
     expect_no_mold_waits_to_leave(relaxed(problem))
   }
@@ -154,7 +148,7 @@ fn queued_at_one_factory(take problem: Problem) -> Problem {
 }
 
 test "no mold with work to do stands idle while a press is free" (seed: u64) {
-  for problem in [busy_problem(seed), crowded_problem(seed), touring_problem(seed)] {
+  for problem in large_problems(seed) {
     expect_no_run_could_move_up(problem)
     expect_no_run_could_move_up(relaxed(problem))
     expect_no_run_could_move_up(queued_at_one_factory(relaxed(problem)))

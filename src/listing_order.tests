@@ -2,9 +2,7 @@
 import json
 import random
 import ./cases { cartons_in, diary, with_one_mold }
-import ./drawn {
-  busy_problem, crowded_problem, odd_problem, touring_problem, under_way, with_allowances,
-}
+import ./drawn { large_and_odd_problems, under_way, with_allowances }
 import ./plan { Limit, Plan }
 import ./planner { make_plan }
 import ./problem { Count, Mold, PositiveCount, Problem }
@@ -132,7 +130,7 @@ fn shuffled_keys<Value: Copy + Owned>(
 }
 
 fn drawn_problem(seed: u64) -> Problem {
-  fresh = each(busy_problem(seed), crowded_problem(seed), touring_problem(seed), odd_problem(seed))
+  fresh = each(large_and_odd_problems(seed))
   with_allowances(each(fresh, under_way(fresh, seed)), seed)
 }
 

@@ -3,8 +3,7 @@ import random
 import time { Date, days_between }
 import ./cases { cartons_in, march, ready_on, with_one_mold }
 import ./drawn {
-  busy_problem, crowded_problem, detour_problem, hurried, problems_under_way, tiny_problem,
-  touring_problem,
+  detour_problem, hurried, large_problems, problems_in_several_sizes, problems_under_way,
 }
 import ./plan { Run, Transfer }
 import ./planner { make_plan }
@@ -75,9 +74,7 @@ fn expect_no_needless_stay(problem: Problem, effort: Effort = Effort()) {
 }
 
 test "if a mold skipped any of its stays, an order would lose cartons" (seed: u64) {
-  for problem in [tiny_problem(seed), busy_problem(seed), crowded_problem(seed)] {
-    expect_no_needless_stay(problem)
-  }
+  for problem in problems_in_several_sizes(seed) { expect_no_needless_stay(problem) }
 }
 
 test "a mold makes one visit where one is enough" {
@@ -201,9 +198,7 @@ fn expect_no_transfer_to_save(problem: Problem, effort: Effort = Effort()) {
 }
 
 test "no transfer could be saved by having other molds of its size make the rest" (seed: u64) {
-  for problem in [busy_problem(seed), crowded_problem(seed), touring_problem(seed)] {
-    expect_no_transfer_to_save(problem)
-  }
+  for problem in large_problems(seed) { expect_no_transfer_to_save(problem) }
 }
 
 test "no transfer is needless in mid-season" (seed: u64) {

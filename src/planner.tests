@@ -1,7 +1,7 @@
 import time { Date, days_between }
 import ./drawn {
-  busy_problem, crowded_problem, hurried, odd_problem, plain_tiny_problem, problems_under_way,
-  tiny_problem, touring_problem, under_way,
+  busy_problem, crowded_problem, hurried, large_problems, odd_problem, plain_tiny_problem,
+  problems_under_way, tiny_problem, under_way,
 }
 import ./model { best_cartons, possible_cartons }
 import ./plan { Run }
@@ -192,9 +192,7 @@ fn expect_no_harm_from_lower_orders(take problem: Problem, effort: Effort = Effo
 }
 
 test "adding orders of lower priority never leaves the higher ones worse off" (seed: u64) {
-  expect_no_harm_from_lower_orders(
-    each(busy_problem(seed), crowded_problem(seed), touring_problem(seed))
-  )
+  expect_no_harm_from_lower_orders(each(large_problems(seed)))
 }
 
 test "added orders do no harm in mid-season" (seed: u64) {
@@ -207,7 +205,7 @@ test "added orders do no harm when the search has to hurry" (seed: u64) {
 }
 
 test "the search never hurries if every factory has a press for every mold" (seed: u64) {
-  var problem = each(busy_problem(seed), crowded_problem(seed), touring_problem(seed))
+  var problem = each(large_problems(seed))
   for edit factory in problem.factories { factory.presses = problem.molds.size }
   expect make_plan(problem, Effort(0)) == make_plan(problem)
 }
@@ -232,7 +230,7 @@ test "a lower order's ship date costs a higher order nothing" {
 }
 
 test "a lowest order that can get nothing leaves the rest of the plan as it was" (seed: u64) {
-  var problem = each(busy_problem(seed), crowded_problem(seed), touring_problem(seed))
+  var problem = each(large_problems(seed))
   before = make_plan(problem)
 
   problem.pairs_per_day["50"] = 10  // It has no molds.

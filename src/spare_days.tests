@@ -1,9 +1,7 @@
 // No order goes short while the molds and presses for its next carton stand idle.
 import time { Date, days_between }
 import ./cases { ready_on }
-import ./drawn {
-  busy_problem, crowded_problem, hurried, plain_crowded_problem, problems_under_way, tiny_problem,
-}
+import ./drawn { hurried, plain_crowded_problem, problems_in_several_sizes, problems_under_way }
 import ./plan { Limit, Run }
 import ./planner { make_plan }
 import ./problem { Count, Mold, Order, PositiveCount, Problem }
@@ -240,9 +238,7 @@ fn expect_no_spare_day_overlooked(problem: Problem, effort: Effort = Effort()) {
 
 // That's with every run left as it is, and also with the lower orders' runs taken away.
 test "spare days can't fill another carton, or make up a size whose molds are blamed" (seed: u64) {
-  for problem in [tiny_problem(seed), busy_problem(seed), crowded_problem(seed)] {
-    expect_no_spare_day_overlooked(problem)
-  }
+  for problem in problems_in_several_sizes(seed) { expect_no_spare_day_overlooked(problem) }
 }
 
 test "no spare day is overlooked in mid-season" (seed: u64) {

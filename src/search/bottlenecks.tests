@@ -1,5 +1,5 @@
 import random
-import /src/drawn { busy_problem, crowded_problem, touring_problem }
+import /src/drawn { crowded_problem, large_problems }
 import ./itinerary { fleet_at_home }
 import ./workloads { Moves, workload_after, workload_at_home }
 
@@ -13,7 +13,7 @@ fn wandering(group: Group, mold: Itinerary, edit rng: random.Rng) -> Itinerary {
 }
 
 test "a shortfall is never overstated, and is exact once its bottleneck is known" (seed: u64) {
-  group = Group(each(busy_problem(seed), crowded_problem(seed), touring_problem(seed)))
+  group = Group(each(large_problems(seed)))
   var rng = random.stream(seed, 6), demand = Demand(group), fleet = fleet_at_home(group)
   for job in group.jobs {
     if group.sites[job.factory].open_days_before(job.due) > 0 {

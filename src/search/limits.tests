@@ -1,5 +1,5 @@
 import time { days_between }
-import /src/drawn { busy_problem, crowded_problem, tiny_problem, under_way }
+import /src/drawn { problems_in_several_sizes, tiny_problem, under_way }
 import /src/model { possible_cartons }
 import /src/plan { Plan }
 import /src/planner { make_plan }
@@ -102,7 +102,7 @@ fn has_a_working_day(problem: Problem, short: Order) -> Bool {
 }
 
 test "each cause names the sizes that it holds up" (seed: u64) {
-  fresh = each(tiny_problem(seed), busy_problem(seed), crowded_problem(seed))
+  fresh = each(problems_in_several_sizes(seed))
   problem = each(fresh, under_way(fresh, seed))
   plan = make_plan(problem)
   for at, short in problem.orders {
@@ -122,7 +122,7 @@ test "each cause names the sizes that it holds up" (seed: u64) {
 }
 
 test "presses are never blamed when every factory has one for every mold" (seed: u64) {
-  fresh = each(tiny_problem(seed), busy_problem(seed), crowded_problem(seed))
+  fresh = each(problems_in_several_sizes(seed))
   var problem = each(fresh, under_way(fresh, seed))
   for edit factory in problem.factories { factory.presses = problem.molds.size }
   expect limits_in(problem).all(limit => limit?.cause != :presses)

@@ -1,7 +1,7 @@
-import /src/drawn { busy_problem, crowded_problem, touring_problem }
+import /src/drawn { large_problems }
 
 test "sending molds on early never leaves the orders worse off, taken by priority" (seed: u64) {
-  group = Group(each(busy_problem(seed), crowded_problem(seed), touring_problem(seed)))
+  group = Group(each(large_problems(seed)))
   queue = group.serving_order()
   var patient = Draft(Allocation(group, fleet_at_home(group)), :patient), effort = Effort()
   for position in 0..queue.size {
