@@ -1,6 +1,6 @@
 import json
 import random
-import ./cases { cartons_in, lacks_size_42, march, march_json, with_one_mold }
+import ./cases { cartons_in, cartons_of, lacks_size_42, march, march_json, with_one_mold }
 import ./drawn { large_and_odd_problems, under_way, with_allowances }
 import ./planner { make_plan }
 
@@ -105,7 +105,7 @@ test "the largest order's pairs can be read back" {
 
   later = json.decode_strict<Problem>(json.encode(as_planned(problem, last_date)))
   expect later.orders[0].pairs_made("42") == 1_000_000_000_000
-  expect cartons_in(make_plan(later)) == [1_000_000]
+  expect cartons_of(later) == [1_000_000]
 }
 
 test "a surplus that can't be counted is refused" {

@@ -1,8 +1,10 @@
 // Short ways to write the owner's cases, and to read their plans.
 import time { Date }
 import ./plan { Limit, Plan }
+import ./planner { make_plan }
 import ./problem { Count, Problem }
 import ./samples { day, order, sample }
+import ./search/effort { Effort }
 
 pub const march_json: [u8] = embed "../examples/march.json"
 
@@ -25,6 +27,10 @@ pub fn diary(plan: Plan, mold: Str) -> Text {
 fn brief(date: Date) -> Text { "{date.month}/{date.day}" }
 
 pub fn cartons_in(plan: Plan) -> List<Int> { plan.orders.map(outcome => outcome.full_cartons) }
+
+pub fn cartons_of(problem: Problem, effort: Effort = Effort()) -> List<Int> {
+  cartons_in(make_plan(problem, effort))
+}
 
 pub fn lacks_size_42(plan: Plan, at: Int) -> Bool {
   plan.orders[at].limit == Limit { cause: :molds, sizes: ["42"] }
@@ -49,4 +55,10 @@ pub fn with_one_mold(orders: [(Str, Int, Int, Count)]) -> Problem {
 pub fn ready_on(problem: Problem, id: Str) -> Date {
   mold = problem.molds.first_where(each => each.id == id) else panic("listed")
   if mold.ready is some(date) and date > problem.start { date } else { problem.start }
+}
+
+pub fn days_on_the_road(problem: Problem, from: Str, to: Str) -> Int {
+  if from == to { return 0 }
+  listed = problem.transfer_times.first_where(each => each.joins(from, to)) else panic("listed")
+  listed.days
 }

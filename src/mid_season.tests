@@ -1,5 +1,5 @@
 // Plans that start from where things stand.
-import ./cases { cartons_in, diary, lacks_size_42, march, with_one_mold }
+import ./cases { cartons_in, cartons_of, diary, lacks_size_42, march, with_one_mold }
 import ./drawn { odd_problem, problems_under_way, under_way }
 import ./plan { Limit }
 import ./planner { make_plan }
@@ -33,7 +33,7 @@ test "a surplus doesn't go to another order" {
   problem.orders[0].ship_date = march(1)
   problem.orders[0].made["42"] = each(300, Int.max_value())
   problem.orders.push(order(2, "A", 0, 5, [("41", 12)]))
-  expect cartons_in(make_plan(problem)) == [50, 0]
+  expect cartons_of(problem) == [50, 0]
 }
 
 test "the plan makes just the pairs that the full cartons still lack" (seed: u64) {

@@ -45,7 +45,7 @@ pub fn possible_cartons(problem: Problem, transfers: List<Transfer>?) -> Set<Lis
     states = Set.of(states.map(state => State { ..state, working: [] }))
   }
 
-  Set.of(states.map(state => cartons_in(problem, state)))
+  Set.of(states.map(state => cartons_filled(problem, state)))
 }
 
 // The most cartons for the first order, then the most for the second, and so on. A tiny problem
@@ -114,7 +114,7 @@ fn after_working(problem: Problem, state: State, mold: Int, today: Int) -> List<
   states
 }
 
-fn cartons_in(problem: Problem, state: State) -> List<Int> {
+fn cartons_filled(problem: Problem, state: State) -> List<Int> {
   List.filled_by(problem.orders.size, at => {
     var cartons = 0
     per_carton = problem.orders[at].assortment.values()

@@ -1,7 +1,7 @@
 // A mold is moved only when that completes more cartons. This calls nothing of the search's.
 import random
 import time { Date, days_between }
-import ./cases { cartons_in, march, ready_on, with_one_mold }
+import ./cases { cartons_in, days_on_the_road, march, ready_on, with_one_mold }
 import ./drawn {
   detour_problem, hurried, large_problems, problems_in_several_sizes, problems_under_way,
 }
@@ -39,12 +39,6 @@ fn last_ship_date(problem: Problem) -> Date {
   problem.orders.map(each => each.ship_date).max() else day(0)
 }
 
-fn days_on_the_road(problem: Problem, from: Str, to: Str) -> Int {
-  if from == to { return 0 }
-  listed = problem.transfer_times.first_where(each => each.joins(from, to)) else panic("listed")
-  listed.days
-}
-
 // One that goes to `to` in place of `leaving`, for each day that keeps it between the two dates.
 fn direct_transfers(
   problem: Problem,
@@ -64,7 +58,7 @@ fn direct_transfers(
 
 fn expect_no_needless_stay(problem: Problem, effort: Effort = Effort()) {
   plan = make_plan(problem, effort)
-  promised = plan.orders.map(outcome => outcome.full_cartons)
+  promised = cartons_in(plan)
   for mold in problem.molds {
     others = plan.transfers.filter(each => each.mold != mold.id)
     for route in shorter_routes(problem, plan.transfers.filter(each => each.mold == mold.id)) {
@@ -190,7 +184,7 @@ fn each_has_a_mold(problem: Problem, transfers: [Transfer]) -> Bool {
 
 fn expect_no_transfer_to_save(problem: Problem, effort: Effort = Effort()) {
   plan = make_plan(problem, effort)
-  promised = plan.orders.map(outcome => outcome.full_cartons)
+  promised = cartons_in(plan)
   expect each_has_a_mold(problem, plan.transfers) and can_make(problem, plan.transfers, promised)
   for fewer in fewer_transfers(problem, plan.transfers) {
     expect not (each_has_a_mold(problem, fewer) and can_make(problem, fewer, promised))
@@ -210,7 +204,7 @@ test "no transfer is needless in mid-season" (seed: u64) {
 
 fn expect_cartons_and_transfers(problem: Problem, cartons: [Int], transfer_count: Int) {
   plan = make_plan(problem)
-  expect plan.orders.map(outcome => outcome.full_cartons) == cartons
+  expect cartons_in(plan) == cartons
   expect plan.transfers.size == transfer_count
 }
 

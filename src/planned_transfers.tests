@@ -1,6 +1,6 @@
 // Planned transfers are advice, which can only help. This calls nothing of the search's.
 import time { Date, days_between }
-import ./cases { cartons_in, diary, march, ready_on, with_one_mold }
+import ./cases { cartons_in, cartons_of, days_on_the_road, diary, march, ready_on, with_one_mold }
 import ./drawn { hurried, problems_under_way, under_way }
 import ./plan { Transfer }
 import ./planner { make_plan }
@@ -37,7 +37,7 @@ test "planned transfers can take a mold by way of the third factory" {
 
 test "they're taken as listed, and one to where the mold is counts for nothing" {
   problem = advised(with_a_long_road(), [("A", 30), ("B", -3), ("B", 30), ("C", -9)])
-  expect cartons_in(make_plan(problem)) == [60]
+  expect cartons_of(problem) == [60]
 }
 
 test "a planned transfer that does no good is dropped" {
@@ -69,10 +69,8 @@ fn exactly_as_planned(problem: Problem) -> List<Transfer> {
     var from = mold.factory, free = ready_on(problem, mold.id)
     for planned in problem.planned_transfers {
       if planned.mold != mold.id or planned.to == from { continue }
-      listed = problem.transfer_times.first_where(each => each.joins(from, planned.to))
-        else panic("listed")
       leaves = if planned.leaves > free { planned.leaves } else { free }
-      free = day(days_between(day(0), leaves) + listed.days)
+      free = day(days_between(day(0), leaves) + days_on_the_road(problem, from, planned.to))
       transfers.push(Transfer {
         mold: mold.id,
         size: mold.size,
@@ -90,8 +88,8 @@ fn exactly_as_planned(problem: Problem) -> List<Transfer> {
 }
 
 fn expect_advice_to_do_no_harm(problem: Problem, effort: Effort = Effort()) {
-  cartons = cartons_in(make_plan(problem, effort))
-  expect cartons >= cartons_in(make_plan(Problem { ..problem, planned_transfers: [] }, effort))
+  cartons = cartons_of(problem, effort)
+  expect cartons >= cartons_of(Problem { ..problem, planned_transfers: [] }, effort)
 
   transfers = exactly_as_planned(problem)
   var best = List<Int>()

@@ -1,4 +1,5 @@
 import time { Date, days_between }
+import ./cases { cartons_in, cartons_of }
 import ./drawn {
   busy_problem, crowded_problem, hurried, large_problems, odd_problem, plain_tiny_problem,
   problems_under_way, tiny_problem, under_way,
@@ -7,10 +8,6 @@ import ./model { best_cartons, possible_cartons }
 import ./plan { Run }
 import ./problem { PositiveCount }
 import ./samples { day, order, sample }
-
-fn cartons_of(problem: Problem, effort: Effort = Effort()) -> List<Int> {
-  make_plan(problem, effort).orders.map(outcome => outcome.full_cartons)
-}
 
 test "an order gets just the pairs for its cartons, as early as can be" {
   plan = make_plan(sample([("38", "A")], [order(1, "A", 30, 7, [("38", 4)])]))
@@ -165,7 +162,7 @@ test "transfers never leave the orders worse off, taken by priority" (seed: u64)
 test "if a mold stopped short of its last transfers, an order would lose cartons" (seed: u64) {
   problem = tiny_problem(seed)
   plan = make_plan(problem)
-  promised = plan.orders.map(outcome => outcome.full_cartons)
+  promised = cartons_in(plan)
   for at, dropped in plan.transfers {
     kept = plan.transfers[..at] + plan.transfers[at..].filter(each => each.mold != dropped.mold)
     for cartons in possible_cartons(problem, kept) {

@@ -1,6 +1,6 @@
 // No order goes short while the molds and presses for its next carton stand idle.
 import time { Date, days_between }
-import ./cases { ready_on }
+import ./cases { cartons_in, cartons_of, days_on_the_road, ready_on }
 import ./drawn { hurried, plain_crowded_problem, problems_in_several_sizes, problems_under_way }
 import ./plan { Limit, Run }
 import ./planner { make_plan }
@@ -8,10 +8,6 @@ import ./problem { Count, Mold, Order, PositiveCount, Problem }
 import ./samples { day, order, sample }
 import ./search/effort { Effort }
 import ./supply { mold_days_wanted }
-
-fn cartons_of(problem: Problem) -> List<Int> {
-  make_plan(problem).orders.map(outcome => outcome.full_cartons)
-}
 
 // `presses` are for A, B and C, and `transfer_days` for A–B, A–C and B–C.
 fn equipped(
@@ -49,7 +45,7 @@ test "molds that wait for a press are lent to a factory whose presses are idle" 
       )
     )
   )
-  expect plan.orders.map(outcome => outcome.full_cartons) == [1150, 947, 840]
+  expect cartons_in(plan) == [1150, 947, 840]
   expect plan.orders[2].limit is none
 }
 
@@ -159,21 +155,18 @@ test "a lower order doesn't take the days that would have been freed for a highe
 
 // What follows reads a finished plan a day at a time, and calls nothing of the search's.
 
-fn days_to_go(problem: Problem, from: Str, to: Str) -> Int {
-  problem.transfer_times.filter(listed => listed.joins(from, to)).sum(listed => Int(listed.days))
-}
-
 // Whether the mold has no run today, and has time to come from its run before and go to its next.
 fn could_be_at(problem: Problem, runs: [Run], mold: Mold, factory: Str, today: Date) -> Bool {
   own = runs.filter(run => run.mold == mold.id).sorted_by(run => run.first_day)
   can_come = match own.last_where(run => run.first_day <= today) {
-    some(run) => days_between(run.last_day, today) > days_to_go(problem, run.factory, factory)
-    none =>
-      days_between(ready_on(problem, mold.id), today) >= days_to_go(problem, mold.factory, factory)
+    some(run) => days_between(run.last_day, today) > days_on_the_road(problem, run.factory, factory)
+    none => days_between(ready_on(problem, mold.id), today)
+      >= days_on_the_road(problem, mold.factory, factory)
   }
 
   next = own.first_where(run => run.first_day > today) else return can_come
-  can_come and days_between(today, next.first_day) > days_to_go(problem, factory, next.factory)
+  can_come
+    and days_between(today, next.first_day) > days_on_the_road(problem, factory, next.factory)
 }
 
 // A day before an order ships on which its factory is open. `molds` has the size of each idle mold

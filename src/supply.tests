@@ -1,6 +1,7 @@
 // Says whether some cartons can all be made, once the transfers are fixed. It counts a day at a
 // time, so unlike the model it suits busy problems. It calls nothing of the search's.
 import time { Date, days_between }
+import ./cases { cartons_in }
 import ./drawn {
   busy_problem, crowded_problem, hurried, problems_under_way, tiny_problem, under_way,
 }
@@ -113,7 +114,7 @@ test "counting days agrees with the model that tries every plan" (seed: u64) {
 
 fn expect_no_carton_but_from_a_higher_order(problem: Problem, effort: Effort = Effort()) {
   plan = make_plan(problem, effort)
-  promised = plan.orders.map(outcome => outcome.full_cartons)
+  promised = cartons_in(plan)
   expect can_make(problem, plan.transfers, promised)
   for at, outcome in plan.orders {
     if outcome.full_cartons == outcome.ordered { continue }
