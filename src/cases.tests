@@ -2,8 +2,8 @@
 import time { Date }
 import ./plan { Limit, Plan }
 import ./planner { make_plan }
-import ./problem { Count, Problem }
-import ./samples { day, order, sample }
+import ./problem { Count, Mold, PositiveCount, Problem }
+import ./samples { day, order, sample, set_presses, set_transfer_days }
 import ./search/effort { Effort }
 
 pub const march_json: [u8] = embed "../examples/march.json"
@@ -41,13 +41,20 @@ pub fn lacks_size_42(plan: Plan, at: Int) -> Bool {
 pub fn with_one_mold(orders: [(Str, Int, Int, Count)]) -> Problem {
   var problem = sample([("42", "A")], [])
   problem.pairs_per_day = Map.of_pairs([("41", 120), ("42", 120)])
-  for edit factory in problem.factories { factory.presses = 2 }
-  for at, days in [1, 4, 4] { problem.transfer_times[at].days = days }
+  set_presses(edit problem, [2, 2, 2])
+  set_transfer_days(edit problem, [1, 4, 4])
   for at, (factory, month, number, cartons) in orders {
     problem.orders.push(order(at + 1, factory, 0, cartons, [("42", 12)]))
     problem.orders[at].ship_date = Date { year: 2027, month, day: number }
   }
 
+  problem
+}
+
+// Adds m1, a mold of size 41 at A. The first order's cartons then hold so many pairs of each size.
+pub fn in_two_sizes(take problem: Problem, of_41: PositiveCount, of_42: PositiveCount) -> Problem {
+  problem.molds.push(Mold { id: "m1", size: "41", factory: "A" })
+  problem.orders[0].assortment = Map.of_pairs([("41", of_41), ("42", of_42)])
   problem
 }
 

@@ -1,6 +1,6 @@
 import json
 import time { Date }
-import ./cases { cartons_in, diary, march, march_json, with_one_mold }
+import ./cases { cartons_in, diary, in_two_sizes, march, march_json, with_one_mold }
 import ./drawn { large_and_odd_problems, under_way, with_allowances }
 import ./plan { Limit }
 import ./planner { make_plan }
@@ -10,12 +10,6 @@ import ./report { as_tables }
 fn with_allowance(cartons: Count, allowance: Percentage) -> Problem {
   var problem = with_one_mold([("A", 3, 10, cartons)])
   problem.orders[0].reject_allowance = allowance
-  problem
-}
-
-fn in_two_sizes(take problem: Problem, of_41: PositiveCount, of_42: PositiveCount) -> Problem {
-  problem.molds.push(Mold { id: "m1", size: "41", factory: "A" })
-  problem.orders[0].assortment = Map.of_pairs([("41", of_41), ("42", of_42)])
   problem
 }
 

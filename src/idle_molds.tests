@@ -8,7 +8,7 @@ import ./drawn {
 }
 import ./planner { make_plan }
 import ./problem { Mold, Problem }
-import ./samples { day, order, sample }
+import ./samples { day, order, sample, set_presses, set_transfer_days }
 import ./search/effort { Effort }
 
 test "a mold doesn't wait for an order that has months to spare" {
@@ -48,7 +48,7 @@ test "a mold leaves though it then has to wait for a press" {
   var problem = with_one_mold([("A", 3, 4, 30), ("B", 3, 11, 100), ("B", 4, 30, 20)])
   problem.orders[1].assortment = Map.of_pairs([("41", 12)])
   problem.molds.push(Mold { id: "m1", size: "41", factory: "B" })
-  for edit factory in problem.factories { factory.presses = 1 }
+  set_presses(edit problem, [1, 1, 1])
   plan = make_plan(problem)
   expect cartons_in(plan) == [30, 100, 20]
   expect diary(plan, "m1") == "works 3/1-3/10"
@@ -72,7 +72,7 @@ test "a mold isn't free while it has work for a lower order" {
 
 test "a mold goes by way of the third factory only if that time is listed" {
   var problem = with_one_mold([("C", 3, 9, 100)])
-  for at, days in [1, 9, 1] { problem.transfer_times[at].days = days }
+  set_transfer_days(edit problem, [1, 9, 1])
   var plan = make_plan(problem)
   expect cartons_in(plan) == [0] and lacks_size_42(plan, 0)
   expect plan.transfers.is_empty()

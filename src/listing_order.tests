@@ -1,11 +1,12 @@
 // The order of a problem's keys, factories, molds and transfer times means nothing.
 import json
 import random
-import ./cases { cartons_in, diary, with_one_mold }
+import ./cases { cartons_in, diary, in_two_sizes, with_one_mold }
 import ./drawn { large_and_odd_problems, under_way, with_allowances }
 import ./plan { Limit, Plan }
 import ./planner { make_plan }
 import ./problem { Count, Mold, PositiveCount, Problem }
+import ./samples { set_presses }
 
 fn reversed_keys(sizes: Map<Text, PositiveCount>) -> Map<Text, PositiveCount> {
   Map.of_pairs(sizes.into_list().reversed())
@@ -19,21 +20,16 @@ fn sorted_plan(problem: Problem) -> Plan {
   plan
 }
 
-// Each factory has one press, and a mold of size 41 is at A. The first two orders have both sizes.
-fn with_two_sizes(orders: [(Str, Int, Int, Count)], home_of_42: Str) -> Problem {
-  var problem = with_one_mold(orders)
-  problem.molds[0].factory = home_of_42
-  problem.molds.insert(0, Mold { id: "m1", size: "41", factory: "A" })
-  for edit factory in problem.factories { factory.presses = 1 }
-  for edit order in problem.orders[..2] {
-    order.assortment = Map.of_pairs([("41", 12), ("42", 12)])
-  }
-
+// Each factory has one press, which both sizes of the first two orders have to share.
+fn sharing_presses(orders: [(Str, Int, Int, Count)]) -> Problem {
+  var problem = in_two_sizes(with_one_mold(orders), 12, 12)
+  problem.orders[1].assortment = problem.orders[0].assortment
+  set_presses(edit problem, [1, 1, 1])
   problem
 }
 
 test "the order of the sizes changes nothing" {
-  var problem = with_two_sizes([("B", 3, 19, 10), ("A", 3, 20, 60), ("A", 3, 20, 100)], "A")
+  var problem = sharing_presses([("B", 3, 19, 10), ("A", 3, 20, 60), ("A", 3, 20, 100)])
   problem.factories.truncate(2)
   problem.transfer_times.truncate(1)
   problem.transfer_times[0].days = 4
@@ -48,7 +44,7 @@ test "the order of the sizes changes nothing" {
 
 test "the order of the molds changes no promise" {
   var problem = with_one_mold([("B", 3, 12, 100), ("A", 3, 11, 40), ("C", 3, 7, 30)])
-  for at, presses in [1, 2, 1] { problem.factories[at].presses = presses }
+  set_presses(edit problem, [1, 2, 1])
   problem.molds = [
     Mold { id: "m1", size: "42", factory: "C" },
     Mold { id: "m2", size: "42", factory: "A" },
@@ -61,7 +57,8 @@ test "the order of the molds changes no promise" {
 }
 
 test "the order of the factories changes no promise" {
-  var problem = with_two_sizes([("B", 3, 20, 70), ("A", 3, 20, 90)], "C")
+  var problem = sharing_presses([("B", 3, 20, 70), ("A", 3, 20, 90)])
+  problem.molds[0].factory = "C"
   plan = sorted_plan(problem)
   expect cartons_in(plan) == [70, 70]
 

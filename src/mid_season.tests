@@ -1,5 +1,5 @@
 // Plans that start from where things stand.
-import ./cases { cartons_in, cartons_of, diary, lacks_size_42, march, with_one_mold }
+import ./cases { cartons_in, cartons_of, diary, in_two_sizes, lacks_size_42, march, with_one_mold }
 import ./drawn { odd_problem, problems_under_way, under_way }
 import ./plan { Limit }
 import ./planner { make_plan }
@@ -7,9 +7,7 @@ import ./problem { Count, Mold, Problem }
 import ./samples { order }
 
 fn half_made() -> Problem {
-  var problem = with_one_mold([("A", 3, 2, 50)])
-  problem.molds.push(Mold { id: "m1", size: "41", factory: "A" })
-  problem.orders[0].assortment = Map.of_pairs([("41", 6), ("42", 6)])
+  var problem = in_two_sizes(with_one_mold([("A", 3, 2, 50)]), 6, 6)
   problem.orders[0].made = Map.of_pairs([("41", 400), ("42", 100)])
   problem
 }

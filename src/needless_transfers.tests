@@ -8,7 +8,7 @@ import ./drawn {
 import ./plan { Run, Transfer }
 import ./planner { make_plan }
 import ./problem { Factory, Mold, Problem, TransferTime }
-import ./samples { day, order, sample }
+import ./samples { day, order, sample, set_transfer_days }
 import ./search/effort { Effort }
 import ./supply { can_make, molds_at }
 
@@ -83,7 +83,7 @@ test "a mold makes one visit where one is enough" {
   problem.pairs_per_day["38"] = 8
   problem.pairs_per_day["39"] = 13
   problem.factories[1].closed = [day(2)]
-  for at, days in [0, 0, 2] { problem.transfer_times[at].days = days }
+  set_transfer_days(edit problem, [0, 0, 2])
 
   expect make_plan(problem).transfers.map(each => each.to) == ["B", "A"]
   expect_no_needless_stay(problem)

@@ -5,7 +5,7 @@ import ./drawn { hurried, problems_under_way, under_way }
 import ./plan { Transfer }
 import ./planner { make_plan }
 import ./problem { Mold, PlannedTransfer, Problem }
-import ./samples { day }
+import ./samples { day, set_transfer_days }
 import ./search/effort { Effort }
 import ./supply { can_make }
 
@@ -19,7 +19,7 @@ fn advised(take problem: Problem, stops: [(Str, Int)]) -> Problem {
 // The mold can reach its order only by way of B.
 fn with_a_long_road() -> Problem {
   var problem = with_one_mold([("C", 3, 9, 100)])
-  for at, days in [1, 9, 1] { problem.transfer_times[at].days = days }
+  set_transfer_days(edit problem, [1, 9, 1])
   problem
 }
 

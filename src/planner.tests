@@ -7,7 +7,7 @@ import ./drawn {
 import ./model { best_cartons, possible_cartons }
 import ./plan { Run }
 import ./problem { PositiveCount }
-import ./samples { day, order, sample }
+import ./samples { day, order, sample, set_presses, set_transfer_days }
 
 test "an order gets just the pairs for its cartons, as early as can be" {
   plan = make_plan(sample([("38", "A")], [order(1, "A", 30, 7, [("38", 4)])]))
@@ -150,7 +150,7 @@ test "molds that share a press leave one after the other" {
   both: List<(Text, PositiveCount)> = [("38", 10), ("39", 10)]
   var problem =
     sample([("38", "A"), ("39", "A")], [order(1, "A", 8, 2, both), order(2, "B", 8, 9, both)])
-  for edit factory in problem.factories { factory.presses = 1 }
+  set_presses(edit problem, [1, 1, 1])
   expect cartons_of(problem) == [2, 2]
 }
 
@@ -173,9 +173,7 @@ test "if a mold stopped short of its last transfers, an order would lose cartons
 
 test "a near mold goes to an urgent order, while a far one takes its place" {
   var problem = sample([("38", "A"), ("38", "C")], [order(1, "A", 12, 12), order(2, "B", 6, 4)])
-  problem.transfer_times[0].days = 1
-  problem.transfer_times[1].days = 6
-  problem.transfer_times[2].days = 6
+  set_transfer_days(edit problem, [1, 6, 6])
   expect cartons_of(problem) == [12, 4]
 }
 
@@ -216,7 +214,7 @@ test "a lower order's ship date costs a higher order nothing" {
     [("38", "B")],
     [order(1, "A", 72, 13), order(2, "B", 83, 42), order(3, "A", 30, 5), order(4, "C", 19, 9)],
   )
-  for at, days in [1, 3, 4] { problem.transfer_times[at].days = days }
+  set_transfer_days(edit problem, [1, 3, 4])
   problem.factories[0].closed = [30, 62, 64].map(day)
   problem.factories[1].closed = [27, 28, 29, 30, 36, 40, 51, 54, 62].map(day)
   problem.factories[2].closed = [8, 14].map(day)

@@ -43,3 +43,13 @@ pub fn order(
     assortment: Map.of_pairs(assortment),
   }
 }
+
+// These are for A, B and C.
+pub fn set_presses(edit problem: Problem, presses: [Count; 3]) {
+  for at, count in presses { problem.factories[at].presses = count }
+}
+
+// These are for A–B, A–C and B–C.
+pub fn set_transfer_days(edit problem: Problem, transfer_days: [Count; 3]) {
+  for at, days in transfer_days { problem.transfer_times[at].days = days }
+}

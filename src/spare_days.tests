@@ -5,19 +5,19 @@ import ./drawn { hurried, plain_crowded_problem, problems_in_several_sizes, prob
 import ./plan { Limit, Run }
 import ./planner { make_plan }
 import ./problem { Count, Mold, Order, PositiveCount, Problem }
-import ./samples { day, order, sample }
+import ./samples { day, order, sample, set_presses, set_transfer_days }
 import ./search/effort { Effort }
 import ./supply { mold_days_wanted }
 
-// `presses` are for A, B and C, and `transfer_days` for A–B, A–C and B–C.
+// The problem has just the sizes of its molds, which all make the same pairs a day.
 fn equipped(
   take problem: Problem,
-  presses: [Count],
-  transfer_days: [Count],
+  presses: [Count; 3],
+  transfer_days: [Count; 3],
   pairs_per_day: PositiveCount,
 ) -> Problem {
-  for at, count in presses { problem.factories[at].presses = count }
-  for at, days in transfer_days { problem.transfer_times[at].days = days }
+  set_presses(edit problem, presses)
+  set_transfer_days(edit problem, transfer_days)
   sizes = problem.molds.map(mold => mold.size).sorted()
   problem.pairs_per_day = Map.of(sizes, size => (size, pairs_per_day))
   problem

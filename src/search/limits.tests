@@ -4,7 +4,7 @@ import /src/model { possible_cartons }
 import /src/plan { Plan }
 import /src/planner { make_plan }
 import /src/problem { Order, Pairs, PositiveCount, Problem }
-import /src/samples { day, order, sample }
+import /src/samples { day, order, sample, set_transfer_days }
 import /src/supply { can_make, mold_days_wanted }
 
 fn limits_in(problem: Problem) -> List<Limit?> { make_plan(problem).orders.map(each => each.limit) }
@@ -136,7 +136,7 @@ test "an order gets a carton that takes a loan in one size, and a new route in a
   )
   problem.factories[0].closed = [day(4)]
   problem.factories[2].closed = [day(1)]
-  for at, days in [1, 0, 2] { problem.transfer_times[at].days = days }
+  set_transfer_days(edit problem, [1, 0, 2])
 
   last = make_plan(problem).orders[2]
   expect last.full_cartons == 1

@@ -1,6 +1,6 @@
 import /src/drawn { crowded_problem, touring_problem }
 import /src/problem { Problem }
-import /src/samples { order, sample }
+import /src/samples { order, sample, set_transfer_days }
 import ./effort { Effort }
 import ./itinerary { fleet_at_home }
 import ./strategy { allocate }
@@ -60,19 +60,16 @@ test "transfers are added and dropped by what's promised, whatever is ordered" (
 test "a stay is skipped if only the first day to leave would do, or only the last" {
   // The mold has to leave home at once.
   var problem = sample([("38", "A")], [order(1, "C", 20, 18)])
-  problem.transfer_times[0].days = 0
-  problem.transfer_times[2].days = 1
+  set_transfer_days(edit problem, [0, 2, 1])
   expect stops_kept(problem, [(1, 0), (2, 1)]) == [0, 2]
 
   // It has to leave B after one day there.
   problem = sample([("38", "A")], [order(1, "B", 1, 1), order(2, "C", 20, 17)])
-  problem.transfer_times[0].days = 0
-  problem.transfer_times[1].days = 1
+  set_transfer_days(edit problem, [0, 1, 2])
   expect stops_kept(problem, [(1, 0), (0, 1), (2, 2)]) == [0, 1, 2]
 
   // It can't reach C until the last day before the last ship date.
   problem = sample([("38", "A")], [order(1, "A", 5, 5), order(2, "C", 8, 1)])
-  problem.transfer_times[0].days = 0
-  problem.transfer_times[2].days = 1
+  set_transfer_days(edit problem, [0, 2, 1])
   expect stops_kept(problem, [(1, 5), (2, 6)]) == [0, 2]
 }
