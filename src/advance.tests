@@ -108,7 +108,7 @@ test "the largest order's pairs can be read back" {
   expect cartons_of(later) == [1_000_000]
 }
 
-test "a surplus that can't be counted is refused" {
+test "advancing refuses a surplus that can't be counted" {
   plan = make_plan(with_pairs_made(60))
   problem = with_pairs_made(Int.max_value() - 120)
   expect advance(problem, plan, march(2)).orders[0].pairs_made("42") == Int.max_value()
@@ -171,7 +171,7 @@ test "advancing and planning again, time after time, never gives a worse plan" (
   expect_no_worse_replan(fresh, seed)
 }
 
-test "a replan is never worse with allowances either" (seed: u64) {
+test "advancing and planning again with allowances never gives a worse plan" (seed: u64) {
   fresh = each(large_and_odd_problems(seed))
   expect_no_worse_replan(with_allowances(fresh, seed), seed)
 }

@@ -92,7 +92,7 @@ test "of two runs that end together, the one with fewer pairs that day runs over
 }
 
 // The search leaves only one day part used in each size, so these runs are written by hand.
-test "a tie goes by the last day's pairs and not the run's, and then to the run listed last" {
+test "a tie for extra pairs goes by the last day's pairs, not the run's, and then to the last run" {
   problem = with_allowance(25, 2)
   var plan = make_plan(problem)
   (long, short, expected) = each((250, 50, [256, 50]), (270, 30, [270, 36]))
@@ -119,12 +119,12 @@ test "the table names a size that's short of extra pairs, however many the other
   expect as_tables(make_plan(in_two_sizes(with_allowance(cartons, 10), 5, 12))).contains(expected)
 }
 
-test "the JSON says so too" {
+test "the JSON names a size that's short of extra pairs" {
   expect json.encode(make_plan(in_two_sizes(with_allowance(30, 10), 5, 12)))
     .contains(`"extra_pairs":{"41":15,"42":0},"extras_short":{"42":36}`)
 }
 
-test "every size that's short is named" {
+test "the table names every size that's short of extra pairs" {
   expect as_tables(make_plan(in_two_sizes(with_allowance(20, 5), 6, 12)))
     .contains(" 0  6 in size 41, 12 in size 42  -\n")
 }

@@ -155,7 +155,7 @@ test "no mold with work to do stands idle while a press is free" (seed: u64) {
   }
 }
 
-test "no mold stands idle in mid-season either" (seed: u64) {
+test "no mold stands idle in mid-season" (seed: u64) {
   for problem in problems_under_way(seed) {
     expect_no_mold_waits_to_leave(problem)
     expect_no_run_could_move_up(problem)

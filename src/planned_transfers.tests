@@ -35,7 +35,7 @@ test "planned transfers can take a mold by way of the third factory" {
   expect diary(plan, "m0") == "leaves 3/2, arrives 3/3, leaves 3/3, arrives 3/4, works 3/4-3/8"
 }
 
-test "they're taken as listed, and one to where the mold is counts for nothing" {
+test "planned transfers are taken as listed, and one to where the mold is counts for nothing" {
   problem = advised(with_a_long_road(), [("A", 30), ("B", -3), ("B", 30), ("C", -9)])
   expect cartons_of(problem) == [60]
 }
@@ -46,7 +46,7 @@ test "a planned transfer that does no good is dropped" {
   expect make_plan(advised(with_one_mold([]), [("C", 1)])).transfers.is_empty()
 }
 
-test "so is one that would arrive after the calendar ends" {
+test "a planned transfer that would arrive after the calendar ends is dropped" {
   var problem = advised(with_a_long_road(), [("B", 1), ("C", 2), ("A", 1)])
   problem.planned_transfers[2].leaves = Date { year: 9999, month: 12, day: 31 }
   expect make_plan(problem).transfers.map(each => each.to) == ["B", "C"]
@@ -108,7 +108,9 @@ test "a plan is no worse than exactly its planned transfers allow, or than witho
   expect_advice_to_do_no_harm(each(problems_under_way(seed)))
 }
 
-test "nor is a hurried plan" (seed: u64) {
+test "a hurried plan is no worse than its planned transfers allow, or than without them" (
+  seed: u64,
+) {
   (problem, effort) = hurried(seed)
   expect_advice_to_do_no_harm(under_way(problem, seed), effort)
 }

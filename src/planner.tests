@@ -71,7 +71,7 @@ test "a run stops for a closed day" {
   expect runs.map(run => (run.first_day, run.last_day)) == [(day(0), day(1)), (day(3), day(4))]
 }
 
-test "odd problems have plans too" {
+test "a problem with no molds, no orders or no days left has a plan" {
   expect cartons_of(sample([], [])).is_empty()
   expect cartons_of(sample([], [order(1, "A", 5, 5)])) == [0]
   expect cartons_of(sample([("38", "A")], [order(1, "A", each(-9, 0), 5), order(2, "A", 5, 0)]))
@@ -190,11 +190,13 @@ test "adding orders of lower priority never leaves the higher ones worse off" (s
   expect_no_harm_from_lower_orders(each(large_problems(seed)))
 }
 
-test "added orders do no harm in mid-season" (seed: u64) {
+test "adding lower orders in mid-season never leaves the higher ones worse off" (seed: u64) {
   expect_no_harm_from_lower_orders(each(problems_under_way(seed)))
 }
 
-test "added orders do no harm when the search has to hurry" (seed: u64) {
+test "adding lower orders never leaves the higher ones worse off when the search has to hurry" (
+  seed: u64,
+) {
   (problem, effort) = hurried(seed)
   expect_no_harm_from_lower_orders(problem, effort)
 }
@@ -205,7 +207,7 @@ test "the search never hurries if every factory has a press for every mold" (see
   expect make_plan(problem, Effort(0)) == make_plan(problem)
 }
 
-test "added orders do no harm in a rare problem where sending molds on early gains cartons" {
+test "lower orders don't harm higher ones where sending molds on early gains cartons" {
   expect_no_harm_from_lower_orders(crowded_problem(393_226))
 }
 
@@ -268,7 +270,7 @@ test "a sample of tiny problems get the best plan that any transfers allow" {
   for seed in 0..80 { expect_the_best_plan(plain_tiny_problem(u64(seed))) }
 }
 
-test "a sample with unequal outputs and tied priorities get the best plan too" {
+test "a sample of tiny problems with unequal outputs and tied priorities get the best plan" {
   set_time_limit(120s)
   for seed in 80..120 { expect_the_best_plan(tiny_problem(u64(seed))) }
 }

@@ -128,7 +128,7 @@ test "in a busy plan, no order could have another carton except from a higher on
   }
 }
 
-test "nor could one in a hurried plan" (seed: u64) {
+test "in a hurried plan, no order could have another carton except from a higher one" (seed: u64) {
   (problem, effort) = hurried(seed)
   expect_no_carton_but_from_a_higher_order(problem, effort)
 }

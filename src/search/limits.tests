@@ -38,7 +38,7 @@ test "presses are the limit when the molds are there" {
   expect limits_in(problem) == [Limit { cause: :presses, sizes: ["38"] }]
 }
 
-test "an order with no working day says so" {
+test "an order with no working day is limited by working days" {
   var problem = sample([("38", "A")], [order(1, "A", each(-3, 0, 1), 5)])
   problem.factories[0].closed = [day(0)]
   expect limits_in(problem) == [Limit { cause: :working_days, sizes: ["38"] }]
@@ -70,7 +70,9 @@ fn has_molds_for_next(problem: Problem, plan: Plan, at: Int, size: Str, may_move
     .has(alone.orders.map(each => Int(each.cartons)))
 }
 
-test "a size that's named lacks molds in this plan, and any other could have had them" (seed: u64) {
+test "a size that a limit names lacks molds in this plan, and any other could have had them" (
+  seed: u64,
+) {
   problem = each(tiny_problem(seed), under_way(tiny_problem(seed), seed))
   plan = make_plan(problem)
   for at, outcome in plan.orders {
