@@ -9,41 +9,16 @@ from pathlib import Path
 
 sys.dont_write_bytecode = True
 sys.path.insert(0, str(Path(__file__).parent.parent / "test"))
-from season import DAYS, SIZES, checked_plan, day
+from drawn_seasons import one_mold_season
+from replay import checked_plan
 
 SECONDS_ALLOWED = 90
-
-
-def make_problem(seed, count, most_cartons, presses, priorities):
-    rng, orders = random.Random(seed), []
-    for number in range(count):
-        smallest = rng.randrange(4)
-        orders.append({
-            "id": f"PO-{number}",
-            "customer": f"c{number % 7}",
-            "factory": rng.choices("ABC")[0],
-            "priority": rng.randint(1, priorities),
-            "ship_date": day(rng.randint(10, DAYS)),
-            "cartons": rng.randint(50, most_cartons),
-            "assortment": {size: rng.randint(1, 3) for size in SIZES[smallest:smallest + 9]},
-        })
-    sundays = [day(number) for number in range(6, DAYS, 7)]
-    return {
-        "start": day(0),
-        "factories": [{"name": name, "presses": presses, "closed": sundays} for name in "ABC"],
-        "transfer_times": [{"between": list(pair), "days": days}
-                           for pair, days in [("AB", 1), ("AC", 4), ("BC", 4)]],
-        "pairs_per_day": {size: 240 - 5 * at for at, size in enumerate(SIZES)},
-        "molds": [{"id": f"{size}-a", "size": size, "factory": rng.choice("ABC")}
-                  for size in SIZES],
-        "orders": orders,
-    }
 
 
 def check(*season):
     """Returns the season's full cartons."""
     print(season, end=": ", flush=True)
-    plan = checked_plan(make_problem(*season), SECONDS_ALLOWED)
+    plan = checked_plan(one_mold_season(*season), SECONDS_ALLOWED)
     return sum(outcome["full_cartons"] for outcome in plan["orders"])
 
 
