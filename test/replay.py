@@ -31,7 +31,9 @@ def replay(problem, plan):
     to_make = [run["pairs"] for run in plan["production"]]
     made = Counter({(order["id"], size): pairs for order in problem["orders"]
                     for size, pairs in order.get("made", {}).items()})
-    leaves_by = {mold["id"]: first_day(problem, mold) for mold in problem["molds"]}
+
+    # A mold that moves has to leave on the day after its last run there, or else as soon as it can.
+    free_from = {mold["id"]: first_day(problem, mold) for mold in problem["molds"]}
 
     for number in days_in(problem, plan):
         today = day(number)
@@ -39,10 +41,10 @@ def replay(problem, plan):
             if transfer["leaves"] == today:
                 factory, arrived = places[transfer["mold"]]
                 assert factory == transfer["from"] and arrived <= today, transfer
-                assert number <= leaves_by[transfer["mold"]], ("stood idle", transfer)
+                assert number == free_from[transfer["mold"]], ("stood idle", transfer)
                 arrives = number + transit[frozenset([factory, transfer["to"]])]
                 places[transfer["mold"]] = (transfer["to"], day(arrives))
-                leaves_by[transfer["mold"]] = arrives + 1
+                free_from[transfer["mold"]] = arrives
 
         busy = {}
         for at, run in enumerate(plan["production"]):
@@ -52,7 +54,7 @@ def replay(problem, plan):
                 assert factory == order["factory"] and arrived <= today < order["ship_date"], run
                 assert run["mold"] not in busy, run
                 busy[run["mold"]] = factory
-                leaves_by[run["mold"]] = number + 1
+                free_from[run["mold"]] = number + 1
                 pairs = min(to_make[at], problem["pairs_per_day"][size])
                 to_make[at] -= pairs
                 made[order["id"], size] += pairs
