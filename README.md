@@ -1,52 +1,101 @@
 # Sole molds for shoe orders
 
-Shares a factory group's sole molds among competing shoe orders. It gives mold days to orders by
-priority, moves molds between factories when that completes more of an order's cartons, and finds
-the size that limits each order. It's a Stet library, with a small command that drives it.
+This program helps the planner of a group of shoe factories that share a few costly sole molds. A
+carton of shoes holds several sizes, so a shortage of molds in one size holds up the whole carton.
 
-## The command
+You give it the factories, the molds and the orders. It gives mold days to the orders by priority,
+and moves molds between factories when that completes more of an order's cartons. It tells you what
+each mold makes on which days, how many full cartons each customer can expect, and what limits each
+order that goes short. It's a Stet library, with a small command that drives it.
 
-    stet build
-    tmp/main examples/march.json           # prints tables
-    tmp/main --json < examples/march.json  # prints the same plan as JSON
+Every plan is checked before you get it, by a check that's proved to pass only plans that can be
+carried out. That a plan is a good one is only tested, and the search can miss a better plan. The
+last sections say more about both.
 
-The plan lists the full cartons for each customer and each order, the transfers, and what each mold
-makes on which days. Part of it:
+## A first plan
+A problem is a JSON file. In [examples/small.json](examples/small.json), two orders at two factories
+both need the only mold of size 42:
 
-    Orders
-    Order   Customer    Ordered  Full cartons  Limited by
-    PO-101  Northtrail      300           300  -
-    PO-102  Kestrel         320           320  -
-    PO-103  Kestrel         400           240  molds in size 42
-    PO-104  Marlow          250           250  -
+```json
+{
+  "start": "2027-03-01",
+  "factories": [
+    {"name": "Bình Dương", "presses": 2},
+    {"name": "Đồng Nai", "presses": 2, "closed": ["2027-03-07"]}
+  ],
+  "transfer_times": [{"between": ["Bình Dương", "Đồng Nai"], "days": 1}],
+  "pairs_per_day": {"41": 120, "42": 120},
+  "molds": [
+    {"id": "41-a", "size": "41", "factory": "Bình Dương"},
+    {"id": "41-b", "size": "41", "factory": "Đồng Nai"},
+    {"id": "42-a", "size": "42", "factory": "Bình Dương"}
+  ],
+  "orders": [
+    {"id": "PO-1", "customer": "Northtrail", "factory": "Bình Dương", "priority": 1,
+     "ship_date": "2027-03-05", "cartons": 60, "assortment": {"41": 6, "42": 6}},
+    {"id": "PO-2", "customer": "Kestrel", "factory": "Đồng Nai", "priority": 2,
+     "ship_date": "2027-03-09", "cartons": 100, "assortment": {"41": 6, "42": 6}}
+  ]
+}
+```
 
-    Transfers
-    Mold  Size  From        To         Leaves      Arrives
-    38-a  38    Bình Dương  Đồng Nai   2027-03-06  2027-03-07
-    42-a  42    Đồng Nai    Hải Phòng  2027-03-07  2027-03-11
+In this folder, build the command and give it that file:
 
-The command exits with 1 for a mistake in the problem or in a plan that it's given, 2 for a wrong
-option or a file that can't be read, and 3 if output was lost. 200 orders over 180 days, with 36
-molds, usually take 10 to 25 seconds on a slow machine. With one mold in each size and few presses,
-the slowest that was tried took about 50. With planned transfers it takes up to twice as long.
+```sh
+stet build
+tmp/main examples/small.json
+```
 
-## The problem
-[examples/march.json](examples/march.json) has these fields, and the next two sections have the rest.
-Counts go up to a million, except for made pairs.
+It prints the plan:
+
+```text
+Customers
+Customer    Ordered  Full cartons
+Northtrail       60            60
+Kestrel         100            60
+
+Orders
+Order  Customer    Ordered  Full cartons  Limited by
+PO-1   Northtrail       60            60  -
+PO-2   Kestrel         100            60  molds in size 42
+
+Transfers
+Mold  Size  From        To        Leaves      Arrives
+42-a  42    Bình Dương  Đồng Nai  2027-03-04  2027-03-05
+
+Production
+Factory     Mold  Size  Order  First day   Last day    Pairs
+Bình Dương  41-a  41    PO-1   2027-03-01  2027-03-03    360
+Bình Dương  42-a  42    PO-1   2027-03-01  2027-03-03    360
+Đồng Nai    41-b  41    PO-2   2027-03-01  2027-03-03    360
+Đồng Nai    42-a  42    PO-2   2027-03-05  2027-03-06    240
+Đồng Nai    42-a  42    PO-2   2027-03-08  2027-03-08    120
+```
+
+PO-1 has the higher priority, so mold 42-a makes its pairs first, and then goes to Đồng Nai. Three
+working days are left there before PO-2 ships, which is enough for 60 of its 100 cartons. An order
+may ship in part like this, and the plan makes only the pairs for its full cartons.
+
+With `--json`, the command prints the same plan as JSON. With no file, it reads the problem from
+standard input. It exits with 1 for a mistake in the problem or in a plan that it's given, with 2
+for a wrong option or a file that can't be read, and with 3 if output was lost.
+
+## Writing a problem
+A problem has these fields, and the sections on replanning and on extra pairs add some optional
+ones. Counts go up to a million, except for made pairs.
 
 | Field | What it holds |
 |-|-|
 | `start` | The first day that can be planned |
 | `factories` | Each one's `name`, its `presses` (each runs one mold a day), and any `closed` dates |
-| `transfer_times` | The `days` that a mold takes `between` each two factories |
+| `transfer_times` | The `days` that a mold takes `between` each two factories. With one factory, it may be left out |
 | `pairs_per_day` | What one mold makes in a day, for each size |
 | `molds` | Each one's `id`, `size`, and `factory` at the start |
-| `orders` | Each one's `id`, `customer`, `factory`, `priority` (lowest first), `ship_date`, `cartons`, and `assortment`, which is the pairs of each size in a carton |
+| `orders` | Each one's `id`, `customer`, `factory`, `priority`, `ship_date`, `cartons`, and `assortment`, which is the pairs of each size in a carton |
 
-The order of a JSON object's keys changes nothing in the plan, and the order of `factories`, `molds`
-and `transfer_times` changes only the order of its rows. The order of `orders` breaks ties, and that
-of `planned_transfers` is the order in which they're made. Where a limit or the extra pairs list
-sizes that are numbers, the smallest comes first.
+An order is made only at its own factory, and before its ship date. Its priority is any whole
+number, and the lowest is served first. It has one assortment, so enter a purchase order that has
+several as several orders.
 
 In `transfer_times`, list the quickest time from door to door, even if that road passes the third
 factory. The search doesn't look for such a route by itself.
@@ -55,8 +104,11 @@ Customers whose names are the same in Unicode's NFC, such as "Bình" with its ac
 separate character, are one customer. The total is spelled as in the first of their orders, and each
 order keeps its own spelling. Case, spaces and different accents tell customers apart.
 
-An order has one assortment, so enter a purchase order that has several as several orders.
+The order of a JSON object's keys changes nothing in the plan, and the order of `factories`, `molds`
+and `transfer_times` changes only the order of its rows. The order of `orders` breaks ties, and that
+of `planned_transfers` is the order in which they're made.
 
+## Why an order goes short
 An order that goes short has a limit, which says what keeps it from its next carton:
 - `molds`: the sizes named have no more mold days to give, even if presses were free. Sizes that run
   out together are all named.
@@ -65,8 +117,12 @@ An order that goes short has a limit, which says what keeps it from its next car
 - `working_days`: the factory isn't open on any day before the ship date. Every size that the next
   carton lacks is named.
 
+Where a limit or the extra pairs list sizes that are numbers, the smallest comes first.
+
 ## Replanning
-Save the plan that you follow. On the morning of March 9, advance the problem to that date:
+This section and the next use a larger problem, [examples/march.json](examples/march.json). Its plan
+fills three orders, and gives PO-103 240 of its 400 cartons. Save the plan that you follow. On the
+morning of March 9, advance the problem to that date:
 
     tmp/main --json examples/march.json > plan.json
     tmp/main --advance 2027-03-09 --plan plan.json examples/march.json > march-9.json
@@ -92,7 +148,7 @@ plan again with `tmp/main march-9.json`:
     PO-104  Marlow          250           250       250       0  -
 
 **With nothing edited, the new plan is never worse by priority.** It can be better, and then a lower
-order may lose cartons to a higher one, which the Change column shows.
+order may lose some or all of its cartons to a higher one, which the Change column shows.
 
 **Planned transfers are advice.** Taken in the order listed, each goes from wherever the mold then
 is, on its date or as soon afterwards as it can. One to where the mold already is counts for
@@ -100,13 +156,13 @@ nothing. The plan may drop or change them. By priority, it's no worse than the b
 those transfers allow, nor than the plan without them.
 
 The plan that you give to `--plan` may have been changed by hand, and is checked as `find_breach`
-checks it. A run is taken to make the full daily output each day until its pairs are done. A date
-before the start exits with 1.
+checks it. A run is taken to make the full daily output each day until its pairs are done. The command
+exits with 1 if the date is before the start, or if made pairs would pass 2^63 - 1 in a size.
 
 ## Extra pairs against rejects
 A few rejected soles can mean fetching back a mold that has moved on. To run a little over while it's
 still in the press, give an order a `reject_allowance`, which is a whole percentage from 0 to 100.
-Any other number exits with 1. With `"reject_allowance": 2` on the example's first two orders:
+Any other number exits with 1. With `"reject_allowance": 2` on march.json's first two orders:
 
     Orders
     Order   Customer    Ordered  Full cartons  Extra pairs  Extras short   Limited by
@@ -115,10 +171,11 @@ Any other number exits with 1. With `"reject_allowance": 2` on the example's fir
     PO-103  Kestrel         400           240            -  -              molds in size 42
     PO-104  Marlow          250           250            -  -              -
 
-In each size, the extra pairs are that percentage of the pairs that the order's full cartons hold,
-rounded up. They're added to the order's last run in that size. Of runs that end on the same day,
-that's the one that makes the fewest pairs on that day, and then the one listed last. An allowance
-changes no order's full cartons or limit, no transfer, and no run's days.
+In each size, the extra pairs are that percentage of all the pairs that the order's full cartons
+hold, made ones too, rounded up. They're added to the order's last run in that size, and to no
+other. Of runs that end on the same day, that's the one that makes the fewest pairs on that day, and
+then the one listed last. An allowance changes no order's full cartons or limit, no transfer, and no
+run's days.
 
 **A size can get fewer extra pairs than that, or none.** The run makes only as many as its last day
 has room for, and a size with no run gets none. In the JSON, the order's `extra_pairs` says what the
@@ -130,7 +187,8 @@ the column if no order has one.
 Advancing keeps the allowance, and counts extra pairs into `made` like any others. Take the rejects
 off `made` before you plan again.
 
-## The library In your own project, run `stet add DIR group/molds`, where DIR is this folder.
+## The library
+To use it in your own project, run `stet add DIR group/molds` there, where DIR is this folder.
 molds.stet lists all that you can then use. `make_plan` takes a `Problem` (src/problem.stet), and
 returns a `Plan` (src/plan.stet) or fails with a `Mistake`. `advance(problem, plan, date)` does what
 `--advance` does, or fails with a `Refusal`. An `Order` with a `reject_allowance` gets an `Outcome`
@@ -170,6 +228,10 @@ no run there, it leaves on the start date or once it's ready, or on the day that
 runs at the next factory move up, and so do the transfers after them. No mold waits for a run where
 it is while the factory is open and has a free press. But work isn't always split between two molds
 of one size, so one may stand idle while the other does it all.
+
+**200 orders over 180 days, with 36 molds, usually take 10 to 25 seconds** on a slow machine. With one
+mold in each size and few presses, the slowest that was tried took about 50. With planned transfers
+it takes up to twice as long.
 
 Beyond that, the transfers come from a search that **can miss a better plan**:
 - It can miss cartons that need both new transfers and a change to the runs of that order or a

@@ -26,6 +26,16 @@ fn with_tool(scene: fn()) {
   scenarios.run(main, autostart: false, files: [("small.json", small)], scene)
 }
 
+const readme: Str = embed "../README.md"
+const first_example: Str = embed "../examples/small.json"
+
+test "README.md shows its first example, and just what that prints" with scenarios {
+  with_tool(() => {
+    expect readme.contains("```json\n{first_example}```")
+    expect readme.contains("```text\n{run_command("", input: first_example).stdout}```")
+  })
+}
+
 test "the plan is printed as tables" with scenarios {
   expected = """
     Customers
