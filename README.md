@@ -156,8 +156,9 @@ nothing. The plan may drop or change them. By priority, it's no worse than the b
 those transfers allow, nor than the plan without them.
 
 The plan that you give to `--plan` may have been changed by hand, and is checked as `find_breach`
-checks it. A run is taken to make the full daily output each day until its pairs are done. The command
-exits with 1 if the date is before the start, or if made pairs would pass 2^63 - 1 in a size.
+checks it. A run is taken to make the full daily output each day until its pairs are done. The
+command exits with 1 if the date is before the start, or if made pairs would pass 2^63 - 1 in a
+size.
 
 ## Extra pairs against rejects
 A few rejected soles can mean fetching back a mold that has moved on. To run a little over while it's
@@ -212,8 +213,10 @@ breach, and nor is a `promised`, `change`, `extra_pairs` or `extras_short` that'
 doesn't check the problem, so if that has changed too, call `problem.validate()` first.
 
 ## How good a plan is
-Priority is strict: one more carton for an order outweighs any number for the orders below it. Given
-where the molds are, a maximum flow finds the most that each order can have.
+Priority is strict: one more carton for an order outweighs any number for the orders below it. So a
+transfer for a high order can lower the group's total. A plan is worse "by priority" if the highest
+order whose cartons differ gets fewer, and in a plan that's no worse, a lower order can still lose
+all its cartons. Given where the molds are, a maximum flow finds the most that each order can have.
 
 **No short order could get another full carton from spare mold days,** in one size or in several at
 once, with every planned run left as it is. Nor could it if the lower orders' runs were taken away.
@@ -229,44 +232,58 @@ runs at the next factory move up, and so do the transfers after them. No mold wa
 it is while the factory is open and has a free press. But work isn't always split between two molds
 of one size, so one may stand idle while the other does it all.
 
-**200 orders over 180 days, with 36 molds, usually take 10 to 25 seconds** on a slow machine. With one
-mold in each size and few presses, the slowest that was tried took about 50. With planned transfers
-it takes up to twice as long.
+**No mold makes a stay that it could simply skip,** even by passing straight through its other
+stops. Nor does one come to a factory and another of its size leave, where a single transfer or none
+would do.
 
-Beyond that, the transfers come from a search that **can miss a better plan**:
-- It can miss cartons that need both new transfers and a change to the runs of that order or a
-  higher one, such as a run on other days or on another mold.
-- It doesn't look for a route by way of the third factory, even where that's quicker. It can take
-  one that's given in `planned_transfers`.
-- **Adding a mold or a press can give a worse plan,** in which the first order that differs gets
-  fewer cartons, since the search then takes another path. In generated seasons of 40 orders, one
-  more mold or press did that in at most 2 of 100. The earlier plan is still possible then, so keep
-  the better of the two.
-- **Adding lower orders can change what higher ones get.** A new transfer may let one of them have
-  more, at the cost of those below it. Adding the last 10 orders of such seasons cut a higher
-  order's cartons that way in 3 or 4 of 100.
-- No mold makes a stay that it could simply skip, even by passing straight through its other stops.
-  Nor does one come to a factory and another of its
-  size leave, where a single transfer or none would do. But there may be a plan with fewer transfers
-  in which others change their routes or days.
-- A limit is only as exact as the search. It can name molds or presses that such a better plan would
-  have found enough.
+## What the search can miss
+The transfers come from a search that doesn't try every plan. Here is what you can do about that:
+- **When you change a problem, keep the earlier plan.** If it's still possible, give its transfers
+  as `planned_transfers`, each with its `mold`, `to` and `leaves`. The new plan is then no worse by
+  priority.
+- **If you can see better transfers, give those as `planned_transfers`.** By priority, the plan is
+  never worse than without them. That's also how to send a mold by way of the third factory.
+- **Take a limit as a hint, before you buy a mold or a press.** It's only as exact as the search,
+  and can name molds or presses that a better plan would have found enough.
 
-Of 526 tiny problems in which no detour beats a direct transfer, it found the best possible plan for
-all but one. How close it comes on large ones isn't known.
+These are the known gaps:
+- A larger order, a later ship date or a quicker road can give a worse plan, just as another mold or
+  press can, since the search then takes another path. That happens even with two or three orders.
+- A tight season can go short though every order could be full. Some orders may then get nothing.
+- Adding lower orders can change what higher ones get. A new transfer may let one of them have more,
+  at the cost of those below it.
+- The search can miss cartons that need both new transfers and a change to the runs of that order or
+  a higher one, such as a run on other days or on another mold.
+- It doesn't look for a route by way of the third factory, even where that's quicker.
+- There may be a plan with fewer transfers, in which other molds change their routes or days.
 
 **In the hardest seasons the search hurries, which can cost cartons.** That happens after 10 to 15
 seconds' work on a shortage of presses, as with one mold in each size and two or three presses. The
 work is counted and not timed, so the plan is the same on any machine. From then on, the search
 stops going back to find new transfers for the orders that it has served, apart from loans of spare
-days. Every rule above still holds, though a limit may name presses where a new transfer would do.
+days. Every rule above still holds, but a limit may name presses where a new transfer would do, and
+a single order can gain or lose all its cartons.
 
-19 such seasons of 30 to 200 orders were also planned with no hurry, which took up to half an hour.
-Hurrying cost 0.1% of all their cartons. The worst season lost 5.5%, and the best gained 4.2%. By
-priority, 11 were worse, 4 better and 4 the same, and a single order can gain or lose all its
-cartons. In 127 generated seasons with two to four molds in each size, no order's cartons changed.
+### Measurements
+These come from generated problems, on a slow machine, and some from earlier versions of the search.
+How close it comes to the best plan in a real season isn't known.
+
+| What was tried | What came of it |
+|-|-|
+| 200 orders over 180 days, with 36 molds | They usually take 10 to 25 seconds, and up to twice as long with planned transfers |
+| Seasons with one mold in each size and few presses | The slowest took about 50 seconds, and about 80 to replan |
+| 526 tiny problems in which no detour beats a direct transfer | All but one got the best possible plan |
+| A larger order, a later ship date or a quicker road, in 27,000 problems of up to ten orders | The plan was worse in 12, 138 and 33 of them |
+| One more mold or press, in seasons of 40 orders | The plan was worse in at most 2 of 100 |
+| Adding the last 10 orders of such seasons | A higher order lost cartons in 3 or 4 of 100 |
+| 200 seasons of 20 orders that could all be full, with no day to spare | Some order went short in 95, and with three days to spare in 17. The worst lost 11% of its cartons |
+| 19 hard seasons of 30 to 200 orders, also planned with no hurry, which took up to half an hour | Hurrying cost 0.1% of all their cartons. The worst lost 5.5%, and the best gained 4.2%. By priority, 11 were worse, 4 better and 4 the same |
+| 127 seasons with two to four molds in each size | Hurrying changed no order's cartons |
 
 ## What's proved, and what's tested
+What's proved holds for every problem, and `stet prove` checks it. What's tested held for the
+problems that were tried, and `stet test --scripts` tries them again.
+
 **Proved.** These are about calls that return. That a call doesn't panic, and ends, is only tested.
 - `make_plan` refuses a problem just when it's inconsistent (src/consistency.stet): a name is listed
   twice, a factory, mold or size isn't listed, an order has made a size outside its assortment, the
@@ -313,8 +330,6 @@ cartons. In 127 generated seasons with two to four molds in each size, no order'
 **Only tested.** A plan that made nothing could keep those rules, so all that makes a plan good is
 only tested. The tests generate problems, with unequal outputs and tied priorities. They check tiny
 ones against a model that tries every plan, and ones of up to ten orders by counting day by day.
-A plan is worse "by priority" if the highest order whose cartons differ gets fewer. So in a plan
-that's no worse, a lower order can still lose all its cartons.
 - With the plan's transfers, no order could have more except by taking from a higher one.
 - Taken by priority, orders are never worse off for lower orders being added, or (in tiny problems)
   for transfers.
@@ -345,4 +360,4 @@ again after a replan, and with allowances. slow/scarce_presses.sh has 200 such o
 slow/one_mold.py times and replays 19 seasons with one mold in each size. Those two have to be run
 by hand.
 
-NOTES.md has the choices that were made where the spec is silent.
+NOTES.md lists the rules that must always hold, and the finer ones that this page doesn't give.
