@@ -1,7 +1,7 @@
 // An allocation for the jobs served so far, and what has been worked out about it.
 //
-// Other modules can't edit a draft's allocation, so its findings can't go out of date. They make a
-// new draft from the changed allocation, and that starts with none.
+// Other modules can't edit a draft's allocation, so its findings can't go out of date. They serve
+// a job, or else make a new draft from the changed allocation, which starts with no findings.
 import ./allocation { Allocation }
 import ./dispatch { sent_when_free }
 import ./effort { Effort }
@@ -12,7 +12,7 @@ import ./loans { could_use_a_loan, improved_by_loans, with_another_carton }
 import ./pruning { without_needless_transfers }
 import ./schedule { Batch, Packing, schedule }
 
-// A patient draft lets its molds wait. A prompt one sends them on as soon as they're free.
+// A patient draft lets its molds wait, for a transfer or for a press. A prompt one doesn't.
 pub table Pace | packing: Packing {
   patient      | :loose
   prompt       | :tight
@@ -61,8 +61,7 @@ pub fn Draft.pruned_fleet(edit self, group: Group) -> Fleet {
 }
 
 // An allocation in which one of the jobs served has another carton, at no cost to a higher one.
-// There seldom is one, and asking costs much less than settling. A patient draft tries only loans,
-// since settling it has just tried transfers.
+// There seldom is one, and asking costs much less than settling. A patient draft tries only loans.
 pub fn Draft.improved(edit self, group: Group, served: [Int], edit effort: Effort) -> Allocation? {
   if @pace is :prompt and @improved_by_transfers(group, served, edit effort) is some(improved) {
     return improved
